@@ -1,0 +1,123 @@
+// What's known of a program: a journal of every step that was taken, and the map that it adds up
+// to.
+
+pub type ScreenId = index of Atlas.screens
+pub type ControlId = index of Atlas.controls
+
+// A position in the journal.
+pub type At = Size
+
+// What a program shows at one moment.
+pub data View { key: Text, actions: List<Text> }
+
+pub type Move = reset | press(ControlId)
+
+// A move, and the screen that it led to. That's none if the program crashed.
+pub data Step { move: Move, to: ScreenId? }
+
+pub data Screen {
+  key: Text,
+  first_seen_at: At,
+  // Every action that it has ever offered, by its label.
+  controls: Map<Text, ControlId> = Map(),
+}
+
+// One action on one screen.
+pub data Control {
+  screen: ScreenId,
+  action: Text,
+  last_offered_at: At,
+  // The first time that its screen was seen without it.
+  first_missing_at: At?,
+  presses: Size = 0,
+  // Each different result that it has had, in the order that they were seen.
+  outcomes: List<ScreenId?> = [],
+}
+
+pub type Atlas {
+  pub readonly screens: List<Screen> = [],
+  pub readonly controls: List<Control> = [],
+  // The screens that a reset has led to.
+  pub readonly starts: List<ScreenId> = [],
+  pub readonly journal: List<Step> = [],
+  // Each different step in the journal, and where it first appears.
+  pub readonly links: Map<Step, At> = Map(),
+  screen_ids: Map<Text, ScreenId> = Map(),
+}
+
+pub fn Atlas.new() -> Atlas { Atlas {} }
+
+pub fn Atlas.find(self, key: Str) -> ScreenId? { @screen_ids.get(key) }
+
+// The screen that the program is on. There's none before the first reset, or after a crash.
+pub fn Atlas.here(self) -> ScreenId? { (try @journal.last()).to }
+
+// The position of the latest step.
+pub fn Atlas.now(self) -> At {
+  require not @journal.is_empty()
+
+  @journal.size - 1
+}
+
+// Whether the screen that the program is on offers this control right now.
+pub fn Atlas.is_offered(self, control: ControlId) -> Bool {
+  @controls[control].last_offered_at == @journal.size - 1
+}
+
+// The steps of a real run, from its reset up to and including the step at `at`.
+pub fn Atlas.trail(self, at: At) -> [Step] {
+  require at < @journal.size
+
+  start = @journal[..at + 1].find_last_where(step => step.move is :reset)
+    else panic("the journal begins with a reset")
+  @journal[start..at + 1]
+}
+
+// Notes that a move was made, and what the program showed afterward, or none if it crashed.
+pub fn Atlas.record(edit self, move: Move, view: View?) {
+  at = @journal.size
+  to: ScreenId? = if view is some(shown) { @record_view(shown, at) } else { none }
+  step = Step { move, to }
+  is_new = not @links.has(step)
+  @journal.push(step)
+  if is_new { @links[step] = at }
+
+  match move {
+    :reset => if is_new and to is some(start) { @starts.push(start) }
+    :press(id) => {
+      edit control = @controls[id]
+      control.presses += 1
+      if is_new { control.outcomes.push(to) }
+    }
+  }
+}
+
+fn Atlas.record_view(edit self, view: View, at: At) -> ScreenId {
+  id = @find(view.key) else { @add_screen(view.key, at) }
+  edit screen = @screens[id]
+  for action in view.actions {
+    if screen.controls.get(action) is some(known) {
+      @controls[known].last_offered_at = at
+    } else {
+      first_missing_at: At? = if screen.first_seen_at < at { screen.first_seen_at } else { none }
+      screen.controls[action] = ControlId(@controls.size)
+      @controls.push(Control { screen: id, action, last_offered_at: at, first_missing_at })
+    }
+  }
+
+  for _, known in screen.controls {
+    edit control = @controls[known]
+    if control.last_offered_at != at and control.first_missing_at is none {
+      control.first_missing_at = at
+    }
+  }
+
+  id
+}
+
+fn Atlas.add_screen(edit self, key: Str, at: At) -> ScreenId {
+  id = ScreenId(@screens.size)
+  @screens.push(Screen { key, first_seen_at: at })
+  @screen_ids[key] = id
+  id
+}
