@@ -1,0 +1,67 @@
+// Programs for tests, written as tables of states. Each keeps its own record of what was done to
+// it.
+
+import ../explorer { Crash, Program }
+
+// Several states may share a key, which hides the difference between them from the explorer.
+pub data State { key: Text, buttons: List<Button> }
+
+// A button that leads to no state crashes the program.
+pub data Button { label: Text, to: Size? }
+
+pub data Press { from: Text, action: Text, to: Text? }
+
+pub type Machine {
+  pub readonly states: List<State>,
+  at: Size? = none,
+  // What was pressed after each reset.
+  pub readonly runs: List<List<Press>> = [],
+}
+
+pub fn Machine.new(take states: List<State>) -> Machine { Machine { states } }
+
+// Reads lines such as "door#locked: Push > door#locked, Kick > !". The first state is the start,
+// the part of a name before its # is the key, and ! is a crash.
+pub fn machine(lines: [Str]) -> Machine {
+  names = lines.map(line => line.cut(':').0)
+  Machine.new(lines.map(line => {
+    (name, buttons) = line.cut(':')
+    written = (buttons else "").split(',').filter(button => not button.is_blank())
+    State { key: name.cut('#').0, buttons: written.map(button => parse_button(button, names)) }
+  }))
+}
+
+fn parse_button(text: Str, names: [Str]) -> Button {
+  (label, rest) = text.cut('>')
+  target = (rest else panic("a button needs a >")).trim()
+  if target == "!" { return Button { label: label.trim(), to: none } }
+  to = names.find(target) else panic("there's no state called {target}")
+  Button { label: label.trim(), to }
+}
+
+pub fn Machine.steps(self) -> Int { @runs.sum(run => 1 + run.size) }
+
+fn Machine.state(self) -> read State {
+  @states[@at else panic("it was used before a reset, or after a crash")]
+}
+
+pub Machine is Program {
+  fn reset(edit self) {
+    @at = 0
+    @runs.push([])
+  }
+
+  fn key(self) -> Text { @state().key }
+
+  fn actions(self) -> List<Text> { @state().buttons.map(button => button.label) }
+
+  fn perform(edit self, action: Str) fails Crash {
+    from = copy @state().key
+    button = @state().buttons.first_where(each => each.label == action)
+      else panic("{from} doesn't offer {action}")
+    @at = button.to
+    to = @at.map(state => copy @states[state].key)
+    @runs[@runs.size - 1].push(Press { from, action, to })
+    if to is none { fail Crash { message: "{action} broke" } }
+  }
+}
