@@ -1,0 +1,72 @@
+// Finds shortest routes over the links in an atlas.
+
+import ./atlas { Atlas, ScreenId, Step }
+
+pub data Route { steps: List<Step>, end: ScreenId }
+
+// Whether a step's move has always been on offer, and has always had the same result.
+pub fn is_steady(atlas: Atlas, step: Step) -> Bool {
+  match step.move {
+    :reset => atlas.starts.size == 1
+    :press(id) =>
+      atlas.controls[id].outcomes.size == 1 and atlas.controls[id].first_missing_at is none
+  }
+}
+
+// A screen that the search has come to, with the step that led there from an earlier visit.
+data Visit { screen: ScreenId?, came_by: (Size, Step)? }
+
+// Returns a shortest route to a goal, made of steps that `can_take` accepts. A reset counts as one
+// step, and it's the only way on if `from` is none.
+pub fn nearest(
+  atlas: Atlas,
+  from: ScreenId?,
+  can_take: fn(Step) -> Bool,
+  is_goal: fn(ScreenId) -> Bool,
+) -> Route? {
+  var visits: List<Visit> = [Visit { screen: from, came_by: none }]
+  var seen = Set<ScreenId>(), steps = List<Step>(), next = 0
+  if from is some(screen) {
+    if is_goal(screen) { return Route { steps: [], end: screen } }
+    seen.add(screen)
+  }
+
+  while next < visits.size {
+    steps.clear()
+    if visits[next].screen is some(screen) { add_presses(edit steps, atlas, screen) }
+
+    // A reset is no use later in a route. It comes last, so that it loses a tie.
+    if next == 0 {
+      steps.append(atlas.starts.map(to => Step { move: :reset, to }))
+    }
+
+    for step in steps {
+      to = step.to else continue
+      if seen.has(to) or not can_take(step) { continue }
+      seen.add(to)
+      visits.push(Visit { screen: to, came_by: (next, step) })
+      if is_goal(to) { return Route { steps: steps_to_last(visits), end: to } }
+    }
+
+    next += 1
+  }
+
+  none
+}
+
+fn add_presses(edit steps: List<Step>, atlas: Atlas, screen: ScreenId) {
+  for _, id in atlas.screens[screen].controls {
+    for to in atlas.controls[id].outcomes { steps.push(Step { move: :press(id), to }) }
+  }
+}
+
+fn steps_to_last(visits: [Visit]) -> List<Step> {
+  var steps = List<Step>(), at = visits.size - 1
+  while visits[at].came_by is some((earlier, step)) {
+    steps.push(step)
+    at = earlier
+  }
+
+  steps.reverse()
+  steps
+}
