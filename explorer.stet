@@ -2,6 +2,12 @@
 
 pub module
 
+part report
+
+import ./inner/atlas { Atlas, ControlId, ScreenId }
+import ./inner/search
+import ./inner/walker { Walker }
+
 // The program that's explored. Its members may use ports and wait, so it can stand for another
 // process or a server as well as for a value in memory.
 pub trait Program {
@@ -31,3 +37,29 @@ pub data Options {
 }
 
 fn forbids_nothing(_screen: Str, _action: Str) -> Bool { false }
+
+internal fn Options.forbids(self, atlas: Atlas, id: ControlId) -> Bool {
+  control = atlas.controls[id]
+  @is_forbidden(atlas.screens[control.screen].key, control.action)
+}
+
+// A reset crashed, or the screen after it couldn't be read, so the exploration couldn't go on.
+pub data ResetFailed { message: Text, so_far: Report }
+
+ResetFailed is Shown {
+  fn text(self) -> Text { "the program couldn't be reset: {@message}" }
+}
+
+// Resets the program and explores it, until there's nothing left to try or the steps run out.
+pub fn explore<P: Program>(edit program: P, options: Options) -> Report fails ResetFailed {
+  var walker = Walker.new(options)
+  search.run(edit walker, edit program) catch halt {
+    so_far = Report.new(walker, is_finished: false)
+    match halt {
+      :out_of_steps => return so_far
+      :reset_failed(message) => fail ResetFailed { message, so_far }
+    }
+  }
+
+  Report.new(walker, is_finished: true)
+}

@@ -1,0 +1,74 @@
+// Keeps track of what's left to try, and where.
+
+import ../explorer { Options }
+import ./atlas { Atlas, ControlId, ScreenId }
+
+pub type Errand = first_press(ControlId)
+
+// The control that an errand is there to press.
+pub fn Errand.control(self) -> ControlId {
+  match self {
+    :first_press(control) => control
+  }
+}
+
+// The screen that an errand starts from.
+pub fn Errand.screen(self, atlas: Atlas) -> ScreenId { atlas.controls[@control()].screen }
+
+pub type Agenda {
+  pending: Set<Errand> = Set(),
+  // The errands that are worth a trip to each screen. The first in a queue is always pending, and
+  // no queue is empty.
+  queues: Map<ScreenId, Deque<Errand>> = Map(),
+  known_controls: Size = 0,
+}
+
+pub fn Agenda.new() -> Agenda { Agenda {} }
+
+// Takes in the latest step, which may have finished an errand and brought up others.
+pub fn Agenda.update(edit self, atlas: Atlas, options: Options) {
+  if atlas.journal[atlas.now()].move is :press(control) { @finish(atlas, :first_press(control)) }
+
+  for index in @known_controls..atlas.controls.size {
+    id = ControlId(index)
+    if not options.forbids(atlas, id) { @add(atlas, :first_press(id)) }
+  }
+
+  @known_controls = atlas.controls.size
+}
+
+// Returns a control that's worth pressing on the spot.
+pub fn Agenda.at_hand(self, atlas: Atlas) -> ControlId? {
+  for _, id in atlas.screens[try atlas.here()].controls {
+    if atlas.controls[id].presses == 0 and atlas.is_offered(id) and @is_pending(:first_press(id)) {
+      return id
+    }
+  }
+
+  none
+}
+
+pub fn Agenda.is_pending(self, errand: Errand) -> Bool { @pending.has(errand) }
+
+pub fn Agenda.first_at(self, screen: ScreenId) -> Errand? { (try @queues.get(screen))[0] }
+
+// Stops making trips for the first errand at a screen. It stays pending.
+pub fn Agenda.put_off_first(edit self, screen: ScreenId) {
+  _ = @queues[screen].pop_front()
+  @tidy(screen)
+}
+
+fn Agenda.add(edit self, atlas: Atlas, errand: Errand) {
+  @pending.add(errand)
+  @queues.get_or_insert(errand.screen(atlas), Deque()).push_back(errand)
+}
+
+fn Agenda.finish(edit self, atlas: Atlas, errand: Errand) {
+  if @pending.swap_remove(errand) { @tidy(errand.screen(atlas)) }
+}
+
+fn Agenda.tidy(edit self, screen: ScreenId) {
+  edit queue = @queues.get(screen) else return
+  while queue.first() is some(errand) and not @pending.has(errand) { _ = queue.pop_front() }
+  if queue.is_empty() { _ = @queues.swap_remove(screen) }
+}

@@ -1,0 +1,32 @@
+// Moves through the program, and takes note of every step, whatever it was taken for.
+
+import ../explorer { Options, Program }
+import ./agenda { Agenda }
+import ./atlas { Move, Step }
+import ./driver { Driver, Halt }
+
+pub data Walker { driver: Driver, agenda: Agenda }
+
+pub fn Walker.new(take options: Options) -> Walker {
+  Walker { driver: Driver.new(options), agenda: Agenda.new() }
+}
+
+// Returns false if the driver refused the move.
+pub fn Walker.make<P: Program>(edit self, edit program: P, move: Move) -> Bool fails Halt {
+  match move {
+    :reset => @driver.reset(edit program)
+    :press(control) => if not @driver.press(edit program, control) { return false }
+  }
+
+  @agenda.update(@driver.atlas, @driver.options)
+  true
+}
+
+// Takes the steps for as long as they go as expected, and returns the first one that didn't.
+pub fn Walker.follow<P: Program>(edit self, edit program: P, steps: [Step]) -> Step? fails Halt {
+  for step in steps {
+    if not @make(edit program, step.move) or @driver.atlas.here() != step.to { return step }
+  }
+
+  none
+}

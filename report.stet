@@ -1,0 +1,70 @@
+// What an exploration found. Screens are named by their keys, and actions by their labels.
+
+part of explorer
+
+// One action on one screen.
+pub data Control { screen: Text, action: Text }
+
+// An action that was seen to lead from one screen to another, or to the same one.
+pub data Link { from: Text, action: Text, to: Text }
+
+pub type Report {
+  // False if the exploration was cut short, by `max_steps` or by a reset that failed.
+  pub readonly is_finished: Bool,
+  // How many resets and actions were performed.
+  pub readonly steps: Size,
+  // Every screen, in the order that they were found.
+  pub readonly screens: List<Text>,
+  // The screens that a reset led to. There's usually one.
+  pub readonly starts: List<Text>,
+  pub readonly links: List<Link>,
+  // Controls that were allowed but never tried, because the steps ran out or they couldn't be
+  // reached again.
+  pub readonly untried: List<Control>,
+  // Controls that were left alone because of `is_forbidden`.
+  pub readonly forbidden: List<Control>,
+}
+
+fn Report.new(take walker: Walker, is_finished: Bool) -> Report {
+  atlas = walker.driver.atlas
+  options = walker.driver.options
+  Report {
+    is_finished,
+    steps: atlas.journal.size,
+    screens: atlas.screens.map(screen => copy screen.key),
+    starts: atlas.starts.map(id => key_of(atlas, id)),
+    links: links_of(atlas),
+    untried: controls_where(atlas, id => {
+      atlas.controls[id].presses == 0 and not options.forbids(atlas, id)
+    }),
+    forbidden: controls_where(atlas, id => options.forbids(atlas, id)),
+  }
+}
+
+fn key_of(atlas: Atlas, screen: ScreenId) -> Text { atlas.screens[screen].key }
+
+fn control_of(atlas: Atlas, id: ControlId) -> Control {
+  control = atlas.controls[id]
+  Control { screen: key_of(atlas, control.screen), action: control.action }
+}
+
+fn controls_where(atlas: Atlas, matches: fn(ControlId) -> Bool) -> List<Control> {
+  var found = List<Control>()
+  for id: ControlId, _ in atlas.controls {
+    if matches(id) { found.push(control_of(atlas, id)) }
+  }
+
+  found
+}
+
+fn links_of(atlas: Atlas) -> List<Link> {
+  var links = List<Link>()
+  for step, _ in atlas.links {
+    if step.move is :press(id) and step.to is some(to) {
+      Control { screen, action } = control_of(atlas, id)
+      links.push(Link { from: screen, action, to: key_of(atlas, to) })
+    }
+  }
+
+  links
+}
