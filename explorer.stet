@@ -34,6 +34,9 @@ pub data Options {
   max_steps: Size,
   // Picks out the actions that must never be performed.
   is_forbidden: fn(Str, Str) -> Bool = forbids_nothing,
+  // How many more times to head for an untried action, after its route and the run that first found
+  // it have both led elsewhere. This only matters if the program behaves at random.
+  max_retries: Size = 10,
 }
 
 fn forbids_nothing(_screen: Str, _action: Str) -> Bool { false }

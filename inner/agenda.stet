@@ -1,7 +1,7 @@
 // Keeps track of what's left to try, and where.
 
 import ../explorer { Options }
-import ./atlas { Atlas, ControlId, ScreenId }
+import ./atlas { At, Atlas, ControlId, ScreenId }
 
 pub type Errand = first_press(ControlId)
 
@@ -20,6 +20,8 @@ pub type Agenda {
   // The errands that are worth a trip to each screen. The first in a queue is always pending, and
   // no queue is empty.
   queues: Map<ScreenId, Deque<Errand>> = Map(),
+  // Every errand in the order that it came up, with a time when its control was there to press.
+  unchased: Deque<(Errand, At)> = Deque(),
   known_controls: Size = 0,
 }
 
@@ -58,8 +60,19 @@ pub fn Agenda.put_off_first(edit self, screen: ScreenId) {
   @tidy(screen)
 }
 
+// Returns the oldest pending errand that this hasn't returned before, and when it could have been
+// done.
+pub fn Agenda.next_to_chase(edit self) -> (Errand, At)? {
+  while @unchased.pop_front() is some((errand, at)) {
+    if @pending.has(errand) { return (errand, at) }
+  }
+
+  none
+}
+
 fn Agenda.add(edit self, atlas: Atlas, errand: Errand) {
   @pending.add(errand)
+  @unchased.push_back((errand, atlas.now()))
   @queues.get_or_insert(errand.screen(atlas), Deque()).push_back(errand)
 }
 

@@ -1,13 +1,14 @@
 // Decides what to do next, until there's nothing left to do.
 
 import ../explorer { Program }
+import ./agenda { Errand }
 import ./driver { Halt }
 import ./routes
 import ./walker { Walker }
 
 pub fn run<P: Program>(edit walker: Walker, edit program: P) fails Halt {
   _ = walker.make(edit program, :reset)
-  while run_nearest_errand(edit walker, edit program) {}
+  while run_nearest_errand(edit walker, edit program) or chase_errand(edit walker, edit program) {}
 }
 
 // Heads for the nearest errand by steady links, and returns false if there's none. A trip that goes
@@ -30,7 +31,53 @@ fn run_nearest_errand<P: Program>(edit walker: Walker, edit program: P) -> Bool 
     return true
   }
 
-  // The screen is here, but its untried action isn't on offer now.
-  walker.agenda.put_off_first(route.end)
+  errand = walker.agenda.first_at(route.end) else panic("the route ends at an errand")
+  if not run_errand(edit walker, edit program, errand) { walker.agenda.put_off_first(route.end) }
   true
+}
+
+// Goes after one of the errands that steady links couldn't get done, and returns false if there's
+// none. Each errand is chased only once, so that the search ends.
+fn chase_errand<P: Program>(edit walker: Walker, edit program: P) -> Bool fails Halt {
+  (errand, possible_at) = walker.agenda.next_to_chase() else return false
+  head_for(edit walker, edit program, errand)
+
+  // A program that hides some state from its keys, but isn't random, has to repeat a whole run.
+  if walker.agenda.is_pending(errand) {
+    trail = copy walker.driver.atlas.trail(possible_at)
+    if walker.follow(edit program, trail) is none {
+      _ = walker.make(edit program, :press(errand.control()))
+    }
+  }
+
+  for _ in 0..walker.driver.options.max_retries {
+    if not walker.agenda.is_pending(errand) { break }
+    head_for(edit walker, edit program, errand)
+  }
+
+  true
+}
+
+// Tries the shortest route to an errand, over any links that have ever been seen.
+fn head_for<P: Program>(edit walker: Walker, edit program: P, errand: Errand) fails Halt {
+  goal = errand.screen(walker.driver.atlas)
+
+  // An action that isn't on offer now may be there on the next visit.
+  if walker.driver.atlas.here() == goal {
+    if run_errand(edit walker, edit program, errand) { return }
+    _ = walker.make(edit program, :reset)
+  }
+
+  atlas = walker.driver.atlas
+  route = routes.nearest(atlas, atlas.here(), _ => true, screen => screen == goal)
+    else panic("every screen was reached from a reset")
+  if walker.follow(edit program, route.steps) is none {
+    _ = run_errand(edit walker, edit program, errand)
+  }
+}
+
+// Does an errand that starts from the current screen, and returns whether it's done.
+fn run_errand<P: Program>(edit walker: Walker, edit program: P, errand: Errand) -> Bool fails Halt {
+  if walker.agenda.is_pending(errand) { _ = walker.make(edit program, :press(errand.control())) }
+  not walker.agenda.is_pending(errand)
 }

@@ -1,0 +1,93 @@
+// Explores generated programs, and compares each report with the program's own record of what was
+// done to it. A Machine panics if it's given an action that it isn't offering.
+
+import random
+import ../explorer { Control, Link, Options, Report, explore }
+import ./machines { Button, Machine, State }
+
+const labels: List<Text> = ["Back", "Next", "Open", "Save", "Erase"]
+const plenty = 1_000_000
+
+// With fewer keys than states, some keys stand for several states.
+fn generate(seed: u32, has_hidden_state: Bool) -> Machine {
+  var dice = random.new(seed)
+  count = 1 + dice.below(14)
+  Machine.new(List.filled_by(count, state => {
+    var buttons = List<Button>()
+    for label in labels {
+      if dice.below(2) == 0 { continue }
+      to: Size? = if dice.below(12) == 0 { none } else { dice.below(count) }
+      buttons.push(Button { label, to })
+    }
+
+    State { key: "{if has_hidden_state { dice.below(count) } else { state }}", buttons }
+  }))
+}
+
+fn is_forbidden(screen: Str, action: Str) -> Bool { action == "Erase" and screen != "1" }
+
+fn run(edit machine: Machine, max_steps: Size) -> Report {
+  explore(edit machine, Options { max_steps, is_forbidden, max_retries: 0 })
+}
+
+test "nothing forbidden is pressed, and the steps are counted and kept to" (seed: u32, limit: u8) {
+  var machine = generate(seed, each(false, true))
+  report = run(edit machine, limit)
+  expect machine.runs.all(run => run.all(press => not is_forbidden(press.from, press.action)))
+  expect report.steps == machine.steps() and report.steps <= limit
+  expect report.is_finished or report.steps == limit
+}
+
+test "the links on the map are just those that happened" (seed: u32, limit: u8) {
+  var machine = generate(seed, each(false, true))
+  report = run(edit machine, limit)
+  var happened = Set<Link>()
+  for press in machine.runs.flat_map(run => copy run) {
+    if press.to is some(to) {
+      happened.add(Link { from: press.from, action: press.action, to })
+    }
+  }
+
+  expect report.links == happened.keys()
+}
+
+test "unless a program is random, every allowed action that's seen gets tried" (seed: u32) {
+  var machine = generate(seed, each(false, true))
+  report = run(edit machine, plenty)
+  expect report.is_finished and report.untried == []
+}
+
+// The states that the allowed buttons can lead to from this one, including itself.
+fn reachable(machine: Machine, from: Size) -> List<Size> {
+  var found: List<Size> = [from], next = 0
+  while next < found.size {
+    state = machine.states[found[next]]
+    for button in state.buttons {
+      if button.to is some(to) and not is_forbidden(state.key, button.label) {
+        found.push_unique(to)
+      }
+    }
+
+    next += 1
+  }
+
+  found
+}
+
+test "if keys hide nothing, the map is the whole program" (seed: u32) {
+  var machine = generate(seed, false)
+  report = run(edit machine, plenty)
+  var links = Set<Link>(), forbidden = Set<Control>()
+  for id in reachable(machine, 0) {
+    State { key, buttons } = machine.states[id]
+    for button in buttons {
+      if is_forbidden(key, button.label) {
+        forbidden.add(Control { screen: key, action: button.label })
+      } else if button.to is some(to) {
+        links.add(Link { from: key, action: button.label, to: "{to}" })
+      }
+    }
+  }
+
+  expect Set.of(report.links) == links and Set.of(report.forbidden) == forbidden
+}

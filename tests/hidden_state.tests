@@ -1,0 +1,86 @@
+// Programs whose keys don't say all that there is to know about them.
+
+import random
+import ../explorer { Control, Crash, Link, Options, Program, explore }
+import ./machines { machine }
+
+const plenty = 100_000
+
+test "a screen that a shortest route misses is reached by repeating the run that found it" {
+  var door = machine([
+    "hall: Key > drawer, Door > locked",
+    "drawer: Take > hall#key",
+    "hall#key: Key > drawer, Door > vault",
+    "vault: Gold > end, Silver > end, Copper > end",
+    "locked:",
+    "end:",
+  ])
+  report = explore(edit door, Options { max_steps: plenty, max_retries: 0 })
+  expect report.is_finished and report.untried == []
+  expect report.links.has(Link { from: "vault", action: "Copper", to: "end" })
+}
+
+test "actions that are only sometimes on offer are all tried" {
+  var editor = machine([
+    "page: Type > page#typed",
+    "page#typed: Type > page#typed, Save > saved, Discard > discarded",
+    "saved:",
+    "discarded:",
+  ])
+  report = explore(edit editor, Options { max_steps: plenty, max_retries: 0 })
+  expect report.screens == ["page", "saved", "discarded"] and report.untried == []
+}
+
+// Its welcome screen is only shown after the first reset.
+type FirstRun { resets: Int = 0, is_welcoming: Bool = false }
+
+FirstRun is Program {
+  fn reset(edit self) {
+    @resets += 1
+    @is_welcoming = @resets == 1
+  }
+
+  fn key(self) -> Text {
+    if @is_welcoming { "welcome" } else { "home" }
+  }
+
+  fn actions(self) -> List<Text> {
+    if @is_welcoming { ["Skip", "Tour"] } else { [] }
+  }
+
+  fn perform(edit self, _action: Str) { @is_welcoming = false }
+}
+
+test "an action that can't be reached again is given up, and reported as untried" {
+  var program = FirstRun {}
+  report = explore(edit program, Options { max_steps: plenty })
+  expect report.is_finished and report.starts == ["welcome", "home"]
+  expect report.untried == [Control { screen: "welcome", action: "Tour" }]
+}
+
+// Its one button opens the prize screen half of the time.
+type Lottery { dice: random.Rng, screen: Text = "" }
+
+Lottery is Program {
+  fn reset(edit self) { @screen = "home" }
+  fn key(self) -> Text { @screen }
+
+  fn actions(self) -> List<Text> {
+    match @screen {
+      "home" => ["Play"]
+      "prize" => ["Cup", "Hat", "Pen"]
+      else => []
+    }
+  }
+
+  fn perform(edit self, action: Str) {
+    @screen = if action != "Play" { action } else if @dice.below(2) == 0 { "prize" } else { "lost" }
+  }
+}
+
+test "a route that works at random is retried" {
+  var lottery = Lottery { dice: random.new(each(0..20)) }
+  report = explore(edit lottery, Options { max_steps: plenty, max_retries: 40 })
+  expect report.is_finished and report.untried == []
+  expect report.screens.has("prize") == report.screens.has("Pen")
+}
