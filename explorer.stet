@@ -4,7 +4,8 @@ pub module
 
 part report
 
-import ./inner/atlas { Atlas, ControlId, ScreenId }
+import ./inner/atlas { At, Atlas, ControlId, ScreenId, Step }
+import ./inner/findings { Finding }
 import ./inner/search
 import ./inner/walker { Walker }
 

@@ -8,6 +8,17 @@ pub data Control { screen: Text, action: Text }
 // An action that was seen to lead from one screen to another, or to the same one.
 pub data Link { from: Text, action: Text, to: Text }
 
+// The actions of a real run that ended in a problem, in order, beginning straight after a reset.
+pub data Recipe {
+  actions: List<Text>,
+  // True if they were replayed twice, and showed the problem both times. Otherwise they're the run
+  // that first showed it.
+  is_reproduced: Bool,
+}
+
+// An action that crashed. It's the last in its recipe, and the message is from that run.
+pub data Error { screen: Text, action: Text, message: Text, recipe: Recipe }
+
 pub type Report {
   // False if the exploration was cut short, by `max_steps` or by a reset that failed.
   pub readonly is_finished: Bool,
@@ -23,6 +34,8 @@ pub type Report {
   pub readonly untried: List<Control>,
   // Controls that were left alone because of `is_forbidden`.
   pub readonly forbidden: List<Control>,
+  // One for each control that has crashed.
+  pub readonly errors: List<Error>,
 }
 
 fn Report.new(take walker: Walker, is_finished: Bool) -> Report {
@@ -38,6 +51,7 @@ fn Report.new(take walker: Walker, is_finished: Bool) -> Report {
       atlas.controls[id].presses == 0 and not options.forbids(atlas, id)
     }),
     forbidden: controls_where(atlas, id => options.forbids(atlas, id)),
+    errors: walker.findings.all.filter_map(finding => error_of(walker, finding)),
   }
 }
 
@@ -67,4 +81,23 @@ fn links_of(atlas: Atlas) -> List<Link> {
   }
 
   links
+}
+
+fn actions_up_to(atlas: Atlas, at: At) -> List<Text> {
+  atlas.trail(at).filter_map(step => {
+    :press(id) = step.move else return none
+    copy atlas.controls[id].action
+  })
+}
+
+fn recipe_of(atlas: Atlas, finding: Finding) -> Recipe {
+  Recipe { actions: actions_up_to(atlas, finding.seen_at), is_reproduced: finding.is_reproduced }
+}
+
+fn error_of(walker: Walker, finding: Finding) -> Error? {
+  :outcome(Step { move: :press(id), to: none }) = finding.symptom else return none
+  atlas = walker.driver.atlas
+  Control { screen, action } = control_of(atlas, id)
+  message = walker.driver.crashes[finding.seen_at]
+  Error { screen, action, message, recipe: recipe_of(atlas, finding) }
 }

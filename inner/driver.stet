@@ -2,7 +2,7 @@
 // makes those that are allowed, and records what happened.
 
 import ../explorer { Crash, Options, Program }
-import ./atlas { Atlas, ControlId, View }
+import ./atlas { At, Atlas, ControlId, View }
 
 // Why no more moves can be made.
 pub type Halt = out_of_steps | reset_failed(Text)
@@ -10,12 +10,14 @@ pub type Halt = out_of_steps | reset_failed(Text)
 pub type Driver {
   pub readonly options: Options,
   pub readonly atlas: Atlas,
+  // The message of each crash in the journal.
+  pub readonly crashes: Map<At, Text>,
   // What the program showed after the latest move, unless it crashed.
   view: View?,
 }
 
 pub fn Driver.new(take options: Options) -> Driver {
-  Driver { options, atlas: Atlas.new(), view: none }
+  Driver { options, atlas: Atlas.new(), crashes: Map(), view: none }
 }
 
 pub fn Driver.reset<P: Program>(edit self, edit program: P) fails Halt {
@@ -35,7 +37,11 @@ pub fn Driver.press<P: Program>(edit self, edit program: P, id: ControlId) -> Bo
   if not view.actions.has(control.action) { return false }
   if @options.is_forbidden(view.key, control.action) { return false }
 
-  @view = some(act(edit program, control.action)) catch _ { none }
+  @view = some(act(edit program, control.action)) catch crash {
+    @crashes[@atlas.journal.size] = crash.message
+    none
+  }
+
   @atlas.record(:press(id), @view)
   true
 }

@@ -3,12 +3,25 @@
 import ../explorer { Program }
 import ./agenda { Errand }
 import ./driver { Halt }
+import ./replays
 import ./routes
 import ./walker { Walker }
 
 pub fn run<P: Program>(edit walker: Walker, edit program: P) fails Halt {
   _ = walker.make(edit program, :reset)
-  while run_nearest_errand(edit walker, edit program) or chase_errand(edit walker, edit program) {}
+  var replayed = 0
+  loop {
+    // Problems come first, so that they have been replayed even if the steps run out.
+    if replayed < walker.findings.all.size {
+      replays.reproduce(edit walker, edit program, walker.findings.all[replayed])
+      replayed += 1
+      continue
+    }
+
+    if run_nearest_errand(edit walker, edit program) { continue }
+    if chase_errand(edit walker, edit program) { continue }
+    return
+  }
 }
 
 // Heads for the nearest errand by steady links, and returns false if there's none. A trip that goes

@@ -4,11 +4,12 @@ import ../explorer { Options, Program }
 import ./agenda { Agenda }
 import ./atlas { Move, Step }
 import ./driver { Driver, Halt }
+import ./findings { Findings }
 
-pub data Walker { driver: Driver, agenda: Agenda }
+pub data Walker { driver: Driver, agenda: Agenda, findings: Findings }
 
 pub fn Walker.new(take options: Options) -> Walker {
-  Walker { driver: Driver.new(options), agenda: Agenda.new() }
+  Walker { driver: Driver.new(options), agenda: Agenda.new(), findings: Findings.new() }
 }
 
 // Returns false if the driver refused the move.
@@ -19,6 +20,7 @@ pub fn Walker.make<P: Program>(edit self, edit program: P, move: Move) -> Bool f
   }
 
   @agenda.update(@driver.atlas, @driver.options)
+  @findings.update(@driver.atlas)
   true
 }
 

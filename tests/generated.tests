@@ -3,7 +3,7 @@
 
 import random
 import ../explorer { Control, Link, Options, Report, explore }
-import ./machines { Button, Machine, State }
+import ./machines { Button, Machine, Press, State }
 
 const labels: List<Text> = ["Back", "Next", "Open", "Save", "Erase"]
 const plenty = 1_000_000
@@ -90,4 +90,34 @@ test "if keys hide nothing, the map is the whole program" (seed: u32) {
   }
 
   expect Set.of(report.links) == links and Set.of(report.forbidden) == forbidden
+}
+
+// Whether some run of the machine began with just these actions.
+fn was_run(machine: Machine, actions: [Text]) -> Bool {
+  machine.runs.any(run => run.first_items(actions.size).map(press => copy press.action) == actions)
+}
+
+// Performs the actions on a fresh copy of the machine, and returns the presses that it recorded.
+fn replay(machine: Machine, actions: [Text]) -> List<Press> {
+  var fresh = Machine.new(machine.states)
+  fresh.reset()
+  for action in actions {
+    fresh.perform(action) catch _ {}
+  }
+
+  fresh.runs[0]
+}
+
+test "every control that crashed is reported once, with a real run" (seed: u32, limit: u8) {
+  var machine = generate(seed, each(false, true))
+  report = run(edit machine, each(Int(limit), plenty))
+  crashes = Set.of(machine.runs.flat_map(run => run.filter(press => press.to is none)))
+  expect report.errors.map(error => Press { from: error.screen, action: error.action, to: none })
+    == crashes.keys()
+  for error in report.errors {
+    expect was_run(machine, error.recipe.actions)
+    expect replay(machine, error.recipe.actions).last()
+      == Press { from: error.screen, action: error.action, to: none }
+    expect error.recipe.is_reproduced or not report.is_finished
+  }
 }

@@ -1,0 +1,54 @@
+// Replays the runs that showed problems, to find steps that a person can repeat.
+
+import ../explorer { Program }
+import ./atlas { Atlas, Step }
+import ./driver { Halt }
+import ./findings { Finding, Symptom }
+import ./routes
+import ./walker { Walker }
+
+// Most problems depend only on the last few steps. So this goes the shortest way to the last step,
+// then to the last two, the last four and so on, and only then repeats the whole run.
+pub fn reproduce<P: Program>(edit walker: Walker, edit program: P, finding: Finding) fails Halt {
+  trail = copy walker.driver.atlas.trail(finding.seen_at)
+  var kept = 1
+  while kept < trail.size {
+    if with_shortcut(walker.driver.atlas, trail, 0, trail.size - 1 - kept) is some(steps)
+        and reproduces(edit walker, edit program, steps, finding.symptom) {
+      return
+    }
+
+    kept *= 2
+  }
+
+  _ = reproduces(edit walker, edit program, trail, finding.symptom)
+}
+
+// Replaces the steps between two positions of a trail with a shorter route, if there is one.
+fn with_shortcut(atlas: Atlas, trail: [Step], from: Size, to: Size) -> List<Step>? {
+  route = try routes.nearest(
+    atlas,
+    trail[from].to,
+    step => step.move is not :reset and routes.is_steady(atlas, step),
+    screen => screen == trail[to].to,
+  )
+  if route.steps.size >= to - from { return none }
+  trail[..from + 1] + route.steps + trail[to + 1..]
+}
+
+// Runs the steps twice, since once could be luck. If both runs show the symptom, they become its
+// evidence.
+fn reproduces<P: Program>(
+  edit walker: Walker,
+  edit program: P,
+  steps: [Step],
+  symptom: Symptom,
+) -> Bool fails Halt {
+  for _ in 0..2 {
+    if walker.follow(edit program, steps) is not none { return false }
+    if not walker.findings.is_showing(walker.driver.atlas, symptom) { return false }
+  }
+
+  walker.findings.mark_reproduced(symptom, walker.driver.atlas.now())
+  true
+}

@@ -1,0 +1,84 @@
+import sim
+import tasks
+import ../explorer { Crash, Error, Options, Program, Recipe, explore }
+import ./machines { machine }
+
+const plenty = 100_000
+
+test "an error comes with the shortest known way to it, and not the way that it was found" {
+  var menu = machine(["home: Files > files, Help > help", "files: Close > home", "help: Print > !"])
+  expect explore(edit menu, Options { max_steps: plenty }).errors == [
+    Error {
+      screen: "help",
+      action: "Print",
+      message: "Print broke",
+      recipe: Recipe { actions: ["Help", "Print"], is_reproduced: true },
+    },
+  ]
+}
+
+test "an error that depends on an earlier action keeps that action" {
+  var printer = machine([
+    "home: Paper > paper, Print > home",
+    "paper: A3 > home#a3",
+    "home#a3: Paper > paper, Print > !",
+  ])
+  report = explore(edit printer, Options { max_steps: plenty })
+  expect report.errors.map(error => copy error.recipe)
+    == [Recipe { actions: ["Paper", "A3", "Print"], is_reproduced: true }]
+}
+
+test "an error is reported even if there are no steps left to replay it" {
+  var menu = machine(["home: Print > !"])
+  report = explore(edit menu, Options { max_steps: 2 })
+  expect report.errors[0].recipe == Recipe { actions: ["Print"], is_reproduced: false }
+}
+
+// Its one action crashes on the calls that are listed, with a new message each time.
+type Flaky { bad_calls: List<Int>, calls: Int = 0 }
+
+Flaky is Program {
+  fn reset(edit self) {}
+  fn key(self) -> Text { "home" }
+  fn actions(self) -> List<Text> { ["Sync"] }
+
+  fn perform(edit self, _action: Str) fails Crash {
+    @calls += 1
+    if @bad_calls.has(@calls) { fail Crash { message: "request {@calls} was lost" } }
+  }
+}
+
+test "an error that doesn't come back twice in a row isn't called reproduced" {
+  var program = Flaky { bad_calls: each([1].list(), [1, 2].list(), [1, 3].list()) }
+  [error] = explore(edit program, Options { max_steps: plenty }).errors else panic("one error")
+  expect error.message == "request 1 was lost" and not error.recipe.is_reproduced
+}
+
+test "an error whose message changes is still one error" {
+  var program = Flaky { bad_calls: [1, 2, 3] }
+  [error] = explore(edit program, Options { max_steps: plenty }).errors else panic("one error")
+  expect error.message == "request 3 was lost" and error.recipe.is_reproduced
+}
+
+type Pager { page: Int = 0 }
+
+fn title(page: Int) -> Text { ["first", "second"][page] }
+
+Pager is Program {
+  fn reset(edit self) { @page = 0 }
+  fn actions(self) -> List<Text> { ["Next"] }
+  fn perform(edit self, _action: Str) { @page += 1 }
+
+  fn key(self) -> Text fails Crash {
+    page = @page
+    tasks.isolated(() => title(page)) catch stop { fail Crash { message: "{stop}" } }
+  }
+}
+
+test "a screen that panics as it's read counts against the action that led to it" {
+  sim.allow_panics(3)
+  var pager = Pager {}
+  [error] = explore(edit pager, Options { max_steps: plenty }).errors else panic("one error")
+  expect error.screen == "second"
+  expect error.recipe == Recipe { actions: ["Next", "Next"], is_reproduced: true }
+}
