@@ -24,6 +24,31 @@ pub fn reproduce<P: Program>(edit walker: Walker, edit program: P, finding: Find
   _ = reproduces(edit walker, edit program, trail, finding.symptom)
 }
 
+// Cuts the detours out of a finding's run, long ones first, as far as it still shows the problem.
+pub fn shorten<P: Program>(edit walker: Walker, edit program: P, finding: Finding) fails Halt {
+  var trail = copy walker.driver.atlas.trail(finding.seen_at)
+  var tried = Set<List<Step>>()
+
+  // The reset and the last step always stay.
+  var span = trail.size - 2
+  while span >= 1 {
+    var from = 0
+    while from < trail.size - 2 {
+      to = min(from + span, trail.size - 2)
+      if with_shortcut(walker.driver.atlas, trail, from, to) is some(steps)
+          and tried.add(copy steps)
+          and reproduces(edit walker, edit program, steps, finding.symptom) {
+        trail = steps
+      } else {
+        // The stretches overlap, since a detour may begin anywhere.
+        from += max(1, span / 4)
+      }
+    }
+
+    span = if span > 8 { span / 2 } else { span - 1 }
+  }
+}
+
 // Replaces the steps between two positions of a trail with a shorter route, if there is one.
 fn with_shortcut(atlas: Atlas, trail: [Step], from: Size, to: Size) -> List<Step>? {
   route = try routes.nearest(

@@ -9,7 +9,7 @@ import ./walker { Walker }
 
 pub fn run<P: Program>(edit walker: Walker, edit program: P) fails Halt {
   _ = walker.make(edit program, :reset)
-  var replayed = 0
+  var replayed = 0, shortened = 0
   loop {
     // Problems come first, so that they have been replayed even if the steps run out.
     if replayed < walker.findings.all.size {
@@ -20,7 +20,15 @@ pub fn run<P: Program>(edit walker: Walker, edit program: P) fails Halt {
 
     if run_nearest_errand(edit walker, edit program) { continue }
     if chase_errand(edit walker, edit program) { continue }
-    return
+    if shortened == walker.findings.all.size { return }
+
+    // Shortening gets only the steps that are left over, so running out here leaves nothing
+    // unexplored. Its replays may come across something new, which the next pass picks up.
+    finding = walker.findings.all[shortened]
+    shortened += 1
+    if finding.is_reproduced {
+      replays.shorten(edit walker, edit program, finding) catch :out_of_steps {}
+    }
   }
 }
 

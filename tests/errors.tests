@@ -82,3 +82,46 @@ test "a screen that panics as it's read counts against the action that led to it
   expect error.screen == "second"
   expect error.recipe == Recipe { actions: ["Next", "Next"], is_reproduced: true }
 }
+
+// A row of rooms. The last one's Exit crashes if the alarm was set in the second, which no key
+// shows.
+type Museum { rooms: Int, room: Int = 0, is_alarmed: Bool = false }
+
+Museum is Program {
+  fn reset(edit self) {
+    @room = 0
+    @is_alarmed = false
+  }
+
+  fn key(self) -> Text { "room {@room}" }
+
+  fn actions(self) -> List<Text> {
+    if @room == 0 { return ["Next"] }
+    if @room == 1 { return ["Alarm", "Look", "Next", "Lift"] }
+    if @room == @rooms - 1 { ["Look", "Exit"] } else { ["Look", "Lift", "Next"] }
+  }
+
+  fn perform(edit self, action: Str) fails Crash {
+    match action {
+      "Alarm" => @is_alarmed = true
+      "Next" => @room += 1
+      "Lift" => @room = 1
+      "Exit" => if @is_alarmed { fail Crash { message: "locked in" } }
+      else => {}
+    }
+  }
+}
+
+test "the detours around an action that matters are cut out" {
+  var museum = Museum { rooms: each(3, 5, 12) }
+  [error] = explore(edit museum, Options { max_steps: plenty }).errors else panic("one error")
+  expect error.recipe.actions.join(" ") == "Next Alarm {"Next ".repeat(museum.rooms - 2)}Exit"
+  expect error.recipe.is_reproduced
+}
+
+test "running out of steps while a recipe is shortened doesn't make the search unfinished" {
+  var museum = Museum { rooms: 5 }
+  needed = explore(edit museum, Options { max_steps: plenty }).steps
+  report = explore(edit museum, Options { max_steps: needed - 1 })
+  expect report.is_finished and report.steps == needed - 1
+}
