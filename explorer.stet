@@ -5,7 +5,7 @@ pub module
 part report
 
 import ./inner/atlas { At, Atlas, ControlId, ScreenId, Step }
-import ./inner/findings { Finding }
+import ./inner/findings { Conflict, Finding, Symptom }
 import ./inner/search
 import ./inner/walker { Walker }
 

@@ -19,6 +19,15 @@ pub data Recipe {
 // An action that crashed. It's the last in its recipe, and the message is from that run.
 pub data Error { screen: Text, action: Text, message: Text, recipe: Recipe }
 
+pub type Behavior = leads_to(Text) | crashes(Text) | is_offered | is_missing
+
+// How a control behaved at the end of a run.
+pub data Way { behavior: Behavior, recipe: Recipe }
+
+// One screen key that behaved in two ways. Either the key leaves out some state that matters, or
+// the program is unpredictable.
+pub data Inconsistency { screen: Text, action: Text, first: Way, second: Way }
+
 pub type Report {
   // False if the exploration was cut short, by `max_steps` or by a reset that failed.
   pub readonly is_finished: Bool,
@@ -36,6 +45,7 @@ pub type Report {
   pub readonly forbidden: List<Control>,
   // One for each control that has crashed.
   pub readonly errors: List<Error>,
+  pub readonly inconsistencies: List<Inconsistency>,
 }
 
 fn Report.new(take walker: Walker, is_finished: Bool) -> Report {
@@ -52,6 +62,7 @@ fn Report.new(take walker: Walker, is_finished: Bool) -> Report {
     }),
     forbidden: controls_where(atlas, id => options.forbids(atlas, id)),
     errors: walker.findings.all.filter_map(finding => error_of(walker, finding)),
+    inconsistencies: walker.findings.conflicts.map(conflict => inconsistency_of(walker, conflict)),
   }
 }
 
@@ -100,4 +111,23 @@ fn error_of(walker: Walker, finding: Finding) -> Error? {
   Control { screen, action } = control_of(atlas, id)
   message = walker.driver.crashes[finding.seen_at]
   Error { screen, action, message, recipe: recipe_of(atlas, finding) }
+}
+
+fn inconsistency_of(walker: Walker, conflict: Conflict) -> Inconsistency {
+  Control { screen, action } = control_of(walker.driver.atlas, conflict.control)
+  first = way_of(walker, conflict.first)
+  Inconsistency { screen, action, first, second: way_of(walker, conflict.second) }
+}
+
+fn way_of(walker: Walker, symptom: Symptom) -> Way {
+  atlas = walker.driver.atlas
+  finding = walker.findings.get(symptom)
+  behavior: Behavior = match symptom {
+    :outcome(Step { to: some(to), .. }) => :leads_to(key_of(atlas, to))
+    :outcome(_) => :crashes(walker.driver.crashes[finding.seen_at])
+    :offered(_) => :is_offered
+    :missing(_) => :is_missing
+  }
+
+  Way { behavior, recipe: recipe_of(atlas, finding) }
 }

@@ -26,6 +26,7 @@ pub data Screen {
 pub data Control {
   screen: ScreenId,
   action: Text,
+  first_offered_at: At,
   last_offered_at: At,
   // The first time that its screen was seen without it.
   first_missing_at: At?,
@@ -101,7 +102,13 @@ fn Atlas.record_view(edit self, view: View, at: At) -> ScreenId {
     } else {
       first_missing_at: At? = if screen.first_seen_at < at { screen.first_seen_at } else { none }
       screen.controls[action] = ControlId(@controls.size)
-      @controls.push(Control { screen: id, action, last_offered_at: at, first_missing_at })
+      @controls.push(Control {
+        screen: id,
+        action,
+        first_offered_at: at,
+        last_offered_at: at,
+        first_missing_at,
+      })
     }
   }
 

@@ -2,7 +2,7 @@
 // done to it. A Machine panics if it's given an action that it isn't offering.
 
 import random
-import ../explorer { Control, Link, Options, Report, explore }
+import ../explorer { Control, Link, Options, Report, Way, explore }
 import ./machines { Button, Machine, Press, State }
 
 const labels: List<Text> = ["Back", "Next", "Open", "Save", "Erase"]
@@ -90,6 +90,7 @@ test "if keys hide nothing, the map is the whole program" (seed: u32) {
   }
 
   expect Set.of(report.links) == links and Set.of(report.forbidden) == forbidden
+  expect report.inconsistencies == []
 }
 
 // Whether some run of the machine began with just these actions.
@@ -97,15 +98,15 @@ fn was_run(machine: Machine, actions: [Text]) -> Bool {
   machine.runs.any(run => run.first_items(actions.size).map(press => copy press.action) == actions)
 }
 
-// Performs the actions on a fresh copy of the machine, and returns the presses that it recorded.
-fn replay(machine: Machine, actions: [Text]) -> List<Press> {
+// Returns a fresh copy of the machine, after these actions.
+fn replay(machine: Machine, actions: [Text]) -> Machine {
   var fresh = Machine.new(machine.states)
   fresh.reset()
   for action in actions {
     fresh.perform(action) catch _ {}
   }
 
-  fresh.runs[0]
+  fresh
 }
 
 test "every control that crashed is reported once, with a real run" (seed: u32, limit: u8) {
@@ -116,8 +117,45 @@ test "every control that crashed is reported once, with a real run" (seed: u32, 
     == crashes.keys()
   for error in report.errors {
     expect was_run(machine, error.recipe.actions)
-    expect replay(machine, error.recipe.actions).last()
+    expect replay(machine, error.recipe.actions).runs[0].last()
       == Press { from: error.screen, action: error.action, to: none }
     expect error.recipe.is_reproduced or not report.is_finished
+  }
+}
+
+fn shows(machine: Machine, screen: Str, action: Str, way: Way) -> Bool {
+  after = replay(machine, way.recipe.actions)
+  last = after.runs[0].last()
+  match way.behavior {
+    :leads_to(to) => last == Press { from: screen, action, to }
+    :crashes(_) => last == Press { from: screen, action, to: none }
+    :is_offered => after.key() == screen and after.actions().has(action)
+    :is_missing => after.key() == screen and not after.actions().has(action)
+  }
+}
+
+test "both ways of an inconsistency can be repeated" (seed: u32) {
+  var machine = generate(seed, true)
+  for found in run(edit machine, plenty).inconsistencies {
+    expect found.first.behavior != found.second.behavior
+    for way in [found.first, found.second] {
+      expect way.recipe.is_reproduced and was_run(machine, way.recipe.actions)
+      expect shows(machine, found.screen, found.action, way)
+    }
+  }
+}
+
+test "every action that had two results is reported as inconsistent" (seed: u32) {
+  var machine = generate(seed, true)
+  report = run(edit machine, plenty)
+  presses = Set.of(machine.runs.flat_map(run => copy run)).keys()
+  for press in presses {
+    results = presses.count(other => other.from == press.from and other.action == press.action)
+    reported = report.inconsistencies.count(
+      found => found.screen == press.from
+        and found.action == press.action
+        and found.first.behavior is not :is_offered
+    )
+    expect reported == if results > 1 { 1 } else { 0 }
   }
 }

@@ -1,7 +1,7 @@
 // Programs whose keys don't say all that there is to know about them.
 
 import random
-import ../explorer { Control, Crash, Link, Options, Program, explore }
+import ../explorer { Control, Inconsistency, Link, Options, Program, Recipe, Way, explore }
 import ./machines { machine }
 
 const plenty = 100_000
@@ -83,4 +83,37 @@ test "a route that works at random is retried" {
   report = explore(edit lottery, Options { max_steps: plenty, max_retries: 40 })
   expect report.is_finished and report.untried == []
   expect report.screens.has("prize") == report.screens.has("Pen")
+}
+
+fn reproduced(take actions: List<Text>) -> Recipe { Recipe { actions, is_reproduced: true } }
+
+test "an action that leads two ways is reported, with steps for each" {
+  var shop = machine([
+    "home: Cart > empty, Shop > shop",
+    "shop: Add > home#full",
+    "home#full: Cart > checkout, Shop > shop",
+    "empty: Close > home, Tips > tips",
+    "tips:",
+    "checkout:",
+  ])
+  expect explore(edit shop, Options { max_steps: plenty }).inconsistencies == [
+    Inconsistency {
+      screen: "home",
+      action: "Cart",
+      first: Way { behavior: :leads_to("empty"), recipe: reproduced(["Cart"]) },
+      second: Way { behavior: :leads_to("checkout"), recipe: reproduced(["Shop", "Add", "Cart"]) },
+    },
+  ]
+}
+
+test "an action that's only sometimes on offer is reported, with steps for each" {
+  var editor = machine(["page: Type > page#typed", "page#typed: Type > page#typed, Undo > page"])
+  expect explore(edit editor, Options { max_steps: plenty }).inconsistencies == [
+    Inconsistency {
+      screen: "page",
+      action: "Undo",
+      first: Way { behavior: :is_offered, recipe: reproduced(["Type"]) },
+      second: Way { behavior: :is_missing, recipe: reproduced([]) },
+    },
+  ]
 }
