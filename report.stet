@@ -45,6 +45,8 @@ pub type Report {
   pub readonly forbidden: List<Control>,
   // One for each control that has crashed.
   pub readonly errors: List<Error>,
+  // Controls that were tried, and never changed the key or the actions on offer.
+  pub readonly dead_controls: List<Control>,
   pub readonly inconsistencies: List<Inconsistency>,
 }
 
@@ -62,6 +64,9 @@ fn Report.new(take walker: Walker, is_finished: Bool) -> Report {
     }),
     forbidden: controls_where(atlas, id => options.forbids(atlas, id)),
     errors: walker.findings.all.filter_map(finding => error_of(walker, finding)),
+    dead_controls: controls_where(atlas, id => {
+      atlas.controls[id].presses > 0 and not atlas.controls[id].has_had_effect
+    }),
     inconsistencies: walker.findings.conflicts.map(conflict => inconsistency_of(walker, conflict)),
   }
 }

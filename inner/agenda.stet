@@ -3,12 +3,14 @@
 import ../explorer { Options }
 import ./atlas { At, Atlas, ControlId, ScreenId }
 
-pub type Errand = first_press(ControlId)
+// A control that seems to do nothing gets a second press, after the rest of its screen has had a
+// turn. It may have been waiting for one of them, as a wizard's Next waits for a box to be ticked.
+pub type Errand = first_press(ControlId) | second_press(ControlId)
 
 // The control that an errand is there to press.
 pub fn Errand.control(self) -> ControlId {
   match self {
-    :first_press(control) => control
+    :first_press(control) | :second_press(control) => control
   }
 }
 
@@ -29,7 +31,7 @@ pub fn Agenda.new() -> Agenda { Agenda {} }
 
 // Takes in the latest step, which may have finished an errand and brought up others.
 pub fn Agenda.update(edit self, atlas: Atlas, options: Options) {
-  if atlas.journal[atlas.now()].move is :press(control) { @finish(atlas, :first_press(control)) }
+  if atlas.journal[atlas.now()].move is :press(control) { @note_press(atlas, control) }
 
   for index in @known_controls..atlas.controls.size {
     id = ControlId(index)
@@ -39,15 +41,19 @@ pub fn Agenda.update(edit self, atlas: Atlas, options: Options) {
   @known_controls = atlas.controls.size
 }
 
+fn Agenda.note_press(edit self, atlas: Atlas, id: ControlId) {
+  control = atlas.controls[id]
+  if control.presses == 1 {
+    @finish(atlas, :first_press(id))
+    if not control.has_had_effect { @add(atlas, :second_press(id)) }
+  } else if control.presses == 2 {
+    @finish(atlas, :second_press(id))
+  }
+}
+
 // Returns a control that's worth pressing on the spot.
 pub fn Agenda.at_hand(self, atlas: Atlas) -> ControlId? {
-  for _, id in atlas.screens[try atlas.here()].controls {
-    if atlas.controls[id].presses == 0 and atlas.is_offered(id) and @is_pending(:first_press(id)) {
-      return id
-    }
-  }
-
-  none
+  atlas.offered.first_where(id => atlas.controls[id].presses == 0 and @is_pending(:first_press(id)))
 }
 
 pub fn Agenda.is_pending(self, errand: Errand) -> Bool { @pending.has(errand) }

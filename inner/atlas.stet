@@ -31,6 +31,8 @@ pub data Control {
   // The first time that its screen was seen without it.
   first_missing_at: At?,
   presses: Size = 0,
+  // Whether a press has ever crashed, or changed the key or the actions on offer.
+  has_had_effect: Bool = false,
   // Each different result that it has had, in the order that they were seen.
   outcomes: List<ScreenId?> = [],
 }
@@ -43,6 +45,8 @@ pub type Atlas {
   pub readonly journal: List<Step> = [],
   // Each different step in the journal, and where it first appears.
   pub readonly links: Map<Step, At> = Map(),
+  // The controls that are on offer right now.
+  pub readonly offered: List<ControlId> = [],
   screen_ids: Map<Text, ScreenId> = Map(),
 }
 
@@ -77,6 +81,7 @@ pub fn Atlas.trail(self, at: At) -> [Step] {
 // Notes that a move was made, and what the program showed afterward, or none if it crashed.
 pub fn Atlas.record(edit self, move: Move, view: View?) {
   at = @journal.size
+  offered_before = replace(edit @offered, [])
   to: ScreenId? = if view is some(shown) { @record_view(shown, at) } else { none }
   step = Step { move, to }
   is_new = not @links.has(step)
@@ -88,6 +93,9 @@ pub fn Atlas.record(edit self, move: Move, view: View?) {
     :press(id) => {
       edit control = @controls[id]
       control.presses += 1
+
+      // Another screen has other controls, and a crash has none.
+      if @offered != offered_before { control.has_had_effect = true }
       if is_new { control.outcomes.push(to) }
     }
   }
@@ -114,7 +122,9 @@ fn Atlas.record_view(edit self, view: View, at: At) -> ScreenId {
 
   for _, known in screen.controls {
     edit control = @controls[known]
-    if control.last_offered_at != at and control.first_missing_at is none {
+    if control.last_offered_at == at {
+      @offered.push(known)
+    } else if control.first_missing_at is none {
       control.first_missing_at = at
     }
   }

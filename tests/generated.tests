@@ -77,7 +77,7 @@ fn reachable(machine: Machine, from: Size) -> List<Size> {
 test "if keys hide nothing, the map is the whole program" (seed: u32) {
   var machine = generate(seed, false)
   report = run(edit machine, plenty)
-  var links = Set<Link>(), forbidden = Set<Control>()
+  var links = Set<Link>(), forbidden = Set<Control>(), dead = Set<Control>()
   for id in reachable(machine, 0) {
     State { key, buttons } = machine.states[id]
     for button in buttons {
@@ -85,12 +85,13 @@ test "if keys hide nothing, the map is the whole program" (seed: u32) {
         forbidden.add(Control { screen: key, action: button.label })
       } else if button.to is some(to) {
         links.add(Link { from: key, action: button.label, to: "{to}" })
+        if to == id { dead.add(Control { screen: key, action: button.label }) }
       }
     }
   }
 
   expect Set.of(report.links) == links and Set.of(report.forbidden) == forbidden
-  expect report.inconsistencies == []
+  expect Set.of(report.dead_controls) == dead and report.inconsistencies == []
 }
 
 // Whether some run of the machine began with just these actions.
