@@ -35,16 +35,29 @@ pub data Options {
   max_steps: Size,
   // Picks out the actions that must never be performed.
   is_forbidden: fn(Str, Str) -> Bool = forbids_nothing,
+  // Picks out the actions that should return to the screen before. By default, that's any whose
+  // label is "Back", in any case.
+  is_back: fn(Str, Str) -> Bool = is_labeled_back,
+  // Names the page that a screen is on. Give the same name to keys that differ only by a tab or a
+  // switch, so that Back isn't expected to undo those. By default, each key is its own page.
+  page_of: fn(Str) -> Text = own_page,
   // How many more times to head for an untried action, after its route and the run that first found
   // it have both led elsewhere. This only matters if the program behaves at random.
   max_retries: Size = 10,
 }
 
 fn forbids_nothing(_screen: Str, _action: Str) -> Bool { false }
+fn is_labeled_back(_screen: Str, action: Str) -> Bool { action.equals_no_case_ascii("back") }
+fn own_page(screen: Str) -> Text { screen }
 
 internal fn Options.forbids(self, atlas: Atlas, id: ControlId) -> Bool {
   control = atlas.controls[id]
   @is_forbidden(atlas.screens[control.screen].key, control.action)
+}
+
+internal fn Options.goes_back(self, atlas: Atlas, id: ControlId) -> Bool {
+  control = atlas.controls[id]
+  @is_back(atlas.screens[control.screen].key, control.action)
 }
 
 // A reset crashed, or the screen after it couldn't be read, so the exploration couldn't go on.

@@ -19,6 +19,9 @@ pub data Recipe {
 // An action that crashed. It's the last in its recipe, and the message is from that run.
 pub data Error { screen: Text, action: Text, message: Text, recipe: Recipe }
 
+// A Back that didn't return to the screen before. The recipe ends with it.
+pub data StrayBack { screen: Text, action: Text, expected: Text, landed_on: Text, recipe: Recipe }
+
 pub type Behavior = leads_to(Text) | crashes(Text) | is_offered | is_missing
 
 // How a control behaved at the end of a run.
@@ -47,6 +50,8 @@ pub type Report {
   pub readonly errors: List<Error>,
   // Controls that were tried, and never changed the key or the actions on offer.
   pub readonly dead_controls: List<Control>,
+  // One for each wrong place that a Back has led to.
+  pub readonly stray_backs: List<StrayBack>,
   pub readonly inconsistencies: List<Inconsistency>,
 }
 
@@ -67,6 +72,7 @@ fn Report.new(take walker: Walker, is_finished: Bool) -> Report {
     dead_controls: controls_where(atlas, id => {
       atlas.controls[id].presses > 0 and not atlas.controls[id].has_had_effect
     }),
+    stray_backs: walker.findings.all.filter_map(finding => stray_back_of(walker, finding)),
     inconsistencies: walker.findings.conflicts.map(conflict => inconsistency_of(walker, conflict)),
   }
 }
@@ -118,6 +124,20 @@ fn error_of(walker: Walker, finding: Finding) -> Error? {
   Error { screen, action, message, recipe: recipe_of(atlas, finding) }
 }
 
+fn stray_back_of(walker: Walker, finding: Finding) -> StrayBack? {
+  :stray(Step { move: :press(id), to: some(to) }) = finding.symptom else return none
+  atlas = walker.driver.atlas
+  Control { screen, action } = control_of(atlas, id)
+  expected = key_of(atlas, walker.history.strays[finding.seen_at])
+  StrayBack {
+    screen,
+    action,
+    expected,
+    landed_on: key_of(atlas, to),
+    recipe: recipe_of(atlas, finding),
+  }
+}
+
 fn inconsistency_of(walker: Walker, conflict: Conflict) -> Inconsistency {
   Control { screen, action } = control_of(walker.driver.atlas, conflict.control)
   first = way_of(walker, conflict.first)
@@ -130,6 +150,7 @@ fn way_of(walker: Walker, symptom: Symptom) -> Way {
   behavior: Behavior = match symptom {
     :outcome(Step { to: some(to), .. }) => :leads_to(key_of(atlas, to))
     :outcome(_) => :crashes(walker.driver.crashes[finding.seen_at])
+    :stray(_) => panic("a stray Back is never part of a conflict")
     :offered(_) => :is_offered
     :missing(_) => :is_missing
   }

@@ -1,9 +1,11 @@
 // Spots problems as they happen, and keeps the best run that's known to show each.
 
+import ../explorer { Options }
 import ./atlas { At, Atlas, ControlId, Step }
+import ./history { History }
 
 // Something that the last step of a run can show.
-pub type Symptom = outcome(Step) | offered(ControlId) | missing(ControlId)
+pub type Symptom = outcome(Step) | stray(Step) | offered(ControlId) | missing(ControlId)
 
 // Two ways that one control has behaved.
 pub data Conflict { control: ControlId, first: Symptom, second: Symptom }
@@ -20,28 +22,43 @@ pub type Findings {
   pub readonly all: List<Finding> = [],
   pub readonly conflicts: List<Conflict> = [],
   positions: Map<Symptom, Size> = Map(),
+  two_way_controls: Set<ControlId> = Set(),
 }
 
 pub fn Findings.new() -> Findings { Findings {} }
 
 // Takes in the latest step.
-pub fn Findings.update(edit self, atlas: Atlas) {
+pub fn Findings.update(edit self, atlas: Atlas, history: History, options: Options) {
   step = atlas.journal[atlas.now()]
   if step.to is none { @add(:outcome(step), atlas.now()) }
-  if step.move is :press(control) and atlas.links[step] == atlas.now() {
-    @compare_outcome(atlas, control, step)
-  }
-
+  if history.strays.has(atlas.now()) { @add(:stray(step), atlas.now()) }
+  if atlas.links[step] == atlas.now() { @compare_outcome(atlas, history, options, step) }
   if step.to is some(screen) {
     for _, control in atlas.screens[screen].controls { @compare_offer(atlas, control) }
   }
 }
 
-// Looks at a step that has never been seen before. A control's third outcome is only more of the
-// same problem, so it just goes on the map.
-fn Findings.compare_outcome(edit self, atlas: Atlas, control: ControlId, step: Step) {
-  [earlier, _] = atlas.controls[control].outcomes else return
-  first = Step { move: step.move, to: earlier }
+// Looks at a press whose result has never been seen before.
+fn Findings.compare_outcome(
+  edit self,
+  atlas: Atlas,
+  history: History,
+  options: Options,
+  step: Step,
+) {
+  :press(control) = step.move else return
+  first = Step { move: step.move, to: atlas.controls[control].outcomes[0] }
+  if first == step { return }
+
+  // Back is meant to lead to different pages, and the history judges those.
+  if options.goes_back(atlas, control)
+      and history.leaves_page(atlas, first)
+      and history.leaves_page(atlas, step) {
+    return
+  }
+
+  // A third result is only more of the same problem, so it just goes on the map.
+  if not @two_way_controls.add(control) { return }
   @add(:outcome(first), atlas.links[first])
   @add(:outcome(step), atlas.now())
   @conflicts.push(Conflict { control, first: :outcome(first), second: :outcome(step) })
@@ -58,9 +75,10 @@ fn Findings.compare_offer(edit self, atlas: Atlas, control: ControlId) {
 }
 
 // Whether the latest step showed this symptom.
-pub fn Findings.is_showing(self, atlas: Atlas, symptom: Symptom) -> Bool {
+pub fn is_showing(atlas: Atlas, history: History, symptom: Symptom) -> Bool {
   match symptom {
     :outcome(step) => atlas.journal[atlas.now()] == step
+    :stray(step) => atlas.journal[atlas.now()] == step and history.strays.has(atlas.now())
     :offered(control) => atlas.is_offered(control)
     :missing(control) =>
       atlas.here() == atlas.controls[control].screen and not atlas.is_offered(control)

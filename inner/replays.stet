@@ -3,7 +3,7 @@
 import ../explorer { Program }
 import ./atlas { Atlas, Step }
 import ./driver { Halt }
-import ./findings { Finding, Symptom }
+import ./findings { Finding, Symptom, is_showing }
 import ./routes
 import ./walker { Walker }
 
@@ -71,7 +71,7 @@ fn reproduces<P: Program>(
 ) -> Bool fails Halt {
   for _ in 0..2 {
     if walker.follow(edit program, steps) is not none { return false }
-    if not walker.findings.is_showing(walker.driver.atlas, symptom) { return false }
+    if not is_showing(walker.driver.atlas, walker.history, symptom) { return false }
   }
 
   walker.findings.mark_reproduced(symptom, walker.driver.atlas.now())

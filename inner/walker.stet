@@ -5,11 +5,17 @@ import ./agenda { Agenda }
 import ./atlas { Move, Step }
 import ./driver { Driver, Halt }
 import ./findings { Findings }
+import ./history { History }
 
-pub data Walker { driver: Driver, agenda: Agenda, findings: Findings }
+pub data Walker { driver: Driver, history: History, agenda: Agenda, findings: Findings }
 
 pub fn Walker.new(take options: Options) -> Walker {
-  Walker { driver: Driver.new(options), agenda: Agenda.new(), findings: Findings.new() }
+  Walker {
+    driver: Driver.new(options),
+    history: History.new(),
+    agenda: Agenda.new(),
+    findings: Findings.new(),
+  }
 }
 
 // Returns false if the driver refused the move.
@@ -19,8 +25,9 @@ pub fn Walker.make<P: Program>(edit self, edit program: P, move: Move) -> Bool f
     :press(control) => if not @driver.press(edit program, control) { return false }
   }
 
+  @history.update(@driver.atlas, @driver.options)
   @agenda.update(@driver.atlas, @driver.options)
-  @findings.update(@driver.atlas)
+  @findings.update(@driver.atlas, @history, @driver.options)
   true
 }
 

@@ -157,6 +157,15 @@ test "every action that had two results is reported as inconsistent" (seed: u32)
         and found.action == press.action
         and found.first.behavior is not :is_offered
     )
-    expect reported == if results > 1 { 1 } else { 0 }
+
+    // Back may lead to any number of other screens, and that's a single way to behave.
+    leaving = presses.count(
+      other => other.from == press.from
+        and other.action == press.action
+        and other.to is some(to)
+        and to != other.from
+    )
+    ways = if press.action == "Back" and leaving > 0 { results - leaving + 1 } else { results }
+    expect reported == if ways > 1 { 1 } else { 0 }
   }
 }

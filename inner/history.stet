@@ -1,0 +1,71 @@
+// Follows the way that the current run has come, as a browser's history does, to judge each Back.
+
+import ../explorer { Options }
+import ./atlas { At, Atlas, ScreenId, Step }
+
+// Screens whose keys have the same `page_of` have the same number.
+type Page = Size
+
+pub type History {
+  pages: SideTable<ScreenId, Page> = SideTable.new(),
+  page_numbers: Map<Text, Page> = Map(),
+  // The screens that led here, ending with this one. Neighbors are on different pages.
+  way: List<ScreenId> = [],
+  // Each Back in the journal that went astray, and the screen that it should have returned to.
+  pub readonly strays: Map<At, ScreenId> = Map(),
+}
+
+pub fn History.new() -> History { History {} }
+
+// Whether a step is a press that led to another page.
+pub fn History.leaves_page(self, atlas: Atlas, step: Step) -> Bool {
+  step.move is :press(id)
+    and step.to is some(to)
+    and not @is_same_page(atlas.controls[id].screen, to)
+}
+
+pub fn History.is_start_page(self, atlas: Atlas, screen: ScreenId) -> Bool {
+  atlas.starts.any(start => @is_same_page(start, screen))
+}
+
+fn History.is_same_page(self, a: ScreenId, b: ScreenId) -> Bool { @pages[a] == @pages[b] }
+
+// Takes in the latest step.
+pub fn History.update(edit self, atlas: Atlas, options: Options) {
+  step = atlas.journal[atlas.now()]
+  to = step.to else return
+  if Int(to) == @pages.items.size {
+    next_number = @page_numbers.size
+    @pages.push(@page_numbers.get_or_insert(options.page_of(atlas.screens[to].key), next_number))
+  }
+
+  match step.move {
+    :reset => @way.clear()
+    :press(_) if not @leaves_page(atlas, step) => _ = @way.pop()
+    :press(id) => if options.goes_back(atlas, id) { @unwind(atlas, to) }
+  }
+
+  @way.push(to)
+}
+
+// Judges a Back that led to `to`, and cuts the way back to what came before that.
+fn History.unwind(edit self, atlas: Atlas, to: ScreenId) {
+  from = @way[@way.size - 1]
+
+  // After List, Edit and List again, a browser goes back to Edit, and a menu to whatever came
+  // before the first List. Both are right, so any entry to this page will do.
+  for at in reverse 1..@way.size {
+    if @is_same_page(@way[at], from) and @is_same_page(@way[at - 1], to) {
+      @way.truncate(at - 1)
+      return
+    }
+  }
+
+  // Where the way began, there's nothing to go back to, and so no wrong answer.
+  if not @is_same_page(@way[0], from) and not @is_start_page(atlas, from) {
+    @strays[atlas.now()] = @way[@way.size - 2]
+  }
+
+  // If it has landed somewhere new, then nothing is known to come before that.
+  @way.truncate(@way.find_last_where(screen => @is_same_page(screen, to)) else 0)
+}
