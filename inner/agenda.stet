@@ -1,24 +1,37 @@
 // Keeps track of what's left to try, and where.
 
 import ../explorer { Options }
-import ./atlas { At, Atlas, ControlId, ScreenId }
+import ./atlas { At, Atlas, ControlId, ScreenId, Step }
+import ./history { History }
 
-// A control that seems to do nothing gets a second press, after the rest of its screen has had a
-// turn. It may have been waiting for one of them, as a wizard's Next waits for a box to be ticked.
-pub type Errand = first_press(ControlId) | second_press(ControlId)
+pub type Errand =
+  | first_press(ControlId)
+  // A control that seems to do nothing gets another press, once the rest of its screen has had a
+  // turn. It may have been waiting for one of them, as a wizard's Next waits for a box to be
+  // ticked.
+  | second_press(ControlId)
+  // A Back that's right after one link may be wrong after another, so it's tried after each.
+  | back_after(Step, ControlId)
 
 // The control that an errand is there to press.
 pub fn Errand.control(self) -> ControlId {
   match self {
-    :first_press(control) | :second_press(control) => control
+    :first_press(control) | :second_press(control) | :back_after(_, control) => control
   }
 }
 
 // The screen that an errand starts from.
-pub fn Errand.screen(self, atlas: Atlas) -> ScreenId { atlas.controls[@control()].screen }
+pub fn Errand.screen(self, atlas: Atlas) -> ScreenId {
+  if self is :back_after(Step { move: :press(entry), .. }, _) {
+    return atlas.controls[entry].screen
+  }
+
+  atlas.controls[@control()].screen
+}
 
 pub type Agenda {
   pending: Set<Errand> = Set(),
+  finished: Set<Errand> = Set(),
   // The errands that are worth a trip to each screen. The first in a queue is always pending, and
   // no queue is empty.
   queues: Map<ScreenId, Deque<Errand>> = Map(),
@@ -30,8 +43,9 @@ pub type Agenda {
 pub fn Agenda.new() -> Agenda { Agenda {} }
 
 // Takes in the latest step, which may have finished an errand and brought up others.
-pub fn Agenda.update(edit self, atlas: Atlas, options: Options) {
-  if atlas.journal[atlas.now()].move is :press(control) { @note_press(atlas, control) }
+pub fn Agenda.update(edit self, atlas: Atlas, history: History, options: Options) {
+  step = atlas.journal[atlas.now()]
+  if step.move is :press(control) { @note_press(atlas, control) }
 
   for index in @known_controls..atlas.controls.size {
     id = ControlId(index)
@@ -39,9 +53,19 @@ pub fn Agenda.update(edit self, atlas: Atlas, options: Options) {
   }
 
   @known_controls = atlas.controls.size
+  if step.move is :press(entry)
+      and history.leaves_page(atlas, step)
+      and not options.goes_back(atlas, entry) {
+    for id in atlas.offered {
+      if options.goes_back(atlas, id) and not options.forbids(atlas, id) {
+        @add(atlas, :back_after(step, id))
+      }
+    }
+  }
 }
 
 fn Agenda.note_press(edit self, atlas: Atlas, id: ControlId) {
+  @finish(atlas, :back_after(atlas.journal[atlas.now() - 1], id))
   control = atlas.controls[id]
   if control.presses == 1 {
     @finish(atlas, :first_press(id))
@@ -51,9 +75,14 @@ fn Agenda.note_press(edit self, atlas: Atlas, id: ControlId) {
   }
 }
 
-// Returns a control that's worth pressing on the spot.
+// Returns a control that's worth pressing on the spot. A Back comes first, since any other press
+// would spoil the chance to try it after the latest link.
 pub fn Agenda.at_hand(self, atlas: Atlas) -> ControlId? {
-  atlas.offered.first_where(id => atlas.controls[id].presses == 0 and @is_pending(:first_press(id)))
+  latest = atlas.journal[atlas.now()]
+  atlas.offered.first_where(id => @is_pending(:back_after(latest, id)))
+    else atlas.offered.first_where(
+      id => atlas.controls[id].presses == 0 and @is_pending(:first_press(id))
+    )
 }
 
 pub fn Agenda.is_pending(self, errand: Errand) -> Bool { @pending.has(errand) }
@@ -77,13 +106,15 @@ pub fn Agenda.next_to_chase(edit self) -> (Errand, At)? {
 }
 
 fn Agenda.add(edit self, atlas: Atlas, errand: Errand) {
-  @pending.add(errand)
+  if @finished.has(errand) or not @pending.add(errand) { return }
   @unchased.push_back((errand, atlas.now()))
   @queues.get_or_insert(errand.screen(atlas), Deque()).push_back(errand)
 }
 
 fn Agenda.finish(edit self, atlas: Atlas, errand: Errand) {
-  if @pending.swap_remove(errand) { @tidy(errand.screen(atlas)) }
+  if not @pending.swap_remove(errand) { return }
+  @finished.add(errand)
+  @tidy(errand.screen(atlas))
 }
 
 fn Agenda.tidy(edit self, screen: ScreenId) {

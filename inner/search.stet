@@ -99,6 +99,11 @@ fn head_for<P: Program>(edit walker: Walker, edit program: P, errand: Errand) fa
 
 // Does an errand that starts from the current screen, and returns whether it's done.
 fn run_errand<P: Program>(edit walker: Walker, edit program: P, errand: Errand) -> Bool fails Halt {
-  if walker.agenda.is_pending(errand) { _ = walker.make(edit program, :press(errand.control())) }
+  if not walker.agenda.is_pending(errand) { return true }
+  if errand is :back_after(entry, _) and walker.follow(edit program, [entry]) is not none {
+    return false
+  }
+
+  _ = walker.make(edit program, :press(errand.control()))
   not walker.agenda.is_pending(errand)
 }

@@ -26,7 +26,7 @@ pub fn Walker.make<P: Program>(edit self, edit program: P, move: Move) -> Bool f
   }
 
   @history.update(@driver.atlas, @driver.options)
-  @agenda.update(@driver.atlas, @driver.options)
+  @agenda.update(@driver.atlas, @history, @driver.options)
   @findings.update(@driver.atlas, @history, @driver.options)
   true
 }

@@ -1,4 +1,5 @@
-import ../explorer { Control, Options, Recipe, Report, StrayBack, explore }
+import random
+import ../explorer { Control, Options, Program, Recipe, Report, StrayBack, explore }
 import ./machines { machine }
 
 const plenty = 10_000
@@ -82,4 +83,81 @@ test "the caller says which actions go back" {
   lines = ["one: Next > two", "two: Next > three", "three: Cancel > one, Back > one"]
   report = explored(lines, Options { max_steps: plenty, is_back: is_cancel })
   expect report.stray_backs.map(stray => copy stray.action) == ["Cancel"]
+}
+
+test "a Back that's only right for the first way in is caught" {
+  report = explored([
+    "home: Help > help, Files > files",
+    "help: Back > home",
+    "files: Help > help, Back > home",
+  ])
+  expect report.stray_backs == [
+    StrayBack {
+      screen: "help",
+      action: "Back",
+      expected: "files",
+      landed_on: "home",
+      recipe: Recipe { actions: ["Files", "Help", "Back"], is_reproduced: true },
+    },
+  ]
+}
+
+// A program that keeps a stack of screens, each of which can open some others. Opening one that's
+// already on the stack either pushes it again, as a browser does, or returns to it, as a menu does.
+type Stacked {
+  opens: List<List<Int>>,
+  is_browser: Bool,
+  // On this screen, Back always goes home.
+  faulty: Int? = none,
+  stack: List<Int> = [],
+}
+
+fn Stacked.top(self) -> Int { @stack[@stack.size - 1] }
+
+Stacked is Program {
+  fn reset(edit self) { @stack = [0] }
+  fn key(self) -> Text { "{@top()}" }
+
+  fn actions(self) -> List<Text> {
+    opens = @opens[@top()].map(screen => "{screen}")
+    if @top() == 0 { opens } else { opens + ["Back"] }
+  }
+
+  fn perform(edit self, action: Str) {
+    if action.to_int() is some(screen) {
+      if not @is_browser and @stack.find(screen) is some(at) { @stack.truncate(at) }
+      @stack.push(screen)
+    } else {
+      @stack.truncate(if @top() == @faulty { 1 } else { @stack.size - 1 })
+    }
+  }
+}
+
+fn generate_opens(seed: u32, has_cycles: Bool) -> List<List<Int>> {
+  var dice = random.new(seed)
+  count = 2 + dice.below(10)
+  List.filled_by(count, from => {
+    var opens = List<Int>()
+    for to in 0..count {
+      if (to > from or (has_cycles and to < from)) and dice.below(3) == 0 { opens.push(to) }
+    }
+
+    opens
+  })
+}
+
+test "a program with a sound stack is never blamed" (seed: u32, is_browser: Bool) {
+  var program = Stacked { opens: generate_opens(seed, true), is_browser }
+  report = explore(edit program, Options { max_steps: plenty })
+  expect report.is_finished and report.stray_backs == [] and report.inconsistencies == []
+}
+
+test "a Back that's wired to home is caught if another screen opens its own" (seed: u32, pick: u8) {
+  opens = generate_opens(seed, false)
+  faulty = 1 + Int(pick) % (opens.size - 1)
+  var program = Stacked { opens, is_browser: false, faulty }
+  report = explore(edit program, Options { max_steps: plenty })
+  is_exposed = report.links.any(link => link.from != "0" and link.action == "{faulty}")
+  expect report.stray_backs.map(stray => "{stray.screen} to {stray.landed_on}")
+    == if is_exposed { ["{faulty} to 0"].list() } else { [] }
 }
