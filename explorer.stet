@@ -7,6 +7,7 @@ part report
 import ./inner/atlas { At, Atlas, ControlId, ScreenId, Step }
 import ./inner/findings { Conflict, Finding, Symptom }
 import ./inner/search
+import ./inner/traps
 import ./inner/walker { Walker }
 
 // The program that's explored. Its members may use ports and wait, so it can stand for another
@@ -41,6 +42,9 @@ pub data Options {
   // Names the page that a screen is on. Give the same name to keys that differ only by a tab or a
   // switch, so that Back isn't expected to undo those. By default, each key is its own page.
   page_of: fn(Str) -> Text = own_page,
+  // Picks out more screens that count as home, such as a wizard's last. The page that a reset leads
+  // to always does.
+  is_home: fn(Str) -> Bool = is_no_screen,
   // How many more times to head for an untried action, after its route and the run that first found
   // it have both led elsewhere. This only matters if the program behaves at random.
   max_retries: Size = 10,
@@ -48,6 +52,7 @@ pub data Options {
 
 fn forbids_nothing(_screen: Str, _action: Str) -> Bool { false }
 fn is_labeled_back(_screen: Str, action: Str) -> Bool { action.equals_no_case_ascii("back") }
+fn is_no_screen(_screen: Str) -> Bool { false }
 fn own_page(screen: Str) -> Text { screen }
 
 internal fn Options.forbids(self, atlas: Atlas, id: ControlId) -> Bool {

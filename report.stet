@@ -22,6 +22,9 @@ pub data Error { screen: Text, action: Text, message: Text, recipe: Recipe }
 // A Back that didn't return to the screen before. The recipe ends with it.
 pub data StrayBack { screen: Text, action: Text, expected: Text, landed_on: Text, recipe: Recipe }
 
+// A way into the traps. The recipe ends on this screen.
+pub data TrapEntrance { screen: Text, recipe: Recipe }
+
 pub type Behavior = leads_to(Text) | crashes(Text) | is_offered | is_missing
 
 // How a control behaved at the end of a run.
@@ -53,11 +56,16 @@ pub type Report {
   // One for each wrong place that a Back has led to.
   pub readonly stray_backs: List<StrayBack>,
   pub readonly inconsistencies: List<Inconsistency>,
+  // Screens from which every action that can be reached was tried, and none led home.
+  pub readonly traps: List<Text>,
+  // The traps that were first entered from outside. The others lie behind these.
+  pub readonly trap_entrances: List<TrapEntrance>,
 }
 
 fn Report.new(take walker: Walker, is_finished: Bool) -> Report {
   atlas = walker.driver.atlas
   options = walker.driver.options
+  is_trap = walker.traps()
   Report {
     is_finished,
     steps: atlas.journal.size,
@@ -74,10 +82,21 @@ fn Report.new(take walker: Walker, is_finished: Bool) -> Report {
     }),
     stray_backs: walker.findings.all.filter_map(finding => stray_back_of(walker, finding)),
     inconsistencies: walker.findings.conflicts.map(conflict => inconsistency_of(walker, conflict)),
+    traps: keys_of(atlas, is_trap),
+    trap_entrances: traps.entrances(atlas, is_trap).map(id => trap_entrance_of(walker, id)),
   }
 }
 
 fn key_of(atlas: Atlas, screen: ScreenId) -> Text { atlas.screens[screen].key }
+
+fn keys_of(atlas: Atlas, is_wanted: [Bool]) -> List<Text> {
+  var keys = List<Text>()
+  for index, screen in atlas.screens {
+    if is_wanted[index] { keys.push(screen.key) }
+  }
+
+  keys
+}
 
 fn control_of(atlas: Atlas, id: ControlId) -> Control {
   control = atlas.controls[id]
@@ -138,6 +157,15 @@ fn stray_back_of(walker: Walker, finding: Finding) -> StrayBack? {
   }
 }
 
+fn trap_entrance_of(walker: Walker, id: ScreenId) -> TrapEntrance {
+  atlas = walker.driver.atlas
+
+  // If the search was cut short, it hasn't looked for a better way in than the first.
+  finding = walker.findings.get(:arrival(id))
+    else Finding { symptom: :arrival(id), seen_at: atlas.screens[id].first_seen_at }
+  TrapEntrance { screen: key_of(atlas, id), recipe: recipe_of(atlas, finding) }
+}
+
 fn inconsistency_of(walker: Walker, conflict: Conflict) -> Inconsistency {
   Control { screen, action } = control_of(walker.driver.atlas, conflict.control)
   first = way_of(walker, conflict.first)
@@ -146,11 +174,11 @@ fn inconsistency_of(walker: Walker, conflict: Conflict) -> Inconsistency {
 
 fn way_of(walker: Walker, symptom: Symptom) -> Way {
   atlas = walker.driver.atlas
-  finding = walker.findings.get(symptom)
+  finding = walker.findings.get(symptom) else panic("both sides of a conflict are findings")
   behavior: Behavior = match symptom {
     :outcome(Step { to: some(to), .. }) => :leads_to(key_of(atlas, to))
     :outcome(_) => :crashes(walker.driver.crashes[finding.seen_at])
-    :stray(_) => panic("a stray Back is never part of a conflict")
+    :stray(_) | :arrival(_) => panic("that's never part of a conflict")
     :offered(_) => :is_offered
     :missing(_) => :is_missing
   }

@@ -1,11 +1,16 @@
 // Spots problems as they happen, and keeps the best run that's known to show each.
 
 import ../explorer { Options }
-import ./atlas { At, Atlas, ControlId, Step }
+import ./atlas { At, Atlas, ControlId, ScreenId, Step }
 import ./history { History }
 
 // Something that the last step of a run can show.
-pub type Symptom = outcome(Step) | stray(Step) | offered(ControlId) | missing(ControlId)
+pub type Symptom =
+  | outcome(Step)
+  | stray(Step)
+  | offered(ControlId)
+  | missing(ControlId)
+  | arrival(ScreenId)
 
 // Two ways that one control has behaved.
 pub data Conflict { control: ControlId, first: Symptom, second: Symptom }
@@ -79,13 +84,19 @@ pub fn is_showing(atlas: Atlas, history: History, symptom: Symptom) -> Bool {
   match symptom {
     :outcome(step) => atlas.journal[atlas.now()] == step
     :stray(step) => atlas.journal[atlas.now()] == step and history.strays.has(atlas.now())
+    :arrival(screen) => atlas.here() == screen
     :offered(control) => atlas.is_offered(control)
     :missing(control) =>
       atlas.here() == atlas.controls[control].screen and not atlas.is_offered(control)
   }
 }
 
-pub fn Findings.get(self, symptom: Symptom) -> Finding { @all[@positions[symptom]] }
+pub fn Findings.get(self, symptom: Symptom) -> Finding? { @all[try @positions.get(symptom)] }
+
+// A trap only shows once the map is finished, so the search has to ask for the way into it.
+pub fn Findings.add_arrival(edit self, atlas: Atlas, screen: ScreenId) {
+  @add(:arrival(screen), atlas.screens[screen].first_seen_at)
+}
 
 pub fn Findings.mark_reproduced(edit self, symptom: Symptom, at: At) {
   @all[@positions[symptom]] = Finding { symptom, seen_at: at, is_reproduced: true }

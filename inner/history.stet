@@ -9,6 +9,7 @@ type Page = Size
 pub type History {
   pages: SideTable<ScreenId, Page> = SideTable.new(),
   page_numbers: Map<Text, Page> = Map(),
+  start_pages: Set<Page> = Set(),
   // The screens that led here, ending with this one. Neighbors are on different pages.
   way: List<ScreenId> = [],
   // Each Back in the journal that went astray, and the screen that it should have returned to.
@@ -24,9 +25,7 @@ pub fn History.leaves_page(self, atlas: Atlas, step: Step) -> Bool {
     and not @is_same_page(atlas.controls[id].screen, to)
 }
 
-pub fn History.is_start_page(self, atlas: Atlas, screen: ScreenId) -> Bool {
-  atlas.starts.any(start => @is_same_page(start, screen))
-}
+pub fn History.is_start_page(self, screen: ScreenId) -> Bool { @start_pages.has(@pages[screen]) }
 
 fn History.is_same_page(self, a: ScreenId, b: ScreenId) -> Bool { @pages[a] == @pages[b] }
 
@@ -40,7 +39,10 @@ pub fn History.update(edit self, atlas: Atlas, options: Options) {
   }
 
   match step.move {
-    :reset => @way.clear()
+    :reset => {
+      @way.clear()
+      @start_pages.add(@pages[to])
+    }
     :press(_) if not @leaves_page(atlas, step) => _ = @way.pop()
     :press(id) => if options.goes_back(atlas, id) { @unwind(atlas, to) }
   }
@@ -62,7 +64,7 @@ fn History.unwind(edit self, atlas: Atlas, to: ScreenId) {
   }
 
   // Where the way began, there's nothing to go back to, and so no wrong answer.
-  if not @is_same_page(@way[0], from) and not @is_start_page(atlas, from) {
+  if not @is_same_page(@way[0], from) and not @is_start_page(from) {
     @strays[atlas.now()] = @way[@way.size - 2]
   }
 

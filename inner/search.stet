@@ -5,11 +5,12 @@ import ./agenda { Errand }
 import ./driver { Halt }
 import ./replays
 import ./routes
+import ./traps
 import ./walker { Walker }
 
 pub fn run<P: Program>(edit walker: Walker, edit program: P) fails Halt {
   _ = walker.make(edit program, :reset)
-  var replayed = 0, shortened = 0
+  var replayed = 0, shortened = 0, surveyed_links = 0
   loop {
     // Problems come first, so that they have been replayed even if the steps run out.
     if replayed < walker.findings.all.size {
@@ -20,6 +21,12 @@ pub fn run<P: Program>(edit walker: Walker, edit program: P) fails Halt {
 
     if run_nearest_errand(edit walker, edit program) { continue }
     if chase_errand(edit walker, edit program) { continue }
+    if surveyed_links < walker.driver.atlas.links.size {
+      surveyed_links = walker.driver.atlas.links.size
+      note_traps(edit walker)
+      continue
+    }
+
     if shortened == walker.findings.all.size { return }
 
     // Shortening gets only the steps that are left over, so running out here leaves nothing
@@ -106,4 +113,10 @@ fn run_errand<P: Program>(edit walker: Walker, edit program: P, errand: Errand) 
 
   _ = walker.make(edit program, :press(errand.control()))
   not walker.agenda.is_pending(errand)
+}
+
+fn note_traps(edit walker: Walker) {
+  for screen in traps.entrances(walker.driver.atlas, walker.traps()) {
+    walker.findings.add_arrival(walker.driver.atlas, screen)
+  }
 }

@@ -2,10 +2,11 @@
 
 import ../explorer { Options, Program }
 import ./agenda { Agenda }
-import ./atlas { Move, Step }
+import ./atlas { Move, ScreenId, Step }
 import ./driver { Driver, Halt }
 import ./findings { Findings }
 import ./history { History }
+import ./traps
 
 pub data Walker { driver: Driver, history: History, agenda: Agenda, findings: Findings }
 
@@ -39,3 +40,15 @@ pub fn Walker.follow<P: Program>(edit self, edit program: P, steps: [Step]) -> S
 
   none
 }
+
+pub fn Walker.is_home(self, screen: ScreenId) -> Bool {
+  @history.is_start_page(screen) or @driver.options.is_home(@driver.atlas.screens[screen].key)
+}
+
+// Whether each screen counts as home.
+pub fn Walker.homes(self) -> List<Bool> {
+  List.filled_by(@driver.atlas.screens.size, index => @is_home(ScreenId(index)))
+}
+
+// Whether each screen is a trap.
+pub fn Walker.traps(self) -> List<Bool> { traps.find(@driver.atlas, @homes()) }

@@ -169,3 +169,40 @@ test "every action that had two results is reported as inconsistent" (seed: u32)
     expect reported == if ways > 1 { 1 } else { 0 }
   }
 }
+
+fn is_trap(machine: Machine, state: Size) -> Bool {
+  reachable(machine, state).all(id => {
+    State { key, buttons } = machine.states[id]
+    id != 0 and buttons.all(button => not is_forbidden(key, button.label))
+  })
+}
+
+test "if keys hide nothing, the traps are just the real ones" (seed: u32) {
+  var machine = generate(seed, false)
+  report = run(edit machine, plenty)
+  real_traps = reachable(machine, 0).filter(state => is_trap(machine, state))
+  expect Set.of(report.traps) == Set.of(real_traps.map(state => "{state}"))
+}
+
+test "however early it stops, a trap has only tried actions, which lead to traps" (
+  seed: u32,
+  limit: u8,
+) {
+  var machine = generate(seed, each(false, true))
+  report = run(edit machine, limit)
+  presses = machine.runs.flat_map(run => copy run)
+  expect not report.traps.has(machine.states[0].key)
+  expect (report.untried + report.forbidden).all(control => not report.traps.has(control.screen))
+  for press in presses {
+    if report.traps.has(press.from) and press.to is some(to) { expect report.traps.has(to) }
+  }
+
+  for entrance in report.trap_entrances {
+    expect report.traps.has(entrance.screen) and was_run(machine, entrance.recipe.actions)
+    after = replay(machine, entrance.recipe.actions)
+    expect after.key() == entrance.screen
+    for action in after.actions() {
+      expect presses.any(press => press.from == entrance.screen and press.action == action)
+    }
+  }
+}

@@ -26,8 +26,10 @@ test "it heads for the nearest untried action" {
     "end:",
   ])
   _ = explore(edit menu, Options { max_steps: plenty })
+
+  // The last two runs check the way into b, which is a trap.
   expect menu.runs.map(run => run.map(press => copy press.action).join(" "))
-    == ["Next Next Next Up Up Near", "Far"]
+    == ["Next Next Next Up Up Near", "Far", "Next", "Next"]
 }
 
 fn confirms_erase(screen: Str, action: Str) -> Bool { screen == "erase?" and action == "Yes" }
