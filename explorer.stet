@@ -6,6 +6,7 @@ part report
 
 import ./inner/atlas { At, Atlas, ControlId, ScreenId, Step }
 import ./inner/findings { Conflict, Finding, Symptom }
+import ./inner/homeward
 import ./inner/search
 import ./inner/traps
 import ./inner/walker { Walker }
@@ -63,6 +64,10 @@ internal fn Options.forbids(self, atlas: Atlas, id: ControlId) -> Bool {
 internal fn Options.goes_back(self, atlas: Atlas, id: ControlId) -> Bool {
   control = atlas.controls[id]
   @is_back(atlas.screens[control.screen].key, control.action)
+}
+
+internal fn Options.may_go_back(self, atlas: Atlas, id: ControlId) -> Bool {
+  @goes_back(atlas, id) and not @forbids(atlas, id)
 }
 
 // A reset crashed, or the screen after it couldn't be read, so the exploration couldn't go on.

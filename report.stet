@@ -56,6 +56,9 @@ pub type Report {
   // One for each wrong place that a Back has led to.
   pub readonly stray_backs: List<StrayBack>,
   pub readonly inconsistencies: List<Inconsistency>,
+  // Screens with no known way home. They include the traps. The others may have a way that's
+  // untried or forbidden, or have a path on the map that led elsewhere when it was walked.
+  pub readonly no_way_home: List<Text>,
   // Screens from which every action that can be reached was tried, and none led home.
   pub readonly traps: List<Text>,
   // The traps that were first entered from outside. The others lie behind these.
@@ -82,6 +85,7 @@ fn Report.new(take walker: Walker, is_finished: Bool) -> Report {
     }),
     stray_backs: walker.findings.all.filter_map(finding => stray_back_of(walker, finding)),
     inconsistencies: walker.findings.conflicts.map(conflict => inconsistency_of(walker, conflict)),
+    no_way_home: keys_of(atlas, homeward.known_ways(walker).map(is_known => not is_known)),
     traps: keys_of(atlas, is_trap),
     trap_entrances: traps.entrances(atlas, is_trap).map(id => trap_entrance_of(walker, id)),
   }

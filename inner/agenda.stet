@@ -57,9 +57,7 @@ pub fn Agenda.update(edit self, atlas: Atlas, history: History, options: Options
       and history.leaves_page(atlas, step)
       and not options.goes_back(atlas, entry) {
     for id in atlas.offered {
-      if options.goes_back(atlas, id) and not options.forbids(atlas, id) {
-        @add(atlas, :back_after(step, id))
-      }
+      if options.may_go_back(atlas, id) { @add(atlas, :back_after(step, id)) }
     }
   }
 }

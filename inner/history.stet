@@ -27,6 +27,9 @@ pub fn History.leaves_page(self, atlas: Atlas, step: Step) -> Bool {
 
 pub fn History.is_start_page(self, screen: ScreenId) -> Bool { @start_pages.has(@pages[screen]) }
 
+// How many pages the way here has.
+pub fn History.depth(self) -> Size { @way.size }
+
 fn History.is_same_page(self, a: ScreenId, b: ScreenId) -> Bool { @pages[a] == @pages[b] }
 
 // Takes in the latest step.

@@ -2,7 +2,9 @@
 
 import ../explorer { Program }
 import ./agenda { Errand }
+import ./atlas { ScreenId }
 import ./driver { Halt }
+import ./homeward
 import ./replays
 import ./routes
 import ./traps
@@ -10,7 +12,7 @@ import ./walker { Walker }
 
 pub fn run<P: Program>(edit walker: Walker, edit program: P) fails Halt {
   _ = walker.make(edit program, :reset)
-  var replayed = 0, shortened = 0, surveyed_links = 0
+  var replayed = 0, shortened = 0, surveyed_links = 0, walked_from = Set<ScreenId>()
   loop {
     // Problems come first, so that they have been replayed even if the steps run out.
     if replayed < walker.findings.all.size {
@@ -24,6 +26,7 @@ pub fn run<P: Program>(edit walker: Walker, edit program: P) fails Halt {
     if surveyed_links < walker.driver.atlas.links.size {
       surveyed_links = walker.driver.atlas.links.size
       note_traps(edit walker)
+      homeward.walk_doubtful_ways(edit walker, edit program, edit walked_from)
       continue
     }
 

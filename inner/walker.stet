@@ -8,7 +8,16 @@ import ./findings { Findings }
 import ./history { History }
 import ./traps
 
-pub data Walker { driver: Driver, history: History, agenda: Agenda, findings: Findings }
+pub data Walker {
+  driver: Driver,
+  history: History,
+  agenda: Agenda,
+  findings: Findings,
+  // The screens that some run has gone home from.
+  went_home: Set<ScreenId> = Set(),
+  // The screens that this run has been on since it was last home.
+  away: List<ScreenId> = [],
+}
 
 pub fn Walker.new(take options: Options) -> Walker {
   Walker {
@@ -29,7 +38,18 @@ pub fn Walker.make<P: Program>(edit self, edit program: P, move: Move) -> Bool f
   @history.update(@driver.atlas, @driver.options)
   @agenda.update(@driver.atlas, @history, @driver.options)
   @findings.update(@driver.atlas, @history, @driver.options)
+  @note_going_home(move)
   true
+}
+
+fn Walker.note_going_home(edit self, move: Move) {
+  if move is :reset { @away.clear() }
+  screen = @driver.atlas.here() else return
+  @away.push(screen)
+  if @is_home(screen) {
+    @went_home.extend(@away)
+    @away.clear()
+  }
 }
 
 // Takes the steps for as long as they go as expected, and returns the first one that didn't.

@@ -150,6 +150,7 @@ test "a program with a sound stack is never blamed" (seed: u32, is_browser: Bool
   var program = Stacked { opens: generate_opens(seed, true), is_browser }
   report = explore(edit program, Options { max_steps: plenty })
   expect report.is_finished and report.stray_backs == [] and report.inconsistencies == []
+  expect report.no_way_home == []
 }
 
 test "a Back that's wired to home is caught if another screen opens its own" (seed: u32, pick: u8) {
@@ -160,4 +161,9 @@ test "a Back that's wired to home is caught if another screen opens its own" (se
   is_exposed = report.links.any(link => link.from != "0" and link.action == "{faulty}")
   expect report.stray_backs.map(stray => "{stray.screen} to {stray.landed_on}")
     == if is_exposed { ["{faulty} to 0"].list() } else { [] }
+}
+
+test "a way home that needs a long history to be unwound is found" {
+  var program = Stacked { opens: generate_opens(25, true), is_browser: true }
+  expect explore(edit program, Options { max_steps: plenty }).no_way_home == []
 }

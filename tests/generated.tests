@@ -182,6 +182,8 @@ test "if keys hide nothing, the traps are just the real ones" (seed: u32) {
   report = run(edit machine, plenty)
   real_traps = reachable(machine, 0).filter(state => is_trap(machine, state))
   expect Set.of(report.traps) == Set.of(real_traps.map(state => "{state}"))
+  cut_off = reachable(machine, 0).filter(state => not reachable(machine, state).has(0))
+  expect Set.of(report.no_way_home) == Set.of(cut_off.map(state => "{state}"))
 }
 
 test "however early it stops, a trap has only tried actions, which lead to traps" (
@@ -191,6 +193,7 @@ test "however early it stops, a trap has only tried actions, which lead to traps
   var machine = generate(seed, each(false, true))
   report = run(edit machine, limit)
   presses = machine.runs.flat_map(run => copy run)
+  expect report.traps.all(trap => report.no_way_home.has(trap))
   expect not report.traps.has(machine.states[0].key)
   expect (report.untried + report.forbidden).all(control => not report.traps.has(control.screen))
   for press in presses {

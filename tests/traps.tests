@@ -17,7 +17,7 @@ const updater: List<Str> = [
 
 test "a loop with no way out is a trap, and comes with the way in" {
   report = explored(updater)
-  expect report.traps == ["checking", "failed"]
+  expect report.traps == ["checking", "failed"] and report.no_way_home == report.traps
   expect report.trap_entrances == [
     TrapEntrance {
       screen: "checking",
@@ -34,7 +34,8 @@ test "a screen isn't a trap while an action behind it is untried" {
 fn is_details(_screen: Str, action: Str) -> Bool { action == "Details" }
 
 test "a screen isn't a trap if a forbidden action might be the way out" {
-  expect explored(updater, Options { max_steps: plenty, is_forbidden: is_details }).traps == []
+  report = explored(updater, Options { max_steps: plenty, is_forbidden: is_details })
+  expect report.traps == [] and report.no_way_home == ["checking", "failed"]
 }
 
 fn is_done(screen: Str) -> Bool { screen == "done" }
@@ -51,4 +52,29 @@ test "every screen on the starting page is home" {
   inbox = ["home/unread: Read > mail", "mail: Close > home/read", "home/read: Read > mail"]
   expect explored(inbox).traps == ["mail", "home/read"]
   expect explored(inbox, Options { max_steps: plenty, page_of: before_slash }).traps == []
+}
+
+test "a shared Help screen isn't a way home" {
+  report = explored([
+    "home: Help > help#home, Update > stuck",
+    "stuck: Help > help#stuck",
+    "help#home: Back > home",
+    "help#stuck: Back > stuck",
+  ])
+  expect report.no_way_home == ["stuck"]
+
+  // The map has a path from there, so it can't be called a trap.
+  expect report.traps == []
+}
+
+test "a way home through a shared screen is found by walking it" {
+  report = explored([
+    "home: Help > help#home, Files > files",
+    "files: Help > help#files, Close > home",
+    "help#home: Back > home, Topic > topic#home, Quit > !",
+    "help#files: Back > files, Topic > topic#files, Quit > !",
+    "topic#home: Close > help#home",
+    "topic#files: Close > help#files",
+  ])
+  expect report.no_way_home == []
 }

@@ -1,0 +1,76 @@
+// Finds out which screens have a known way home.
+//
+// A path on the map isn't enough. Say that Help's Back returns to whichever screen opened it. The
+// map then has a path home through Help from every screen that offers it, even one that nobody can
+// leave. So a way home has to be made of steady links, or else to have been walked in a real run.
+
+import ../explorer { Program }
+import ./atlas { ScreenId, Step }
+import ./driver { Halt }
+import ./routes
+import ./traps
+import ./walker { Walker }
+
+// Whether each screen has a known way home.
+pub fn known_ways(walker: Walker) -> List<Bool> {
+  atlas = walker.driver.atlas
+  var is_known = traps.leading_to(atlas, walker.homes(), step => routes.is_steady(atlas, step))
+  for screen in walker.went_home { is_known[Int(screen)] = true }
+  is_known
+}
+
+// Tries to walk home from each screen that only has a doubtful path there, unless it's in `tried`.
+pub fn walk_doubtful_ways<P: Program>(
+  edit walker: Walker,
+  edit program: P,
+  edit tried: Set<ScreenId>,
+) fails Halt {
+  is_known = known_ways(walker)
+  has_path = traps.leading_to(walker.driver.atlas, walker.homes(), _ => true)
+  for index, may_lead_home in has_path {
+    screen = ScreenId(index)
+    if not may_lead_home or is_known[index] or walker.went_home.has(screen) { continue }
+    if tried.add(screen) and go_to(edit walker, edit program, screen) {
+      walk_home(edit walker, edit program)
+    }
+  }
+}
+
+fn go_to<P: Program>(edit walker: Walker, edit program: P, goal: ScreenId) -> Bool fails Halt {
+  atlas = walker.driver.atlas
+  route =
+    routes.nearest(atlas, atlas.here(), step => routes.is_steady(atlas, step), id => id == goal)
+  if route is some(steady) and walker.follow(edit program, steady.steps) is none { return true }
+
+  first_seen_at = walker.driver.atlas.screens[goal].first_seen_at
+  trail = copy walker.driver.atlas.trail(first_seen_at)
+  walker.follow(edit program, trail) is none
+}
+
+// Heads home without a reset. When a link lets it down, it goes on from there without that link.
+fn walk_home<P: Program>(edit walker: Walker, edit program: P) fails Halt {
+  var missed = Set<Step>()
+  loop {
+    route = routes.nearest(
+      walker.driver.atlas,
+      walker.driver.atlas.here(),
+      step => step.move is not :reset and not missed.has(step),
+      screen => walker.is_home(screen),
+    )
+    if route is some(found) {
+      missed.add(walker.follow(edit program, found.steps) else return)
+    } else if not step_back(edit walker, edit program) {
+      return
+    }
+  }
+}
+
+// Presses Back, and returns whether that made the way here shorter. A Back that missed home at
+// first may still get there, once a long history has been unwound.
+fn step_back<P: Program>(edit walker: Walker, edit program: P) -> Bool fails Halt {
+  driver = walker.driver
+  back = driver.atlas.offered.first_where(id => driver.options.may_go_back(driver.atlas, id))
+    else return false
+  depth = walker.history.depth()
+  walker.make(edit program, :press(back)) and walker.history.depth() < depth
+}
