@@ -2,8 +2,9 @@
 
 pub module
 
-part report
+part report, summary
 
+import json { quote }
 import ./inner/atlas { At, Atlas, ControlId, ScreenId, Step }
 import ./inner/findings { Conflict, Finding, Symptom }
 import ./inner/homeward

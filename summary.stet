@@ -1,0 +1,91 @@
+// A report in words, for a person to read.
+
+part of explorer
+
+// Whether every allowed action was tried, and nothing was found wrong.
+pub fn Report.is_clean(self) -> Bool {
+  @is_finished
+    and @untried.is_empty()
+    and @errors.is_empty()
+    and @dead_controls.is_empty()
+    and @stray_backs.is_empty()
+    and @inconsistencies.is_empty()
+    and @no_way_home.is_empty()
+}
+
+Report is Shown {
+  fn text(self) -> Text {
+    var lines: List<Text> = [headline(self)]
+    if @is_clean() { lines.push("Nothing was found wrong.") }
+    trapped = Set.of(@traps)
+    stranded = @no_way_home.filter(screen => not trapped.has(screen))
+    add_section(edit lines, "Errors", @errors.map(describe_error))
+    add_section(edit lines, "Traps", describe_traps(self))
+    add_section(edit lines, "Other screens with no known way home", stranded.map(key => quote(key)))
+    add_section(edit lines, "Back actions that go astray", @stray_backs.map(describe_stray_back))
+    add_section(edit lines, "Controls that did nothing", @dead_controls.map(describe_control))
+    add_section(edit lines, "Screens that behave in two ways", @inconsistencies.map(describe_ways))
+    add_section(edit lines, "Not tried", @untried.map(describe_control))
+    add_section(edit lines, "Forbidden", @forbidden.map(describe_control))
+    lines.join("\n")
+  }
+}
+
+fn headline(report: Report) -> Text {
+  screens = report.screens.size.with_noun("screen", "screens")
+  links = report.links.size.with_noun("link", "links")
+  found = "Mapped {screens} and {links} in {report.steps.with_noun("step", "steps")}"
+  if report.is_finished { "{found}." } else { "{found}, but had to stop before the end." }
+}
+
+fn add_section(edit lines: List<Text>, title: Str, items: [Text]) {
+  if items.is_empty() { return }
+  lines.push("\n{title}")
+  for item in items { lines.push("  {item.replace("\n", "\n    ")}") }
+}
+
+fn describe_control(control: Control) -> Text { action_on(control.action, control.screen) }
+
+fn action_on(action: Str, screen: Str) -> Text { "{quote(action)} on {quote(screen)}" }
+
+fn describe_recipe(recipe: Recipe) -> Text {
+  steps =
+    (["reset"].map(word => Text(word)) + recipe.actions.map(action => quote(action))).join(" > ")
+  if recipe.is_reproduced { steps } else { "{steps} (seen, but not reproduced)" }
+}
+
+fn describe_error(error: Error) -> Text {
+  "{action_on(error.action, error.screen)}: {quote(error.message)}\n{describe_recipe(error.recipe)}"
+}
+
+fn describe_traps(report: Report) -> List<Text> {
+  var items =
+    report.trap_entrances.map(each => "{quote(each.screen)}\n{describe_recipe(each.recipe)}")
+  entrances = Set.of(report.trap_entrances.map(each => copy each.screen))
+  for screen in report.traps {
+    if not entrances.has(screen) { items.push("{quote(screen)}, behind another trap") }
+  }
+
+  items
+}
+
+fn describe_stray_back(stray: StrayBack) -> Text {
+  outcome = "led to {quote(stray.landed_on)}, and not to {quote(stray.expected)}"
+  "{action_on(stray.action, stray.screen)} {outcome}\n{describe_recipe(stray.recipe)}"
+}
+
+fn describe_ways(found: Inconsistency) -> Text {
+  control = action_on(found.action, found.screen)
+  "{control}\n{describe_way(found.first)}\n{describe_way(found.second)}"
+}
+
+fn describe_way(way: Way) -> Text {
+  behavior = match way.behavior {
+    :leads_to(screen) => "leads to {quote(screen)}"
+    :crashes(message) => "crashes with {quote(message)}"
+    :is_offered => Text("is offered")
+    :is_missing => Text("is missing")
+  }
+
+  "{behavior}: {describe_recipe(way.recipe)}"
+}

@@ -1,0 +1,50 @@
+import ../explorer { Options, Report, explore }
+import ./machines { Button, Machine, State, machine }
+
+fn explored(lines: [Str], max_steps: Size = 10_000) -> Report {
+  var program = machine(lines)
+  explore(edit program, Options { max_steps })
+}
+
+const sound_menu: List<Str> = ["home: Help > help", "help: Back > home"]
+
+test "a sound program is clean" {
+  report = explored(sound_menu)
+  expect report.is_clean()
+  expect "{report}" == "Mapped 2 screens and 2 links in 3 steps.\nNothing was found wrong."
+}
+
+test "a search that was cut short is never clean" {
+  expect not explored(sound_menu, each(0..3)).is_clean()
+}
+
+test "any one kind of problem makes a report unclean" {
+  lines = each(
+    ["home: Print > !"].list(),
+    ["home: Share > home"].list(),
+    ["home: Quit > gone", "gone:"].list(),
+    ["a: Next > b", "b: Next > c", "c: Back > a"].list(),
+    ["a: Type > a#typed", "a#typed: Undo > a"].list(),
+  )
+  expect not explored(lines).is_clean()
+}
+
+test "the text says what was left undone" {
+  expect "{explored(["home: Print > !, Help > help", "help: Back > home"], 2)}" == """
+    Mapped 1 screen and 0 links in 2 steps, but had to stop before the end.
+
+    Errors
+      "Print" on "home": "Print broke"
+        reset > "Print" (seen, but not reproduced)
+
+    Not tried
+      "Help" on "home"
+    """
+}
+
+test "a key or a label can't start a line or move the cursor" {
+  var program =
+    Machine.new([State { key: "a\nb", buttons: [Button { label: "\u{1b}[2J", to: 0 }] }])
+  report = explore(edit program, Options { max_steps: 9 })
+  expect "{report}".ends_with(`"\u001b[2J" on "a\nb"`)
+}
