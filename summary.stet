@@ -23,7 +23,11 @@ Report is Shown {
     add_section(edit lines, "Traps", describe_traps(self))
     add_section(edit lines, "Other screens with no known way home", stranded.map(key => quote(key)))
     add_section(edit lines, "Back actions that go astray", @stray_backs.map(describe_stray_back))
-    add_section(edit lines, "Controls that did nothing", @dead_controls.map(describe_control))
+    add_section(
+      edit lines,
+      "Controls that did nothing visible",
+      @dead_controls.map(describe_control),
+    )
     add_section(edit lines, "Screens that behave in two ways", @inconsistencies.map(describe_ways))
     add_section(edit lines, "Not tried", @untried.map(describe_control))
     add_section(edit lines, "Forbidden", @forbidden.map(describe_control))
