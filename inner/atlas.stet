@@ -49,6 +49,12 @@ pub type Atlas {
   pub readonly offered: List<ControlId> = [],
   screen_ids: Map<Text, ScreenId> = Map(),
 }
+  claim every key, id in @screen_ids { Int(id) < @screens.size and @screens[id].key == key }
+  claim every control in @controls { Int(control.screen) < @screens.size }
+  claim every step, _ in @links {
+    (if step.move is :press(id) { Int(id) < @controls.size })
+      and if step.to is some(to) { Int(to) < @screens.size }
+  }
 
 pub fn Atlas.new() -> Atlas { Atlas {} }
 

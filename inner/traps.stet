@@ -5,8 +5,29 @@ import ./reach { Edge }
 
 // Marks each screen that is a goal, or has a path to one by steps that `can_take` accepts.
 pub fn leading_to(atlas: Atlas, is_goal: [Bool], can_take: fn(Step) -> Bool) -> List<Bool> {
+  require is_goal.size == atlas.screens.size
+  claim result.size == is_goal.size
+  claim every index in 0..is_goal.size {
+    if is_goal[index] { result[index] }
+  }
+
+  claim every step, _ in atlas.links {
+    if step.move is :press(id) and step.to is some(to) and can_take(step) and result[Int(to)] {
+      result[Int(atlas.controls[id].screen)]
+    }
+  }
+
   var edges = List<Edge>()
   for step, _ in atlas.links {
+    invariant every done, _ in atlas.links {
+      if not _rest.has(done)
+          and done.move is :press(id)
+          and done.to is some(to)
+          and can_take(done) {
+        edges.has(Edge { from: Int(atlas.controls[id].screen), to: Int(to) })
+      }
+    }
+
     if step.move is :press(id) and step.to is some(to) and can_take(step) {
       edges.push(Edge { from: Int(atlas.controls[id].screen), to: Int(to) })
     }
@@ -19,9 +40,29 @@ pub fn leading_to(atlas: Atlas, is_goal: [Bool], can_take: fn(Step) -> Bool) -> 
 // so no screen that leads to one is a trap.
 pub fn find(atlas: Atlas, is_home: [Bool]) -> List<Bool> {
   require is_home.size == atlas.screens.size
+  claim result.size == atlas.screens.size
+
+  // No trap is home, or has an untried control, or has a link to a screen that isn't a trap.
+  claim every index, is_trap in result { not (is_trap and is_home[index]) }
+  claim every control in atlas.controls {
+    if result[Int(control.screen)] { control.presses > 0 }
+  }
+
+  claim every step, _ in atlas.links {
+    if step.move is :press(id) and step.to is some(to) and result[Int(atlas.controls[id].screen)] {
+      result[Int(to)]
+    }
+  }
 
   var has_hope = copy is_home
-  for control in atlas.controls {
+  for at, control in atlas.controls {
+    invariant has_hope.size == is_home.size
+    invariant every index in 0..is_home.size {
+      if is_home[index] { has_hope[index] }
+    }
+
+    invariant every done in atlas.controls[..at] { done.presses > 0 or has_hope[Int(done.screen)] }
+
     if control.presses == 0 { has_hope[Int(control.screen)] = true }
   }
 
