@@ -116,7 +116,17 @@ fn controls_where(atlas: Atlas, matches: fn(ControlId) -> Bool) -> List<Control>
   found
 }
 
-fn links_of(atlas: Atlas) -> List<Link> {
+internal fn links_of(atlas: Atlas) -> List<Link> {
+  claim every link in result {
+    any step, _ in atlas.links {
+      step.move is :press(id)
+        and step.to is some(to)
+        and link.to == atlas.screens[to].key
+        and link.action == atlas.controls[id].action
+        and link.from == atlas.screens[atlas.controls[id].screen].key
+    }
+  }
+
   var links = List<Link>()
   for step, _ in atlas.links {
     if step.move is :press(id) and step.to is some(to) {

@@ -86,6 +86,16 @@ pub fn Atlas.trail(self, at: At) -> [Step] {
 
 // Notes that a move was made, and what the program showed afterward, or none if it crashed.
 pub fn Atlas.record(edit self, move: Move, view: View?) {
+  require if move is :press(id) { Int(id) < @controls.size }
+  claim @journal.size == old @journal.size + 1 and keeps_names(old self, self)
+  claim if view is some(shown) {
+    @here() is some(id) and Int(id) < @screens.size and @screens[id].key == shown.key
+  } else {
+    @here() is none
+  }
+
+  claim every step, _ in @links { (old @links).has(step) or step == Step { move, to: @here() } }
+
   at = @journal.size
   offered_before = replace(edit @offered, [])
   to: ScreenId? = if view is some(shown) { @record_view(shown, at) } else { none }
@@ -108,6 +118,9 @@ pub fn Atlas.record(edit self, move: Move, view: View?) {
 }
 
 fn Atlas.record_view(edit self, view: View, at: At) -> ScreenId {
+  claim Int(result) < @screens.size and @screens[result].key == view.key
+  claim keeps_names(old self, self)
+
   id = @find(view.key) else { @add_screen(view.key, at) }
   edit screen = @screens[id]
   for action in view.actions {
@@ -143,4 +156,15 @@ fn Atlas.add_screen(edit self, key: Str, at: At) -> ScreenId {
   @screens.push(Screen { key, first_seen_at: at })
   @screen_ids[key] = id
   id
+}
+
+// Whether every id still stands for the same screen or control.
+pub spec fn keeps_names(before: Atlas, after: Atlas) -> Bool {
+  before.screens.size <= after.screens.size
+    and before.controls.size <= after.controls.size
+    and (every index, screen in before.screens { after.screens[index].key == screen.key })
+    and every index, control in before.controls {
+      after.controls[index].screen == control.screen
+        and after.controls[index].action == control.action
+    }
 }

@@ -13,7 +13,7 @@ pub type Driver {
   // The message of each crash in the journal.
   pub readonly crashes: Map<At, Text>,
   // What the program showed after the latest move, unless it crashed.
-  view: View?,
+  pub readonly view: View?,
 }
 
 pub fn Driver.new(take options: Options) -> Driver {
