@@ -93,9 +93,16 @@ fn Report.new(take walker: Walker, is_finished: Bool) -> Report {
 
 fn key_of(atlas: Atlas, screen: ScreenId) -> Text { atlas.screens[screen].key }
 
-fn keys_of(atlas: Atlas, is_wanted: [Bool]) -> List<Text> {
+internal fn keys_of(atlas: Atlas, is_wanted: [Bool]) -> List<Text> {
+  require is_wanted.size == atlas.screens.size
+  claim every index, screen in atlas.screens { result.has(screen.key) == is_wanted[index] }
+
   var keys = List<Text>()
   for index, screen in atlas.screens {
+    invariant every other, each in atlas.screens {
+      keys.has(each.key) == (other < index and is_wanted[other])
+    }
+
     if is_wanted[index] { keys.push(screen.key) }
   }
 

@@ -50,6 +50,16 @@ pub type Atlas {
   screen_ids: Map<Text, ScreenId> = Map(),
 }
   claim every key, id in @screen_ids { Int(id) < @screens.size and @screens[id].key == key }
+  claim every index, screen in @screens {
+    @screen_ids.get(screen.key) is some(id) and Int(id) == index
+  }
+  claim every index, screen in @screens {
+    every action, id in screen.controls {
+      Int(id) < @controls.size
+        and Int(@controls[id].screen) == index
+        and @controls[id].action == action
+    }
+  }
   claim every control in @controls { Int(control.screen) < @screens.size }
   claim every step, _ in @links {
     (if step.move is :press(id) { Int(id) < @controls.size })
@@ -94,7 +104,20 @@ pub fn Atlas.record(edit self, move: Move, view: View?) {
     @here() is none
   }
 
-  claim every step, _ in @links { (old @links).has(step) or step == Step { move, to: @here() } }
+  claim every step: Step {
+    @links.has(step) == ((old @links).has(step) or step == Step { move, to: @here() })
+  }
+
+  claim if view is some(shown) {
+    every action in shown.actions { @knows(shown.key, action) }
+  }
+
+  claim every index, control in @controls {
+    if control.presses > 0 {
+      index < old @controls.size
+        and ((old @controls)[index].presses > 0 or (move is :press(id) and Int(id) == index))
+    }
+  }
 
   at = @journal.size
   offered_before = replace(edit @offered, [])
@@ -120,6 +143,10 @@ pub fn Atlas.record(edit self, move: Move, view: View?) {
 fn Atlas.record_view(edit self, view: View, at: At) -> ScreenId {
   claim Int(result) < @screens.size and @screens[result].key == view.key
   claim keeps_names(old self, self)
+  claim every action in view.actions { @knows(view.key, action) }
+  claim every index, control in @controls {
+    control.presses == if index < old @controls.size { (old @controls)[index].presses } else { 0 }
+  }
 
   id = @find(view.key) else { @add_screen(view.key, at) }
   edit screen = @screens[id]
@@ -152,10 +179,19 @@ fn Atlas.record_view(edit self, view: View, at: At) -> ScreenId {
 }
 
 fn Atlas.add_screen(edit self, key: Str, at: At) -> ScreenId {
+  proved require @find(key) is none
+
   id = ScreenId(@screens.size)
   @screens.push(Screen { key, first_seen_at: at })
   @screen_ids[key] = id
   id
+}
+
+// Whether there's a control for this action on the screen with this key.
+pub spec fn Atlas.knows(self, key: Str, action: Str) -> Bool {
+  any control in @controls {
+    @screens[control.screen].key == key and control.action == action
+  }
 }
 
 // Whether every id still stands for the same screen or control.
