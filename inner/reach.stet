@@ -36,21 +36,16 @@ pub fn leading_to(edges: [Edge], is_goal: [Bool]) -> List<Bool> {
   }
 
   while waiting.pop() is some(node) {
-    invariant is_marked.size == is_goal.size
     invariant every goal in 0..is_goal.size {
       if is_goal[goal] { is_marked[goal] }
     }
 
+    // A marked node waits until its sources have been marked.
     invariant every edge in edges {
       if is_marked[edge.to] { is_marked[edge.from] or waiting.has(edge.to) }
     }
 
     for at, source in sources[node] {
-      invariant is_marked.size == is_goal.size
-      invariant every goal in 0..is_goal.size {
-        if is_goal[goal] { is_marked[goal] }
-      }
-
       invariant every done in sources[node][..at] { done < is_marked.size and is_marked[done] }
       invariant every edge in edges {
         if is_marked[edge.to] {

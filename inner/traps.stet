@@ -56,7 +56,6 @@ pub fn find(atlas: Atlas, is_home: [Bool]) -> List<Bool> {
 
   var has_hope = copy is_home
   for at, control in atlas.controls {
-    invariant has_hope.size == is_home.size
     invariant every index in 0..is_home.size {
       if is_home[index] { has_hope[index] }
     }
