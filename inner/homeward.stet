@@ -14,7 +14,7 @@ import ./walker { Walker }
 // Whether each screen has a known way home.
 pub fn known_ways(walker: Walker) -> List<Bool> {
   atlas = walker.driver.atlas
-  var is_known = traps.leading_to(atlas, walker.homes(), step => routes.is_steady(atlas, step))
+  var is_known = traps.leading_to(atlas, walker.homes(), step => routes.is_steady(atlas, step.move))
   for screen in walker.went_home { is_known[Int(screen)] = true }
   is_known
 }
@@ -39,7 +39,7 @@ pub fn walk_doubtful_ways<P: Program>(
 fn go_to<P: Program>(edit walker: Walker, edit program: P, goal: ScreenId) -> Bool fails Halt {
   atlas = walker.driver.atlas
   route =
-    routes.nearest(atlas, atlas.here(), step => routes.is_steady(atlas, step), id => id == goal)
+    routes.nearest(atlas, atlas.here(), move => routes.is_steady(atlas, move), id => id == goal)
   if route is some(steady) and walker.follow(edit program, steady.steps) is none { return true }
 
   first_seen_at = walker.driver.atlas.screens[goal].first_seen_at
@@ -54,8 +54,9 @@ fn walk_home<P: Program>(edit walker: Walker, edit program: P) fails Halt {
     route = routes.nearest(
       walker.driver.atlas,
       walker.driver.atlas.here(),
-      step => step.move is not :reset and not missed.has(step),
+      move => move is not :reset,
       screen => walker.is_home(screen),
+      avoiding: missed,
     )
     if route is some(found) {
       missed.add(walker.follow(edit program, found.steps) else return)

@@ -54,7 +54,7 @@ fn with_shortcut(atlas: Atlas, trail: [Step], from: Size, to: Size) -> List<Step
   route = try routes.nearest(
     atlas,
     trail[from].to,
-    step => step.move is not :reset and routes.is_steady(atlas, step),
+    move => move is not :reset and routes.is_steady(atlas, move),
     screen => screen == trail[to].to,
   )
   if route.steps.size >= to - from { return none }

@@ -1,12 +1,12 @@
 // Finds shortest routes over the links in an atlas.
 
-import ./atlas { Atlas, ScreenId, Step }
+import ./atlas { Atlas, Move, ScreenId, Step }
 
 pub data Route { steps: List<Step>, end: ScreenId }
 
-// Whether a step's move has always been on offer, and has always had the same result.
-pub fn is_steady(atlas: Atlas, step: Step) -> Bool {
-  match step.move {
+// Whether a move has always been on offer, and has always had the same result.
+pub fn is_steady(atlas: Atlas, move: Move) -> Bool {
+  match move {
     :reset => atlas.starts.size == 1
     :press(id) =>
       atlas.controls[id].outcomes.size == 1 and atlas.controls[id].first_missing_at is none
@@ -16,13 +16,14 @@ pub fn is_steady(atlas: Atlas, step: Step) -> Bool {
 // A screen that the search has come to, with the step that led there from an earlier visit.
 data Visit { screen: ScreenId?, came_by: (Size, Step)? }
 
-// Returns a shortest route to a goal, made of steps that `can_take` accepts. A reset counts as one
+// Returns a shortest route to a goal, made of moves that `can_make` accepts. A reset counts as one
 // step, and it's the only way on if `from` is none.
 pub fn nearest(
   atlas: Atlas,
   from: ScreenId?,
-  can_take: fn(Step) -> Bool,
+  can_make: fn(Move) -> Bool,
   is_goal: fn(ScreenId) -> Bool,
+  avoiding: Set<Step> = Set(),
 ) -> Route? {
   var visits: List<Visit> = [Visit { screen: from, came_by: none }]
   var seen = Set<ScreenId>(), steps = List<Step>(), next = 0
@@ -33,16 +34,16 @@ pub fn nearest(
 
   while next < visits.size {
     steps.clear()
-    if visits[next].screen is some(screen) { add_presses(edit steps, atlas, screen) }
+    if visits[next].screen is some(screen) { add_presses(edit steps, atlas, screen, can_make) }
 
     // A reset is no use later in a route. It comes last, so that it loses a tie.
-    if next == 0 {
+    if next == 0 and can_make(:reset) {
       steps.append(atlas.starts.map(to => Step { move: :reset, to }))
     }
 
     for step in steps {
       to = step.to else continue
-      if seen.has(to) or not can_take(step) { continue }
+      if seen.has(to) or avoiding.has(step) { continue }
       seen.add(to)
       visits.push(Visit { screen: to, came_by: (next, step) })
       if is_goal(to) { return Route { steps: steps_to_last(visits), end: to } }
@@ -54,8 +55,11 @@ pub fn nearest(
   none
 }
 
-fn add_presses(edit steps: List<Step>, atlas: Atlas, screen: ScreenId) {
+fn add_presses(edit steps: List<Step>, atlas: Atlas, screen: ScreenId, can_make: fn(Move) -> Bool) {
   for _, id in atlas.screens[screen].controls {
+    // This is asked first, since a shared screen's Back may have as many outcomes as there are
+    // screens.
+    if not can_make(:press(id)) { continue }
     for to in atlas.controls[id].outcomes { steps.push(Step { move: :press(id), to }) }
   }
 }

@@ -54,7 +54,7 @@ fn run_nearest_errand<P: Program>(edit walker: Walker, edit program: P) -> Bool 
   route = routes.nearest(
     atlas,
     atlas.here(),
-    step => routes.is_steady(atlas, step),
+    move => routes.is_steady(atlas, move),
     screen => walker.agenda.first_at(screen) is not none,
   ) else return false
   if not route.steps.is_empty() {

@@ -1,4 +1,4 @@
-// Explores a menu of 87,381 screens, to check that the work grows in step with the map.
+// Explores a menu of 87,381 screens, all of which share one Help screen, and checks the map.
 
 import explorer { Options, Program }
 
