@@ -1,7 +1,7 @@
 // Programs whose keys don't say all that there is to know about them.
 
 import random
-import ../explorer { Control, Inconsistency, Link, Options, Program, Recipe, Way, explore }
+import ../explorer { Control, Crash, Inconsistency, Link, Options, Program, Recipe, Way, explore }
 import ./machines { machine }
 
 const plenty = 100_000
@@ -116,4 +116,38 @@ test "an action that's only sometimes on offer is reported, with steps for each"
       second: Way { behavior: :is_missing, recipe: reproduced([]) },
     },
   ]
+}
+
+// After every reset or action, it shows any screen with any actions, or crashes.
+type Chaos { dice: random.Rng, screens: Size, screen: Int = 0, offered: List<Text> = [] }
+
+fn Chaos.scramble(edit self) {
+  @screen = @dice.below(@screens)
+  @offered.clear()
+  for label in ["Back", "Next", "Erase", "Open"] {
+    if @dice.below(3) > 0 { @offered.push(label) }
+  }
+}
+
+Chaos is Program {
+  fn reset(edit self) { @scramble() }
+  fn key(self) -> Text { "{@screen}" }
+  fn actions(self) -> List<Text> { @offered }
+
+  fn perform(edit self, action: Str) fails Crash {
+    if action == "Erase" or not @offered.has(action) { panic("{action} isn't allowed") }
+    @scramble()
+    if @dice.below(8) == 0 {
+      @offered.clear()
+      fail Crash { message: "bad luck" }
+    }
+  }
+}
+
+fn is_erase(_screen: Str, action: Str) -> Bool { action == "Erase" }
+
+test "the search ends by itself, and keeps the rules, even if nothing repeats" (seed: u32) {
+  var chaos = Chaos { dice: random.new(seed), screens: 1 + Int(seed) % 6 }
+  report = explore(edit chaos, Options { max_steps: plenty, is_forbidden: is_erase })
+  expect report.is_finished and report.steps < plenty
 }
