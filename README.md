@@ -1,2 +1,104 @@
 # explorer
-A Stet package that wanders through an interactive program by its offered actions, and maps its screens.
+A Stet package that wanders through a menu system, a setup wizard or any other interactive program, by the actions that it offers. It maps the screens, and reports errors, traps, dead controls and Back actions that go astray.
+
+Add it to your project with `stet add PATH/TO/THIS/FOLDER tools/explorer`. Then give it four functions:
+
+```stet
+import tools/explorer { Crash, Options, Program }
+
+type Kiosk { screen: Text = "" }
+
+Kiosk is Program {
+  fn reset(edit self) { @screen = "home" }
+  fn key(self) -> Text { @screen }
+
+  fn actions(self) -> List<Text> {
+    match @screen {
+      "home" => ["Tickets", "Language", "Shut down"]
+      "tickets" => ["Pay", "Back"]
+      else => []
+    }
+  }
+
+  fn perform(edit self, action: Str) fails Crash {
+    match action {
+      "Pay" => fail Crash { message: "the cart is empty" }
+      "Back" => @screen = "home"
+      else => @screen = action.lower_ascii()
+    }
+  }
+}
+
+fn is_dangerous(_screen: Str, action: Str) -> Bool { action == "Shut down" }
+
+fn main() -> u8 {
+  var kiosk = Kiosk {}
+  report = explorer.explore(edit kiosk, Options { max_steps: 1_000, is_forbidden: is_dangerous })
+  Console.print("{report}")
+  if report.is_clean() { 0 } else { 1 }
+}
+```
+
+```text
+Mapped 3 screens and 3 links in 17 steps.
+
+Errors
+  "Pay" on "tickets": "the cart is empty"
+    reset > "Tickets" > "Pay"
+
+Traps
+  "language"
+    reset > "Language"
+
+Forbidden
+  "Shut down" on "home"
+```
+
+demo/main.stet is a larger example, with one of each kind of fault. Run it with `stet run demo/main.stet`.
+
+## Describing your program
+- **The key decides what counts as one screen.** Leave out what changes without end, such as a clock. Put in what changes how the screen behaves, such as a switch. State that's left out is only noticed if the explorer happens to run into it.
+- **An action is known by its label,** so give two buttons on one screen different labels.
+- **The four functions may use ports and wait,** so they can drive another process. They report trouble by failing with `Crash`, and the program is then reset. A panic or a hang isn't caught. To catch one, use `tasks.isolated` or a timeout in your own function, as `Pager` does for a panic in tests/errors.tests.
+- **Actions are really performed, many times over.** Forbid any that would do harm.
+
+| Option | What it says | Default |
+|-|-|-|
+| `max_steps` | The most resets and actions to perform | You have to choose |
+| `is_forbidden(screen, action)` | Which actions must never be performed | None are |
+| `is_back(screen, action)` | Which actions should return to the screen before | Those labeled "Back", in any case |
+| `page_of(screen)` | Which keys are one page, such as its tabs or the states of its switches. Back needn't undo a move within a page, and the whole starting page is home | Each key is a page |
+| `is_home(screen)` | Which other screens count as home, such as a wizard's last | None do |
+| `max_retries` | How many more times to head for an action when routes fail at random | 10 |
+
+## The report
+| Field | What it holds |
+|-|-|
+| `screens`, `starts`, `links` | The map |
+| `errors` | Actions that crashed |
+| `dead_controls` | Actions that never changed the key or what's on offer |
+| `stray_backs` | Back actions that didn't return to a screen that theirs was entered from. Back is tried after each link into its screen |
+| `inconsistencies` | Keys that behaved in two ways: an action had two results, or was only sometimes on offer |
+| `no_way_home` | Screens with no known way home, apart from a reset |
+| `traps`, `trap_entrances` | Those of them from which every reachable action was tried, and the ways in |
+| `untried`, `forbidden` | Actions that were left alone |
+| `is_finished`, `steps` | Whether the search got to its end, and what it cost |
+
+Errors, stray Backs, inconsistencies and trap entrances come with a `Recipe`, which lists the actions of a real run, starting from a reset. It's marked `is_reproduced` if it was replayed twice and showed the problem both times. Any steps that are left over go to cutting its detours.
+
+`is_clean()` is true if the search finished, tried every allowed action that it saw, and found nothing wrong. If a reset crashes, `explore` fails with `ResetFailed`, which holds the report so far.
+
+## What's proved, and what's tested
+One small driver makes every move, and checks each action against the screen that it last read. These are proved, for any responses from a program and any moves that the driver is asked to make (see proved.stet):
+- Only actions that the current screen offers are performed, and forbidden ones never are.
+- No more than `max_steps` resets and actions are performed.
+- Every link on the map happened.
+- Every action that a trap was seen to offer was tried, and every screen that it led to is a trap too. No screen that's marked as home is a trap.
+
+The rest is only tested, with examples and with generated programs that keep their own record of what was done to them. That includes:
+- that the search makes all of its moves through the driver, marks the right screens as home, and puts those links and traps in the report;
+- that it ends, heads for the nearest untried action, and tries every allowed action that it sees unless the program is random or a reset leaves state behind;
+- that every trap is found, and all that's said about errors, recipes, dead controls, Back, inconsistencies and ways home.
+
+## Size
+The explorer's own work is usually small beside a real program's. A menu of 87,000 screens with Back takes half a second and 190 MB. Each reset means searching the map again, so programs that force many take longer: 10,000 screens that each crash take 11 seconds, and a tree of 100,000 screens with no Back takes 50.
