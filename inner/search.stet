@@ -2,7 +2,7 @@
 
 import ../explorer { Program }
 import ./agenda { Errand }
-import ./atlas { ScreenId }
+import ./atlas { Atlas, ScreenId, Step }
 import ./driver { Halt }
 import ./homeward
 import ./replays
@@ -89,7 +89,8 @@ fn chase_errand<P: Program>(edit walker: Walker, edit program: P) -> Bool fails 
   true
 }
 
-// Tries the shortest route to an errand, over any links that have ever been seen.
+// Tries the shortest route to an errand, over any links that have ever been seen. This takes at
+// least one step, or else every retry would find the program just as the last one left it.
 fn head_for<P: Program>(edit walker: Walker, edit program: P, errand: Errand) fails Halt {
   goal = errand.screen(walker.driver.atlas)
 
@@ -97,14 +98,20 @@ fn head_for<P: Program>(edit walker: Walker, edit program: P, errand: Errand) fa
   if walker.driver.atlas.here() == goal {
     if run_errand(edit walker, edit program, errand) { return }
     _ = walker.make(edit program, :reset)
+  } else if any_route(walker.driver.atlas, goal)[0].move is :press(first)
+      and not walker.driver.atlas.is_offered(first) {
+    _ = walker.make(edit program, :reset)
   }
 
-  atlas = walker.driver.atlas
-  route = routes.nearest(atlas, atlas.here(), _ => true, screen => screen == goal)
-    else panic("every screen was reached from a reset")
-  if walker.follow(edit program, route.steps) is none {
+  if walker.follow(edit program, any_route(walker.driver.atlas, goal)) is none {
     _ = run_errand(edit walker, edit program, errand)
   }
+}
+
+fn any_route(atlas: Atlas, goal: ScreenId) -> List<Step> {
+  route = routes.nearest(atlas, atlas.here(), _ => true, screen => screen == goal)
+    else panic("every screen was reached from a reset")
+  route.steps
 }
 
 // Does an errand that starts from the current screen, and returns whether it's done.

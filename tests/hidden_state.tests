@@ -85,6 +85,48 @@ test "a route that works at random is retried" {
   expect report.screens.has("prize") == report.screens.has("Pen")
 }
 
+// Its home screen offers "Bonus" after the resets that are listed, counting from 1.
+type Arcade { lucky_resets: List<Int>, resets: Int = 0, screen: Text = "" }
+
+Arcade is Program {
+  fn reset(edit self) {
+    @resets += 1
+    @screen = "home"
+  }
+
+  fn key(self) -> Text { @screen }
+
+  fn actions(self) -> List<Text> {
+    match @screen {
+      "home" if @lucky_resets.has(@resets) => ["Bonus"]
+      "Bonus" => ["Cup", "Hat"]
+      else => []
+    }
+  }
+
+  fn perform(edit self, action: Str) { @screen = action }
+}
+
+test "a route whose first action isn't on offer is retried from a reset" {
+  var arcade = Arcade { lucky_resets: [1, 12] }
+  report = explore(edit arcade, Options { max_steps: plenty })
+  expect report.is_finished and report.untried == []
+}
+
+test "each retry costs one reset, if the way is never open again" {
+  var patient = Arcade { lucky_resets: [1] }, hasty = Arcade { lucky_resets: [1] }
+  report = explore(edit patient, Options { max_steps: plenty, max_retries: 7 })
+  expect report.is_finished and report.untried == [Control { screen: "Bonus", action: "Hat" }]
+  _ = explore(edit hasty, Options { max_steps: plenty, max_retries: 0 })
+  expect patient.resets == hasty.resets + 7
+}
+
+test "however many retries are allowed, the search stops when the steps run out" {
+  var arcade = Arcade { lucky_resets: [1] }
+  report = explore(edit arcade, Options { max_steps: 50, max_retries: 1 << 50 })
+  expect not report.is_finished and report.steps == 50
+}
+
 fn reproduced(take actions: List<Text>) -> Recipe { Recipe { actions, is_reproduced: true } }
 
 test "an action that leads two ways is reported, with steps for each" {
