@@ -167,6 +167,10 @@ fn error_of(walker: Walker, finding: Finding) -> Error? {
 fn stray_back_of(walker: Walker, finding: Finding) -> StrayBack? {
   :stray(Step { move: :press(id), to: some(to) }) = finding.symptom else return none
   atlas = walker.driver.atlas
+
+  // A reset may have led to this page since its Back was judged.
+  if walker.history.is_start_page(atlas.controls[id].screen) { return none }
+
   Control { screen, action } = control_of(atlas, id)
   expected = key_of(atlas, walker.history.strays[finding.seen_at])
   StrayBack {

@@ -48,6 +48,32 @@ test "Back on the home screen may lead anywhere" {
   expect report.stray_backs == []
 }
 
+// Only its first reset leads to the welcome screen, and the others lead home.
+type Welcoming { resets: Int = 0, screen: Text = "" }
+
+Welcoming is Program {
+  fn reset(edit self) {
+    @resets += 1
+    @screen = if @resets == 1 { "welcome" } else { "home" }
+  }
+
+  fn key(self) -> Text { @screen }
+
+  fn actions(self) -> List<Text> {
+    if @screen == "home" { ["Back"] } else { ["Go on"] }
+  }
+
+  fn perform(edit self, action: Str) {
+    @screen = if action == "Back" { "quit?" } else { "home" }
+  }
+}
+
+test "Back isn't blamed on a page that turns out to be a starting page" {
+  var program = Welcoming {}
+  report = explore(edit program, Options { max_steps: plenty })
+  expect report.starts == ["welcome", "home"] and report.stray_backs == []
+}
+
 test "a Back that does nothing is a dead control" {
   report = explored(["home: Files > files", "files: Back > files"])
   expect report.stray_backs == []
