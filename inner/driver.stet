@@ -22,8 +22,12 @@ pub fn Driver.new(take options: Options) -> Driver {
 
 pub fn Driver.reset<P: Program>(edit self, edit program: P) fails Halt {
   if @atlas.journal.size >= @options.max_steps { fail :out_of_steps }
-  @view = none
-  @view = restart(edit program) catch crash { fail :reset_failed(crash.message) }
+  @view = some(restart(edit program)) catch crash {
+    @view = none
+    @atlas.record(:reset, none)
+    fail :reset_failed(crash.message)
+  }
+
   @atlas.record(:reset, @view)
 }
 

@@ -97,6 +97,9 @@ test "a reset that fails is a failure, which holds what was found" {
   _ = explore(edit counter, Options { max_steps: plenty }) catch ResetFailed(failure) {
     expect "{failure}" == "the program couldn't be reset: worn out"
     expect not failure.so_far.is_finished and failure.so_far.screens == ["0"]
+
+    // It reset, pressed Down, and tried to reset again.
+    expect failure.so_far.steps == 3
     return
   }
 
