@@ -61,9 +61,14 @@ pub type Atlas {
     }
   }
   claim every control in @controls { Int(control.screen) < @screens.size }
-  claim every step, _ in @links {
+  claim every step in @journal {
     (if step.move is :press(id) { Int(id) < @controls.size })
       and if step.to is some(to) { Int(to) < @screens.size }
+  }
+  claim every step, at in @links { at < @journal.size and @journal[at] == step }
+  claim every step in @journal { @links.has(step) }
+  claim every index, control in @controls {
+    (control.presses > 0) == any step in @journal { step.move is :press(id) and Int(id) == index }
   }
 
 pub fn Atlas.new() -> Atlas { Atlas {} }
@@ -97,26 +102,15 @@ pub fn Atlas.trail(self, at: At) -> [Step] {
 // Notes that a move was made, and what the program showed afterward, or none if it crashed.
 pub fn Atlas.record(edit self, move: Move, view: View?) {
   require if move is :press(id) { Int(id) < @controls.size }
-  claim @journal.size == old @journal.size + 1 and keeps_names(old self, self)
+  claim @journal == old @journal + [Step { move, to: @here() }] and keeps_names(old self, self)
   claim if view is some(shown) {
     @here() is some(id) and Int(id) < @screens.size and @screens[id].key == shown.key
   } else {
     @here() is none
   }
 
-  claim every step: Step {
-    @links.has(step) == ((old @links).has(step) or step == Step { move, to: @here() })
-  }
-
   claim if view is some(shown) {
     every action in shown.actions { @knows(shown.key, action) }
-  }
-
-  claim every index, control in @controls {
-    if control.presses > 0 {
-      index < old @controls.size
-        and ((old @controls)[index].presses > 0 or (move is :press(id) and Int(id) == index))
-    }
   }
 
   at = @journal.size

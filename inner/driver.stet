@@ -2,7 +2,8 @@
 // makes those that are allowed, and records what happened.
 
 import ../explorer { Crash, Options, Program }
-import ./atlas { At, Atlas, ControlId, View }
+import ./atlas { At, Atlas, ControlId, Move, View }
+import ./transcript { Event, Response }
 
 // Why no more moves can be made.
 pub type Halt = out_of_steps | reset_failed(Text)
@@ -14,53 +15,109 @@ pub type Driver {
   pub readonly crashes: Map<At, Text>,
   // What the program showed after the latest move, unless it crashed.
   pub readonly view: View?,
+  pub readonly events: ProofOnly<List<Event>>,
 }
+  claim @events.size == @atlas.journal.size <= @options.max_steps
+  claim if @view is some(view) {
+    @events.size > 0 and @events[@events.size - 1].response == :shows(view)
+  }
+  // Every action was on offer and allowed, at the moment that it was performed.
+  claim every at, event in @events {
+    if event.action is some(action) {
+      at > 0
+        and @events[at - 1].response is :shows(view)
+        and view.actions.has(action)
+        and not @options.is_forbidden(view.key, action)
+    }
+  }
+  // The journal tells the same story as the events.
+  claim every at, step in @atlas.journal {
+    match step.move {
+      :reset => @events[at].action is none
+      :press(id) => at > 0
+        and @events[at].action == @atlas.controls[id].action
+        and @atlas.journal[at - 1].to == @atlas.controls[id].screen
+    }
+  }
+  claim every at, step in @atlas.journal {
+    match @events[at].response {
+      :shows(view) => step.to is some(to) and @atlas.screens[to].key == view.key
+      :crashes(message) => step.to is none and @crashes.get(at) == message
+    }
+  }
+  // Every action that was ever on offer is on the map.
+  claim every event in @events {
+    if event.response is :shows(view) {
+      every action in view.actions { @atlas.knows(view.key, action) }
+    }
+  }
 
 pub fn Driver.new(take options: Options) -> Driver {
-  Driver { options, atlas: Atlas.new(), crashes: Map(), view: none }
+  Driver { options, atlas: Atlas.new(), crashes: Map(), view: none, events: proof_only([]) }
 }
 
 pub fn Driver.reset<P: Program>(edit self, edit program: P) fails Halt {
   if @atlas.journal.size >= @options.max_steps { fail :out_of_steps }
-  @view = some(restart(edit program)) catch crash {
-    @view = none
-    @atlas.record(:reset, none)
-    fail :reset_failed(crash.message)
-  }
-
-  @atlas.record(:reset, @view)
+  @record(:reset, restart(edit program))
+  if @view is none { fail :reset_failed(@crashes[@atlas.now()]) }
 }
 
 // Presses a control and returns true, unless it's forbidden or isn't on the screen right now. This
 // goes by what the program itself last showed, since the map may be wrong about it.
 pub fn Driver.press<P: Program>(edit self, edit program: P, id: ControlId) -> Bool fails Halt {
   if @atlas.journal.size >= @options.max_steps { fail :out_of_steps }
-  view = @view else return false
-  control = @atlas.controls[id]
-  if view.key != @atlas.screens[control.screen].key { return false }
-  if not view.actions.has(control.action) { return false }
-  if @options.is_forbidden(view.key, control.action) { return false }
-
-  @view = some(act(edit program, control.action)) catch crash {
-    @crashes[@atlas.journal.size] = crash.message
-    none
-  }
-
-  @atlas.record(:press(id), @view)
+  if not @allows(id) { return false }
+  @record(:press(id), act(edit program, @atlas.controls[id].action))
   true
 }
 
-fn restart<P: Program>(edit program: P) -> View fails Crash {
-  program.reset()
+fn Driver.allows(self, id: ControlId) -> Bool {
+  view = @view else return false
+  control = @atlas.controls[id]
+  view.key == @atlas.screens[control.screen].key
+    and view.actions.has(control.action)
+    and not @options.is_forbidden(view.key, control.action)
+}
+
+fn Driver.record(edit self, move: Move, take response: Response) {
+  proved require @atlas.journal.size < @options.max_steps
+  proved require if move is :press(id) { Int(id) < @atlas.controls.size and @allows(id) }
+
+  @events = proof_only(@events + [Event { action: action_of(@atlas, move), response }])
+  match take response {
+    :shows(view) => @view = view
+    :crashes(message) => {
+      @view = none
+      @crashes[@atlas.journal.size] = message
+    }
+  }
+
+  @atlas.record(move, @view)
+}
+
+spec fn action_of(atlas: Atlas, move: Move) -> Text? {
+  if move is :press(id) and Int(id) < atlas.controls.size {
+    atlas.controls[id].action
+  } else {
+    none
+  }
+}
+
+fn restart<P: Program>(edit program: P) -> Response {
+  program.reset() catch crash { return :crashes(crash.message) }
   look(program)
 }
 
-// A screen that can't be read counts against the action that led to it.
-fn act<P: Program>(edit program: P, action: Str) -> View fails Crash {
-  program.perform(action)
+fn act<P: Program>(edit program: P, action: Str) -> Response {
+  program.perform(action) catch crash { return :crashes(crash.message) }
   look(program)
 }
 
-fn look<P: Program>(program: P) -> View fails Crash {
-  View { key: program.key(), actions: program.actions() }
+// A screen that can't be read counts against the move that led to it.
+fn look<P: Program>(program: P) -> Response {
+  view = View { key: program.key(), actions: program.actions() } catch crash {
+    return :crashes(crash.message)
+  }
+
+  :shows(view)
 }
