@@ -11,6 +11,10 @@ import ./inner/homeward
 import ./inner/search
 import ./inner/traps
 import ./inner/walker { Walker }
+import ./transcript
+
+// Only proofs have any use for this. See `Program.remembers`.
+pub type Event = transcript.Event
 
 // The program that's explored. Its members may use ports and wait, so it can stand for another
 // process or a server as well as for a value in memory.
@@ -26,6 +30,10 @@ pub trait Program {
 
   // Performs one of those actions, and returns once the next screen is ready.
   perform(edit self, action: Str) fails Crash
+
+  // Leave this out. It's never run, and lets proved.stet check the explorer against a program's own
+  // record of what was done to it.
+  spec remembers(self, _events: [Event]) -> Bool { true }
 }
 
 // How a Program says that something went wrong. It's reset before it's used again.
@@ -80,6 +88,9 @@ ResetFailed is Shown {
 
 // Resets the program and explores it, until there's nothing left to try or the steps run out.
 pub fn explore<P: Program>(edit program: P, options: Options) -> Report fails ResetFailed {
+  // The other rules are in proved.stet, since they need the program's side of the story.
+  claim if succeeds { result.steps <= options.max_steps }
+
   var walker = Walker.new(options)
   search.run(edit walker, edit program) catch halt {
     so_far = Report.new(walker, is_finished: false)

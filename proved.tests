@@ -1,11 +1,16 @@
-// A driver that did nothing would meet the claims too, so this checks that the witness sees real
-// work.
-test "the witness is driven, mapped and found to have a trap" {
-  script = [
-    Response { is_crash: false, key: "home", actions: some(["Quit"]) },
-    Response { is_crash: false, key: "gone", actions: some([]) },
-  ]
-  outcome = drive_and_report(script, [], 9, [:reset, :press(ControlId(0))], [true, false])
-  expect outcome.links == [Link { from: "home", action: "Quit", to: "gone" }]
-  expect outcome.witness.happened == outcome.links and outcome.traps == ["gone"]
+import ./explorer { Link }
+import ./inner/atlas { View }
+
+fn showing(key: Str, actions: [Text]) -> Turn {
+  Turn { response: :shows(View { key, actions }), crashes_while: :moving }
+}
+
+// A search that did nothing would meet many of the claims too, so this checks that the witness sees
+// real work.
+test "the witness is explored, mapped and found to have a trap" {
+  script = [showing("home", ["Quit"]), showing("gone", [])]
+  outcome = explored(script, Choices { max_steps: 2 })
+  expect outcome.report.links == [Link { from: "home", action: "Quit", to: "gone" }]
+  expect outcome.events.map(event => copy event.action) == [none, "Quit"]
+  expect outcome.report.traps == ["gone"]
 }

@@ -2,8 +2,8 @@
 // makes those that are allowed, and records what happened.
 
 import ../explorer { Crash, Options, Program }
+import ../transcript { Event, Response }
 import ./atlas { At, Atlas, ControlId, Move, View }
-import ./transcript { Event, Response }
 
 // Why no more moves can be made.
 pub type Halt = out_of_steps | reset_failed(Text)

@@ -25,6 +25,8 @@ pub fn walk_doubtful_ways<P: Program>(
   edit program: P,
   edit tried: Set<ScreenId>,
 ) fails Halt {
+  claim if old walker.is_in_step(program) { walker.is_in_step(program) }
+
   is_known = known_ways(walker)
   has_path = traps.leading_to(walker.driver.atlas, walker.homes(), _ => true)
   for index, may_lead_home in has_path {
@@ -37,6 +39,8 @@ pub fn walk_doubtful_ways<P: Program>(
 }
 
 fn go_to<P: Program>(edit walker: Walker, edit program: P, goal: ScreenId) -> Bool fails Halt {
+  claim if old walker.is_in_step(program) { walker.is_in_step(program) }
+
   atlas = walker.driver.atlas
   route =
     routes.nearest(atlas, atlas.here(), move => routes.is_steady(atlas, move), id => id == goal)
@@ -49,6 +53,8 @@ fn go_to<P: Program>(edit walker: Walker, edit program: P, goal: ScreenId) -> Bo
 
 // Heads home without a reset. When a link lets it down, it goes on from there without that link.
 fn walk_home<P: Program>(edit walker: Walker, edit program: P) fails Halt {
+  claim if old walker.is_in_step(program) { walker.is_in_step(program) }
+
   var missed = Set<Step>()
   loop {
     route = routes.nearest(
@@ -69,6 +75,8 @@ fn walk_home<P: Program>(edit walker: Walker, edit program: P) fails Halt {
 // Presses Back, and returns whether that made the way here shorter. A Back that missed home at
 // first may still get there, once a long history has been unwound.
 fn step_back<P: Program>(edit walker: Walker, edit program: P) -> Bool fails Halt {
+  claim if old walker.is_in_step(program) { walker.is_in_step(program) }
+
   driver = walker.driver
   back = driver.atlas.offered.first_where(id => driver.options.may_go_back(driver.atlas, id))
     else return false

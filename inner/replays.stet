@@ -10,6 +10,8 @@ import ./walker { Walker }
 // Most problems depend only on the last few steps. So this goes the shortest way to the last step,
 // then to the last two, the last four and so on, and only then repeats the whole run.
 pub fn reproduce<P: Program>(edit walker: Walker, edit program: P, finding: Finding) fails Halt {
+  claim if old walker.is_in_step(program) { walker.is_in_step(program) }
+
   trail = copy walker.driver.atlas.trail(finding.seen_at)
   var kept = 1
   while kept < trail.size {
@@ -26,6 +28,8 @@ pub fn reproduce<P: Program>(edit walker: Walker, edit program: P, finding: Find
 
 // Cuts the detours out of a finding's run, long ones first, as far as it still shows the problem.
 pub fn shorten<P: Program>(edit walker: Walker, edit program: P, finding: Finding) fails Halt {
+  claim if old walker.is_in_step(program) { walker.is_in_step(program) }
+
   var trail = copy walker.driver.atlas.trail(finding.seen_at)
   var tried = Set<List<Step>>()
 
@@ -69,6 +73,8 @@ fn reproduces<P: Program>(
   steps: [Step],
   symptom: Symptom,
 ) -> Bool fails Halt {
+  claim if old walker.is_in_step(program) { walker.is_in_step(program) }
+
   for _ in 0..2 {
     if walker.follow(edit program, steps) is not none { return false }
     if not is_showing(walker.driver.atlas, walker.history, symptom) { return false }

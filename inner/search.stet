@@ -11,6 +11,8 @@ import ./traps
 import ./walker { Walker }
 
 pub fn run<P: Program>(edit walker: Walker, edit program: P) fails Halt {
+  claim if old walker.is_in_step(program) { walker.is_in_step(program) }
+
   _ = walker.make(edit program, :reset)
   var replayed = 0, shortened = 0, surveyed_links = 0, walked_from = Set<ScreenId>()
   loop {
@@ -45,6 +47,8 @@ pub fn run<P: Program>(edit walker: Walker, edit program: P) fails Halt {
 // Heads for the nearest errand by steady links, and returns false if there's none. A trip that goes
 // wrong shows one of its links not to be steady, so no trip fails twice.
 fn run_nearest_errand<P: Program>(edit walker: Walker, edit program: P) -> Bool fails Halt {
+  claim if old walker.is_in_step(program) { walker.is_in_step(program) }
+
   atlas = walker.driver.atlas
   if walker.agenda.at_hand(atlas) is some(control) {
     if not walker.make(edit program, :press(control)) { panic("it's offered and allowed") }
@@ -70,6 +74,8 @@ fn run_nearest_errand<P: Program>(edit walker: Walker, edit program: P) -> Bool 
 // Goes after one of the errands that steady links couldn't get done, and returns false if there's
 // none. Each errand is chased only once, so that the search ends.
 fn chase_errand<P: Program>(edit walker: Walker, edit program: P) -> Bool fails Halt {
+  claim if old walker.is_in_step(program) { walker.is_in_step(program) }
+
   (errand, possible_at) = walker.agenda.next_to_chase() else return false
   head_for(edit walker, edit program, errand)
 
@@ -92,6 +98,8 @@ fn chase_errand<P: Program>(edit walker: Walker, edit program: P) -> Bool fails 
 // Tries the shortest route to an errand, over any links that have ever been seen. This takes at
 // least one step, or else every retry would find the program just as the last one left it.
 fn head_for<P: Program>(edit walker: Walker, edit program: P, errand: Errand) fails Halt {
+  claim if old walker.is_in_step(program) { walker.is_in_step(program) }
+
   goal = errand.screen(walker.driver.atlas)
 
   // An action that isn't on offer now may be there on the next visit.
@@ -116,6 +124,8 @@ fn any_route(atlas: Atlas, goal: ScreenId) -> List<Step> {
 
 // Does an errand that starts from the current screen, and returns whether it's done.
 fn run_errand<P: Program>(edit walker: Walker, edit program: P, errand: Errand) -> Bool fails Halt {
+  claim if old walker.is_in_step(program) { walker.is_in_step(program) }
+
   if not walker.agenda.is_pending(errand) { return true }
   if errand is :back_after(entry, _) and walker.follow(edit program, [entry]) is not none {
     return false

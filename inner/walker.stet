@@ -28,8 +28,16 @@ pub fn Walker.new(take options: Options) -> Walker {
   }
 }
 
+// Whether nothing has been done to the program that the driver doesn't know of, or the other way
+// round. Each function that moves the program claims this, so that none can go round the driver.
+pub spec fn Walker.is_in_step<P: Program>(self, program: P) -> Bool {
+  program.remembers(@driver.events)
+}
+
 // Returns false if the driver refused the move.
 pub fn Walker.make<P: Program>(edit self, edit program: P, move: Move) -> Bool fails Halt {
+  claim if old @is_in_step(program) { @is_in_step(program) }
+
   match move {
     :reset => @driver.reset(edit program)
     :press(control) => if not @driver.press(edit program, control) { return false }
@@ -54,6 +62,8 @@ fn Walker.note_going_home(edit self, move: Move) {
 
 // Takes the steps for as long as they go as expected, and returns the first one that didn't.
 pub fn Walker.follow<P: Program>(edit self, edit program: P, steps: [Step]) -> Step? fails Halt {
+  claim if old @is_in_step(program) { @is_in_step(program) }
+
   for step in steps {
     if not @make(edit program, step.move) or @driver.atlas.here() != step.to { return step }
   }

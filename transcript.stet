@@ -1,12 +1,12 @@
 // All that was done to a program and all that it showed, by keys and labels. The rules are stated
 // in these terms, which owe nothing to the map. Only proofs keep a transcript.
 
-import ./atlas { View }
+import ./inner/atlas { View }
 
-pub type Response = shows(View) | crashes(Text)
+internal type Response = shows(View) | crashes(Text)
 
 // An action, or a reset if that's none, and how the program responded.
-pub data Event { action: Text?, response: Response }
+pub type Event { internal action: Text?, internal response: Response }
 
 // Whether the event at `at` left the program on this screen.
 pub spec fn is_on(events: [Event], at: Int, screen: Str) -> Bool {
