@@ -21,6 +21,11 @@ pub spec fn offers(events: [Event], at: Int, screen: Str, action: Str) -> Bool {
     and view.actions.has(action)
 }
 
+// Whether it left the program on this screen, without this action on offer.
+pub spec fn lacks(events: [Event], at: Int, screen: Str, action: Str) -> Bool {
+  is_on(events, at, screen) and not offers(events, at, screen, action)
+}
+
 // Whether it was this action, performed on this screen.
 pub spec fn performs(events: [Event], at: Int, screen: Str, action: Str) -> Bool {
   at < events.size and is_on(events, at - 1, screen) and events[at].action == action

@@ -60,7 +60,11 @@ pub type Atlas {
         and @controls[id].action == action
     }
   }
-  claim every control in @controls { Int(control.screen) < @screens.size }
+  claim every index, control in @controls {
+    Int(control.screen) < @screens.size
+      and @screens[control.screen].controls.get(control.action) is some(id)
+      and Int(id) == index
+  }
   claim every step in @journal {
     (if step.move is :press(id) { Int(id) < @controls.size })
       and if step.to is some(to) { Int(to) < @screens.size }
@@ -113,6 +117,12 @@ pub fn Atlas.record(edit self, move: Move, view: View?) {
     every action in shown.actions { @knows(shown.key, action) }
   }
 
+  claim if view is some(shown) {
+    notes_sight(old self, self, @here(), shown.actions, old @journal.size)
+  } else {
+    notes_sight(old self, self, none, [], old @journal.size)
+  }
+
   at = @journal.size
   offered_before = replace(edit @offered, [])
   to: ScreenId? = if view is some(shown) { @record_view(shown, at) } else { none }
@@ -138,13 +148,16 @@ fn Atlas.record_view(edit self, view: View, at: At) -> ScreenId {
   claim Int(result) < @screens.size and @screens[result].key == view.key
   claim keeps_names(old self, self)
   claim every action in view.actions { @knows(view.key, action) }
+  claim notes_sight(old self, self, result, view.actions, at)
   claim every index, control in @controls {
     control.presses == if index < old @controls.size { (old @controls)[index].presses } else { 0 }
   }
 
   id = @find(view.key) else { @add_screen(view.key, at) }
   edit screen = @screens[id]
-  for action in view.actions {
+  for done, action in view.actions {
+    invariant notes_sight(old self, self, id, view.actions[..done], at)
+
     if screen.controls.get(action) is some(known) {
       @controls[known].last_offered_at = at
     } else {
@@ -161,6 +174,8 @@ fn Atlas.record_view(edit self, view: View, at: At) -> ScreenId {
   }
 
   for _, known in screen.controls {
+    invariant notes_sight(old self, self, id, view.actions, at)
+
     edit control = @controls[known]
     if control.last_offered_at == at {
       @offered.push(known)
@@ -196,5 +211,35 @@ pub spec fn keeps_names(before: Atlas, after: Atlas) -> Bool {
     and every index, control in before.controls {
       after.controls[index].screen == control.screen
         and after.controls[index].action == control.action
+    }
+}
+
+// Whether the times that are kept for screens and controls have taken in one more sight of a screen
+// with these actions, and nothing else.
+spec fn notes_sight(before: Atlas, after: Atlas, seen: ScreenId?, actions: [Text], at: At) -> Bool {
+  (every index, screen in after.screens {
+    if index < before.screens.size {
+      screen.first_seen_at == before.screens[index].first_seen_at
+    } else {
+      screen.first_seen_at == at and seen is some(id) and Int(id) == index
+    }
+  })
+    and every index, control in after.controls {
+      is_offered = seen == control.screen and actions.has(control.action)
+      is_missing = seen == control.screen and not is_offered
+      if index < before.controls.size {
+        was = before.controls[index]
+        control.first_offered_at == was.first_offered_at
+          and control.last_offered_at == (if is_offered { at } else { was.last_offered_at })
+          and (control.first_missing_at == was.first_missing_at
+            or (is_missing and control.first_missing_at == at))
+      } else {
+        is_offered
+          and control.first_offered_at == at
+          and control.last_offered_at == at
+          and if control.first_missing_at is some(missed) {
+            missed == after.screens[control.screen].first_seen_at < at
+          }
+      }
     }
 }

@@ -2,7 +2,7 @@
 // makes those that are allowed, and records what happened.
 
 import ../explorer { Crash, Options, Program }
-import ../transcript { Event, Response }
+import ../transcript { Event, Response, is_on, lacks, offers }
 import ./atlas { At, Atlas, ControlId, Move, View }
 
 // Why no more moves can be made.
@@ -49,6 +49,22 @@ pub type Driver {
   claim every event in @events {
     if event.response is :shows(view) {
       every action in view.actions { @atlas.knows(view.key, action) }
+    }
+  }
+  // The times that the map keeps are true.
+  claim every screen in @atlas.screens { is_on(@events, screen.first_seen_at, screen.key) }
+  claim every control in @atlas.controls {
+    key = @atlas.screens[control.screen].key
+    offers(@events, control.first_offered_at, key, control.action)
+      and offers(@events, control.last_offered_at, key, control.action)
+  }
+  claim every control in @atlas.controls {
+    key = @atlas.screens[control.screen].key
+    if control.first_missing_at is some(at) { lacks(@events, at, key, control.action) }
+  }
+  claim every control in @atlas.controls {
+    if offers(@events, @events.size - 1, @atlas.screens[control.screen].key, control.action) {
+      control.last_offered_at == @events.size - 1
     }
   }
 
