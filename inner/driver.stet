@@ -3,7 +3,7 @@
 
 import ../explorer { Crash, Options, Program }
 import ../transcript { Event, Response, is_on, lacks, offers }
-import ./atlas { At, Atlas, ControlId, Move, View }
+import ./atlas { At, Atlas, ControlId, Move, View, keeps_names }
 
 // Why no more moves can be made.
 pub type Halt = out_of_steps | reset_failed(Text)
@@ -72,7 +72,16 @@ pub fn Driver.new(take options: Options) -> Driver {
   Driver { options, atlas: Atlas.new(), crashes: Map(), view: none, events: proof_only([]) }
 }
 
+// Whether all that an earlier driver had recorded is still there.
+pub spec fn Driver.follows(self, earlier: Driver) -> Bool {
+  earlier.events.is_prefix_of(@events)
+    and earlier.atlas.journal.is_prefix_of(@atlas.journal)
+    and keeps_names(earlier.atlas, @atlas)
+}
+
 pub fn Driver.reset<P: Program>(edit self, edit program: P) fails Halt {
+  claim @follows(old self)
+
   if @atlas.journal.size >= @options.max_steps { fail :out_of_steps }
   @record(:reset, restart(edit program))
   if @view is none { fail :reset_failed(@crashes[@atlas.now()]) }
@@ -81,6 +90,8 @@ pub fn Driver.reset<P: Program>(edit self, edit program: P) fails Halt {
 // Presses a control and returns true, unless it's forbidden or isn't on the screen right now. This
 // goes by what the program itself last showed, since the map may be wrong about it.
 pub fn Driver.press<P: Program>(edit self, edit program: P, id: ControlId) -> Bool fails Halt {
+  claim @follows(old self)
+
   if @atlas.journal.size >= @options.max_steps { fail :out_of_steps }
   if not @allows(id) { return false }
   @record(:press(id), act(edit program, @atlas.controls[id].action))

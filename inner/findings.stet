@@ -1,7 +1,9 @@
 // Spots problems as they happen, and keeps the best run that's known to show each.
 
 import ../explorer { Options }
+import ../transcript { lacks, offers }
 import ./atlas { At, Atlas, ControlId, ScreenId, Step }
+import ./driver { Driver }
 import ./history { History }
 
 // Something that the last step of a run can show.
@@ -29,15 +31,50 @@ pub type Findings {
   positions: Map<Symptom, Size> = Map(),
   two_way_controls: Set<ControlId> = Set(),
 }
+  claim every symptom, index in @positions { index < @all.size and @all[index].symptom == symptom }
+  claim every conflict in @conflicts {
+    conflict.first != conflict.second
+      and is_about(conflict.first, conflict.control)
+      and is_about(conflict.second, conflict.control)
+  }
+
+spec fn is_about(symptom: Symptom, control: ControlId) -> Bool {
+  match symptom {
+    :outcome(step) => step.move == :press(control)
+    :offered(id) | :missing(id) => id == control
+    :stray(_) | :arrival(_) => false
+  }
+}
+
+// Whether the step at `at` really showed this symptom. It goes by the transcript, and not by the
+// times on the map, as `is_showing` does.
+pub spec fn was_shown(driver: Driver, symptom: Symptom, at: Int) -> Bool {
+  atlas = driver.atlas
+  0 <= at < atlas.journal.size and match symptom {
+    :outcome(step) | :stray(step) => atlas.journal[at] == step
+    :arrival(screen) => atlas.journal[at].to == screen
+    :offered(id) => atlas.controls.get(Int(id)) is some(control)
+      and offers(driver.events, at, atlas.screens[control.screen].key, control.action)
+    :missing(id) => atlas.controls.get(Int(id)) is some(control)
+      and lacks(driver.events, at, atlas.screens[control.screen].key, control.action)
+  }
+}
+
+pub spec fn Findings.were_shown(self, driver: Driver) -> Bool {
+  every finding in @all { was_shown(driver, finding.symptom, finding.seen_at) }
+}
 
 pub fn Findings.new() -> Findings { Findings {} }
 
 // Takes in the latest step.
-pub fn Findings.update(edit self, atlas: Atlas, history: History, options: Options) {
+pub fn Findings.update(edit self, driver: Driver, history: History) {
+  claim if old @were_shown(driver) { @were_shown(driver) }
+
+  atlas = driver.atlas
   step = atlas.journal[atlas.now()]
   if step.to is none { @add(:outcome(step), atlas.now()) }
   if history.strays.has(atlas.now()) { @add(:stray(step), atlas.now()) }
-  if atlas.links[step] == atlas.now() { @compare_outcome(atlas, history, options, step) }
+  if atlas.links[step] == atlas.now() { @compare_outcome(atlas, history, driver.options, step) }
   if step.to is some(screen) {
     for _, control in atlas.screens[screen].controls { @compare_offer(atlas, control) }
   }

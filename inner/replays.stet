@@ -80,6 +80,6 @@ fn reproduces<P: Program>(
     if not is_showing(walker.driver.atlas, walker.history, symptom) { return false }
   }
 
-  walker.findings.mark_reproduced(symptom, walker.driver.atlas.now())
+  walker.mark_reproduced(symptom)
   true
 }

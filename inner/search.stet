@@ -7,7 +7,6 @@ import ./driver { Halt }
 import ./homeward
 import ./replays
 import ./routes
-import ./traps
 import ./walker { Walker }
 
 pub fn run<P: Program>(edit walker: Walker, edit program: P) fails Halt {
@@ -27,7 +26,7 @@ pub fn run<P: Program>(edit walker: Walker, edit program: P) fails Halt {
     if chase_errand(edit walker, edit program) { continue }
     if surveyed_links < walker.driver.atlas.links.size {
       surveyed_links = walker.driver.atlas.links.size
-      note_traps(edit walker)
+      walker.note_traps()
       homeward.walk_doubtful_ways(edit walker, edit program, edit walked_from)
       continue
     }
@@ -133,10 +132,4 @@ fn run_errand<P: Program>(edit walker: Walker, edit program: P, errand: Errand) 
 
   _ = walker.make(edit program, :press(errand.control()))
   not walker.agenda.is_pending(errand)
-}
-
-fn note_traps(edit walker: Walker) {
-  for screen in traps.entrances(walker.driver.atlas, walker.traps()) {
-    walker.findings.add_arrival(walker.driver.atlas, screen)
-  }
 }

@@ -4,20 +4,21 @@ import ../explorer { Options, Program }
 import ./agenda { Agenda }
 import ./atlas { Move, ScreenId, Step }
 import ./driver { Driver, Halt }
-import ./findings { Findings }
+import ./findings { Findings, Symptom, was_shown }
 import ./history { History }
 import ./traps
 
-pub data Walker {
-  driver: Driver,
-  history: History,
-  agenda: Agenda,
-  findings: Findings,
+pub type Walker {
+  pub readonly driver: Driver,
+  pub readonly history: History,
+  pub agenda: Agenda,
+  pub readonly findings: Findings,
   // The screens that some run has gone home from.
-  went_home: Set<ScreenId> = Set(),
+  pub readonly went_home: Set<ScreenId> = Set(),
   // The screens that this run has been on since it was last home.
   away: List<ScreenId> = [],
 }
+  claim @findings.were_shown(@driver)
 
 pub fn Walker.new(take options: Options) -> Walker {
   Walker {
@@ -43,9 +44,10 @@ pub fn Walker.make<P: Program>(edit self, edit program: P, move: Move) -> Bool f
     :press(control) => if not @driver.press(edit program, control) { return false }
   }
 
+  prove @findings.were_shown(@driver)
   @history.update(@driver.atlas, @driver.options)
   @agenda.update(@driver.atlas, @history, @driver.options)
-  @findings.update(@driver.atlas, @history, @driver.options)
+  @findings.update(@driver, @history)
   @note_going_home(move)
   true
 }
@@ -82,3 +84,17 @@ pub fn Walker.homes(self) -> List<Bool> {
 
 // Whether each screen is a trap.
 pub fn Walker.traps(self) -> List<Bool> { traps.find(@driver.atlas, @homes()) }
+
+// Makes the run that has just ended the evidence for a symptom.
+pub fn Walker.mark_reproduced(edit self, symptom: Symptom) {
+  proved require was_shown(@driver, symptom, @driver.atlas.journal.size - 1)
+
+  @findings.mark_reproduced(symptom, @driver.atlas.now())
+}
+
+// Adds a finding for each way into the traps.
+pub fn Walker.note_traps(edit self) {
+  for screen in traps.entrances(@driver.atlas, @traps()) {
+    @findings.add_arrival(@driver.atlas, screen)
+  }
+}
