@@ -2,16 +2,17 @@
 
 pub module
 
-part report, summary
+part evidence, report, summary
 
 import json { quote }
 import ./inner/atlas { At, Atlas, ControlId, ScreenId, Step }
-import ./inner/findings { Conflict, Finding, Symptom }
+import ./inner/driver { Driver }
+import ./inner/findings { Conflict, Finding, Symptom, was_shown }
 import ./inner/homeward
 import ./inner/search
 import ./inner/traps
 import ./inner/walker { Walker }
-import ./transcript
+import ./transcript { ends_run, has_led, is_on, lacks, offers, performs, was_tried }
 
 // Only proofs have any use for this. See `Program.remembers`.
 pub type Event = transcript.Event

@@ -2,7 +2,7 @@
 // to it. This file has no `pub module` line, so the package's users can't import it.
 
 import ./explorer { Control, Crash, Options, Program, Report }
-import ./transcript { Event, Response, has_led, was_tried }
+import ./transcript { Event, Response }
 
 // When a program crashes, if it's going to: at once, or as one part of its screen is read.
 pub type Stage = moving | reading_key | reading_actions
@@ -91,23 +91,13 @@ pub fn explored(script: [Turn], choices: Choices) -> Outcome {
   }
 
   // Rule 3. Every action that a trap ever offered was tried, and whatever it led to is a trap too.
-  claim every event in events {
-    if event.response is :shows(view) and report.traps.has(view.key) {
-      every action in view.actions { was_tried(events, view.key, action) }
-    }
-  }
-
-  claim every at in 1..events.size {
-    if events[at].action is not none
-        and events[at - 1].response is :shows(from)
-        and events[at].response is :shows(to)
-        and report.traps.has(from.key) {
-      report.traps.has(to.key)
-    }
-  }
+  claim report.traps_were_tried(events) and report.traps_led_to_traps(events)
 
   // Rule 4. Every link on the map happened.
-  claim every link in report.links { has_led(events, link.from, link.action, link.to) }
+  claim report.links_happened(events)
+
+  // Rule 5. Each problem's steps were performed straight after a reset, and ended in that problem.
+  claim report.problems_happened(events)
 
   // Rule 6. The steps are counted, and kept to.
   claim report.steps == events.size <= choices.max_steps

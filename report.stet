@@ -65,7 +65,14 @@ pub type Report {
   pub readonly trap_entrances: List<TrapEntrance>,
 }
 
-fn Report.new(take walker: Walker, is_finished: Bool) -> Report {
+fn Report.new(walker: Walker, is_finished: Bool) -> Report {
+  spec events = walker.driver.events
+
+  claim result.traps_were_tried(events)
+  claim result.traps_led_to_traps(events)
+  claim result.links_happened(events)
+  claim result.problems_happened(events)
+
   atlas = walker.driver.atlas
   options = walker.driver.options
   is_trap = walker.traps()
@@ -74,7 +81,7 @@ fn Report.new(take walker: Walker, is_finished: Bool) -> Report {
     steps: atlas.journal.size,
     screens: atlas.screens.map(screen => copy screen.key),
     starts: atlas.starts.map(id => key_of(atlas, id)),
-    links: links_of(atlas),
+    links: links_of(walker.driver),
     untried: controls_where(atlas, id => {
       atlas.controls[id].presses == 0 and not options.forbids(atlas, id)
     }),
@@ -93,7 +100,7 @@ fn Report.new(take walker: Walker, is_finished: Bool) -> Report {
 
 fn key_of(atlas: Atlas, screen: ScreenId) -> Text { atlas.screens[screen].key }
 
-internal fn keys_of(atlas: Atlas, is_wanted: [Bool]) -> List<Text> {
+fn keys_of(atlas: Atlas, is_wanted: [Bool]) -> List<Text> {
   require is_wanted.size == atlas.screens.size
   claim every index, screen in atlas.screens { result.has(screen.key) == is_wanted[index] }
 
@@ -123,17 +130,10 @@ fn controls_where(atlas: Atlas, matches: fn(ControlId) -> Bool) -> List<Control>
   found
 }
 
-internal fn links_of(atlas: Atlas) -> List<Link> {
-  claim every link in result {
-    any step, _ in atlas.links {
-      step.move is :press(id)
-        and step.to is some(to)
-        and link.to == atlas.screens[to].key
-        and link.action == atlas.controls[id].action
-        and link.from == atlas.screens[atlas.controls[id].screen].key
-    }
-  }
+fn links_of(driver: Driver) -> List<Link> {
+  claim every link in result { has_led(driver.events, link.from, link.action, link.to) }
 
+  atlas = driver.atlas
   var links = List<Link>()
   for step, _ in atlas.links {
     if step.move is :press(id) and step.to is some(to) {
@@ -145,26 +145,34 @@ internal fn links_of(atlas: Atlas) -> List<Link> {
   links
 }
 
-fn actions_up_to(atlas: Atlas, at: At) -> List<Text> {
-  atlas.trail(at).filter_map(step => {
-    :press(id) = step.move else return none
-    copy atlas.controls[id].action
-  })
-}
+fn recipe_of(driver: Driver, finding: Finding) -> Recipe {
+  claim ends_run(driver.events, finding.seen_at, result.actions)
 
-fn recipe_of(atlas: Atlas, finding: Finding) -> Recipe {
-  Recipe { actions: actions_up_to(atlas, finding.seen_at), is_reproduced: finding.is_reproduced }
+  actions = driver.atlas.trail(finding.seen_at)[1..].map(step => {
+    :press(id) = step.move else panic("only the first step of a trail is a reset")
+    copy driver.atlas.controls[id].action
+  })
+
+  Recipe { actions, is_reproduced: finding.is_reproduced }
 }
 
 fn error_of(walker: Walker, finding: Finding) -> Error? {
+  claim if was_shown(walker.driver, finding.symptom, finding.seen_at) and result is some(error) {
+    error.happened_in(walker.driver.events)
+  }
+
   :outcome(Step { move: :press(id), to: none }) = finding.symptom else return none
   atlas = walker.driver.atlas
   Control { screen, action } = control_of(atlas, id)
   message = walker.driver.crashes[finding.seen_at]
-  Error { screen, action, message, recipe: recipe_of(atlas, finding) }
+  Error { screen, action, message, recipe: recipe_of(walker.driver, finding) }
 }
 
 fn stray_back_of(walker: Walker, finding: Finding) -> StrayBack? {
+  claim if was_shown(walker.driver, finding.symptom, finding.seen_at) and result is some(stray) {
+    stray.happened_in(walker.driver.events)
+  }
+
   :stray(Step { move: :press(id), to: some(to) }) = finding.symptom else return none
   atlas = walker.driver.atlas
 
@@ -178,20 +186,25 @@ fn stray_back_of(walker: Walker, finding: Finding) -> StrayBack? {
     action,
     expected,
     landed_on: key_of(atlas, to),
-    recipe: recipe_of(atlas, finding),
+    recipe: recipe_of(walker.driver, finding),
   }
 }
 
 fn trap_entrance_of(walker: Walker, id: ScreenId) -> TrapEntrance {
+  claim result.happened_in(walker.driver.events)
+  claim result.screen == walker.driver.atlas.screens[id].key
+
   atlas = walker.driver.atlas
 
   // If the search was cut short, it hasn't looked for a better way in than the first.
   finding = walker.findings.get(:arrival(id))
     else Finding { symptom: :arrival(id), seen_at: atlas.screens[id].first_seen_at }
-  TrapEntrance { screen: key_of(atlas, id), recipe: recipe_of(atlas, finding) }
+  TrapEntrance { screen: key_of(atlas, id), recipe: recipe_of(walker.driver, finding) }
 }
 
 fn inconsistency_of(walker: Walker, conflict: Conflict) -> Inconsistency {
+  claim if walker.findings.conflicts.has(conflict) { result.happened_in(walker.driver.events) }
+
   Control { screen, action } = control_of(walker.driver.atlas, conflict.control)
   first = way_of(walker, conflict.first)
   Inconsistency { screen, action, first, second: way_of(walker, conflict.second) }
@@ -208,5 +221,5 @@ fn way_of(walker: Walker, symptom: Symptom) -> Way {
     :missing(_) => :is_missing
   }
 
-  Way { behavior, recipe: recipe_of(atlas, finding) }
+  Way { behavior, recipe: recipe_of(walker.driver, finding) }
 }

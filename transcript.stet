@@ -38,3 +38,12 @@ pub spec fn was_tried(events: [Event], screen: Str, action: Str) -> Bool {
 pub spec fn has_led(events: [Event], from: Str, action: Str, to: Str) -> Bool {
   any at in 0..events.size { performs(events, at, from, action) and is_on(events, at, to) }
 }
+
+// Whether the events that end at `at` are a reset and then just these actions.
+pub spec fn ends_run(events: [Event], at: Int, actions: [Text]) -> Bool {
+  start = at - actions.size
+  0 <= start
+    and at < events.size
+    and events[start].action is none
+    and every index, action in actions { events[start + 1 + index].action == action }
+}

@@ -70,6 +70,8 @@ pub fn find(atlas: Atlas, is_home: [Bool]) -> List<Bool> {
 
 // The traps that were first entered from a screen that isn't one. The others all lie behind these.
 pub fn entrances(atlas: Atlas, is_trap: [Bool]) -> List<ScreenId> {
+  claim every id in result { Int(id) < is_trap.size and is_trap[Int(id)] }
+
   var found = List<ScreenId>()
   for id: ScreenId, screen in atlas.screens {
     if is_trap[Int(id)]

@@ -1,0 +1,75 @@
+// What it means for each part of a report to be true of a transcript. proved.stet claims these.
+
+part of explorer
+
+internal spec fn Report.traps_were_tried(self, events: [Event]) -> Bool {
+  every event in events {
+    if event.response is :shows(view) and @traps.has(view.key) {
+      every action in view.actions { was_tried(events, view.key, action) }
+    }
+  }
+}
+
+internal spec fn Report.traps_led_to_traps(self, events: [Event]) -> Bool {
+  every at in 1..events.size {
+    if events[at].action is not none
+        and events[at - 1].response is :shows(from)
+        and events[at].response is :shows(to)
+        and @traps.has(from.key) {
+      @traps.has(to.key)
+    }
+  }
+}
+
+internal spec fn Report.links_happened(self, events: [Event]) -> Bool {
+  every link in @links { has_led(events, link.from, link.action, link.to) }
+}
+
+internal spec fn Report.problems_happened(self, events: [Event]) -> Bool {
+  (every error in @errors { error.happened_in(events) })
+    and (every stray in @stray_backs { stray.happened_in(events) })
+    and (every found in @inconsistencies { found.happened_in(events) })
+    and every entrance in @trap_entrances {
+      entrance.happened_in(events) and @traps.has(entrance.screen)
+    }
+}
+
+spec fn Error.happened_in(self, events: [Event]) -> Bool {
+  any at in 0..events.size {
+    ends_run(events, at, @recipe.actions)
+      and performs(events, at, @screen, @action)
+      and events[at].response == :crashes(@message)
+  }
+}
+
+spec fn StrayBack.happened_in(self, events: [Event]) -> Bool {
+  any at in 0..events.size {
+    ends_run(events, at, @recipe.actions)
+      and performs(events, at, @screen, @action)
+      and is_on(events, at, @landed_on)
+  }
+}
+
+spec fn TrapEntrance.happened_in(self, events: [Event]) -> Bool {
+  any at in 0..events.size {
+    ends_run(events, at, @recipe.actions) and is_on(events, at, @screen)
+  }
+}
+
+spec fn Inconsistency.happened_in(self, events: [Event]) -> Bool {
+  @first.behavior != @second.behavior
+    and @first.happened_in(events, @screen, @action)
+    and @second.happened_in(events, @screen, @action)
+}
+
+spec fn Way.happened_in(self, events: [Event], screen: Str, action: Str) -> Bool {
+  any at in 0..events.size {
+    ends_run(events, at, @recipe.actions) and match @behavior {
+      :leads_to(to) => performs(events, at, screen, action) and is_on(events, at, to)
+      :crashes(message) =>
+        performs(events, at, screen, action) and events[at].response == :crashes(message)
+      :is_offered => offers(events, at, screen, action)
+      :is_missing => lacks(events, at, screen, action)
+    }
+  }
+}
