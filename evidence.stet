@@ -25,6 +25,37 @@ internal spec fn Report.links_happened(self, events: [Event]) -> Bool {
   every link in @links { has_led(events, link.from, link.action, link.to) }
 }
 
+internal spec fn Report.has_every_link(self, events: [Event]) -> Bool {
+  every at in 1..events.size {
+    if events[at].action is some(action)
+        and events[at - 1].response is :shows(from)
+        and events[at].response is :shows(to) {
+      @links.has(Link { from: from.key, action, to: to.key })
+    }
+  }
+}
+
+internal spec fn Report.has_every_crash(self, events: [Event]) -> Bool {
+  every at, event in events {
+    if event.action is not none and event.response is :crashes(_) {
+      any error in @errors { performs(events, at, error.screen, error.action) }
+    }
+  }
+}
+
+// Whether every allowed action that was on offer was tried, or else is listed as untried.
+internal spec fn Report.admits_untried(self, events: [Event], options: Options) -> Bool {
+  every event in events {
+    if event.response is :shows(view) {
+      every action in view.actions {
+        was_tried(events, view.key, action)
+          or options.is_forbidden(view.key, action)
+          or @untried.has(Control { screen: view.key, action })
+      }
+    }
+  }
+}
+
 internal spec fn Report.problems_happened(self, events: [Event]) -> Bool {
   (every error in @errors { error.happened_in(events) })
     and (every stray in @stray_backs { stray.happened_in(events) })

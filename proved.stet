@@ -2,7 +2,7 @@
 // to it. This file has no `pub module` line, so the package's users can't import it.
 
 import ./explorer { Control, Crash, Options, Program, Report }
-import ./transcript { Event, Response }
+import ./transcript { Event, Response, was_tried }
 
 // When a program crashes, if it's going to: at once, or as one part of its screen is read.
 pub type Stage = moving | reading_key | reading_actions
@@ -93,14 +93,31 @@ pub fn explored(script: [Turn], choices: Choices) -> Outcome {
   // Rule 3. Every action that a trap ever offered was tried, and whatever it led to is a trap too.
   claim report.traps_were_tried(events) and report.traps_led_to_traps(events)
 
-  // Rule 4. Every link on the map happened.
-  claim report.links_happened(events)
+  // Rule 4. Every link on the map happened, and every link that happened is on the map.
+  claim report.links_happened(events) and report.has_every_link(events)
 
   // Rule 5. Each problem's steps were performed straight after a reset, and ended in that problem.
   claim report.problems_happened(events)
 
   // Rule 6. The steps are counted, and kept to.
   claim report.steps == events.size <= choices.max_steps
+
+  // A clean report is of a finished search, which tried every allowed action that it was offered,
+  // and in which no action crashed.
+  claim if report.is_clean() {
+    report.is_finished and every event in events {
+      match event.response {
+        :shows(view) => every action in view.actions {
+          was_tried(events, view.key, action)
+            or choices.forbidden.has(Control { screen: view.key, action })
+        }
+        :crashes(_) => event.action is none
+      }
+    }
+  }
+
+  // However it ends, every action that crashed has an error.
+  claim report.has_every_crash(events)
 
   var witness = Witness { script }
   found = explorer.explore(edit witness, choices.options()) catch failure {

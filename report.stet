@@ -71,7 +71,10 @@ fn Report.new(walker: Walker, is_finished: Bool) -> Report {
   claim result.traps_were_tried(events)
   claim result.traps_led_to_traps(events)
   claim result.links_happened(events)
+  claim result.has_every_link(events)
   claim result.problems_happened(events)
+  claim result.has_every_crash(events)
+  claim result.admits_untried(events, walker.driver.options)
 
   atlas = walker.driver.atlas
   options = walker.driver.options
@@ -86,7 +89,7 @@ fn Report.new(walker: Walker, is_finished: Bool) -> Report {
       atlas.controls[id].presses == 0 and not options.forbids(atlas, id)
     }),
     forbidden: controls_where(atlas, id => options.forbids(atlas, id)),
-    errors: walker.findings.all.filter_map(finding => error_of(walker, finding)),
+    errors: errors_of(walker),
     dead_controls: controls_where(atlas, id => {
       atlas.controls[id].presses > 0 and not atlas.controls[id].has_had_effect
     }),
@@ -122,6 +125,10 @@ fn control_of(atlas: Atlas, id: ControlId) -> Control {
 }
 
 fn controls_where(atlas: Atlas, matches: fn(ControlId) -> Bool) -> List<Control> {
+  claim every id: ControlId, _ in atlas.controls {
+    if matches(id) { result.has(control_of(atlas, id)) }
+  }
+
   var found = List<Control>()
   for id: ControlId, _ in atlas.controls {
     if matches(id) { found.push(control_of(atlas, id)) }
@@ -132,6 +139,12 @@ fn controls_where(atlas: Atlas, matches: fn(ControlId) -> Bool) -> List<Control>
 
 fn links_of(driver: Driver) -> List<Link> {
   claim every link in result { has_led(driver.events, link.from, link.action, link.to) }
+  claim every step, _ in driver.atlas.links {
+    if step.move is :press(id) and step.to is some(to) {
+      Control { screen, action } = control_of(driver.atlas, id)
+      result.has(Link { from: screen, action, to: key_of(driver.atlas, to) })
+    }
+  }
 
   atlas = driver.atlas
   var links = List<Link>()
@@ -154,6 +167,33 @@ fn recipe_of(driver: Driver, finding: Finding) -> Recipe {
   })
 
   Recipe { actions, is_reproduced: finding.is_reproduced }
+}
+
+fn errors_of(walker: Walker) -> List<Error> {
+  spec events = walker.driver.events
+
+  claim every error in result { error.happened_in(events) }
+  claim every at, step in walker.driver.atlas.journal {
+    if step.move is :press(_) and step.to is none {
+      any error in result { performs(events, at, error.screen, error.action) }
+    }
+  }
+
+  var errors = List<Error>()
+  for done, finding in walker.findings.all {
+    invariant every earlier in walker.findings.all[..done] {
+      if earlier.symptom is :outcome(Step { move: :press(id), to: none }) {
+        any error in errors {
+          Control { screen: error.screen, action: error.action }
+            == control_of(walker.driver.atlas, id)
+        }
+      }
+    }
+
+    if error_of(walker, finding) is some(error) { errors.push(error) }
+  }
+
+  errors
 }
 
 fn error_of(walker: Walker, finding: Finding) -> Error? {

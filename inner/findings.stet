@@ -60,6 +60,8 @@ pub spec fn was_shown(driver: Driver, symptom: Symptom, at: Int) -> Bool {
   }
 }
 
+pub spec fn Findings.has(self, symptom: Symptom) -> Bool { @positions.has(symptom) }
+
 pub spec fn Findings.were_shown(self, driver: Driver) -> Bool {
   every finding in @all { was_shown(driver, finding.symptom, finding.seen_at) }
 }
@@ -69,6 +71,8 @@ pub fn Findings.new() -> Findings { Findings {} }
 // Takes in the latest step.
 pub fn Findings.update(edit self, driver: Driver, history: History) {
   claim if old @were_shown(driver) { @were_shown(driver) }
+  claim every symptom, _ in old @positions { @has(symptom) }
+  claim if driver.atlas.journal.last() is some(step) and step.to is none { @has(:outcome(step)) }
 
   atlas = driver.atlas
   step = atlas.journal[atlas.now()]

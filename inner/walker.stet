@@ -19,6 +19,9 @@ pub type Walker {
   away: List<ScreenId> = [],
 }
   claim @findings.were_shown(@driver)
+  claim every step in @driver.atlas.journal {
+    if step.move is :press(_) and step.to is none { @findings.has(:outcome(step)) }
+  }
 
 pub fn Walker.new(take options: Options) -> Walker {
   Walker {
