@@ -89,6 +89,8 @@ ResetFailed is Shown {
 
 // Resets the program and explores it, until there's nothing left to try or the steps run out.
 pub fn explore<P: Program>(edit program: P, options: Options) -> Report fails ResetFailed {
+  claim if succeeds { result.is_finished == (search.run returned _) }
+
   // The other rules are in proved.stet, since they need the program's side of the story.
   claim if succeeds { result.steps <= options.max_steps }
 

@@ -102,6 +102,16 @@ pub fn explored(script: [Turn], choices: Choices) -> Outcome {
   // Rule 6. The steps are counted, and kept to.
   claim report.steps == events.size <= choices.max_steps
 
+  // It only stops early if the steps run out or a reset crashes.
+  claim if result.did_reset_fail {
+    not report.is_finished
+      and events.last() is some(event)
+      and event.action is none
+      and event.response is :crashes(_)
+  } else {
+    report.is_finished or report.steps == choices.max_steps
+  }
+
   // A clean report is of a finished search, which tried every allowed action that it was offered,
   // and in which no action crashed.
   claim if report.is_clean() {

@@ -79,6 +79,14 @@ pub spec fn Driver.follows(self, earlier: Driver) -> Bool {
     and keeps_names(earlier.atlas, @atlas)
 }
 
+pub spec fn Driver.has_cause_for(self, halt: Halt) -> Bool {
+  match halt {
+    :out_of_steps => @events.size == @options.max_steps
+    :reset_failed(message) =>
+      @events.last() is some(event) and event.action is none and event.response == :crashes(message)
+  }
+}
+
 pub fn Driver.reset<P: Program>(edit self, edit program: P) fails Halt {
   claim @follows(old self)
 

@@ -26,6 +26,7 @@ pub fn walk_doubtful_ways<P: Program>(
   edit tried: Set<ScreenId>,
 ) fails Halt {
   claim if old walker.is_in_step(program) { walker.is_in_step(program) }
+  claim if fails halt { walker.driver.has_cause_for(halt) } else { Walker.make never failed }
 
   is_known = known_ways(walker)
   has_path = traps.leading_to(walker.driver.atlas, walker.homes(), _ => true)
@@ -40,6 +41,7 @@ pub fn walk_doubtful_ways<P: Program>(
 
 fn go_to<P: Program>(edit walker: Walker, edit program: P, goal: ScreenId) -> Bool fails Halt {
   claim if old walker.is_in_step(program) { walker.is_in_step(program) }
+  claim if fails halt { walker.driver.has_cause_for(halt) } else { Walker.make never failed }
 
   atlas = walker.driver.atlas
   route =
@@ -54,6 +56,7 @@ fn go_to<P: Program>(edit walker: Walker, edit program: P, goal: ScreenId) -> Bo
 // Heads home without a reset. When a link lets it down, it goes on from there without that link.
 fn walk_home<P: Program>(edit walker: Walker, edit program: P) fails Halt {
   claim if old walker.is_in_step(program) { walker.is_in_step(program) }
+  claim if fails halt { walker.driver.has_cause_for(halt) } else { Walker.make never failed }
 
   var missed = Set<Step>()
   loop {
@@ -76,6 +79,7 @@ fn walk_home<P: Program>(edit walker: Walker, edit program: P) fails Halt {
 // first may still get there, once a long history has been unwound.
 fn step_back<P: Program>(edit walker: Walker, edit program: P) -> Bool fails Halt {
   claim if old walker.is_in_step(program) { walker.is_in_step(program) }
+  claim if fails halt { walker.driver.has_cause_for(halt) } else { Walker.make never failed }
 
   driver = walker.driver
   back = driver.atlas.offered.first_where(id => driver.options.may_go_back(driver.atlas, id))

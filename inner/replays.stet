@@ -11,10 +11,13 @@ import ./walker { Walker }
 // then to the last two, the last four and so on, and only then repeats the whole run.
 pub fn reproduce<P: Program>(edit walker: Walker, edit program: P, finding: Finding) fails Halt {
   claim if old walker.is_in_step(program) { walker.is_in_step(program) }
+  claim if fails halt { walker.driver.has_cause_for(halt) } else { Walker.make never failed }
 
   trail = copy walker.driver.atlas.trail(finding.seen_at)
   var kept = 1
   while kept < trail.size {
+    invariant Walker.make never failed
+
     if with_shortcut(walker.driver.atlas, trail, 0, trail.size - 1 - kept) is some(steps)
         and reproduces(edit walker, edit program, steps, finding.symptom) {
       return
@@ -24,11 +27,13 @@ pub fn reproduce<P: Program>(edit walker: Walker, edit program: P, finding: Find
   }
 
   _ = reproduces(edit walker, edit program, trail, finding.symptom)
+  prove Walker.make never failed
 }
 
 // Cuts the detours out of a finding's run, long ones first, as far as it still shows the problem.
 pub fn shorten<P: Program>(edit walker: Walker, edit program: P, finding: Finding) fails Halt {
   claim if old walker.is_in_step(program) { walker.is_in_step(program) }
+  claim if fails halt { walker.driver.has_cause_for(halt) } else { Walker.make never failed }
 
   var trail = copy walker.driver.atlas.trail(finding.seen_at)
   var tried = Set<List<Step>>()
@@ -74,6 +79,7 @@ fn reproduces<P: Program>(
   symptom: Symptom,
 ) -> Bool fails Halt {
   claim if old walker.is_in_step(program) { walker.is_in_step(program) }
+  claim if fails halt { walker.driver.has_cause_for(halt) } else { Walker.make never failed }
 
   for _ in 0..2 {
     if walker.follow(edit program, steps) is not none { return false }

@@ -11,6 +11,12 @@ import ./walker { Walker }
 
 pub fn run<P: Program>(edit walker: Walker, edit program: P) fails Halt {
   claim if old walker.is_in_step(program) { walker.is_in_step(program) }
+  claim if fails halt { walker.driver.has_cause_for(halt) }
+
+  // It only gets to its end if no move was halted, unless that move was just to shorten a recipe.
+  claim if succeeds {
+    Walker.make never failed or replays.shorten failed :out_of_steps
+  }
 
   _ = walker.make(edit program, :reset)
   var replayed = 0, shortened = 0, surveyed_links = 0, walked_from = Set<ScreenId>()
@@ -47,6 +53,7 @@ pub fn run<P: Program>(edit walker: Walker, edit program: P) fails Halt {
 // wrong shows one of its links not to be steady, so no trip fails twice.
 fn run_nearest_errand<P: Program>(edit walker: Walker, edit program: P) -> Bool fails Halt {
   claim if old walker.is_in_step(program) { walker.is_in_step(program) }
+  claim if fails halt { walker.driver.has_cause_for(halt) } else { Walker.make never failed }
 
   atlas = walker.driver.atlas
   if walker.agenda.at_hand(atlas) is some(control) {
@@ -74,6 +81,7 @@ fn run_nearest_errand<P: Program>(edit walker: Walker, edit program: P) -> Bool 
 // none. Each errand is chased only once, so that the search ends.
 fn chase_errand<P: Program>(edit walker: Walker, edit program: P) -> Bool fails Halt {
   claim if old walker.is_in_step(program) { walker.is_in_step(program) }
+  claim if fails halt { walker.driver.has_cause_for(halt) } else { Walker.make never failed }
 
   (errand, possible_at) = walker.agenda.next_to_chase() else return false
   head_for(edit walker, edit program, errand)
@@ -98,6 +106,7 @@ fn chase_errand<P: Program>(edit walker: Walker, edit program: P) -> Bool fails 
 // least one step, or else every retry would find the program just as the last one left it.
 fn head_for<P: Program>(edit walker: Walker, edit program: P, errand: Errand) fails Halt {
   claim if old walker.is_in_step(program) { walker.is_in_step(program) }
+  claim if fails halt { walker.driver.has_cause_for(halt) } else { Walker.make never failed }
 
   goal = errand.screen(walker.driver.atlas)
 
@@ -124,6 +133,7 @@ fn any_route(atlas: Atlas, goal: ScreenId) -> List<Step> {
 // Does an errand that starts from the current screen, and returns whether it's done.
 fn run_errand<P: Program>(edit walker: Walker, edit program: P, errand: Errand) -> Bool fails Halt {
   claim if old walker.is_in_step(program) { walker.is_in_step(program) }
+  claim if fails halt { walker.driver.has_cause_for(halt) } else { Walker.make never failed }
 
   if not walker.agenda.is_pending(errand) { return true }
   if errand is :back_after(entry, _) and walker.follow(edit program, [entry]) is not none {

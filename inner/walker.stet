@@ -41,6 +41,7 @@ pub spec fn Walker.is_in_step<P: Program>(self, program: P) -> Bool {
 // Returns false if the driver refused the move.
 pub fn Walker.make<P: Program>(edit self, edit program: P, move: Move) -> Bool fails Halt {
   claim if old @is_in_step(program) { @is_in_step(program) }
+  claim if fails halt { @driver.has_cause_for(halt) }
 
   match move {
     :reset => @driver.reset(edit program)
@@ -68,6 +69,7 @@ fn Walker.note_going_home(edit self, move: Move) {
 // Takes the steps for as long as they go as expected, and returns the first one that didn't.
 pub fn Walker.follow<P: Program>(edit self, edit program: P, steps: [Step]) -> Step? fails Halt {
   claim if old @is_in_step(program) { @is_in_step(program) }
+  claim if fails halt { @driver.has_cause_for(halt) } else { Walker.make never failed }
 
   for step in steps {
     if not @make(edit program, step.move) or @driver.atlas.here() != step.to { return step }
