@@ -21,6 +21,28 @@ internal spec fn Report.traps_led_to_traps(self, events: [Event]) -> Bool {
   }
 }
 
+internal spec fn Report.has_no_trap_at_home(self, events: [Event], options: Options) -> Bool {
+  every trap in @traps {
+    not options.is_home(trap) and not is_on_start_page(events, options, trap)
+  }
+}
+
+internal spec fn Report.blames_only_backs(self, events: [Event], options: Options) -> Bool {
+  every stray in @stray_backs {
+    options.is_back(stray.screen, stray.action)
+      and not is_on_start_page(events, options, stray.screen)
+  }
+}
+
+// Whether any reset led to this screen's page.
+spec fn is_on_start_page(events: [Event], options: Options, screen: Str) -> Bool {
+  any event in events {
+    event.action is none
+      and event.response is :shows(view)
+      and options.page_of(view.key) == options.page_of(screen)
+  }
+}
+
 internal spec fn Report.links_happened(self, events: [Event]) -> Bool {
   every link in @links { has_led(events, link.from, link.action, link.to) }
 }

@@ -91,13 +91,18 @@ pub fn explored(script: [Turn], choices: Choices) -> Outcome {
   }
 
   // Rule 3. Every action that a trap ever offered was tried, and whatever it led to is a trap too.
+  // No trap is marked as home, or is on a page that a reset led to.
   claim report.traps_were_tried(events) and report.traps_led_to_traps(events)
+  claim report.has_no_trap_at_home(events, choices.options())
 
   // Rule 4. Every link on the map happened, and every link that happened is on the map.
   claim report.links_happened(events) and report.has_every_link(events)
 
   // Rule 5. Each problem's steps were performed straight after a reset, and ended in that problem.
   claim report.problems_happened(events)
+
+  // Only a Back is said to go astray, and never on a page that a reset led to.
+  claim report.blames_only_backs(events, choices.options())
 
   // Rule 6. The steps are counted, and kept to.
   claim report.steps == events.size <= choices.max_steps

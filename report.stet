@@ -70,6 +70,8 @@ fn Report.new(walker: Walker, is_finished: Bool) -> Report {
 
   claim result.traps_were_tried(events)
   claim result.traps_led_to_traps(events)
+  claim result.has_no_trap_at_home(events, walker.driver.options)
+  claim result.blames_only_backs(events, walker.driver.options)
   claim result.links_happened(events)
   claim result.has_every_link(events)
   claim result.problems_happened(events)
@@ -106,6 +108,7 @@ fn key_of(atlas: Atlas, screen: ScreenId) -> Text { atlas.screens[screen].key }
 fn keys_of(atlas: Atlas, is_wanted: [Bool]) -> List<Text> {
   require is_wanted.size == atlas.screens.size
   claim every index, screen in atlas.screens { result.has(screen.key) == is_wanted[index] }
+  claim every key in result { atlas.screens.any(screen => screen.key == key) }
 
   var keys = List<Text>()
   for index, screen in atlas.screens {
@@ -211,6 +214,8 @@ fn error_of(walker: Walker, finding: Finding) -> Error? {
 fn stray_back_of(walker: Walker, finding: Finding) -> StrayBack? {
   claim if was_shown(walker.driver, finding.symptom, finding.seen_at) and result is some(stray) {
     stray.happened_in(walker.driver.events)
+      and walker.driver.options.is_back(stray.screen, stray.action)
+      and not is_on_start_page(walker.driver.events, walker.driver.options, stray.screen)
   }
 
   :stray(Step { move: :press(id), to: some(to) }) = finding.symptom else return none

@@ -16,6 +16,23 @@ pub type History {
   pub readonly strays: Map<At, ScreenId> = Map(),
 }
 
+// Whether this has taken in the pages, the resets and the Backs of the first `count` steps.
+pub spec fn History.is_true_of(self, atlas: Atlas, options: Options, count: Int) -> Bool {
+  @pages.items.size <= atlas.screens.size
+    and 0 <= count <= atlas.journal.size
+    and (every index, page in @pages.items {
+      @page_numbers.get(options.page_of(atlas.screens[index].key)) == page
+    })
+    and (every at in 0..count {
+      if atlas.journal[at] is Step { move: :reset, to: some(to) } {
+        Int(to) < @pages.items.size and @is_start_page(to)
+      }
+    })
+    and every at, _ in @strays {
+      at < count and atlas.journal[at].move is :press(id) and options.goes_back(atlas, id)
+    }
+}
+
 pub fn History.new() -> History { History {} }
 
 // Whether a step is a press that led to another page.
@@ -34,6 +51,10 @@ fn History.is_same_page(self, a: ScreenId, b: ScreenId) -> Bool { @pages[a] == @
 
 // Takes in the latest step.
 pub fn History.update(edit self, atlas: Atlas, options: Options) {
+  claim if (old self).is_true_of(atlas, options, atlas.journal.size - 1) {
+    @is_true_of(atlas, options, atlas.journal.size)
+  }
+
   step = atlas.journal[atlas.now()]
   to = step.to else return
   if Int(to) == @pages.items.size {

@@ -18,6 +18,7 @@ pub type Walker {
   // The screens that this run has been on since it was last home.
   away: List<ScreenId> = [],
 }
+  claim @history.is_true_of(@driver.atlas, @driver.options, @driver.atlas.journal.size)
   claim @findings.were_shown(@driver)
   claim every step in @driver.atlas.journal {
     if step.move is :press(_) and step.to is none { @findings.has(:outcome(step)) }
