@@ -74,6 +74,18 @@ test "Back isn't blamed on a page that turns out to be a starting page" {
   expect report.starts == ["welcome", "home"] and report.stray_backs == []
 }
 
+test "each Back that goes astray says where it should have led" {
+  report = explored([
+    "home: A > a, B > b",
+    "a: Open > a2, Back > home",
+    "b: Open > b2, Back > home",
+    "a2: Back > home",
+    "b2: Back > home",
+  ])
+  expect report.stray_backs.map(stray => "{stray.screen} to {stray.expected}")
+    == ["a2 to a", "b2 to b"]
+}
+
 test "a Back that does nothing is a dead control" {
   report = explored(["home: Files > files", "files: Back > files"])
   expect report.stray_backs == []
@@ -109,6 +121,14 @@ test "the caller says which actions go back" {
   lines = ["one: Next > two", "two: Next > three", "three: Cancel > one, Back > one"]
   report = explored(lines, Options { max_steps: plenty, is_back: is_cancel })
   expect report.stray_backs.map(stray => copy stray.action) == ["Cancel"]
+}
+
+fn is_back_label(_screen: Str, action: Str) -> Bool { action == "Back" }
+
+test "a Back that's forbidden is left alone" {
+  lines = ["one: Next > two", "two: Back > one, Home > one"]
+  report = explored(lines, Options { max_steps: plenty, is_forbidden: is_back_label })
+  expect report.is_clean() and report.forbidden == [Control { screen: "two", action: "Back" }]
 }
 
 test "a Back that's only right for the first way in is caught" {
@@ -177,6 +197,15 @@ test "a program with a sound stack is never blamed" (seed: u32, is_browser: Bool
   report = explore(edit program, Options { max_steps: plenty })
   expect report.is_finished and report.stray_backs == [] and report.inconsistencies == []
   expect report.no_way_home == []
+}
+
+test "a sound program isn't clean until the last step that the search wanted" (seed: u32, cut: u8) {
+  var program = Stacked { opens: generate_opens(seed, true), is_browser: each(false, true) }
+  whole = explore(edit program, Options { max_steps: plenty })
+  expect whole.is_clean()
+  for max_steps in [whole.steps - 1, Int(cut) % whole.steps] {
+    expect not explore(edit program, Options { max_steps }).is_clean()
+  }
 }
 
 test "a Back that's wired to home is caught if another screen opens its own" (seed: u32, pick: u8) {
