@@ -56,6 +56,9 @@ test "an action that can't be reached again is given up, and reported as untried
   report = explore(edit program, Options { max_steps: plenty })
   expect report.is_finished and report.starts == ["welcome", "home"]
   expect report.untried == [Control { screen: "welcome", action: "Tour" }]
+
+  // Nothing else is wrong with it.
+  expect not report.is_clean()
 }
 
 // Its one button opens the prize screen half of the time.
@@ -158,6 +161,24 @@ test "an action that's only sometimes on offer is reported, with steps for each"
       second: Way { behavior: :is_missing, recipe: reproduced([]) },
     },
   ]
+}
+
+test "the steps to an action's being offered or missing keep what made it so" {
+  // The shortest way to the cart shows the other behavior, whichever this one is.
+  (usual, after_join) =
+    each(("Pay > home", "Pay > home, Coupon > home"), ("Pay > home, Coupon > home", "Pay > home"))
+  var shop = machine([
+    "home: Join > joined, Cart > cart",
+    "joined: Close > home#member",
+    "home#member: Cart > cart#member, Join > joined",
+    "cart: {usual}, Close > home",
+    "cart#member: {after_join}, Close > home",
+  ])
+  [found] = explore(edit shop, Options { max_steps: plenty }).inconsistencies else panic("just one")
+  (short, long) = (reproduced(["Cart"]), reproduced(["Join", "Close", "Cart"]))
+  expect found.first.behavior == :is_offered and found.second.behavior == :is_missing
+  expect (found.first.recipe, found.second.recipe)
+    == if usual.contains("Coupon") { (short, long) } else { (long, short) }
 }
 
 // After every reset or action, it shows any screen with any actions, or crashes.

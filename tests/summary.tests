@@ -42,6 +42,23 @@ test "the text says what was left undone" {
     """
 }
 
+test "the text says which steps an action is offered after, and which it's missing after" {
+  report = explored(["page: Type > page#typed", "page#typed: Undo > page"])
+  expect "{report}".cut_text("two ways\n").1 == """
+      "Type" on "page"
+        is offered: reset
+        is missing: reset > "Type"
+      "Undo" on "page"
+        is offered: reset > "Type"
+        is missing: reset
+    """
+}
+
+test "the text lists a screen with no known way home that isn't a trap" {
+  report = explored(["home: Next > more", "more: Next > home"], 2)
+  expect "{report}".contains("Other screens with no known way home\n  \"more\"\n")
+}
+
 test "a key or a label can't start a line or move the cursor" {
   var program =
     Machine.new([State { key: "a\nb", buttons: [Button { label: "\u{1b}[2J", to: 0 }] }])
