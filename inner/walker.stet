@@ -53,13 +53,20 @@ pub fn Walker.make<P: Program>(edit self, edit program: P, move: Move) -> Bool f
   @history.update(@driver.atlas, @driver.options)
   @agenda.update(@driver.atlas, @history, @driver.options)
   @findings.update(@driver, @history)
-  @note_going_home(move)
+
+  // A new starting screen is home for the earlier runs too, so those are gone over again.
+  now = @driver.atlas.now()
+  is_new_start = move is :reset and @driver.atlas.links[@driver.atlas.journal[now]] == now
+  for at in (if is_new_start { 0 } else { now })..=now {
+    @note_going_home(@driver.atlas.journal[at])
+  }
+
   true
 }
 
-fn Walker.note_going_home(edit self, move: Move) {
-  if move is :reset { @away.clear() }
-  screen = @driver.atlas.here() else return
+fn Walker.note_going_home(edit self, step: Step) {
+  if step.move is :reset { @away.clear() }
+  screen = step.to else return
   @away.push(screen)
   if @is_home(screen) {
     @went_home.extend(@away)

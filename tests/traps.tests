@@ -1,4 +1,4 @@
-import ../explorer { Options, Recipe, Report, TrapEntrance, explore }
+import ../explorer { Options, Program, Recipe, Report, TrapEntrance, explore }
 import ./machines { machine }
 
 const plenty = 10_000
@@ -77,4 +77,30 @@ test "a way home through a shared screen is found by walking it" {
     "topic#files: Close > help#files",
   ])
   expect report.no_way_home == []
+}
+
+// Shows the screens in its list in turn, whatever is done to it, and then stays on "home".
+type Slides { screens: List<Text>, shown: Size = 0 }
+
+fn Slides.slide(self) -> Text { @screens.get(@shown - 1) else "home" }
+
+Slides is Program {
+  fn reset(edit self) { @shown += 1 }
+  fn perform(edit self, _action: Str) { @shown += 1 }
+  fn key(self) -> Text { @slide().cut('#').0 }
+
+  fn actions(self) -> List<Text> {
+    match @slide() {
+      "welcome" => ["Tour", "Tips"]
+      "tour" => ["Close"]
+      else => []
+    }
+  }
+}
+
+test "a run has gone home even if only a later reset shows that screen to be home" {
+  // The first run ends on "home". In the second, Close is missing, so it isn't steady.
+  var slides = Slides { screens: ["welcome", "tour", "home", "welcome", "tour#bare"] }
+  report = explore(edit slides, Options { max_steps: plenty })
+  expect report.starts == ["welcome", "home"] and report.no_way_home == []
 }
