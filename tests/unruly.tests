@@ -1,0 +1,248 @@
+// Explores generated programs that mostly follow a table, but sometimes start elsewhere, land
+// elsewhere, hide an action or crash. Each report is compared with what the program's own diary
+// says that it should hold.
+
+import random
+import ../explorer { Behavior, Control, Crash, Options, Program, Recipe, Report, explore }
+
+const labels: List<Text> = ["Back", "Next", "Open", "Erase"]
+
+// A reset or an action, and what the program showed afterward. A crash has no key.
+data Entry { action: Text?, key: Text?, offered: List<Text>, message: Text = "" }
+
+type Unruly {
+  dice: random.Rng,
+  // Where each label leads from each state, if it's there.
+  table: List<Map<Text, Size>>,
+  // How often it misbehaves in each way, out of 100.
+  unruliness: Size,
+  state: Size = 0,
+  diary: List<Entry> = [],
+}
+
+fn Unruly.new(seed: u32) -> Unruly {
+  var dice = random.new(seed)
+  count = 2 + dice.below(9)
+  table = List.filled_by(count, _ => {
+    var buttons = Map<Text, Size>()
+    for label in labels {
+      if dice.below(5) < 3 { buttons[label] = dice.below(count) }
+    }
+
+    buttons
+  })
+
+  unruliness = [0, 2, 5, 20][dice.below(4)]
+  Unruly { dice, table, unruliness }
+}
+
+fn Unruly.slips(edit self) -> Bool { @dice.below(100) < @unruliness }
+
+// Two states share a key if the table is long enough, and two keys share a page.
+fn Unruly.enter(edit self, take action: Text?, state: Size) {
+  @state = if @slips() { @dice.below(@table.size) } else { state }
+  var offered = @table[@state].keys()
+  if @slips() { _ = offered.pop() }
+  @diary.push(Entry { action, key: "{@state % 8 / 2}/{@state % 2}", offered })
+}
+
+Unruly is Program {
+  fn reset(edit self) { @enter(none, 0) }
+  fn key(self) -> Text { @diary[@diary.size - 1].key else panic("it has crashed") }
+  fn actions(self) -> List<Text> { @diary[@diary.size - 1].offered }
+
+  fn perform(edit self, action: Str) fails Crash {
+    if @slips() {
+      message = "crash {@diary.size}"
+      @diary.push(Entry { action: Text(action), key: none, offered: [], message })
+      fail Crash { message }
+    }
+
+    @enter(Text(action), @table[@state][action])
+  }
+}
+
+fn is_forbidden(screen: Str, action: Str) -> Bool { action == "Erase" and screen.ends_with("1") }
+fn page_of(screen: Str) -> Text { screen.cut('/').0 }
+fn is_home(screen: Str) -> Bool { screen == "3/1" }
+
+// Every other search is likely to be cut short.
+fn explored(seed: u32) -> (Report, List<Entry>) {
+  var program = Unruly.new(seed)
+  max_steps = if seed % 2 == 0 { 2_000 } else { Int(seed) / 2 % 100 }
+  options = Options { max_steps, is_forbidden, page_of, is_home, max_retries: 2 }
+  report = explore(edit program, options)
+  (report, program.diary)
+}
+
+// The control that an entry pressed, unless it's a reset.
+fn pressed(diary: [Entry], at: Int) -> Control? {
+  action = try diary[at].action
+  Control { screen: try diary[at - 1].key, action }
+}
+
+fn presses_of(diary: [Entry], control: Control) -> List<Int> {
+  var found = List<Int>()
+  for at, _ in diary {
+    if pressed(diary, at) == control { found.push(at) }
+  }
+
+  found
+}
+
+fn controls_seen(diary: [Entry]) -> List<Control> {
+  var seen = Set<Control>()
+  for entry in diary {
+    screen = entry.key else continue
+    for action in entry.offered { seen.add(Control { screen, action }) }
+  }
+
+  seen.keys()
+}
+
+fn is_sometimes_missing(diary: [Entry], control: Control) -> Bool {
+  diary.any(entry => entry.key == control.screen and not entry.offered.has(control.action))
+}
+
+test "the screens, the starts and the actions that were left alone are as they were seen" (
+  seed: u32,
+) {
+  (report, diary) = explored(seed)
+  expect report.screens == Set.of(diary.filter_map(entry => copy entry.key)).keys()
+  resets = diary.filter(entry => entry.action is none)
+  expect report.starts == Set.of(resets.filter_map(entry => copy entry.key)).keys()
+
+  unpressed = controls_seen(diary).filter(control => presses_of(diary, control).is_empty())
+  expect report.forbidden == unpressed.filter(each => is_forbidden(each.screen, each.action))
+  expect report.untried == unpressed.filter(each => not is_forbidden(each.screen, each.action))
+}
+
+fn did_nothing(diary: [Entry], at: Int) -> Bool {
+  diary[at].key == diary[at - 1].key
+    and diary[at].offered.sorted() == diary[at - 1].offered.sorted()
+}
+
+test "a control is dead just if it was pressed, and no press changed anything" (seed: u32) {
+  (report, diary) = explored(seed)
+  expect report.dead_controls == controls_seen(diary).filter(control => {
+    presses = presses_of(diary, control)
+    not presses.is_empty() and presses.all(at => did_nothing(diary, at))
+  })
+}
+
+test "each action that was only sometimes on offer is reported once" (seed: u32) {
+  (report, diary) = explored(seed)
+  for control in controls_seen(diary) {
+    reported = report.inconsistencies.count(
+      found => Control { screen: found.screen, action: found.action } == control
+        and found.second.behavior is :is_missing
+    )
+    expect reported == if is_sometimes_missing(diary, control) { 1 } else { 0 }
+  }
+}
+
+fn behaves(diary: [Entry], at: Int, control: Control, behavior: Behavior) -> Bool {
+  entry = diary[at]
+  match behavior {
+    :leads_to(to) => pressed(diary, at) == control and entry.key == to
+    :crashes(_) => pressed(diary, at) == control and entry.key is none
+    :is_offered => entry.key == control.screen and entry.offered.has(control.action)
+    :is_missing => entry.key == control.screen and not entry.offered.has(control.action)
+  }
+}
+
+// Whether a run showed a problem at the end of its recipe. If that's marked as reproduced, the next
+// run has to have started straight afterward, and shown it too.
+fn is_backed(diary: [Entry], recipe: Recipe, shows: fn(Int) -> Bool) -> Bool {
+  var run: List<Text?> = [none]
+  for action in recipe.actions { run.push(action) }
+  var ends = Set<Int>()
+  for end in run.size - 1..diary.size {
+    entries = diary[end + 1 - run.size..end + 1]
+    if entries.map(entry => copy entry.action) == run and shows(end) { ends.add(end) }
+  }
+
+  ends.any(end => not recipe.is_reproduced or ends.has(end + run.size))
+}
+
+test "a recipe is only called reproduced if two runs in a row showed its problem" (seed: u32) {
+  (report, diary) = explored(seed)
+  for error in report.errors {
+    control = Control { screen: error.screen, action: error.action }
+    expect is_backed(diary, error.recipe, at => behaves(diary, at, control, :crashes("")))
+  }
+
+  for stray in report.stray_backs {
+    control = Control { screen: stray.screen, action: stray.action }
+    expect is_backed(
+      diary,
+      stray.recipe,
+      at => behaves(diary, at, control, :leads_to(stray.landed_on)),
+    )
+    expect page_of(stray.expected) != page_of(stray.landed_on)
+  }
+
+  for entrance in report.trap_entrances {
+    expect is_backed(diary, entrance.recipe, at => diary[at].key == entrance.screen)
+  }
+
+  for found in report.inconsistencies {
+    control = Control { screen: found.screen, action: found.action }
+    for way in [found.first, found.second] {
+      expect is_backed(diary, way.recipe, at => behaves(diary, at, control, way.behavior))
+    }
+  }
+}
+
+fn homes(report: Report) -> List<Text> {
+  start_pages = report.starts.map(start => page_of(start))
+  report.screens.filter(screen => is_home(screen) or start_pages.has(page_of(screen)))
+}
+
+// The goals, and the screens that have a path to one by the presses that `can_use` accepts.
+fn leading_to(diary: [Entry], goals: [Text], can_use: fn(Control) -> Bool) -> Set<Text> {
+  var links = Set<(Text, Text)>()
+  for control in controls_seen(diary).filter(each => can_use(each)) {
+    for at in presses_of(diary, control) {
+      if diary[at].key is some(to) { links.add((control.screen, to)) }
+    }
+  }
+
+  var found = Set.of(goals)
+  for _ in 0..links.size {
+    for (from, to) in links {
+      if found.has(to) { found.add(from) }
+    }
+  }
+
+  found
+}
+
+test "the traps are the screens that lead neither home nor to an untried action" (seed: u32) {
+  (report, diary) = explored(seed)
+  unfinished = (report.untried + report.forbidden).map(control => copy control.screen)
+  has_hope = leading_to(diary, homes(report) + unfinished, _ => true)
+  expect report.traps == report.screens.filter(screen => not has_hope.has(screen))
+}
+
+fn is_steady(diary: [Entry], control: Control) -> Bool {
+  results = Set.of(presses_of(diary, control).map(at => copy diary[at].key))
+  results.size == 1 and not is_sometimes_missing(diary, control)
+}
+
+test "a way home is known just if it's steady, or some run took it" (seed: u32) {
+  (report, diary) = explored(seed)
+  home = homes(report)
+  var known = leading_to(diary, home, control => is_steady(diary, control))
+  var does_run_go_home = false
+  for _, entry in reverse diary {
+    if entry.key is some(screen) {
+      if home.has(screen) { does_run_go_home = true }
+      if does_run_go_home { known.add(screen) }
+    }
+
+    if entry.action is none { does_run_go_home = false }
+  }
+
+  expect report.no_way_home == report.screens.filter(screen => not known.has(screen))
+}
