@@ -14,3 +14,12 @@ test "the witness is explored, mapped and found to have a trap" {
   expect outcome.events.map(event => copy event.action) == [none, "Quit"]
   expect outcome.report.traps == ["gone"]
 }
+
+test "the witness can crash as it acts, or as either part of its screen is read" {
+  crash = Turn { response: :crashes("oops"), crashes_while: each(Stage.all) }
+  outcome = explored([showing("home", ["Print"]), crash], Choices { max_steps: 9 })
+  expect outcome.report.errors.map(error => copy error.message) == ["oops"]
+
+  // Its script has run out by the next reset.
+  expect outcome.did_reset_fail and outcome.events.size == 3
+}

@@ -1,6 +1,6 @@
 import sim
 import tasks
-import ../explorer { Crash, Error, Options, Program, Recipe, explore }
+import ../explorer { Crash, Error, Options, Program, Recipe, ResetFailed, explore }
 import ./machines { machine }
 
 const plenty = 100_000
@@ -85,10 +85,18 @@ test "a screen that panics as it's read counts against the action that led to it
 
 // A row of rooms. The last one's Exit crashes if the alarm was set in the second, which no key
 // shows.
-type Museum { rooms: Int, room: Int = 0, is_alarmed: Bool = false }
+type Museum {
+  rooms: Int,
+  room: Int = 0,
+  is_alarmed: Bool = false,
+  resets: Int = 0,
+  bad_reset: Int? = none,
+}
 
 Museum is Program {
-  fn reset(edit self) {
+  fn reset(edit self) fails Crash {
+    @resets += 1
+    if @resets == @bad_reset { fail Crash { message: "closed" } }
     @room = 0
     @is_alarmed = false
   }
@@ -124,4 +132,14 @@ test "running out of steps while a recipe is shortened doesn't make the search u
   needed = explore(edit museum, Options { max_steps: plenty }).steps
   report = explore(edit museum, Options { max_steps: needed - 1 })
   expect report.is_finished and report.steps == needed - 1
+}
+
+test "a reset that crashes is never passed over, even while a recipe is shortened" {
+  var sound = Museum { rooms: 5 }
+  _ = explore(edit sound, Options { max_steps: plenty })
+  var museum = Museum { rooms: 5, bad_reset: each(1..=sound.resets) }
+  expect explore(edit museum, Options { max_steps: plenty }) fails ResetFailed {
+    message: "closed",
+    ..,
+  }
 }

@@ -88,8 +88,14 @@ test "a route that works at random is retried" {
   expect report.screens.has("prize") == report.screens.has("Pen")
 }
 
-// Its home screen offers "Bonus" after the resets that are listed, counting from 1.
-type Arcade { lucky_resets: List<Int>, resets: Int = 0, screen: Text = "" }
+// Its home screen only offers prizes, or the way to them, after the resets that are listed,
+// counting from 1.
+type Arcade {
+  lucky_resets: List<Int>,
+  prizes_at_home: Bool = false,
+  resets: Int = 0,
+  screen: Text = "",
+}
 
 Arcade is Program {
   fn reset(edit self) {
@@ -101,7 +107,11 @@ Arcade is Program {
 
   fn actions(self) -> List<Text> {
     match @screen {
-      "home" if @lucky_resets.has(@resets) => ["Bonus"]
+      "home" if @lucky_resets.has(@resets) => if @prizes_at_home {
+        ["Cup", "Hat"]
+      } else {
+        ["Bonus"]
+      }
       "Bonus" => ["Cup", "Hat"]
       else => []
     }
@@ -128,6 +138,12 @@ test "however many retries are allowed, the search stops when the steps run out"
   var arcade = Arcade { lucky_resets: [1] }
   report = explore(edit arcade, Options { max_steps: 50, max_retries: 1 << 50 })
   expect not report.is_finished and report.steps == 50
+}
+
+test "an action that's missing from the screen at hand is looked for after a reset" {
+  var arcade = Arcade { lucky_resets: [1, 12], prizes_at_home: true }
+  report = explore(edit arcade, Options { max_steps: plenty })
+  expect report.is_finished and report.untried == []
 }
 
 fn reproduced(take actions: List<Text>) -> Recipe { Recipe { actions, is_reproduced: true } }

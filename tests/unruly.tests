@@ -117,6 +117,13 @@ test "the screens, the starts and the actions that were left alone are as they w
   expect report.untried == unpressed.filter(each => not is_forbidden(each.screen, each.action))
 }
 
+test "no number of retries keeps the search from stopping" (seed: u32) {
+  var program = Unruly.new(seed)
+  report = explore(edit program, Options { max_steps: 500, is_forbidden, max_retries: 1 << 50 })
+  expect report.steps == program.diary.size
+  expect if report.is_finished { report.untried == [] } else { report.steps == 500 }
+}
+
 fn did_nothing(diary: [Entry], at: Int) -> Bool {
   diary[at].key == diary[at - 1].key
     and diary[at].offered.sorted() == diary[at - 1].offered.sorted()
