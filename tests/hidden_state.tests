@@ -131,7 +131,9 @@ test "each retry costs one reset, if the way is never open again" {
   report = explore(edit patient, Options { max_steps: plenty, max_retries: 7 })
   expect report.is_finished and report.untried == [Control { screen: "Bonus", action: "Hat" }]
   _ = explore(edit hasty, Options { max_steps: plenty, max_retries: 0 })
-  expect patient.resets == hasty.resets + 7
+
+  // Two resets go to mapping, four to replaying what was found, and two to the first tries at Hat.
+  expect hasty.resets == 8 and patient.resets == hasty.resets + 7
 }
 
 test "however many retries are allowed, the search stops when the steps run out" {

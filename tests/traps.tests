@@ -31,6 +31,11 @@ test "a screen isn't a trap while an action behind it is untried" {
   expect report.traps == []
 }
 
+test "a trap is reported even if there are no steps left to replay the way in" {
+  report = explored(["home: Quit > gone", "gone:"], Options { max_steps: 2 })
+  expect report.trap_entrances[0].recipe == Recipe { actions: ["Quit"], is_reproduced: false }
+}
+
 fn is_details(_screen: Str, action: Str) -> Bool { action == "Details" }
 
 test "a screen isn't a trap if a forbidden action might be the way out" {
@@ -77,6 +82,20 @@ test "a way home through a shared screen is found by walking it" {
     "topic#files: Close > help#files",
   ])
   expect report.no_way_home == []
+}
+
+test "a way home is walked from a screen that no steady route leads to" {
+  // Only a run that has taken the key gets into the vault, and only from there does Up go home.
+  report = explored([
+    "hall: Key > drawer, Door > porch",
+    "drawer: Take > hall#key",
+    "hall#key: Key > drawer, Door > vault",
+    "vault: Stairs > stairs#vault",
+    "stairs#vault: Jump > !, Up > hall",
+    "porch: Stairs > stairs#porch, Leave > hall",
+    "stairs#porch: Jump > !, Up > porch",
+  ])
+  expect report.screens.has("vault") and report.no_way_home == []
 }
 
 // Shows the screens in its list in turn, whatever is done to it, and then stays on "home".
