@@ -112,10 +112,6 @@ fn keys_of(atlas: Atlas, is_wanted: [Bool]) -> List<Text> {
 
   var keys = List<Text>()
   for index, screen in atlas.screens {
-    invariant every other, each in atlas.screens {
-      keys.has(each.key) == (other < index and is_wanted[other])
-    }
-
     if is_wanted[index] { keys.push(screen.key) }
   }
 

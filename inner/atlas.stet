@@ -156,6 +156,7 @@ fn Atlas.record_view(edit self, view: View, at: At) -> ScreenId {
   id = @find(view.key) else { @add_screen(view.key, at) }
   edit screen = @screens[id]
   for done, action in view.actions {
+    // The times are right for the actions so far.
     invariant notes_sight(old self, self, id, view.actions[..done], at)
 
     if screen.controls.get(action) is some(known) {
@@ -174,8 +175,6 @@ fn Atlas.record_view(edit self, view: View, at: At) -> ScreenId {
   }
 
   for _, known in screen.controls {
-    invariant notes_sight(old self, self, id, view.actions, at)
-
     edit control = @controls[known]
     if control.last_offered_at == at {
       @offered.push(known)

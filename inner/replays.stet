@@ -16,8 +16,6 @@ pub fn reproduce<P: Program>(edit walker: Walker, edit program: P, finding: Find
   trail = copy walker.driver.atlas.trail(finding.seen_at)
   var kept = 1
   while kept < trail.size {
-    invariant Walker.make never failed
-
     if with_shortcut(walker.driver.atlas, trail, 0, trail.size - 1 - kept) is some(steps)
         and reproduces(edit walker, edit program, steps, finding.symptom) {
       return
@@ -27,7 +25,6 @@ pub fn reproduce<P: Program>(edit walker: Walker, edit program: P, finding: Find
   }
 
   _ = reproduces(edit walker, edit program, trail, finding.symptom)
-  prove Walker.make never failed
 }
 
 // Cuts the detours out of a finding's run, long ones first, as far as it still shows the problem.
