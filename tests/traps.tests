@@ -32,7 +32,7 @@ test "a screen isn't a trap while an action behind it is untried" {
 }
 
 test "a trap is reported even if there are no steps left to replay the way in" {
-  report = explored(["home: Quit > gone", "gone:"], Options { max_steps: 2 })
+  report = explored(["home: Quit > gone, Help > home", "gone:"], Options { max_steps: 2 })
   expect report.trap_entrances[0].recipe == Recipe { actions: ["Quit"], is_reproduced: false }
 }
 
@@ -85,15 +85,12 @@ test "a way home through a shared screen is found by walking it" {
 }
 
 test "a way home is walked from a screen that no steady route leads to" {
-  // Only a run that has taken the key gets into the vault, and only from there does Up go home.
+  // The hall only sometimes offers the way into the vault, and only sometimes the way home.
   report = explored([
-    "hall: Key > drawer, Door > porch",
-    "drawer: Take > hall#key",
-    "hall#key: Key > drawer, Door > vault",
-    "vault: Stairs > stairs#vault",
-    "stairs#vault: Jump > !, Up > hall",
-    "porch: Stairs > stairs#porch, Leave > hall",
-    "stairs#porch: Jump > !, Up > porch",
+    "home: Back > hall, Save > home",
+    "hall: Next > hall#far, Exit > home, Skip > hall#far",
+    "hall#far: Back > vault, Next > hall",
+    "vault: Open > hall, Save > hall",
   ])
   expect report.screens.has("vault") and report.no_way_home == []
 }
