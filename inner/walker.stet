@@ -99,7 +99,7 @@ pub fn Walker.homes(self) -> List<Bool> {
 pub fn Walker.traps(self) -> List<Bool> { traps.find(@driver.atlas, @homes()) }
 
 // Makes the run that has just ended the evidence for a symptom.
-pub fn Walker.mark_reproduced(edit self, symptom: Symptom) {
+internal fn Walker.mark_reproduced(edit self, symptom: Symptom) {
   proved require was_shown(@driver, symptom, @driver.atlas.journal.size - 1)
 
   @findings.mark_reproduced(symptom, @driver.atlas.now())
