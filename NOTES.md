@@ -14,14 +14,15 @@
 6. It stops within the steps that I allow, and never passes off an unfinished search as a clean result.
 
 ## Other rules
-- A reset counts as one step, both against `max_steps` and in deciding which action is nearest. It loses a tie with a route that doesn't reset.
+- A reset counts as one step, even if it crashes, both against `max_steps` and in deciding which action is nearest. It loses a tie with a route that doesn't reset.
 - A crash while a screen's key or actions are read counts against the action that led there. An action that crashed counts as tried, and makes no link.
 - A control has at most one error, whatever its messages. The message is from the run in its recipe.
 - A control that seems to do nothing is pressed a second time, after the others on its screen.
 - The order of a screen's actions is ignored, so a control that only reorders them is dead.
 - If a control has three or more results, only the first two are reported as an inconsistency. The map has them all.
 - A Back that leads to different pages isn't an inconsistency. One that stays on its screen is a dead control, or an inconsistency if it only does so sometimes.
-- Back isn't judged on the starting page, or on a page that an earlier Back landed on from nowhere on the way there.
+- Back isn't judged on a page that any reset led to, even a later one, or on a page that an earlier Back landed on from nowhere on the way there.
 - A way home is known if every link on it has always behaved the same, or if some run went home from that screen. So a shared Help screen's Back isn't a way out of a screen that only offers Help.
 - If resets lead to several screens, each is home, and that isn't reported as a problem.
+- If a retry's first action isn't on offer, the program is reset first, so every retry takes at least one step.
 - Running out of steps while recipes are being shortened doesn't make the search unfinished.

@@ -89,16 +89,23 @@ Errors, stray Backs, inconsistencies and trap entrances come with a `Recipe`, wh
 `is_clean()` is true if the search finished, tried every allowed action that it saw, and found nothing wrong. If a reset crashes, `explore` fails with `ResetFailed`, which holds the report so far.
 
 ## What's proved, and what's tested
-One small driver makes every move, and checks each action against the screen that it last read. These are proved, for any responses from a program and any moves that the driver is asked to make (see proved.stet):
-- Only actions that the current screen offers are performed, and forbidden ones never are.
-- No more than `max_steps` resets and actions are performed.
-- Every link on the map happened.
-- Every action that a trap was seen to offer was tried, and every screen that it led to is a trap too. No screen that's marked as home is a trap.
+proved.stet calls the real `explore` on a program that can respond in any way, with any options, and compares the report with that program's own record of what was done to it. The numbers here are those of the rules in NOTES.md. These are proved, of the report in a `ResetFailed` too:
+- **Actions (1, 2).** Only actions that the current screen offers are performed, and forbidden ones never are.
+- **Traps (3).** Every action that a trap was seen to offer was tried, and every screen that it led to is a trap too. No trap is marked as home, or is on a page that a reset led to.
+- **Links (4).** Every link on the map happened, and every link that happened is on the map.
+- **Recipes (5).** Each recipe's actions were performed straight after a reset. That run ended in the crash and the message that are reported, on the trap's entrance, or with the action leading there, being offered or being missing, as the report says. The two ways of an inconsistency differ. A stray Back's run ended with that action landing where the report says.
+- **Errors and Back.** Every action that crashed has an error. Only a Back is said to go astray, and never on a page that a reset led to.
+- **Steps (6).** `steps` is the number of resets and actions that were performed, and it's no more than `max_steps`. A search is only unfinished if it used them all, or a reset crashed.
+- **Clean results (6).** A clean report is of a finished search, in which every allowed action that was seen was tried, and none crashed. A search that wanted a move that it couldn't make isn't called finished, unless the steps ran out while a recipe was being shortened.
 
-The rest is only tested, with examples and with generated programs that keep their own record of what was done to them. That includes:
-- that the search makes all of its moves through the driver, marks the right screens as home, and puts those links and traps in the report;
-- that it ends, heads for the nearest untried action, and tries every allowed action that it sees unless the program is random or a reset leaves state behind;
-- that every trap is found, and all that's said about errors, recipes, dead controls, Back, inconsistencies and ways home.
+The proofs are about calls that return, and about a program whose screen only changes when it's reset or acted on. They're made with the package's own stand-in for your program, and aren't made again for yours.
+
+The rest is only tested, with examples and with generated programs that keep their own record, some of which misbehave at random:
+- that the search ends and doesn't panic, heads for the nearest untried action, and tries every allowed action that it sees unless the program is random or a reset leaves state behind;
+- that it finds every trap, trap entrance, inconsistency and stray Back, and that any of those makes a report unclean;
+- that a Back which is blamed did land in the wrong place, and where it should have led;
+- that a recipe marked `is_reproduced` showed its problem twice, and that recipes are short;
+- the lists of screens, starts, dead controls, forbidden actions and screens with no known way home, that an action listed as untried really was, and the printed report.
 
 ## Size
 The explorer's own work is usually small beside a real program's. A menu of 87,000 screens with Back takes half a second and 190 MB. Each reset means searching the map again, so programs that force many take longer: 10,000 screens that each crash take 11 seconds, and a tree of 100,000 screens with no Back takes 50.
