@@ -35,6 +35,8 @@ pub fn Walker.new(take options: Options) -> Walker {
 
 // Whether nothing has been done to the program that the driver doesn't know of, or the other way
 // round. Each function that moves the program claims this, so that none can go round the driver.
+// It only says anything of proved.stet's witness, so `stet prove` calls those claims empty for the
+// demo's program.
 pub spec fn Walker.is_in_step<P: Program>(self, program: P) -> Bool {
   program.remembers(@driver.events)
 }
