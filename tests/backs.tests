@@ -115,6 +115,18 @@ test "Back needn't undo a switch, if both keys are on one page" {
   expect explored(lines, Options { max_steps: plenty, page_of: before_slash }).stray_backs == []
 }
 
+test "a Back that undoes a change of tab, or else leaves the page, is consistent" {
+  lines = [
+    "home: Mail > mail/inbox",
+    "mail/inbox: Sent > mail/sent, Write > draft, Back > home",
+    "mail/sent: Back > mail/inbox",
+    "draft: Send > mail/sent#draft, Back > mail/inbox",
+    "mail/sent#draft: Back > draft",
+  ]
+  expect explored(lines).is_clean()
+  expect explored(lines, Options { max_steps: plenty, page_of: before_slash }).inconsistencies == []
+}
+
 fn is_cancel(_screen: Str, action: Str) -> Bool { action == "Cancel" }
 
 test "the caller says which actions go back" {
