@@ -20,7 +20,7 @@
 - A control that seems to do nothing is pressed a second time, after the others on its screen.
 - The order of a screen's actions is ignored, so a control that only reorders them is dead.
 - If a control has three or more results, only the first two are reported as an inconsistency. The map has them all.
-- A Back that leads to different pages isn't an inconsistency. One that stays on its screen is a dead control, or an inconsistency if it only does so sometimes.
+- A Back that leads to different screens isn't an inconsistency, even if some are on its own page. One that stays on its screen is a dead control, or an inconsistency if it only does so sometimes.
 - Back isn't judged on a page that any reset led to, even a later one, or on a page that an earlier Back landed on from nowhere on the way there.
 - A way home is known if every link on it has always behaved the same, or if some run went home from that screen. So a shared Help screen's Back isn't a way out of a screen that only offers Help.
 - If resets lead to several screens, each is home, and that isn't reported as a problem.

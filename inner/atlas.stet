@@ -94,6 +94,11 @@ pub fn Atlas.is_offered(self, control: ControlId) -> Bool {
   @controls[control].last_offered_at == @journal.size - 1
 }
 
+// Whether a step is a press that led to another screen.
+pub fn Atlas.leaves_screen(self, step: Step) -> Bool {
+  step.move is :press(id) and step.to is some(to) and to != @controls[id].screen
+}
+
 // The steps of a real run, from its reset up to and including the step at `at`.
 pub fn Atlas.trail(self, at: At) -> [Step] {
   require at < @journal.size

@@ -78,28 +78,22 @@ pub fn Findings.update(edit self, driver: Driver, history: History) {
   step = atlas.journal[atlas.now()]
   if step.to is none { @add(:outcome(step), atlas.now()) }
   if history.strays.has(atlas.now()) { @add(:stray(step), atlas.now()) }
-  if atlas.links[step] == atlas.now() { @compare_outcome(atlas, history, driver.options, step) }
+  if atlas.links[step] == atlas.now() { @compare_outcome(atlas, driver.options, step) }
   if step.to is some(screen) {
     for _, control in atlas.screens[screen].controls { @compare_offer(atlas, control) }
   }
 }
 
 // Looks at a press whose result has never been seen before.
-fn Findings.compare_outcome(
-  edit self,
-  atlas: Atlas,
-  history: History,
-  options: Options,
-  step: Step,
-) {
+fn Findings.compare_outcome(edit self, atlas: Atlas, options: Options, step: Step) {
   :press(control) = step.move else return
   first = Step { move: step.move, to: atlas.controls[control].outcomes[0] }
   if first == step { return }
 
-  // Back is meant to lead to different pages, and the history judges those.
+  // Back is meant to lead to different screens, and the history judges those.
   if options.goes_back(atlas, control)
-      and history.leaves_page(atlas, first)
-      and history.leaves_page(atlas, step) {
+      and atlas.leaves_screen(first)
+      and atlas.leaves_screen(step) {
     return
   }
 
