@@ -246,3 +246,11 @@ test "a way home that needs a long history to be unwound is found" {
   var program = Stacked { opens: generate_opens(25, true), is_browser: true }
   expect explore(edit program, Options { max_steps: plenty }).no_way_home == []
 }
+
+test "a way home is found when Back has to step through a page's screens" {
+  opens: List<List<Int>> = [[4, 6, 7], [3], [8], [7], [1, 3], [2], [7], [1, 6, 8], [2, 6, 7]]
+  pages: List<Int> = [6, 3, 5, 5, 1, 8, 2, 0, 5]
+  var program = Stacked { opens, is_browser: true }
+  report = explore(edit program, Options { max_steps: plenty, page_of: page_in(_, pages) })
+  expect report.no_way_home == []
+}
