@@ -215,12 +215,15 @@ fn page_in(screen: Str, pages: [Int]) -> Text {
   "{pages[screen.to_int() else panic("a key is a number")]}"
 }
 
-test "a sound Back is never blamed, however the screens are grouped into pages" (seed: u32) {
+test "a sound program is clean, however its screens are grouped into pages" (seed: u32) {
   opens = generate_opens(seed, each(false, true))
   var dice = random.new(seed), program = Stacked { opens, is_browser: each(false, true) }
-  pages = opens.map(_ => dice.below(opens.size))
-  report = explore(edit program, Options { max_steps: plenty, page_of: page_in(_, pages) })
-  expect report.is_finished and report.stray_backs == [] and report.inconsistencies == []
+  for _ in 0..20 {
+    pages = opens.map(_ => dice.below(opens.size))
+    report = explore(edit program, Options { max_steps: plenty, page_of: page_in(_, pages) })
+    expect report.stray_backs == [] and report.inconsistencies == [] and report.no_way_home == []
+    expect report.is_clean()
+  }
 }
 
 test "a sound program isn't clean until the last step that the search wanted" (seed: u32, cut: u8) {
