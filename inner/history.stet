@@ -12,6 +12,9 @@ pub type History {
   start_pages: Set<Page> = Set(),
   // The screens that led here, ending with this one. Neighbors are on different pages.
   way: List<ScreenId> = [],
+  // The most Backs that it should take to undo this run. Moves within a page count, since a program
+  // may undo those too.
+  pub readonly depth: Size = 0,
   // Each Back in the journal that went astray, and the screen that it should have returned to.
   pub readonly strays: Map<At, ScreenId> = Map(),
 }
@@ -44,9 +47,6 @@ pub fn History.leaves_page(self, atlas: Atlas, step: Step) -> Bool {
 
 pub fn History.is_start_page(self, screen: ScreenId) -> Bool { @start_pages.has(@pages[screen]) }
 
-// How many pages the way here has.
-pub fn History.depth(self) -> Size { @way.size }
-
 fn History.is_same_page(self, a: ScreenId, b: ScreenId) -> Bool { @pages[a] == @pages[b] }
 
 // Takes in the latest step.
@@ -72,6 +72,10 @@ pub fn History.update(edit self, atlas: Atlas, options: Options) {
   }
 
   @way.push(to)
+  @depth = match step.move {
+    :reset => 0
+    :press(id) => if options.goes_back(atlas, id) { max(@depth - 1, 0) } else { @depth + 1 }
+  }
 }
 
 // Judges a Back that led to `to`, and cuts the way back to what came before that.

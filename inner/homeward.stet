@@ -75,15 +75,17 @@ fn walk_home<P: Program>(edit walker: Walker, edit program: P) fails Halt {
   }
 }
 
-// Presses Back, and returns whether that made the way here shorter. A Back that missed home at
-// first may still get there, once a long history has been unwound.
+// Presses Back if this run has anything left to undo, and returns whether that left the screen. A
+// Back that missed home at first may still get there, once a long history has been unwound.
 fn step_back<P: Program>(edit walker: Walker, edit program: P) -> Bool fails Halt {
   claim if old walker.is_in_step(program) { walker.is_in_step(program) }
   claim if fails halt { walker.driver.has_cause_for(halt) } else { Walker.make never failed }
 
+  if walker.history.depth == 0 { return false }
   driver = walker.driver
   back = driver.atlas.offered.first_where(id => driver.options.may_go_back(driver.atlas, id))
     else return false
-  depth = walker.history.depth()
-  walker.make(edit program, :press(back)) and walker.history.depth() < depth
+  if not walker.make(edit program, :press(back)) { return false }
+  atlas = walker.driver.atlas
+  atlas.leaves_screen(atlas.journal[atlas.now()])
 }
