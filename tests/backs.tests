@@ -160,6 +160,24 @@ test "a Back that's only right for the first way in is caught" {
   ]
 }
 
+test "a Back that bounces between the last two screens is caught" {
+  report = explored([
+    "home: Files > files",
+    "files: Open > file, Back > home",
+    "file: Back > files#again",
+    "files#again: Open > file, Back > file",
+  ])
+  expect report.stray_backs == [
+    StrayBack {
+      screen: "files",
+      action: "Back",
+      expected: "home",
+      landed_on: "file",
+      recipe: Recipe { actions: ["Files", "Open", "Back", "Back"], is_reproduced: true },
+    },
+  ]
+}
+
 // A program that keeps a stack of screens, each of which can open some others. Opening one that's
 // already on the stack either pushes it again, as a browser does, or returns to it, as a menu does.
 type Stacked {
@@ -256,4 +274,11 @@ test "a way home is found when Back has to step through a page's screens" {
   var program = Stacked { opens, is_browser: true }
   report = explore(edit program, Options { max_steps: plenty, page_of: page_in(_, pages) })
   expect report.no_way_home == []
+}
+
+test "a screen isn't a trap if Back undoes the move within a page that led to it" {
+  var program = Stacked { opens: [[4], [3], [1, 3], [1, 2], [1]], is_browser: true }
+  pages: List<Int> = [4, 0, 1, 0, 0]
+  report = explore(edit program, Options { max_steps: plenty, page_of: page_in(_, pages) })
+  expect report.traps == []
 }
