@@ -124,6 +124,22 @@ test "no number of retries keeps the search from stopping" (seed: u32) {
   expect if report.is_finished { report.untried == [] } else { report.steps == 500 }
 }
 
+test "unless a program is random, Back is tried after each link into its screen" (seed: u32) {
+  var program = Unruly { ..Unruly.new(seed), unruliness: 0 }
+  report = explore(edit program, Options { max_steps: 100_000, is_forbidden, page_of })
+  diary = program.diary
+  var wanted = Set<(Control, Text)>(), tried = Set<(Control, Text)>()
+  for at, entry in diary {
+    control = pressed(diary, at) else continue
+    to = entry.key else continue
+    if to == control.screen or not entry.offered.has("Back") { continue }
+    wanted.add((control, to))
+    if diary.get(at + 1) is some(next) and next.action == "Back" { tried.add((control, to)) }
+  }
+
+  expect report.is_finished and tried == wanted
+}
+
 fn did_nothing(diary: [Entry], at: Int) -> Bool {
   diary[at].key == diary[at - 1].key
     and diary[at].offered.sorted() == diary[at - 1].offered.sorted()
