@@ -5,7 +5,7 @@ test "each of the television's faults is found" {
   code = with Console = edit stdout, Log = FakeLog.new() { main() }
   expect code == 0
   expect stdout.out.utf8_lossy().cut_text("\nMap\n").0 == """
-    Mapped 10 screens and 21 links in 82 steps.
+    Mapped 10 screens and 21 links in 93 steps.
 
     Errors
       "Scan" on "network": "no network adapter"

@@ -2,7 +2,6 @@
 
 import ../explorer { Options }
 import ./atlas { At, Atlas, ControlId, ScreenId, Step }
-import ./history { History }
 
 pub type Errand =
   | first_press(ControlId)
@@ -10,7 +9,8 @@ pub type Errand =
   // turn. It may have been waiting for one of them, as a wizard's Next waits for a box to be
   // ticked.
   | second_press(ControlId)
-  // A Back that's right after one link may be wrong after another, so it's tried after each.
+  // A Back that's right after one link may be wrong after another, so it's tried after each. That
+  // includes other Backs and moves within a page, which change a program's history too.
   | back_after(Step, ControlId)
 
 // The control that an errand is there to press.
@@ -43,7 +43,7 @@ pub type Agenda {
 pub fn Agenda.new() -> Agenda { Agenda {} }
 
 // Takes in the latest step, which may have finished an errand and brought up others.
-pub fn Agenda.update(edit self, atlas: Atlas, history: History, options: Options) {
+pub fn Agenda.update(edit self, atlas: Atlas, options: Options) {
   step = atlas.journal[atlas.now()]
   if step.move is :press(control) { @note_press(atlas, control) }
 
@@ -53,9 +53,7 @@ pub fn Agenda.update(edit self, atlas: Atlas, history: History, options: Options
   }
 
   @known_controls = atlas.controls.size
-  if step.move is :press(entry)
-      and history.leaves_page(atlas, step)
-      and not options.goes_back(atlas, entry) {
+  if atlas.leaves_screen(step) {
     for id in atlas.offered {
       if options.may_go_back(atlas, id) { @add(atlas, :back_after(step, id)) }
     }
