@@ -1,0 +1,55 @@
+// Each step is a real action on someone's program, so these check that none are wasted.
+
+import ../explorer { Options, Program, Report, explore }
+
+const help = -1
+
+// A sound program with a stack of screens, each of which can open some others.
+type Site { opens: List<List<Int>>, has_help: Bool, stack: List<Int> = [] }
+
+fn Site.top(self) -> Int { @stack[@stack.size - 1] }
+
+Site is Program {
+  fn reset(edit self) { @stack = [0] }
+  fn key(self) -> Text { "{@top()}" }
+
+  fn actions(self) -> List<Text> {
+    if @top() == help { return ["Back"] }
+    var actions = @opens[@top()].map(screen => "{screen}")
+    if @has_help { actions.push("{help}") }
+    if @top() != 0 { actions.push("Back") }
+    actions
+  }
+
+  fn perform(edit self, action: Str) {
+    if action.to_int() is some(screen) { @stack.push(screen) } else { _ = @stack.pop() }
+  }
+}
+
+fn explored(opens: [List<Int>], has_help: Bool) -> Report {
+  var site = Site { opens, has_help }
+  explore(edit site, Options { max_steps: 1_000_000 })
+}
+
+// Each screen opens the one to its right and the one below, so most have two ways in.
+fn grid(width: Int) -> List<List<Int>> {
+  List.filled_by(width * width, at => {
+    var opens = List<Int>()
+    if at % width + 1 < width { opens.push(at + 1) }
+    if at + width < width * width { opens.push(at + width) }
+    opens
+  })
+}
+
+test "a shared Help screen doesn't multiply the steps that a grid of screens takes" {
+  plain = explored(grid(12), false)
+  helped = explored(grid(12), true)
+  expect plain.is_clean() and helped.is_clean()
+  expect helped.steps <= 2 * plain.steps
+}
+
+test "a long wizard whose pages can be skipped isn't walked again for each page" {
+  pages = List.filled_by(100, page => [page + 1, page + 2].filter(next => next < 100))
+  report = explored(pages, false)
+  expect report.is_clean() and report.steps <= 4 * report.links.size
+}
