@@ -1,5 +1,6 @@
 // Each step is a real action on someone's program, so these check that none are wasted.
 
+import random
 import ../explorer { Options, Program, Report, explore }
 
 const help = -1
@@ -52,4 +53,21 @@ test "a long wizard whose pages can be skipped isn't walked again for each page"
   pages = List.filled_by(100, page => [page + 1, page + 2].filter(next => next < 100))
   report = explored(pages, false)
   expect report.is_clean() and report.steps <= 4 * report.links.size
+}
+
+// Any screen may need a walk home of its own, so the depth is kept fixed.
+test "however wide a sound program is, it takes a few steps for each link" (seed: u32) {
+  var dice = random.new(seed)
+  levels = 6
+  width = 1 + dice.below(40)
+  var opens: List<List<Int>> = [List.filled_by(width, at => 1 + at)]
+  for level in 1..=levels {
+    for _ in 0..width {
+      count = if level == levels { 0 } else { 1 + dice.below(3) }
+      opens.push(List.filled_by(count, _ => 1 + level * width + dice.below(width)))
+    }
+  }
+
+  report = explored(opens, each(false, true))
+  expect report.is_clean() and report.steps <= 8 * report.links.size
 }
