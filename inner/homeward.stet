@@ -5,7 +5,7 @@
 // leave. So a way home has to be made of steady links, or else to have been walked in a real run.
 
 import ../explorer { Program }
-import ./atlas { ScreenId, Step }
+import ./atlas { Move, ScreenId }
 import ./driver { Halt }
 import ./routes
 import ./traps
@@ -30,7 +30,9 @@ pub fn walk_doubtful_ways<P: Program>(
 
   is_known = known_ways(walker)
   has_path = traps.leading_to(walker.driver.atlas, walker.homes(), _ => true)
-  for index, may_lead_home in has_path {
+
+  // The screens that were found last tend to be farthest out, so their walks settle others too.
+  for index, may_lead_home in reverse has_path {
     screen = ScreenId(index)
     if not may_lead_home or is_known[index] or walker.went_home.has(screen) { continue }
     if tried.add(screen) and go_to(edit walker, edit program, screen) {
@@ -53,22 +55,23 @@ fn go_to<P: Program>(edit walker: Walker, edit program: P, goal: ScreenId) -> Bo
   walker.follow(edit program, trail) is none
 }
 
-// Heads home without a reset. When a link lets it down, it goes on from there without that link.
+// Heads home without a reset. When a control lets it down, it goes on from there without planning
+// on that control again, since a shared screen's Back may have a link to every other screen.
 fn walk_home<P: Program>(edit walker: Walker, edit program: P) fails Halt {
   claim if old walker.is_in_step(program) { walker.is_in_step(program) }
   claim if fails halt { walker.driver.has_cause_for(halt) } else { Walker.make never failed }
 
-  var missed = Set<Step>()
+  var missed = Set<Move>()
   loop {
     route = routes.nearest(
       walker.driver.atlas,
       walker.driver.atlas.here(),
-      move => move is not :reset,
+      move => move is not :reset and not missed.has(move),
       screen => walker.is_home(screen),
-      avoiding: missed,
     )
     if route is some(found) {
-      missed.add(walker.follow(edit program, found.steps) else return)
+      step = walker.follow(edit program, found.steps) else return
+      missed.add(step.move)
     } else if not step_back(edit walker, edit program) {
       return
     }

@@ -23,7 +23,6 @@ pub fn nearest(
   from: ScreenId?,
   can_make: fn(Move) -> Bool,
   is_goal: fn(ScreenId) -> Bool,
-  avoiding: Set<Step> = Set(),
 ) -> Route? {
   var visits: List<Visit> = [Visit { screen: from, came_by: none }]
   var seen = Set<ScreenId>(), steps = List<Step>(), next = 0
@@ -43,7 +42,7 @@ pub fn nearest(
 
     for step in steps {
       to = step.to else continue
-      if seen.has(to) or avoiding.has(step) { continue }
+      if seen.has(to) { continue }
       seen.add(to)
       visits.push(Visit { screen: to, came_by: (next, step) })
       if is_goal(to) { return Route { steps: steps_to_last(visits), end: to } }
