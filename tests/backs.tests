@@ -160,6 +160,16 @@ test "a Back that's only right for the first way in is caught" {
   ]
 }
 
+test "a Back that's wired to home is caught, even if the search had come in from there before" {
+  report = explored([
+    "home: Help > help, Files > files",
+    "help: Back > home, Close > home",
+    "files: Help > help, Back > home",
+  ])
+  expect report.stray_backs.map(stray => copy stray.recipe)
+    == [Recipe { actions: ["Files", "Help", "Back"], is_reproduced: true }]
+}
+
 test "a Back that bounces between the last two screens is caught" {
   report = explored([
     "home: Files > files",
