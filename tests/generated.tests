@@ -94,6 +94,40 @@ test "if keys hide nothing, the map is the whole program" (seed: u32) {
   expect Set.of(report.dead_controls) == dead and report.inconsistencies == []
 }
 
+// The states that a user can come to without pressing Back, and without passing through `avoided`.
+fn reachable_around(machine: Machine, avoided: Size) -> List<Size> {
+  states = List.filled_by(machine.states.size, id => {
+    State { key, buttons } = machine.states[id]
+    State { key, buttons: buttons.filter(each => each.label != "Back" and each.to != avoided) }
+  })
+
+  reachable(Machine.new(states), 0)
+}
+
+test "if keys hide nothing, a Back is blamed if its screen can be opened from elsewhere" (
+  seed: u32,
+) {
+  var machine = generate(seed, false)
+  report = run(edit machine, plenty)
+  for id in 1..machine.states.size {
+    back = machine.states[id].buttons.first_where(button => button.label == "Back") else continue
+    landing = back.to else continue
+    is_wrong = landing != id and reachable_around(machine, id).any(from => {
+      State { key, buttons } = machine.states[from]
+      from != landing
+        and buttons.any(
+          button => button.to == id
+            and button.label != "Back"
+            and not is_forbidden(key, button.label)
+        )
+    })
+
+    if is_wrong {
+      expect report.stray_backs.any(stray => stray.screen == "{id}")
+    }
+  }
+}
+
 // Whether some run of the machine began with just these actions.
 fn was_run(machine: Machine, actions: [Text]) -> Bool {
   machine.runs.any(run => run.first_items(actions.size).map(press => copy press.action) == actions)
