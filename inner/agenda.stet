@@ -2,6 +2,7 @@
 
 import ../explorer { Options }
 import ./atlas { At, Atlas, ControlId, ScreenId, Step }
+import ./history { History }
 
 pub type Errand =
   | first_press(ControlId)
@@ -38,14 +39,23 @@ pub type Agenda {
   // Every errand in the order that it came up, with a time when its control was there to press.
   unchased: Deque<(Errand, At)> = Deque(),
   known_controls: Size = 0,
+  // Each link after which Back didn't return and yet wasn't blamed, with that Back.
+  pub excused: Deque<(Step, ControlId)> = Deque(),
 }
 
 pub fn Agenda.new() -> Agenda { Agenda {} }
 
 // Takes in the latest step, which may have finished an errand and brought up others.
-pub fn Agenda.update(edit self, atlas: Atlas, options: Options) {
+pub fn Agenda.update(edit self, atlas: Atlas, history: History, options: Options) {
   step = atlas.journal[atlas.now()]
-  if step.move is :press(control) { @note_press(atlas, control) }
+  if step.move is :press(control) {
+    entry = atlas.journal[atlas.now() - 1]
+    if @is_pending(:back_after(entry, control)) and history.has_excused(atlas, options) {
+      @excused.push_back((entry, control))
+    }
+
+    @note_press(atlas, control)
+  }
 
   for index in @known_controls..atlas.controls.size {
     id = ControlId(index)

@@ -39,7 +39,7 @@ pub spec fn History.is_true_of(self, atlas: Atlas, options: Options, count: Int)
 pub fn History.new() -> History { History {} }
 
 // Whether a step is a press that led to another page.
-pub fn History.leaves_page(self, atlas: Atlas, step: Step) -> Bool {
+fn History.leaves_page(self, atlas: Atlas, step: Step) -> Bool {
   step.move is :press(id)
     and step.to is some(to)
     and not @is_same_page(atlas.controls[id].screen, to)
@@ -47,7 +47,22 @@ pub fn History.leaves_page(self, atlas: Atlas, step: Step) -> Bool {
 
 pub fn History.is_start_page(self, screen: ScreenId) -> Bool { @start_pages.has(@pages[screen]) }
 
-fn History.is_same_page(self, a: ScreenId, b: ScreenId) -> Bool { @pages[a] == @pages[b] }
+pub fn History.is_same_page(self, a: ScreenId, b: ScreenId) -> Bool { @pages[a] == @pages[b] }
+
+// Whether the latest step, a Back, failed to undo a link that had just opened its page, and only
+// escaped blame because of the way before that link.
+pub fn History.has_excused(self, atlas: Atlas, options: Options) -> Bool {
+  entry = atlas.journal[atlas.now() - 1]
+  back = atlas.journal[atlas.now()]
+  Step { move: :press(opener), to: some(opened) } = entry else return false
+  landed_on = back.to else return false
+  not options.goes_back(atlas, opener)
+    and @leaves_page(atlas, entry)
+    and @leaves_page(atlas, back)
+    and not @is_same_page(landed_on, atlas.controls[opener].screen)
+    and not @is_start_page(opened)
+    and not @strays.has(atlas.now())
+}
 
 // Takes in the latest step.
 pub fn History.update(edit self, atlas: Atlas, options: Options) {

@@ -5,6 +5,7 @@ import ./agenda { Errand }
 import ./atlas { Atlas, ScreenId, Step }
 import ./driver { Halt }
 import ./homeward
+import ./rechecks
 import ./replays
 import ./routes
 import ./walker { Walker }
@@ -30,6 +31,7 @@ pub fn run<P: Program>(edit walker: Walker, edit program: P) fails Halt {
 
     if run_nearest_errand(edit walker, edit program) { continue }
     if chase_errand(edit walker, edit program) { continue }
+    if rechecks.run_next(edit walker, edit program) { continue }
     if surveyed_links < walker.driver.atlas.links.size {
       surveyed_links = walker.driver.atlas.links.size
       walker.note_traps()

@@ -53,7 +53,7 @@ pub fn Walker.make<P: Program>(edit self, edit program: P, move: Move) -> Bool f
 
   prove @findings.were_shown(@driver)
   @history.update(@driver.atlas, @driver.options)
-  @agenda.update(@driver.atlas, @driver.options)
+  @agenda.update(@driver.atlas, @history, @driver.options)
   @findings.update(@driver, @history)
 
   // A new starting screen is home for the earlier runs too, so those are gone over again.

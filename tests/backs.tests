@@ -170,6 +170,42 @@ test "a Back that's wired to home is caught, even if the search had come in from
     == [Recipe { actions: ["Files", "Help", "Back"], is_reproduced: true }]
 }
 
+// Help's Back is wired to home, and only the first reset leads to the welcome screen.
+type Newcomer { resets: Int = 0, screen: Text = "" }
+
+Newcomer is Program {
+  fn reset(edit self) {
+    @resets += 1
+    @screen = if @resets == 1 { "welcome" } else { "home" }
+  }
+
+  fn key(self) -> Text { @screen }
+
+  fn actions(self) -> List<Text> {
+    match @screen {
+      "welcome" => ["home"]
+      "home" => ["help", "files"]
+      "help" => ["Back", "home"]
+      else => ["help", "Back"]
+    }
+  }
+
+  fn perform(edit self, action: Str) {
+    @screen = if action == "Back" { "home" } else { action }
+  }
+}
+
+test "a Back is still tried again without the detour, if the reset leads somewhere new" {
+  var program = Newcomer {}
+  report = explore(edit program, Options { max_steps: plenty })
+  expect report.stray_backs.map(stray => copy stray.recipe.actions) == [["files", "help", "Back"]]
+}
+
+test "a Back isn't tried again after a link that only its own submenu has" {
+  var menu = machine(["home: Files > files", "files: Open > file, Back > home", "file: Up > files"])
+  expect explore(edit menu, Options { max_steps: plenty }).is_clean() and menu.runs.size == 1
+}
+
 test "a Back that bounces between the last two screens is caught" {
   report = explored([
     "home: Files > files",
