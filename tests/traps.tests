@@ -26,6 +26,19 @@ test "a loop with no way out is a trap, and comes with the way in" {
   ]
 }
 
+test "each way into the traps is reported, even to a trap that was first found behind another" {
+  home =
+    each("home: Update > checking, Restore > failed", "home: Restore > failed, Update > checking")
+  report = explored([home, "checking: Wait > failed", "failed:"])
+  expect Set.of(report.trap_entrances) == Set.of([
+    TrapEntrance {
+      screen: "checking",
+      recipe: Recipe { actions: ["Update"], is_reproduced: true },
+    },
+    TrapEntrance { screen: "failed", recipe: Recipe { actions: ["Restore"], is_reproduced: true } },
+  ])
+}
+
 test "a screen isn't a trap while an action behind it is untried" {
   report = explored(updater, Options { max_steps: each(0..8) })
   expect report.traps == []
