@@ -21,6 +21,19 @@ internal spec fn Report.traps_led_to_traps(self, events: [Event]) -> Bool {
   }
 }
 
+// Whether each action that led into the traps from outside led to one of their entrances.
+internal spec fn Report.has_every_entrance(self, events: [Event]) -> Bool {
+  every at in 1..events.size {
+    if events[at].action is not none
+        and events[at - 1].response is :shows(from)
+        and events[at].response is :shows(to)
+        and not @traps.has(from.key)
+        and @traps.has(to.key) {
+      any entrance in @trap_entrances { entrance.screen == to.key }
+    }
+  }
+}
+
 internal spec fn Report.has_no_trap_at_home(self, events: [Event], options: Options) -> Bool {
   every trap in @traps {
     not options.is_home(trap) and not is_on_start_page(events, options, trap)

@@ -95,6 +95,9 @@ pub fn explored(script: [Turn], choices: Choices) -> Outcome {
   claim report.traps_were_tried(events) and report.traps_led_to_traps(events)
   claim report.has_no_trap_at_home(events, choices.options())
 
+  // No way into the traps that was ever taken is left out.
+  claim report.has_every_entrance(events)
+
   // Rule 4. Every link on the map happened, and every link that happened is on the map.
   claim report.links_happened(events) and report.has_every_link(events)
 

@@ -70,6 +70,7 @@ fn Report.new(walker: Walker, is_finished: Bool) -> Report {
 
   claim result.traps_were_tried(events)
   claim result.traps_led_to_traps(events)
+  claim result.has_every_entrance(events)
   claim result.has_no_trap_at_home(events, walker.driver.options)
   claim result.blames_only_backs(events, walker.driver.options)
   claim result.links_happened(events)

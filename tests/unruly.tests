@@ -248,6 +248,23 @@ test "the traps are the screens that lead neither home nor to an untried action"
   expect report.traps == report.screens.filter(screen => not has_hope.has(screen))
 }
 
+test "the entrances are the traps that were entered from outside, each with such a run" (
+  seed: u32,
+) {
+  (report, diary) = explored(seed)
+  traps = Set.of(report.traps)
+  entries = report.links.filter(link => traps.has(link.to) and not traps.has(link.from))
+  expect report.trap_entrances.map(entrance => copy entrance.screen).sorted()
+    == Set.of(entries.map(link => copy link.to)).keys().sorted()
+  for entrance in report.trap_entrances {
+    expect is_backed(diary, entrance.recipe, at => {
+      diary[at].key == entrance.screen
+        and pressed(diary, at) is some(by)
+        and not traps.has(by.screen)
+    })
+  }
+}
+
 fn is_steady(diary: [Entry], control: Control) -> Bool {
   results = Set.of(presses_of(diary, control).map(at => copy diary[at].key))
   results.size == 1 and not is_sometimes_missing(diary, control)
