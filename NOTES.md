@@ -24,6 +24,7 @@
 - Back isn't judged on a page that any reset led to, even a later one, or on a page that an earlier Back landed on from nowhere on the way there.
 - If Back doesn't undo the link that opened its page, but goes to where the run had entered that page from earlier, it's tried after that link again, in a fresh run that enters the page only once. That run uses no Back and no link that has behaved in two ways, and is left out if there's no such run.
 - A way home is known if every link on it has always behaved the same, or if some run went home from that screen. So a shared Help screen's Back isn't a way out of a screen that only offers Help.
+- A trap that several links enter from outside is one entrance, whose recipe ends with the first of them to be seen. The map has them all.
 - If resets lead to several screens, each is home, and that isn't reported as a problem.
 - If a retry's first action isn't on offer, the program is reset first, so every retry takes at least one step.
 - Running out of steps while recipes are being shortened doesn't make the search unfinished.

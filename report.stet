@@ -22,7 +22,7 @@ pub data Error { screen: Text, action: Text, message: Text, recipe: Recipe }
 // A Back that didn't return to the screen before. The recipe ends with it.
 pub data StrayBack { screen: Text, action: Text, expected: Text, landed_on: Text, recipe: Recipe }
 
-// A way into the traps. The recipe ends on this screen.
+// A way into the traps. The recipe's last action leads to this screen from one that isn't a trap.
 pub data TrapEntrance { screen: Text, recipe: Recipe }
 
 pub type Behavior = leads_to(Text) | crashes(Text) | is_offered | is_missing
@@ -61,7 +61,7 @@ pub type Report {
   pub readonly no_way_home: List<Text>,
   // Screens from which every action that can be reached was tried, and none led home.
   pub readonly traps: List<Text>,
-  // The traps that were first entered from outside. The others lie behind these.
+  // The traps that were ever entered from outside. The others lie behind these.
   pub readonly trap_entrances: List<TrapEntrance>,
 }
 
@@ -100,7 +100,7 @@ fn Report.new(walker: Walker, is_finished: Bool) -> Report {
     inconsistencies: walker.findings.conflicts.map(conflict => inconsistency_of(walker, conflict)),
     no_way_home: keys_of(atlas, homeward.known_ways(walker).map(is_known => not is_known)),
     traps: keys_of(atlas, is_trap),
-    trap_entrances: traps.entrances(atlas, is_trap).map(id => trap_entrance_of(walker, id)),
+    trap_entrances: trap_entrances_of(walker, is_trap),
   }
 }
 
@@ -232,16 +232,37 @@ fn stray_back_of(walker: Walker, finding: Finding) -> StrayBack? {
   }
 }
 
-fn trap_entrance_of(walker: Walker, id: ScreenId) -> TrapEntrance {
+fn trap_entrances_of(walker: Walker, is_trap: [Bool]) -> List<TrapEntrance> {
+  spec atlas = walker.driver.atlas
+
+  require is_trap.size == walker.driver.atlas.screens.size
+  claim every entrance in result {
+    entrance.happened_in(walker.driver.events)
+      and any index, screen in atlas.screens { is_trap[index] and screen.key == entrance.screen }
+  }
+
+  claim every at in 1..atlas.journal.size {
+    if atlas.journal[at] is Step { move: :press(id), to: some(to) }
+        and is_trap[Int(to)]
+        and not is_trap[Int(atlas.controls[id].screen)] {
+      any entrance in result { entrance.screen == atlas.screens[to].key }
+    }
+  }
+
+  traps.entrances(walker.driver.atlas, is_trap).map(link => trap_entrance_of(walker, link))
+}
+
+fn trap_entrance_of(walker: Walker, link: Step) -> TrapEntrance {
   claim result.happened_in(walker.driver.events)
-  claim result.screen == walker.driver.atlas.screens[id].key
+  claim link.to is some(id) and result.screen == walker.driver.atlas.screens[id].key
 
   atlas = walker.driver.atlas
+  screen = link.to else panic("an entrance is a screen")
 
   // If the search was cut short, it hasn't looked for a better way in than the first.
-  finding = walker.findings.get(:arrival(id))
-    else Finding { symptom: :arrival(id), seen_at: atlas.screens[id].first_seen_at }
-  TrapEntrance { screen: key_of(atlas, id), recipe: recipe_of(walker.driver, finding) }
+  finding = walker.findings.get(:outcome(link))
+    else Finding { symptom: :outcome(link), seen_at: atlas.links[link] }
+  TrapEntrance { screen: key_of(atlas, screen), recipe: recipe_of(walker.driver, finding) }
 }
 
 fn inconsistency_of(walker: Walker, conflict: Conflict) -> Inconsistency {
@@ -258,7 +279,7 @@ fn way_of(walker: Walker, symptom: Symptom) -> Way {
   behavior: Behavior = match symptom {
     :outcome(Step { to: some(to), .. }) => :leads_to(key_of(atlas, to))
     :outcome(_) => :crashes(walker.driver.crashes[finding.seen_at])
-    :stray(_) | :arrival(_) => panic("that's never part of a conflict")
+    :stray(_) => panic("that's never part of a conflict")
     :offered(_) => :is_offered
     :missing(_) => :is_missing
   }

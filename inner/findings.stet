@@ -2,17 +2,12 @@
 
 import ../explorer { Options }
 import ../transcript { lacks, offers }
-import ./atlas { At, Atlas, ControlId, ScreenId, Step }
+import ./atlas { At, Atlas, ControlId, Step }
 import ./driver { Driver }
 import ./history { History }
 
 // Something that the last step of a run can show.
-pub type Symptom =
-  | outcome(Step)
-  | stray(Step)
-  | offered(ControlId)
-  | missing(ControlId)
-  | arrival(ScreenId)
+pub type Symptom = outcome(Step) | stray(Step) | offered(ControlId) | missing(ControlId)
 
 // Two ways that one control has behaved.
 pub data Conflict { control: ControlId, first: Symptom, second: Symptom }
@@ -42,7 +37,7 @@ spec fn is_about(symptom: Symptom, control: ControlId) -> Bool {
   match symptom {
     :outcome(step) => step.move == :press(control)
     :offered(id) | :missing(id) => id == control
-    :stray(_) | :arrival(_) => false
+    :stray(_) => false
   }
 }
 
@@ -52,7 +47,6 @@ pub spec fn was_shown(driver: Driver, symptom: Symptom, at: Int) -> Bool {
   atlas = driver.atlas
   0 <= at < atlas.journal.size and match symptom {
     :outcome(step) | :stray(step) => atlas.journal[at] == step
-    :arrival(screen) => atlas.journal[at].to == screen
     :offered(id) => atlas.controls.get(Int(id)) is some(control)
       and offers(driver.events, at, atlas.screens[control.screen].key, control.action)
     :missing(id) => atlas.controls.get(Int(id)) is some(control)
@@ -119,7 +113,6 @@ pub fn is_showing(atlas: Atlas, history: History, symptom: Symptom) -> Bool {
   match symptom {
     :outcome(step) => atlas.journal[atlas.now()] == step
     :stray(step) => atlas.journal[atlas.now()] == step and history.strays.has(atlas.now())
-    :arrival(screen) => atlas.here() == screen
     :offered(control) => atlas.is_offered(control)
     :missing(control) =>
       atlas.here() == atlas.controls[control].screen and not atlas.is_offered(control)
@@ -129,8 +122,8 @@ pub fn is_showing(atlas: Atlas, history: History, symptom: Symptom) -> Bool {
 pub fn Findings.get(self, symptom: Symptom) -> Finding? { @all[try @positions.get(symptom)] }
 
 // A trap only shows once the map is finished, so the search has to ask for the way into it.
-pub fn Findings.add_arrival(edit self, atlas: Atlas, screen: ScreenId) {
-  @add(:arrival(screen), atlas.screens[screen].first_seen_at)
+pub fn Findings.add_entrance(edit self, atlas: Atlas, link: Step) {
+  @add(:outcome(link), atlas.links[link])
 }
 
 pub fn Findings.mark_reproduced(edit self, symptom: Symptom, at: At) {

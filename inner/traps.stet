@@ -68,18 +68,25 @@ pub fn find(atlas: Atlas, is_home: [Bool]) -> List<Bool> {
   leading_to(atlas, has_hope, _ => true).map(may_escape => not may_escape)
 }
 
-// The traps that were first entered from a screen that isn't one. The others all lie behind these.
-pub fn entrances(atlas: Atlas, is_trap: [Bool]) -> List<ScreenId> {
-  claim every id in result { Int(id) < is_trap.size and is_trap[Int(id)] }
+// For each trap that was ever entered from a screen that isn't one, the first link that did so. The
+// other traps all lie behind these.
+pub fn entrances(atlas: Atlas, is_trap: [Bool]) -> List<Step> {
+  claim every step in result { atlas.links.has(step) and enters(atlas, is_trap, step) }
+  claim every step, _ in atlas.links {
+    if enters(atlas, is_trap, step) { result.any(first => first.to == step.to) }
+  }
 
-  var found = List<ScreenId>()
-  for id: ScreenId, screen in atlas.screens {
-    if is_trap[Int(id)]
-        and atlas.journal[screen.first_seen_at].move is :press(entry)
-        and not is_trap[Int(atlas.controls[entry].screen)] {
-      found.push(id)
-    }
+  var found = List<Step>(), entered = Set<ScreenId?>()
+  for step, _ in atlas.links {
+    if enters(atlas, is_trap, step) and entered.add(step.to) { found.push(step) }
   }
 
   found
+}
+
+fn enters(atlas: Atlas, is_trap: [Bool], step: Step) -> Bool {
+  step.move is :press(id)
+    and step.to is some(to)
+    and is_trap[Int(to)]
+    and not is_trap[Int(atlas.controls[id].screen)]
 }

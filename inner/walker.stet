@@ -109,7 +109,7 @@ internal fn Walker.mark_reproduced(edit self, symptom: Symptom) {
 
 // Adds a finding for each way into the traps.
 pub fn Walker.note_traps(edit self) {
-  for screen in traps.entrances(@driver.atlas, @traps()) {
-    @findings.add_arrival(@driver.atlas, screen)
+  for link in traps.entrances(@driver.atlas, @traps()) {
+    @findings.add_entrance(@driver.atlas, link)
   }
 }

@@ -27,9 +27,9 @@ test "it heads for the nearest untried action" {
   ])
   _ = explore(edit menu, Options { max_steps: plenty })
 
-  // The last two runs check the way into b, which is a trap.
+  // The last four runs check the ways into b and end, which are traps.
   expect menu.runs.map(run => run.map(press => copy press.action).join(" "))
-    == ["Next Next Next Up Up Near", "Far", "Next", "Next"]
+    == ["Next Next Next Up Up Near", "Far", "Next", "Next", "Far", "Far"]
 }
 
 fn confirms_erase(screen: Str, action: Str) -> Bool { screen == "erase?" and action == "Yes" }
