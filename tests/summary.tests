@@ -65,3 +65,10 @@ test "a key or a label can't start a line or move the cursor" {
   report = explore(edit program, Options { max_steps: 9 })
   expect "{report}".ends_with(`"\u001b[2J" on "a\nb"`)
 }
+
+test "nor can a control character beyond ASCII, or a mark that reverses the text" {
+  key = "a\u{85}b\u{9b}2J\u{202e}"
+  var program = Machine.new([State { key, buttons: [Button { label: "Go", to: 0 }] }])
+  report = explore(edit program, Options { max_steps: 9 })
+  expect "{report}".ends_with(`"Go" on "a\u{85}b\u{9b}2J\u{202e}"`)
+}
