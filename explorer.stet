@@ -4,7 +4,8 @@ pub module
 
 part evidence, report, summary
 
-import json { quote }
+import error { printable }
+import json
 import ./inner/atlas { At, Atlas, ControlId, ScreenId, Step }
 import ./inner/driver { Driver }
 import ./inner/findings { Conflict, Finding, Symptom, was_shown }
