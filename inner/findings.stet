@@ -60,6 +60,12 @@ pub spec fn Findings.were_shown(self, driver: Driver) -> Bool {
   every finding in @all { was_shown(driver, finding.symptom, finding.seen_at) }
 }
 
+// Later steps don't change what an earlier one showed.
+pub proof fn stay_shown(findings: Findings, earlier: Driver, later: Driver) {
+  require findings.were_shown(earlier) and later.follows(earlier)
+  claim findings.were_shown(later)
+}
+
 pub fn Findings.new() -> Findings { Findings {} }
 
 // Takes in the latest step.

@@ -88,7 +88,7 @@ fn step_back<P: Program>(edit walker: Walker, edit program: P) -> Bool fails Hal
   driver = walker.driver
   back = driver.atlas.offered.first_where(id => driver.options.may_go_back(driver.atlas, id))
     else return false
-  if not walker.make(edit program, :press(back)) { return false }
+  if not walker.make(edit program, :press(back)) { panic("it's offered and allowed") }
   atlas = walker.driver.atlas
   atlas.leaves_screen(atlas.journal[atlas.now()])
 }

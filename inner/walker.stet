@@ -4,7 +4,7 @@ import ../explorer { Options, Program }
 import ./agenda { Agenda }
 import ./atlas { Move, ScreenId, Step }
 import ./driver { Driver, Halt }
-import ./findings { Findings, Symptom, was_shown }
+import ./findings { Findings, Symptom, stay_shown, was_shown }
 import ./history { History }
 import ./traps
 
@@ -51,28 +51,29 @@ pub fn Walker.make<P: Program>(edit self, edit program: P, move: Move) -> Bool f
     :press(control) => if not @driver.press(edit program, control) { return false }
   }
 
-  prove @findings.were_shown(@driver)
+  // This saves the prover a long search.
+  proof stay_shown(@findings, old @driver, @driver)
   @history.update(@driver.atlas, @driver.options)
   @agenda.update(@driver.atlas, @history, @driver.options)
   @findings.update(@driver, @history)
-
-  // A new starting screen is home for the earlier runs too, so those are gone over again.
-  now = @driver.atlas.now()
-  is_new_start = move is :reset and @driver.atlas.links[@driver.atlas.journal[now]] == now
-  for at in (if is_new_start { 0 } else { now })..=now {
-    @note_going_home(@driver.atlas.journal[at])
-  }
-
+  @note_going_home()
   true
 }
 
-fn Walker.note_going_home(edit self, step: Step) {
-  if step.move is :reset { @away.clear() }
-  screen = step.to else return
-  @away.push(screen)
-  if @is_home(screen) {
-    @went_home.extend(@away)
-    @away.clear()
+fn Walker.note_going_home(edit self) {
+  // A new starting screen is home for the earlier runs too, so those are gone over again.
+  now = @driver.atlas.now()
+  latest = @driver.atlas.journal[now]
+  is_new_start = latest.move is :reset and @driver.atlas.links[latest] == now
+  for at in (if is_new_start { 0 } else { now })..=now {
+    step = @driver.atlas.journal[at]
+    if step.move is :reset { @away.clear() }
+    screen = step.to else continue
+    @away.push(screen)
+    if @is_home(screen) {
+      @went_home.extend(@away)
+      @away.clear()
+    }
   }
 }
 
