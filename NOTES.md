@@ -4,6 +4,9 @@
 - **Where should Back lead?** SPEC.md doesn't say. We take it to be a screen from which this one was entered, on the way here. A Back that goes up to a parent that the user skipped by a shortcut is therefore reported.
 - **Can a screen with a forbidden action be a trap?** We say no. That action hasn't been tried, and might be the way out, so the screen only has "no known way home".
 - **Is a wizard's last screen a trap?** It is, unless the caller says that it counts as home.
+- **Must it cope with a screen that changes by itself?** We assume that screens hold still, and README.md says how to see to that. If one moves on between the calls to `key` and `actions`, or before `perform`, a forbidden action can be performed. Reading the screen again before each press would narrow that gap at the cost of more calls, but only the caller's `perform` can close it.
+- **Should a reset that leads to several screens spoil a clean result?** We say no, since a welcome screen is normal, and each of them is home. So a program that resumes on its last screen gets a clean report even if that screen is a trap. The alternative is to report it unless `is_home` or `page_of` covers the extra screens.
+- **How hard should it look for state that the keys leave out?** Only Back is tried after each link, and a dead control gets just one more press. So a screen that only opens a shared Help screen seems to have a way home if Help's return button isn't an `is_back`. And a Next that waits for a hidden tick is called dead if a Cancel clears the tick first. Trying every pair of actions would find both, for many times the steps.
 
 ## Rules that must always hold
 1. The explorer never presses something that the screen in front of it doesn't offer.
@@ -25,6 +28,5 @@
 - If Back doesn't undo the link that opened its page, but goes to where the run had entered that page from earlier, it's tried after that link again, in a fresh run that enters the page only once. That run uses no Back and no link that has behaved in two ways, and is left out if there's no such run.
 - A way home is known if every link on it has always behaved the same, or if some run went home from that screen. So a shared Help screen's Back isn't a way out of a screen that only offers Help.
 - A trap that several links enter from outside is one entrance, whose recipe ends with the first of them to be seen. The map has them all.
-- If resets lead to several screens, each is home, and that isn't reported as a problem.
 - If a retry's first action isn't on offer, the program is reset first, so every retry takes at least one step.
 - Running out of steps while recipes are being shortened doesn't make the search unfinished.

@@ -58,7 +58,9 @@ demo/main.stet is a larger example, with one of each kind of fault. Run it with 
 
 ## Describing your program
 - **The key decides what counts as one screen.** Leave out what changes without end, such as a clock. Put in what changes how the screen behaves, such as a switch. State that's left out is only noticed if the explorer happens to run into it.
-- **An action is known by its label,** so give two buttons on one screen different labels.
+- **An action is known by its label,** so give two buttons on one screen different labels. Leave clocks and counters out of labels too. Each new label is a new action, and a screen that never runs out of them can use up every step.
+- **The screen must hold still between calls.** If it moves on by itself, one screen's key can be paired with the next one's actions, and `is_forbidden` is then asked about the wrong screen. So have `reset` and `perform` wait until it has settled and note what it shows, answer `key` and `actions` from that note, and have `perform` fail with `Crash` if the screen is no longer that one.
+- **A reset must really start afresh.** Wherever it leads counts as home, so a program that resumes on its last screen hides its traps. Check `starts` if you expect just one.
 - **The four functions may use ports and wait,** so they can drive another process. They report trouble by failing with `Crash`, and the program is then reset. A panic or a hang isn't caught. To catch one, use `tasks.isolated` or a timeout in your own function, as `Pager` does for a panic in tests/errors.tests.
 - **Actions are really performed, many times over.** Forbid any that would do harm.
 
@@ -69,7 +71,7 @@ demo/main.stet is a larger example, with one of each kind of fault. Run it with 
 | `is_back(screen, action)` | Which actions should return to the screen before | Those labeled "Back", in any case |
 | `page_of(screen)` | Which keys are one page, such as its tabs or the states of its switches. Back needn't undo a move within a page, and the whole starting page is home | Each key is a page |
 | `is_home(screen)` | Which other screens count as home, such as a wizard's last | None do |
-| `max_retries` | How many more times to head for an action when routes fail at random | 10 |
+| `max_retries` | How many more times to head for an action, or to recheck a Back, when routes fail at random | 10 |
 
 ## The report
 | Field | What it holds |
@@ -77,10 +79,10 @@ demo/main.stet is a larger example, with one of each kind of fault. Run it with 
 | `screens`, `starts`, `links` | The map |
 | `errors` | Actions that crashed |
 | `dead_controls` | Actions that never changed the key or what's on offer |
-| `stray_backs` | Back actions that didn't return to a screen that theirs was entered from. Back is tried after each link into its screen |
+| `stray_backs` | Back actions that didn't return to a screen that theirs was entered from. Back is tried after each link from another screen, even another Back, and again without detours if one may have excused it |
 | `inconsistencies` | Keys that behaved in two ways: an action had two results, or was only sometimes on offer |
 | `no_way_home` | Screens with no known way home, apart from a reset |
-| `traps`, `trap_entrances` | Those of them from which every reachable action was tried, and the ways in |
+| `traps`, `trap_entrances` | Those of them from which every reachable action was tried, and each of those that was entered from outside |
 | `untried`, `forbidden` | Actions that were left alone |
 | `is_finished`, `steps` | Whether the search got to its end, and what it cost |
 
@@ -91,21 +93,25 @@ Errors, stray Backs, inconsistencies and trap entrances come with a `Recipe`, wh
 ## What's proved, and what's tested
 proved.stet calls the real `explore` on a program that can respond in any way, with any options, and compares the report with that program's own record of what was done to it. The numbers here are those of the rules in NOTES.md. These are proved, of the report in a `ResetFailed` too:
 - **Actions (1, 2).** Only actions that the current screen offers are performed, and forbidden ones never are.
-- **Traps (3).** Every action that a trap was seen to offer was tried, and every screen that it led to is a trap too. No trap is marked as home, or is on a page that a reset led to.
+- **Traps (3).** Every action that a trap was seen to offer was tried, and every screen that it led to is a trap too. No trap is marked as home, or is on a page that a reset led to. Every action that led into the traps from outside led to a reported entrance.
 - **Links (4).** Every link on the map happened, and every link that happened is on the map.
 - **Recipes (5).** Each recipe's actions were performed straight after a reset. That run ended in the crash and the message that are reported, on the trap's entrance, or with the action leading there, being offered or being missing, as the report says. The two ways of an inconsistency differ. A stray Back's run ended with that action landing where the report says.
 - **Errors and Back.** Every action that crashed has an error. Only a Back is said to go astray, and never on a page that a reset led to.
 - **Steps (6).** `steps` is the number of resets and actions that were performed, and it's no more than `max_steps`. A search is only unfinished if it used them all, or a reset crashed.
-- **Clean results (6).** A clean report is of a finished search, in which every allowed action that was seen was tried, and none crashed. A search that wanted a move that it couldn't make isn't called finished, unless the steps ran out while a recipe was being shortened.
+- **Clean results (6).** A clean report is of a finished search, in which every allowed action that was seen was tried, and none crashed. A search that wanted more steps than it had isn't called finished, unless they ran out while a recipe was being shortened. Clean doesn't mean faultless, since state that the keys leave out can hide a fault.
 
 The proofs are about calls that return, and about a program whose screen only changes when it's reset or acted on. They're made with the package's own stand-in for your program, and aren't made again for yours.
 
 The rest is only tested, with examples and with generated programs that keep their own record, some of which misbehave at random:
 - that the search ends and doesn't panic, heads for the nearest untried action, and tries every allowed action that it sees unless the program is random or a reset leaves state behind;
-- that it finds every trap, trap entrance, inconsistency and stray Back, and that any of those makes a report unclean;
+- that it finds every trap if keys hide nothing, reports every inconsistency that it sees, and lists no entrance that wasn't entered from outside;
+- that Back is tried after each link unless the program is random, and that a Back which always leads to one place is caught if its screen can be opened from another;
+- that a trap, a dead control, an inconsistency or a stray Back makes a report unclean, and that a sound program's is clean;
 - that a Back which is blamed did land in the wrong place, and where it should have led;
 - that a recipe marked `is_reproduced` showed its problem twice, and that recipes are short;
 - the lists of screens, starts, dead controls, forbidden actions and screens with no known way home, that an action listed as untried really was, and the printed report.
 
 ## Size
-The explorer's own work is usually small beside a real program's. A menu of 87,000 screens with Back takes half a second and 190 MB. Each reset means searching the map again, so programs that force many take longer: 10,000 screens that each crash take 11 seconds, and a tree of 100,000 screens with no Back takes 50.
+A sound program usually takes 2 to 4 steps for each link, and about 10 if its screens open each other in loops and Back remembers them all. A screen whose Back leads to several places may need a walk home of its own, so deep programs cost more.
+
+The explorer's own work is usually small beside a real program's. A menu of 87,000 screens with Back takes under a second and 210 MB. Each reset or jump to home means searching the map again, so programs that force many take longer: 22,000 screens that each have a Home button take 6 seconds, 10,000 that each crash take 10, and a tree of 100,000 with no Back takes 35. A menu that's 20,000 levels deep, with both Up and Back, takes 7.

@@ -58,7 +58,8 @@ pub data Options {
   // to always does.
   is_home: fn(Str) -> Bool = is_no_screen,
   // How many more times to head for an untried action, after its route and the run that first found
-  // it have both led elsewhere. This only matters if the program behaves at random.
+  // it have both led elsewhere, or to recheck a Back. This only matters if the program behaves at
+  // random, or its resets lead to several screens.
   max_retries: Size = 10,
 }
 
