@@ -105,7 +105,7 @@ The proofs are about calls that return, and about a program whose screen only ch
 The rest is only tested, with examples and with generated programs that keep their own record, some of which misbehave at random:
 - that the search ends and doesn't panic, heads for the nearest untried action, and tries every allowed action that it sees unless the program is random or a reset leaves state behind;
 - that it finds every trap if keys hide nothing, reports every inconsistency that it sees, and lists no entrance that wasn't entered from outside;
-- that Back is tried after each link unless the program is random, and that a Back which always leads to one place is caught if its screen can be opened from another;
+- that Back is tried after each link unless the program is random, and that a Back which always leads to one place is caught if its screen can be opened from another, where keys hide nothing;
 - that a trap, a dead control, an inconsistency or a stray Back makes a report unclean, and that a sound program's is clean;
 - that a Back which is blamed did land in the wrong place, and where it should have led;
 - that a recipe marked `is_reproduced` showed its problem twice, and that recipes are short;
