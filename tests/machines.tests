@@ -1,6 +1,7 @@
 // Programs for tests, written as tables of states. Each keeps its own record of what was done to
 // it.
 
+import tasks
 import ../explorer { Crash, Program }
 
 // Several states may share a key, which hides the difference between them from the explorer.
@@ -63,5 +64,44 @@ pub Machine is Program {
     to = @at.map(state => copy @states[state].key)
     @runs[@runs.size - 1].push(Press { from, action, to })
     if to is none { fail Crash { message: "{action} broke" } }
+  }
+}
+
+// Each call to `key` or `actions` can take a second by this, so that a screen can change between
+// two of them. Returns how many had been made since `start`.
+pub fn take_reading(start: Moment) -> Int {
+  earlier = (Clock.now() - start).seconds()
+  _ = tasks.sleep(1s)
+  earlier
+}
+
+// What's shown in place of a screen, for its first few calls to `key` or `actions`.
+pub data Placeholder { key: Text, actions: List<Text> = [], readings: Size }
+
+// A machine whose screens load slowly, if their keys have placeholders.
+pub data Slow {
+  machine: Machine,
+  placeholders: Map<Text, Placeholder>,
+  moved_at: Moment = Moment.epoch(),
+}
+
+fn Slow.placeholder(self) -> Placeholder? {
+  earlier = take_reading(@moved_at)
+  placeholder = try @placeholders.get(@machine.key())
+  if earlier < placeholder.readings { placeholder } else { none }
+}
+
+pub Slow is Program {
+  fn reset(edit self) {
+    @moved_at = Clock.now()
+    @machine.reset()
+  }
+
+  fn key(self) -> Text { @placeholder()?.key else @machine.key() }
+  fn actions(self) -> List<Text> { @placeholder()?.actions else @machine.actions() }
+
+  fn perform(edit self, action: Str) fails Crash {
+    @moved_at = Clock.now()
+    @machine.perform(action)
   }
 }
