@@ -2,6 +2,8 @@
 // to it. This file has no `pub module` line, so the package's users can't import it.
 
 import ./explorer { Control, Crash, Options, Program, Report }
+import ./inner/atlas { ControlId, Move }
+import ./inner/driver { Driver }
 import ./transcript { Event, Response, was_tried }
 
 // When a program crashes, if it's going to: at once, or as one part of its screen is read.
@@ -143,4 +145,48 @@ pub fn explored(script: [Turn], choices: Choices) -> Outcome {
   }
 
   Outcome { report: found, did_reset_fail: false, events: witness.events }
+}
+
+// The witness can't change as it's read, since reading doesn't edit it. A port can answer anything.
+pub port Display {
+  move(action: Text?) fails Crash
+  key() -> Text fails Crash
+  actions() -> List<Text> fails Crash
+}
+
+// A program whose screen may be different each time that it's read.
+type Restless {}
+
+Restless is Program {
+  fn reset(edit self) fails Crash { Display.move(none) }
+  fn perform(edit self, action: Str) fails Crash { Display.move(Text(action)) }
+  fn key(self) -> Text fails Crash { Display.key() }
+  fn actions(self) -> List<Text> fails Crash { Display.actions() }
+}
+
+// Makes any move, from any point in any exploration, and then tries to press any control.
+pub fn move_and_press(edit driver: Driver, first: Move, next: ControlId) {
+  // The key is read before the actions.
+  claim before Display.actions { Display.key returned _ }
+
+  // Rule 7. Nothing is pressed after a move unless the key was read after the actions too, and was
+  // the same every time. The action was among those that were read, and is allowed under that key.
+  claim before Display.move(pressed) {
+    if Display.move called and pressed is some(action) {
+      (after Display.actions returned _ { Display.key returned _ })
+        and (any Display.actions returned offered { offered.has(action) })
+        and any Display.key returned key {
+          not (old driver).options.is_forbidden(key, action)
+            and every Display.key returned other { other == key }
+        }
+    }
+  }
+
+  var program = Restless {}
+  match first {
+    :reset => driver.reset(edit program) catch _ {}
+    :press(id) => _ = driver.press(edit program, id)
+  }
+
+  _ = driver.press(edit program, next)
 }

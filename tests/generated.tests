@@ -2,8 +2,8 @@
 // done to it. A Machine panics if it's given an action that it isn't offering.
 
 import random
-import ../explorer { Control, Link, Options, Report, Way, explore }
-import ./machines { Button, Machine, Press, State }
+import ../explorer { Control, Error, Link, Options, Report, Way, explore }
+import ./machines { Button, Machine, Placeholder, Press, Slow, State }
 
 const labels: List<Text> = ["Back", "Next", "Open", "Save", "Erase"]
 const plenty = 1_000_000
@@ -242,4 +242,46 @@ test "however early it stops, a trap has only tried actions, which lead to traps
       expect presses.any(press => press.from == entrance.screen and press.action == action)
     }
   }
+}
+
+// Some screens, but not the first, show another key and other actions until they've been partly
+// read.
+fn slow_down(take machine: Machine, seed: u32) -> Slow {
+  var dice = random.new(~seed), placeholders = Map<Text, Placeholder>()
+  for state in machine.states {
+    key = "{dice.below(machine.states.size + 1)}"
+    if state.key == machine.states[0].key or state.key == key or dice.below(3) > 0 { continue }
+    actions = labels.filter(_ => dice.below(2) == 0)
+    placeholders[state.key] = Placeholder { key, actions, readings: 1 + dice.below(2) }
+  }
+
+  Slow { machine, placeholders }
+}
+
+// The same machine, except that each button that leads to a slow screen crashes.
+fn crashing_instead(slow: Slow) -> Machine {
+  var states = copy slow.machine.states
+  for edit state in states {
+    for edit button in state.buttons {
+      if button.to is some(to) and slow.placeholders.has(slow.machine.states[to].key) {
+        button.to = none
+      }
+    }
+  }
+
+  Machine.new(states)
+}
+
+test "a screen that changes as it's read is never acted on, and is just like a crash" (seed: u32) {
+  var slow = slow_down(generate(seed, each(false, true)), seed)
+  var crashing = crashing_instead(slow)
+  report = explore(edit slow, Options { max_steps: plenty, is_forbidden, max_retries: 0 })
+  expect slow.machine.runs.all(run => run.all(press => not slow.placeholders.has(press.from)))
+
+  expected = run(edit crashing, plenty)
+  expect report.steps == expected.steps and report.is_clean() == expected.is_clean()
+  expect report.screens == expected.screens and report.links == expected.links
+  expect report.untried == expected.untried and report.forbidden == expected.forbidden
+  expect report.errors.map(error => Error { ..error, message: "" })
+    == expected.errors.map(error => Error { ..error, message: "" })
 }
