@@ -59,7 +59,8 @@ demo/main.stet is a larger example, with one of each kind of fault. Run it with 
 ## Describing your program
 - **The key decides what counts as one screen.** Leave out what changes without end, such as a clock. Put in what changes how the screen behaves, such as a switch. State that's left out is only noticed if the explorer happens to run into it.
 - **An action is known by its label,** so give two buttons on one screen different labels. Leave clocks and counters out of labels too. Each new label is a new action, and a screen that never runs out of them can use up every step.
-- **The screen must hold still between calls.** If it moves on by itself, one screen's key can be paired with the next one's actions, and `is_forbidden` is then asked about the wrong screen. So have `reset` and `perform` wait until it has settled and note what it shows, answer `key` and `actions` from that note, and have `perform` fail with `Crash` if the screen is no longer that one.
+- **A screen should hold still once it's shown.** Its key is read both before and after its actions. If the two differ, the screen couldn't be read, just as if reading it had crashed, and the message names both keys. So it's an error of the action that led there, or a `ResetFailed` after a reset, and nothing from that reading is pressed or goes on the map. To avoid that, have `reset` and `perform` wait until the screen has settled.
+- **A screen that moves after the last reading can only be caught by your `perform`.** The explorer would press an action that it chose for the screen before, even one that's forbidden on the new one. The same goes for a screen that moves away and back between the two readings. So note what the screen shows once it has settled, answer `key` and `actions` from that note, and have `perform` fail with `Crash` if the screen is no longer that one.
 - **A reset must really start afresh.** Wherever it leads counts as home, so a program that resumes on its last screen hides its traps. Check `starts` if you expect just one.
 - **The four functions may use ports and wait,** so they can drive another process. They report trouble by failing with `Crash`, and the program is then reset. A panic or a hang isn't caught. To catch one, use `tasks.isolated` or a timeout in your own function, as `Pager` does for a panic in tests/errors.tests.
 - **Actions are really performed, many times over.** Forbid any that would do harm.
@@ -88,7 +89,7 @@ demo/main.stet is a larger example, with one of each kind of fault. Run it with 
 
 Errors, stray Backs, inconsistencies and trap entrances come with a `Recipe`, which lists the actions of a real run, starting from a reset. It's marked `is_reproduced` if it was replayed twice and showed the problem both times. Any steps that are left over go to cutting its detours.
 
-`is_clean()` is true if the search finished, tried every allowed action that it saw, and found nothing wrong. If a reset crashes, `explore` fails with `ResetFailed`, which holds the report so far.
+`is_clean()` is true if the search finished, tried every allowed action that it saw, and found nothing wrong. If a reset crashes, or the screen after it can't be read, `explore` fails with `ResetFailed`, which holds the report so far.
 
 ## What's proved, and what's tested
 proved.stet calls the real `explore` on a program that can respond in any way, with any options, and compares the report with that program's own record of what was done to it. The numbers here are those of the rules in NOTES.md. These are proved, of the report in a `ResetFailed` too:
@@ -100,10 +101,14 @@ proved.stet calls the real `explore` on a program that can respond in any way, w
 - **Steps (6).** `steps` is the number of resets and actions that were performed, and it's no more than `max_steps`. A search is only unfinished if it used them all, or a reset crashed.
 - **Clean results (6).** A clean report is of a finished search, in which every allowed action that was seen was tried, and none crashed. A search that wanted more steps than it had isn't called finished, unless they ran out while a recipe was being shortened. Clean doesn't mean faultless, since state that the keys leave out can hide a fault.
 
-The proofs are about calls that return, and about a program whose screen only changes when it's reset or acted on. They're made with the package's own stand-in for your program, and aren't made again for yours.
+Those proofs are about calls that return, and about a program whose screen only changes when it's reset or acted on. One more is about a program that may answer differently each time that it's read, and covers any two moves in a row of the one module that touches the program:
+- **Screens that move (7).** An action is only performed if the key was read both before and after the actions and was the same each time, and the action was among those and is allowed under that key.
+
+All are made with the package's own stand-ins for your program, and aren't made again for yours.
 
 The rest is only tested, with examples and with generated programs that keep their own record, some of which misbehave at random:
 - that the search ends and doesn't panic, heads for the nearest untried action, and tries every allowed action that it sees unless the program is random or a reset leaves state behind;
+- that a screen which changes as it's read is reported as a crash would be, and stays off the map;
 - that it finds every trap if keys hide nothing, reports every inconsistency that it sees, and lists no entrance that wasn't entered from outside;
 - that Back is tried after each link unless the program is random, and that a Back which always leads to one place is caught if its screen can be opened from another, where keys hide nothing;
 - that a trap, a dead control, an inconsistency or a stray Back makes a report unclean, and that a sound program's is clean;

@@ -24,7 +24,8 @@ pub trait Program {
   // Starts the program afresh, on its home screen.
   reset(edit self) fails Crash
 
-  // Identifies the current screen. Leave out what changes without end, such as a clock.
+  // Identifies the current screen. Leave out what changes without end, such as a clock. It's
+  // read both before and after `actions`, and two different keys count as a crash.
   key(self) -> Text fails Crash
 
   // The labels of the actions that the current screen offers. Equal labels are one action.

@@ -49,7 +49,7 @@ fn add_section(edit lines: List<Text>, title: Str, items: [Text]) {
 }
 
 // The program's own words may hold anything, and JSON only escapes the control characters in ASCII.
-fn quote(text: Str) -> Text { printable(json.quote(text), Int.max_value()) }
+internal fn quote(text: Str) -> Text { printable(json.quote(text), Int.max_value()) }
 
 fn describe_control(control: Control) -> Text { action_on(control.action, control.screen) }
 

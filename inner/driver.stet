@@ -1,7 +1,7 @@
 // The only code that touches the program. The rest of the package proposes moves, and the driver
 // makes those that are allowed, and records what happened.
 
-import ../explorer { Crash, Options, Program }
+import ../explorer { Crash, Options, Program, quote }
 import ../transcript { Event, Response, is_on, lacks, offers }
 import ./atlas { At, Atlas, ControlId, Move, View, keeps_names }
 
@@ -150,9 +150,20 @@ fn act<P: Program>(edit program: P, action: Str) -> Response {
 
 // A screen that can't be read counts against the move that led to it.
 fn look<P: Program>(program: P) -> Response {
-  view = View { key: program.key(), actions: program.actions() } catch crash {
-    return :crashes(crash.message)
+  view = read_view(program) catch crash { return :crashes(crash.message) }
+  :shows(view)
+}
+
+// If the screen moves on partway, its actions may not belong to its key, and `is_forbidden` would
+// be asked about the wrong screen.
+fn read_view<P: Program>(program: P) -> View fails Crash {
+  key = program.key()
+  actions = program.actions()
+  key_after = program.key()
+  if key_after != key {
+    change = "from {quote(key)} to {quote(key_after)}"
+    fail Crash { message: "the screen changed {change} while it was being read" }
   }
 
-  :shows(view)
+  View { key, actions }
 }
