@@ -15,6 +15,7 @@
 5. The steps that it gives me for a problem are ones that it really performed, straight after a reset, and they ended in that problem.
 6. It stops within the steps that I allow, and never passes off an unfinished search as a clean result.
 7. It never presses anything on a screen whose key changed while it was being read.
+8. A report is never clean if a reset led off the first reset's page, to a screen that I haven't marked as home.
 
 ## Other rules
 - A reset counts as one step, even if it crashes, both against `max_steps` and in deciding which action is nearest. It loses a tie with a route that doesn't reset.

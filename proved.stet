@@ -136,6 +136,18 @@ pub fn explored(script: [Turn], choices: Choices) -> Outcome {
     }
   }
 
+  // Rule 8. Nor did any reset lead off the first reset's page, except to a screen that's marked as
+  // home.
+  claim every event in events {
+    if report.is_clean()
+        and events[0].response is :shows(first)
+        and event.action is none
+        and event.response is :shows(view) {
+      page_in(view.key, choices.pages) == page_in(first.key, choices.pages)
+        or choices.homes.has(view.key)
+    }
+  }
+
   // However it ends, every action that crashed has an error.
   claim report.has_every_crash(events)
 
