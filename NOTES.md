@@ -4,7 +4,6 @@
 - **Where should Back lead?** SPEC.md doesn't say. We take it to be a screen from which this one was entered, on the way here. A Back that goes up to a parent that the user skipped by a shortcut is therefore reported.
 - **Can a screen with a forbidden action be a trap?** We say no. That action hasn't been tried, and might be the way out, so the screen only has "no known way home".
 - **Is a wizard's last screen a trap?** It is, unless the caller says that it counts as home.
-- **Should a reset that leads to several screens spoil a clean result?** We say no, since a welcome screen is normal, and each of them is home. So a program that resumes on its last screen gets a clean report even if that screen is a trap. The alternative is to report it unless `is_home` or `page_of` covers the extra screens.
 - **How hard should it look for state that the keys leave out?** Only Back is tried after each link, and a dead control gets just one more press. So a screen that only opens a shared Help screen seems to have a way home if Help's return button isn't an `is_back`. And a Next that waits for a hidden tick is called dead if a Cancel clears the tick first. Trying every pair of actions would find both, for many times the steps.
 
 ## Rules that must always hold
@@ -19,6 +18,7 @@
 
 ## Other rules
 - A reset counts as one step, even if it crashes, both against `max_steps` and in deciding which action is nearest. It loses a tie with a route that doesn't reset.
+- Unexpected starts are in the order that resets first led to them, even if an action had led to one earlier. `is_home` is asked about the screen itself, so marking one doesn't cover the rest of its page.
 - A crash while a screen's key or actions are read counts against the action that led there. Reading isn't a step. An action that crashed counts as tried, and makes no link.
 - A control has at most one error, whatever its messages. The message is from the run in its recipe.
 - A control that seems to do nothing is pressed a second time, after the others on its screen.

@@ -61,7 +61,8 @@ demo/main.stet is a larger example, with one of each kind of fault. Run it with 
 - **An action is known by its label,** so give two buttons on one screen different labels. Leave clocks and counters out of labels too. Each new label is a new action, and a screen that never runs out of them can use up every step.
 - **A screen should hold still once it's shown.** Its key is read both before and after its actions. If the two differ, the screen couldn't be read, just as if reading it had crashed, and the message names both keys. So it's an error of the action that led there, or a `ResetFailed` after a reset, and nothing from that reading is pressed or goes on the map. To avoid that, have `reset` and `perform` wait until the screen has settled.
 - **A screen that moves after the last reading can only be caught by your `perform`.** The explorer would press an action that it chose for the screen before, even one that's forbidden on the new one. The same goes for a screen that moves away and back between the two readings. So note what the screen shows once it has settled, answer `key` and `actions` from that note, and have `perform` fail with `Crash` if the screen is no longer that one.
-- **A reset must really start afresh.** Wherever it leads counts as home, so a program that resumes on its last screen hides its traps. Check `starts` if you expect just one.
+- **A reset must really start afresh.** Wherever it leads counts as home, so a program that resumes on its last screen hides its traps. The first reset therefore sets the expected page. If a later one leads off that page, to a screen that `is_home` doesn't pick out, that's an unexpected start, and the report isn't clean. A program that resumes on the same page every time can't be noticed.
+- **To declare a welcome screen** that only the first reset shows, have `is_home` pick out the screen that the later resets lead to, or have `page_of` put both on one page. Marking just the welcome screen isn't enough.
 - **The four functions may use ports and wait,** so they can drive another process. They report trouble by failing with `Crash`, and the program is then reset. A panic or a hang isn't caught. To catch one, use `tasks.isolated` or a timeout in your own function, as `Pager` does for a panic in tests/errors.tests.
 - **Actions are really performed, many times over.** Forbid any that would do harm.
 
@@ -71,13 +72,14 @@ demo/main.stet is a larger example, with one of each kind of fault. Run it with 
 | `is_forbidden(screen, action)` | Which actions must never be performed | None are |
 | `is_back(screen, action)` | Which actions should return to the screen before | Those labeled "Back", in any case |
 | `page_of(screen)` | Which keys are one page, such as its tabs or the states of its switches. Back needn't undo a move within a page, and the whole starting page is home | Each key is a page |
-| `is_home(screen)` | Which other screens count as home, such as a wizard's last | None do |
+| `is_home(screen)` | Which other screens count as home, such as a wizard's last. A reset may lead to these too | None do |
 | `max_retries` | How many more times to head for an action, or to recheck a Back, when routes fail at random | 10 |
 
 ## The report
 | Field | What it holds |
 |-|-|
 | `screens`, `starts`, `links` | The map |
+| `unexpected_starts` | Screens that a later reset led to, unless they're on the first reset's page or are marked as home. They still count as home in the other lists |
 | `errors` | Actions that crashed |
 | `dead_controls` | Actions that never changed the key or what's on offer |
 | `stray_backs` | Back actions that didn't return to a screen that theirs was entered from. Back is tried after each link from another screen, even another Back, and again without detours if one may have excused it |
@@ -98,6 +100,7 @@ proved.stet calls the real `explore` on a program that can respond in any way, w
 - **Links (4).** Every link on the map happened, and every link that happened is on the map.
 - **Recipes (5).** Each recipe's actions were performed straight after a reset. That run ended in the crash and the message that are reported, on the trap's entrance, or with the action leading there, being offered or being missing, as the report says. The two ways of an inconsistency differ. A stray Back's run ended with that action landing where the report says.
 - **Errors and Back.** Every action that crashed has an error. Only a Back is said to go astray, and never on a page that a reset led to.
+- **Resets (8).** The unexpected starts are just the screens that a reset led to, apart from those on the first reset's page and those marked as home. If a reset led to such a screen, the report isn't clean.
 - **Steps (6).** `steps` is the number of resets and actions that were performed, and it's no more than `max_steps`. A search is only unfinished if it used them all, or a reset crashed.
 - **Clean results (6).** A clean report is of a finished search, in which every allowed action that was seen was tried, and none crashed. A search that wanted more steps than it had isn't called finished, unless they ran out while a recipe was being shortened. Clean doesn't mean faultless, since state that the keys leave out can hide a fault.
 
@@ -114,7 +117,7 @@ The rest is only tested, with examples and with generated programs that keep the
 - that a trap, a dead control, an inconsistency or a stray Back makes a report unclean, and that a sound program's is clean;
 - that a Back which is blamed did land in the wrong place, and where it should have led;
 - that a recipe marked `is_reproduced` showed its problem twice, and that recipes are short;
-- the lists of screens, starts, dead controls, forbidden actions and screens with no known way home, that an action listed as untried really was, and the printed report.
+- the lists of screens, starts, dead controls, forbidden actions and screens with no known way home, that each unexpected start is listed once and in order, that an action listed as untried really was, and the printed report.
 
 ## Size
 A sound program usually takes 2 to 4 steps for each link, and about 10 if its screens open each other in loops and Back remembers them all. A screen whose Back leads to several places may need a walk home of its own, so deep programs cost more.

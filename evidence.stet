@@ -56,6 +56,31 @@ spec fn is_on_start_page(events: [Event], options: Options, screen: Str) -> Bool
   }
 }
 
+// Whether these are just the screens that a reset led to, apart from those that are on the first
+// reset's page or are marked as home.
+internal spec fn are_unexpected_starts(keys: [Text], events: [Event], options: Options) -> Bool {
+  if events.size > 0 and events[0].response is :shows(first) {
+    (every key in keys {
+      is_unexpected(options, key, first.key) and was_start(events, key)
+    })
+      and every event in events {
+        if event.action is none
+            and event.response is :shows(view)
+            and is_unexpected(options, view.key, first.key) {
+          keys.has(view.key)
+        }
+      }
+  }
+}
+
+spec fn was_start(events: [Event], screen: Str) -> Bool {
+  any at in 0..events.size { events[at].action is none and is_on(events, at, screen) }
+}
+
+spec fn is_unexpected(options: Options, start: Str, first: Str) -> Bool {
+  options.page_of(start) != options.page_of(first) and not options.is_home(start)
+}
+
 internal spec fn Report.links_happened(self, events: [Event]) -> Bool {
   every link in @links { has_led(events, link.from, link.action, link.to) }
 }

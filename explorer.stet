@@ -56,7 +56,8 @@ pub data Options {
   // switch, so that Back isn't expected to undo those. By default, each key is its own page.
   page_of: fn(Str) -> Text = own_page,
   // Picks out more screens that count as home, such as a wizard's last. The page that a reset leads
-  // to always does.
+  // to always does. But if that isn't the first reset's page, the report is only clean if this
+  // picks out the screen.
   is_home: fn(Str) -> Bool = is_no_screen,
   // How many more times to head for an untried action, after its route and the run that first found
   // it have both led elsewhere, or to recheck a Back. This only matters if the program behaves at

@@ -1,7 +1,7 @@
 // Proves the rules about `explore` and its report, against a program's own record of what was done
 // to it. This file has no `pub module` line, so the package's users can't import it.
 
-import ./explorer { Control, Crash, Options, Program, Report }
+import ./explorer { Control, Crash, Options, Program, Report, are_unexpected_starts }
 import ./inner/atlas { ControlId, Move }
 import ./inner/driver { Driver }
 import ./transcript { Event, Response, was_tried }
@@ -108,6 +108,9 @@ pub fn explored(script: [Turn], choices: Choices) -> Outcome {
 
   // Only a Back is said to go astray, and never on a page that a reset led to.
   claim report.blames_only_backs(events, choices.options())
+
+  // The unexpected starts are just those that the resets led to.
+  claim are_unexpected_starts(report.unexpected_starts, events, choices.options())
 
   // Rule 6. The steps are counted, and kept to.
   claim report.steps == events.size <= choices.max_steps

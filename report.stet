@@ -43,6 +43,9 @@ pub type Report {
   pub readonly screens: List<Text>,
   // The screens that a reset led to. There's usually one.
   pub readonly starts: List<Text>,
+  // Those of them that aren't on the first one's page, and that `is_home` doesn't pick out. They
+  // count as home all the same, so they may be traps that aren't listed as such.
+  pub readonly unexpected_starts: List<Text>,
   pub readonly links: List<Link>,
   // Controls that were allowed but never tried, because the steps ran out or they couldn't be
   // reached again.
@@ -73,6 +76,7 @@ fn Report.new(walker: Walker, is_finished: Bool) -> Report {
   claim result.has_every_entrance(events)
   claim result.has_no_trap_at_home(events, walker.driver.options)
   claim result.blames_only_backs(events, walker.driver.options)
+  claim are_unexpected_starts(result.unexpected_starts, events, walker.driver.options)
   claim result.links_happened(events)
   claim result.has_every_link(events)
   claim result.problems_happened(events)
@@ -87,6 +91,7 @@ fn Report.new(walker: Walker, is_finished: Bool) -> Report {
     steps: atlas.journal.size,
     screens: atlas.screens.map(screen => copy screen.key),
     starts: atlas.starts.map(id => key_of(atlas, id)),
+    unexpected_starts: unexpected_starts_of(walker.driver),
     links: links_of(walker.driver),
     untried: controls_where(atlas, id => {
       atlas.controls[id].presses == 0 and not options.forbids(atlas, id)
@@ -135,6 +140,20 @@ fn controls_where(atlas: Atlas, matches: fn(ControlId) -> Bool) -> List<Control>
   }
 
   found
+}
+
+fn unexpected_starts_of(driver: Driver) -> List<Text> {
+  claim are_unexpected_starts(result, driver.events, driver.options)
+
+  starts = driver.atlas.starts.map(id => key_of(driver.atlas, id))
+  prove every id in driver.atlas.starts {
+    at = driver.atlas.links[Step { move: :reset, to: id }]
+    driver.events[at].action is none and is_on(driver.events, at, key_of(driver.atlas, id))
+  }
+
+  prove every key in starts { was_start(driver.events, key) }
+  expected = driver.options.page_of(starts.first() else return [])
+  starts.filter(key => driver.options.page_of(key) != expected and not driver.options.is_home(key))
 }
 
 fn links_of(driver: Driver) -> List<Link> {
@@ -191,6 +210,15 @@ fn errors_of(walker: Walker) -> List<Error> {
     }
 
     if error_of(walker, finding) is some(error) { errors.push(error) }
+  }
+
+  // Each crash is a finding, and was a press of that finding's control.
+  prove every at, step in walker.driver.atlas.journal {
+    if step.move is :press(id) and step.to is none {
+      Control { screen, action } = control_of(walker.driver.atlas, id)
+      performs(events, at, screen, action)
+        and any finding in walker.findings.all { finding.symptom == :outcome(step) }
+    }
   }
 
   errors

@@ -5,6 +5,7 @@ part of explorer
 // Whether every allowed action was tried, and nothing was found wrong.
 pub fn Report.is_clean(self) -> Bool {
   @is_finished
+    and @unexpected_starts.is_empty()
     and @untried.is_empty()
     and @errors.is_empty()
     and @dead_controls.is_empty()
@@ -19,6 +20,7 @@ Report is Shown {
     if @is_clean() { lines.push("Nothing was found wrong.") }
     trapped = Set.of(@traps)
     stranded = @no_way_home.filter(screen => not trapped.has(screen))
+    add_section(edit lines, "Resets that led somewhere else", describe_unexpected_starts(self))
     add_section(edit lines, "Errors", @errors.map(describe_error))
     add_section(edit lines, "Traps", describe_traps(self))
     add_section(edit lines, "Other screens with no known way home", stranded.map(key => quote(key)))
@@ -59,6 +61,10 @@ fn describe_recipe(recipe: Recipe) -> Text {
   steps =
     (["reset"].map(word => Text(word)) + recipe.actions.map(action => quote(action))).join(" > ")
   if recipe.is_reproduced { steps } else { "{steps} (seen, but not reproduced)" }
+}
+
+fn describe_unexpected_starts(report: Report) -> List<Text> {
+  report.unexpected_starts.map(start => "{quote(start)}, and not {quote(report.starts[0])}")
 }
 
 fn describe_error(error: Error) -> Text {

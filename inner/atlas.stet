@@ -71,6 +71,13 @@ pub type Atlas {
   }
   claim every step, at in @links { at < @journal.size and @journal[at] == step }
   claim every step in @journal { @links.has(step) }
+  claim every start in @starts { @links.has(Step { move: :reset, to: start }) }
+  claim every step in @journal {
+    if step is Step { move: :reset, to: some(start) } { @starts.has(start) }
+  }
+  claim if @journal.first() is some(Step { move: :reset, to: some(start) }) {
+    @starts.first() == start
+  }
   claim every index, control in @controls {
     (control.presses > 0) == any step in @journal { step.move is :press(id) and Int(id) == index }
   }

@@ -128,6 +128,14 @@ fn Driver.record(edit self, move: Move, take response: Response) {
   }
 
   @atlas.record(move, @view)
+
+  // The earlier sights of a missing control still stand.
+  prove every index, control in (old @atlas).controls {
+    key = @atlas.screens[@atlas.controls[index].screen].key
+    if control.first_missing_at is some(at) {
+      lacks(@events, at, key, @atlas.controls[index].action)
+    }
+  }
 }
 
 spec fn action_of(atlas: Atlas, move: Move) -> Text? {

@@ -51,8 +51,9 @@ pub fn Walker.make<P: Program>(edit self, edit program: P, move: Move) -> Bool f
     :press(control) => if not @driver.press(edit program, control) { return false }
   }
 
-  // This saves the prover a long search.
+  // These save the prover a long search.
   proof stay_shown(@findings, old @driver, @driver)
+  prove @history.is_true_of(@driver.atlas, @driver.options, @driver.atlas.journal.size - 1)
   @history.update(@driver.atlas, @driver.options)
   @agenda.update(@driver.atlas, @history, @driver.options)
   @findings.update(@driver, @history)

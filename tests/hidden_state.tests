@@ -51,14 +51,16 @@ FirstRun is Program {
   fn perform(edit self, _action: Str) { @is_welcoming = false }
 }
 
+fn is_home(screen: Str) -> Bool { screen == "home" }
+
 test "an action that can't be reached again is given up, and reported as untried" {
   var program = FirstRun {}
-  report = explore(edit program, Options { max_steps: plenty })
+  report = explore(edit program, Options { max_steps: plenty, is_home })
   expect report.is_finished and report.starts == ["welcome", "home"]
   expect report.untried == [Control { screen: "welcome", action: "Tour" }]
 
   // Nothing else is wrong with it.
-  expect not report.is_clean()
+  expect report.unexpected_starts == [] and not report.is_clean()
 }
 
 // Its one button opens the prize screen half of the time.

@@ -111,6 +111,9 @@ test "the screens, the starts and the actions that were left alone are as they w
   expect report.screens == Set.of(diary.filter_map(entry => copy entry.key)).keys()
   resets = diary.filter(entry => entry.action is none)
   expect report.starts == Set.of(resets.filter_map(entry => copy entry.key)).keys()
+  expect report.unexpected_starts == report.starts.filter(
+    start => page_of(start) != page_of(report.starts[0]) and not is_home(start)
+  )
 
   unpressed = controls_seen(diary).filter(control => presses_of(diary, control).is_empty())
   expect report.forbidden == unpressed.filter(each => is_forbidden(each.screen, each.action))
