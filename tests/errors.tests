@@ -134,6 +134,19 @@ test "running out of steps while a recipe is shortened doesn't make the search u
   expect report.is_finished and report.steps == needed - 1
 }
 
+test "an action that's only come across while a recipe is shortened still has to be tried" {
+  var maze = machine([
+    "x#0: a > x#1, c > y",
+    "x#1: c > x#4, a > x#2",
+    "x#2: b > y",
+    "x#3: a > x#0",
+    "x#4: a > x#3, c > x#2",
+    "y: b > x#0, a > x#3",
+  ])
+  report = explore(edit maze, Options { max_steps: each(0..=100) })
+  expect report.untried == [] or not report.is_finished
+}
+
 test "a reset that crashes is never passed over, even while a recipe is shortened" {
   var sound = Museum { rooms: 5 }
   _ = explore(edit sound, Options { max_steps: plenty })
