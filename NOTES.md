@@ -30,4 +30,4 @@
 - A way home is known if every link on it has always behaved the same, or if some run went home from that screen. So a shared Help screen's Back isn't a way out of a screen that only offers Help.
 - A trap that several links enter from outside is one entrance, whose recipe ends with the first of them to be seen. The map has them all.
 - If a retry's first action isn't on offer, the program is reset first, so every retry takes at least one step.
-- Running out of steps while recipes are being shortened doesn't make the search unfinished.
+- Running out of steps while recipes are being shortened doesn't make the search unfinished, unless a replay has come across something new to try.

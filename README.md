@@ -102,7 +102,7 @@ proved.stet calls the real `explore` on a program that can respond in any way, w
 - **Errors and Back.** Every action that crashed has an error. Only a Back is said to go astray, and never on a page that a reset led to.
 - **Resets (8).** The unexpected starts are just the screens that a reset led to, apart from those on the first reset's page and those marked as home. If a reset led to such a screen, the report isn't clean.
 - **Steps (6).** `steps` is the number of resets and actions that were performed, and it's no more than `max_steps`. A search is only unfinished if it used them all, or a reset crashed.
-- **Clean results (6).** A clean report is of a finished search, in which every allowed action that was seen was tried, and none crashed. A search that wanted more steps than it had isn't called finished, unless they ran out while a recipe was being shortened. Clean doesn't mean faultless, since state that the keys leave out can hide a fault.
+- **Clean results (6).** A clean report is of a finished search, in which every allowed action that was seen was tried, and none crashed. A search that wanted more steps than it had isn't called finished, unless they ran out while a recipe was being shortened, and nothing that it had noted to try was still waiting its turn. That it notes every new action is only tested. Clean doesn't mean faultless, since state that the keys leave out can hide a fault.
 
 Those proofs are about calls that return, and about a program whose screen only changes when it's reset or acted on. One more is about a program that may answer differently each time that it's read, and covers any two moves in a row of the one module that touches the program:
 - **Screens that move (7).** An action is only performed if the key was read both before and after the actions and was the same each time, and the action was among those and is allowed under that key.

@@ -93,6 +93,9 @@ pub fn Agenda.at_hand(self, atlas: Atlas) -> ControlId? {
 
 pub fn Agenda.is_pending(self, errand: Errand) -> Bool { @pending.has(errand) }
 
+// Whether every errand that ever came up has been done, or has had its turn to be chased.
+pub spec fn Agenda.has_none_to_chase(self) -> Bool { @unchased.is_empty() }
+
 pub fn Agenda.first_at(self, screen: ScreenId) -> Errand? { (try @queues.get(screen))[0] }
 
 // Stops making trips for the first errand at a screen. It stays pending.

@@ -15,6 +15,10 @@ import ./walker { Walker }
 pub fn run_next<P: Program>(edit walker: Walker, edit program: P) -> Bool fails Halt {
   claim if old walker.is_in_step(program) { walker.is_in_step(program) }
   claim if fails halt { walker.driver.has_cause_for(halt) } else { Walker.make never failed }
+  claim if succeeds and not result {
+    walker.agenda.excused.is_empty()
+      and if old walker.agenda.has_none_to_chase() { walker.agenda.has_none_to_chase() }
+  }
 
   if walker.agenda.excused.is_empty() { return false }
   var approaches = Approaches.new(walker)

@@ -19,6 +19,11 @@ pub fn run<P: Program>(edit walker: Walker, edit program: P) fails Halt {
     Walker.make never failed or replays.shorten failed :out_of_steps
   }
 
+  // Even then, whatever that replay came across has had its turn.
+  claim if succeeds {
+    walker.agenda.has_none_to_chase() and walker.agenda.excused.is_empty()
+  }
+
   _ = walker.make(edit program, :reset)
   var replayed = 0, shortened = 0, surveyed_links = 0, walked_from = Set<ScreenId>()
   loop {
@@ -41,8 +46,8 @@ pub fn run<P: Program>(edit walker: Walker, edit program: P) fails Halt {
 
     if shortened == walker.findings.all.size { return }
 
-    // Shortening gets only the steps that are left over, so running out here leaves nothing
-    // unexplored. Its replays may come across something new, which the next pass picks up.
+    // Shortening gets only the steps that are left over, so running out here is no halt in itself.
+    // But its replays may have come across something new, so there's always another pass.
     finding = walker.findings.all[shortened]
     shortened += 1
     if finding.is_reproduced {
@@ -84,6 +89,7 @@ fn run_nearest_errand<P: Program>(edit walker: Walker, edit program: P) -> Bool 
 fn chase_errand<P: Program>(edit walker: Walker, edit program: P) -> Bool fails Halt {
   claim if old walker.is_in_step(program) { walker.is_in_step(program) }
   claim if fails halt { walker.driver.has_cause_for(halt) } else { Walker.make never failed }
+  claim if succeeds and not result { walker.agenda.has_none_to_chase() }
 
   (errand, possible_at) = walker.agenda.next_to_chase() else return false
   head_for(edit walker, edit program, errand)

@@ -57,6 +57,15 @@ test "unless a program is random, every allowed action that's seen gets tried" (
   expect report.is_finished and report.untried == []
 }
 
+test "however few its steps, it's only called finished if it tried them all" (
+  seed: u32,
+  limit: u8,
+) {
+  var machine = generate(seed, each(false, true))
+  report = run(edit machine, limit)
+  expect report.untried == [] or not report.is_finished
+}
+
 // The states that the allowed buttons can lead to from this one, including itself.
 fn reachable(machine: Machine, from: Size) -> List<Size> {
   var found: List<Size> = [from], next = 0
