@@ -1,11 +1,5 @@
 # Notes
 
-## Open questions
-- **Where should Back lead?** SPEC.md doesn't say. We take it to be a screen from which this one was entered, on the way here. A Back that goes up to a parent that the user skipped by a shortcut is therefore reported.
-- **Can a screen with a forbidden action be a trap?** We say no. That action hasn't been tried, and might be the way out, so the screen only has "no known way home".
-- **Is a wizard's last screen a trap?** It is, unless the caller says that it counts as home.
-- **How hard should it look for state that the keys leave out?** Only Back is tried after each link, and a dead control gets just one more press. So a screen that only opens a shared Help screen seems to have a way home if Help's return button isn't an `is_back`. And a Next that waits for a hidden tick is called dead if a Cancel clears the tick first. Trying every pair of actions would find both, for many times the steps.
-
 ## Rules that must always hold
 1. The explorer never presses something that the screen in front of it doesn't offer.
 2. It never presses something that I've forbidden, not even to replay a route.
@@ -17,6 +11,10 @@
 8. A report is never clean if a reset led off the first reset's page, to a screen that I haven't marked as home.
 
 ## Other rules
+- Back should lead to a screen from which this one was entered, on the way here. So a Back that goes up to a parent that the user skipped by a shortcut is reported.
+- A screen with a forbidden action isn't a trap. That action hasn't been tried, and might be the way out, so the screen only has "no known way home".
+- A wizard's last screen is a trap unless it's marked as home.
+- State that the keys leave out gets no harder search than this: Back is tried after each link, and a dead control gets one more press. So a screen that only opens a shared Help screen seems to have a way home if Help's return button isn't an `is_back`. And a Next that waits for a hidden tick is called dead if a Cancel clears the tick first.
 - A reset counts as one step, even if it crashes, both against `max_steps` and in deciding which action is nearest. It loses a tie with a route that doesn't reset.
 - Unexpected starts are in the order that resets first led to them, even if an action had led to one earlier. `is_home` is asked about the screen itself, so marking one doesn't cover the rest of its page.
 - A crash while a screen's key or actions are read counts against the action that led there. Reading isn't a step. An action that crashed counts as tried, and makes no link.
