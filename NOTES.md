@@ -1,5 +1,8 @@
 # Notes
 
+## Open questions
+- Should saving keep a known problem's listed recipes too? Today it's saved with just the recipes that this report has for it, since the ticket only keeps the listed ones of unchecked problems. A report has none for a dead control, a stranded screen or a trap behind another. So if only a listed recipe leads to one of those, the problem stays on the saved list, but later runs won't find it again.
+
 ## Rules that must always hold
 1. The explorer never presses something that the screen in front of it doesn't offer.
 2. It never presses something that I've forbidden, not even to replay a route.
@@ -9,6 +12,9 @@
 6. It stops within the steps that I allow, and never passes off an unfinished search as a clean result.
 7. It never presses anything on a screen whose key changed while it was being read.
 8. A report is never clean if a reset led off the first reset's page, to a screen that I haven't marked as home.
+9. A report never passes with a problem that I haven't listed, or after an incomplete search.
+10. A problem is never called gone unless it was properly looked for.
+11. Saved text reads back as the same problems and recipes, whatever characters the names hold.
 
 ## Other rules
 - Back should lead to a screen from which this one was entered, on the way here. So a Back that goes up to a parent that the user skipped by a shortcut is reported.
@@ -28,4 +34,7 @@
 - A way home is known if every link on it has always behaved the same, or if some run went home from that screen. So a shared Help screen's Back isn't a way out of a screen that only offers Help.
 - A trap that several links enter from outside is one entrance, whose recipe ends with the first of them to be seen. The map has them all.
 - If a retry's first action isn't on offer, the program is reset first, so every retry takes at least one step.
-- Running out of steps while recipes are being shortened doesn't make the search unfinished, unless a replay has come across something new to try.
+- Running out of steps while recipes are being shortened doesn't make the search unfinished, unless a replay has come across something new to try, or a listed recipe is still to be replayed.
+- Recipes with the same actions are one recipe. A problem keeps it once, and it's replayed once, however many problems list it. A problem's recipes stay in the order that they were listed or reported.
+- A listed recipe was performed to its end if its own replay performed every action, even if the last one crashed. It doesn't count that the search happened to take the same steps.
+- Within a line, a list has to be spelled just as it would be saved: single spaces, and no other escapes, such as `\u0041` for `A`. A comment can't follow a problem on its line. A byte order mark at the start is ignored.
