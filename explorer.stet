@@ -4,12 +4,11 @@ pub module
 
 part evidence, report, summary
 
-import error { printable }
-import json
 import ./inner/atlas { At, Atlas, ControlId, ScreenId, Step }
 import ./inner/driver { Driver }
 import ./inner/findings { Conflict, Finding, Symptom, was_shown }
 import ./inner/homeward
+import ./inner/quoting { quote }
 import ./inner/search
 import ./inner/traps
 import ./inner/walker { Walker }

@@ -50,9 +50,6 @@ fn add_section(edit lines: List<Text>, title: Str, items: [Text]) {
   for item in items { lines.push("  {item.replace("\n", "\n    ")}") }
 }
 
-// The program's own words may hold anything, and JSON only escapes the control characters in ASCII.
-internal fn quote(text: Str) -> Text { printable(json.quote(text), Int.max_value()) }
-
 fn describe_control(control: Control) -> Text { action_on(control.action, control.screen) }
 
 fn action_on(action: Str, screen: Str) -> Text { "{quote(action)} on {quote(screen)}" }

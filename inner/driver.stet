@@ -1,9 +1,10 @@
 // The only code that touches the program. The rest of the package proposes moves, and the driver
 // makes those that are allowed, and records what happened.
 
-import ../explorer { Crash, Options, Program, quote }
+import ../explorer { Crash, Options, Program }
 import ../transcript { Event, Response, is_on, lacks, offers }
 import ./atlas { At, Atlas, ControlId, Move, View, keeps_names }
+import ./quoting { quote }
 
 // Why no more moves can be made.
 pub type Halt = out_of_steps | reset_failed(Text)
