@@ -2,13 +2,14 @@
 
 pub module
 
-part evidence, report, summary
+part evidence, problems, report, summary
 
+import unicode
 import ./inner/atlas { At, Atlas, ControlId, ScreenId, Step }
 import ./inner/driver { Driver }
 import ./inner/findings { Conflict, Finding, Symptom, was_shown }
 import ./inner/homeward
-import ./inner/quoting { quote }
+import ./inner/quoting { quote, read_quoted }
 import ./inner/search
 import ./inner/traps
 import ./inner/walker { Walker }

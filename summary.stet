@@ -54,9 +54,12 @@ fn describe_control(control: Control) -> Text { action_on(control.action, contro
 
 fn action_on(action: Str, screen: Str) -> Text { "{quote(action)} on {quote(screen)}" }
 
+fn describe_run(actions: [Text]) -> Text {
+  (["reset"].map(word => Text(word)) + actions.map(action => quote(action))).join(" > ")
+}
+
 fn describe_recipe(recipe: Recipe) -> Text {
-  steps =
-    (["reset"].map(word => Text(word)) + recipe.actions.map(action => quote(action))).join(" > ")
+  steps = describe_run(recipe.actions)
   if recipe.is_reproduced { steps } else { "{steps} (seen, but not reproduced)" }
 }
 
