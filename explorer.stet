@@ -2,7 +2,7 @@
 
 pub module
 
-part evidence, problems, report, summary
+part evidence, problems, report, summary, verdict
 
 import unicode
 import ./inner/atlas { At, Atlas, ControlId, ScreenId, Step }

@@ -18,8 +18,7 @@ Report is Shown {
   fn text(self) -> Text {
     var lines: List<Text> = [headline(self)]
     if @is_clean() { lines.push("Nothing was found wrong.") }
-    trapped = Set.of(@traps)
-    stranded = @no_way_home.filter(screen => not trapped.has(screen))
+    stranded = @stranded()
     add_section(edit lines, "Resets that led somewhere else", describe_unexpected_starts(self))
     add_section(edit lines, "Errors", @errors.map(describe_error))
     add_section(edit lines, "Traps", describe_traps(self))
