@@ -63,6 +63,8 @@ pub data Options {
   // it have both led elsewhere, or to recheck a Back. This only matters if the program behaves at
   // random, or its resets lead to several screens.
   max_retries: Size = 10,
+  // The problems that a report may have and still pass.
+  accepted: ProblemList = ProblemList.empty(),
 }
 
 fn forbids_nothing(_screen: Str, _action: Str) -> Bool { false }

@@ -34,14 +34,20 @@ fn Problem.sort_key(self) -> (Int, Text, List<Text>) {
   }
 }
 
+fn in_saved_order(problems: [Problem]) -> List<Problem> {
+  problems.sorted_by(problem => problem.sort_key())
+}
+
 pub type ProblemList {
   // Each problem in saved order, with the actions of each of its recipes.
   pub readonly recipes: Map<Problem, List<List<Text>>>,
 }
 
+pub fn ProblemList.empty() -> ProblemList { ProblemList { recipes: Map() } }
+
 // Puts the problems in saved order, and drops any recipe that one of them has twice.
 fn ProblemList.of(recipes: Map<Problem, List<List<Text>>>) -> ProblemList {
-  problems = recipes.keys().sorted_by(problem => problem.sort_key())
+  problems = in_saved_order(recipes.keys())
   ProblemList {
     recipes: Map.of(problems, problem => (copy problem, Set.of(recipes[problem]).keys())),
   }

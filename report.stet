@@ -66,6 +66,15 @@ pub type Report {
   pub readonly traps: List<Text>,
   // The traps that were ever entered from outside. The others lie behind these.
   pub readonly trap_entrances: List<TrapEntrance>,
+  // The list that the options gave. The rest of the fields compare the report with it, and are in
+  // saved order.
+  pub readonly accepted: ProblemList,
+  // Found, and not listed.
+  pub readonly new_problems: List<Problem> = [],
+  // Found, and listed. The lists above hold these too.
+  pub readonly known_problems: List<Problem> = [],
+  // Every other listed problem.
+  pub readonly unchecked_problems: List<Problem> = [],
 }
 
 fn Report.new(walker: Walker, is_finished: Bool) -> Report {
@@ -86,7 +95,7 @@ fn Report.new(walker: Walker, is_finished: Bool) -> Report {
   atlas = walker.driver.atlas
   options = walker.driver.options
   is_trap = walker.traps()
-  Report {
+  report = Report {
     is_finished,
     steps: atlas.journal.size,
     screens: atlas.screens.map(screen => copy screen.key),
@@ -106,7 +115,10 @@ fn Report.new(walker: Walker, is_finished: Bool) -> Report {
     no_way_home: keys_of(atlas, homeward.known_ways(walker).map(is_known => not is_known)),
     traps: keys_of(atlas, is_trap),
     trap_entrances: trap_entrances_of(walker, is_trap),
+    accepted: options.accepted,
   }
+
+  report.compared()
 }
 
 fn key_of(atlas: Atlas, screen: ScreenId) -> Text { atlas.screens[screen].key }

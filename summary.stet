@@ -4,9 +4,7 @@ part of explorer
 
 // Whether every allowed action was tried, and nothing was found wrong.
 pub fn Report.is_clean(self) -> Bool {
-  @is_finished
-    and @unexpected_starts.is_empty()
-    and @untried.is_empty()
+  @is_complete()
     and @errors.is_empty()
     and @dead_controls.is_empty()
     and @stray_backs.is_empty()

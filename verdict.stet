@@ -1,9 +1,31 @@
-// A report as a list of problems, to be saved.
+// A report as a list of problems, to be saved or compared with those that were accepted.
 
 part of explorer
 
-// The report's problems and their recipes, as text that `ProblemList.parse` reads.
-pub fn Report.saved(self) -> Text { "{ProblemList.of(@found())}" }
+// Whether the search was complete, and found only problems that were accepted.
+pub fn Report.passes(self) -> Bool { @is_complete() and @new_problems.is_empty() }
+
+fn Report.is_complete(self) -> Bool {
+  @is_finished and @untried.is_empty() and @unexpected_starts.is_empty()
+}
+
+// The report's problems and their recipes, as text that `ProblemList.parse` reads. It keeps the
+// unchecked problems too, so that a short run loses nothing.
+pub fn Report.saved(self) -> Text {
+  var recipes = @found()
+  for problem in @unchecked_problems { recipes[problem] = @accepted.recipes[problem] }
+  "{ProblemList.of(recipes)}"
+}
+
+// Fills in the lists that compare the report with the accepted problems.
+fn Report.compared(take self) -> Report {
+  found = @found()
+  problems = in_saved_order(found.keys())
+  new_problems = problems.filter(problem => not @accepted.recipes.has(problem))
+  known_problems = problems.filter(problem => @accepted.recipes.has(problem))
+  unchecked_problems = @accepted.recipes.keys().filter(problem => not found.has(problem))
+  Report { ..self, new_problems, known_problems, unchecked_problems }
+}
 
 // Each problem that was found, with its recipes.
 fn Report.found(self) -> Map<Problem, List<List<Text>>> {

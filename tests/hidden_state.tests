@@ -61,6 +61,7 @@ test "an action that can't be reached again is given up, and reported as untried
 
   // Nothing else is wrong with it.
   expect report.unexpected_starts == [] and not report.is_clean()
+  expect report.new_problems == [] and not report.passes()
 }
 
 // Its one button opens the prize screen half of the time.

@@ -1,6 +1,6 @@
 // Programs whose resets don't always lead to the same screen.
 
-import ../explorer { Crash, Options, Program, ResetFailed, explore }
+import ../explorer { Crash, Options, ProblemList, Program, ResetFailed, explore }
 
 const plenty = 1_000
 
@@ -42,6 +42,14 @@ test "a trap that survives a reset isn't clean, even if the first screen is mark
       "language", and not "home"
     """
   expect not report.is_clean()
+}
+
+test "a listed trap that survives a reset is unchecked, and the report doesn't pass" {
+  var app = Resuming {}
+  accepted = ProblemList.parse(`trap "language"`)
+  report = explore(edit app, Options { max_steps: plenty, accepted })
+  expect report.unchecked_problems == [:trap("language")] and report.new_problems == []
+  expect not report.passes()
 }
 
 // Only its first reset leads to the welcome screen.

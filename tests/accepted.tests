@@ -1,0 +1,89 @@
+// Exploring with a list of accepted problems.
+
+import ../explorer { Crash, Options, ProblemList, Program, Report, ResetFailed, explore }
+import ./machines { Machine, machine }
+
+// The report's problems, each after the name of the list that it's in.
+pub fn verdicts(report: Report) -> List<Text> {
+  report.new_problems.map(problem => "new {problem}")
+    + report.known_problems.map(problem => "known {problem}")
+    + report.unchecked_problems.map(problem => "unchecked {problem}")
+}
+
+// README.md's kiosk.
+fn kiosk(
+  home: Str = "Tickets > tickets, Language > language, Shut down > !",
+  tickets: Str = "Pay > !, Back > home",
+  language: Str = "",
+) -> Machine {
+  machine(["home: {home}", "tickets: {tickets}", "language: {language}"])
+}
+
+const kiosk_list = """
+  error "tickets" "Pay"
+    reset > "Tickets" > "Pay"
+  trap "language"
+    reset > "Language"
+
+  """
+
+fn is_forbidden(_screen: Str, action: Str) -> Bool { action is "Shut down" | "Quit" }
+
+fn explored(take program: Machine, list: Str = kiosk_list, max_steps: Size = 1_000) -> Report {
+  explore(edit program, Options { max_steps, is_forbidden, accepted: ProblemList.parse(list) })
+}
+
+test "with no list, every problem is new" {
+  report = explored(kiosk(), "")
+  expect verdicts(report) == [`new error "tickets" "Pay"`, `new trap "language"`]
+  expect report.steps == 17 and not report.passes() and report.saved() == kiosk_list
+}
+
+test "with its own list, a program passes in the same steps, but isn't clean" {
+  report = explored(kiosk())
+  expect verdicts(report) == [`known error "tickets" "Pay"`, `known trap "language"`]
+  expect report.steps == 17 and report.passes() and not report.is_clean()
+  expect report.errors.size == 1 and report.traps == ["language"]
+}
+
+fn expect_nothing_checked(report: Report) {
+  expect verdicts(report) == [`unchecked error "tickets" "Pay"`, `unchecked trap "language"`]
+  expect not report.passes() and report.saved() == kiosk_list
+}
+
+test "a search with no steps doesn't pass, and loses nothing from the list" {
+  expect_nothing_checked(explored(kiosk(), max_steps: 0))
+}
+
+type Unplugged {}
+
+Unplugged is Program {
+  fn reset(edit self) fails Crash { fail Crash { message: "no power" } }
+  fn key(self) -> Text { "" }
+  fn actions(self) -> List<Text> { [] }
+  fn perform(edit self, _action: Str) {}
+}
+
+test "nor does one whose first reset crashes" {
+  var program = Unplugged {}
+  options = Options { max_steps: 1_000, accepted: ProblemList.parse(kiosk_list) }
+  _ = explore(edit program, options) catch ResetFailed(failure) {
+    expect_nothing_checked(failure.so_far)
+    return
+  }
+
+  panic("it should have failed")
+}
+
+test "a trap that gains a forbidden action is a new stranded screen, and isn't gone" {
+  report = explored(kiosk(language: "Quit > home"))
+  expect verdicts(report)
+    == [`new stranded "language"`, `known error "tickets" "Pay"`, `unchecked trap "language"`]
+  expect not report.passes()
+}
+
+test "a trap that can't be reached any more is unchecked, and the report passes" {
+  report = explored(kiosk(home: "Tickets > tickets, Shut down > !"))
+  expect verdicts(report) == [`known error "tickets" "Pay"`, `unchecked trap "language"`]
+  expect report.passes() and report.saved() == kiosk_list
+}
