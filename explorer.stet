@@ -63,7 +63,8 @@ pub data Options {
   // it have both led elsewhere, or to recheck a Back. This only matters if the program behaves at
   // random, or its resets lead to several screens.
   max_retries: Size = 10,
-  // The problems that a report may have and still pass.
+  // The problems that a report may have and still pass. If the search doesn't find one, its
+  // recipes are replayed.
   accepted: ProblemList = ProblemList.empty(),
 }
 

@@ -77,7 +77,7 @@ pub type Report {
   pub readonly unchecked_problems: List<Problem> = [],
 }
 
-fn Report.new(walker: Walker, is_finished: Bool) -> Report {
+internal fn Report.new(walker: Walker, is_finished: Bool) -> Report {
   spec events = walker.driver.events
 
   claim result.traps_were_tried(events)

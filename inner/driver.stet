@@ -107,6 +107,12 @@ pub fn Driver.press<P: Program>(edit self, edit program: P, id: ControlId) -> Bo
   true
 }
 
+// The control that has this label on the screen right now, if it may be pressed.
+pub fn Driver.find_allowed(self, action: Str) -> ControlId? {
+  id = try @atlas.screens[try @atlas.here()].controls.get(action)
+  if @allows(id) { id } else { none }
+}
+
 fn Driver.allows(self, id: ControlId) -> Bool {
   view = @view else return false
   control = @atlas.controls[id]

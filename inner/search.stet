@@ -3,6 +3,7 @@
 import ../explorer { Program }
 import ./agenda { Errand }
 import ./atlas { Atlas, ScreenId, Step }
+import ./checklist
 import ./driver { Halt }
 import ./homeward
 import ./rechecks
@@ -44,7 +45,14 @@ pub fn run<P: Program>(edit walker: Walker, edit program: P) fails Halt {
       continue
     }
 
-    if shortened == walker.findings.all.size { return }
+    if shortened == walker.findings.all.size {
+      recipe = checklist.next(walker) else return
+      checklist.replay(edit walker, edit program, recipe)
+
+      // An action that turns out to be sometimes missing puts ways home in doubt, with no new link.
+      if shortened < walker.findings.all.size { surveyed_links = 0 }
+      continue
+    }
 
     // Shortening gets only the steps that are left over, so running out here is no halt in itself.
     // But its replays may have come across something new, so there's always another pass.
