@@ -73,6 +73,10 @@ pub type Report {
   pub readonly new_problems: List<Problem> = [],
   // Found, and listed. The lists above hold these too.
   pub readonly known_problems: List<Problem> = [],
+  // Listed, and not found by a complete search that performed each of its recipes to the end. A
+  // trap or a stranded screen was seen, and has a known way home. For the other kinds, the action
+  // was tried on that screen.
+  pub readonly gone_problems: List<Problem> = [],
   // Every other listed problem.
   pub readonly unchecked_problems: List<Problem> = [],
 }
@@ -118,7 +122,7 @@ internal fn Report.new(walker: Walker, is_finished: Bool) -> Report {
     accepted: options.accepted,
   }
 
-  report.compared()
+  report.compared(walker)
 }
 
 fn key_of(atlas: Atlas, screen: ScreenId) -> Text { atlas.screens[screen].key }
@@ -192,12 +196,17 @@ fn links_of(driver: Driver) -> List<Link> {
 fn recipe_of(driver: Driver, finding: Finding) -> Recipe {
   claim ends_run(driver.events, finding.seen_at, result.actions)
 
-  actions = driver.atlas.trail(finding.seen_at)[1..].map(step => {
+  Recipe { actions: run_up_to(driver, finding.seen_at), is_reproduced: finding.is_reproduced }
+}
+
+// The actions of a real run, from its reset up to and including the step at `at`.
+fn run_up_to(driver: Driver, at: At) -> List<Text> {
+  claim ends_run(driver.events, at, result)
+
+  driver.atlas.trail(at)[1..].map(step => {
     :press(id) = step.move else panic("only the first step of a trail is a reset")
     copy driver.atlas.controls[id].action
   })
-
-  Recipe { actions, is_reproduced: finding.is_reproduced }
 }
 
 fn errors_of(walker: Walker) -> List<Error> {

@@ -18,13 +18,45 @@ pub fn Report.saved(self) -> Text {
 }
 
 // Fills in the lists that compare the report with the accepted problems.
-fn Report.compared(take self) -> Report {
+fn Report.compared(take self, walker: Walker) -> Report {
   found = @found()
   problems = in_saved_order(found.keys())
   new_problems = problems.filter(problem => not @accepted.recipes.has(problem))
   known_problems = problems.filter(problem => @accepted.recipes.has(problem))
-  unchecked_problems = @accepted.recipes.keys().filter(problem => not found.has(problem))
-  Report { ..self, new_problems, known_problems, unchecked_problems }
+
+  cut_off = Set.of(@no_way_home)
+  var gone_problems = List<Problem>(), unchecked_problems = List<Problem>()
+  for problem, recipes in @accepted.recipes {
+    if found.has(problem) { continue }
+    is_gone = @is_complete()
+      and recipes.all(actions => was_replayed_to_end(walker, actions))
+      and was_examined(walker.driver, cut_off, problem)
+    if is_gone { gone_problems.push(problem) } else { unchecked_problems.push(problem) }
+  }
+
+  Report { ..self, new_problems, known_problems, gone_problems, unchecked_problems }
+}
+
+fn was_replayed_to_end(walker: Walker, actions: List<Text>) -> Bool {
+  walker.replayed.get(actions) is some(end) and run_up_to(walker.driver, end) == actions
+}
+
+// Whether the problem's screen was seen and isn't cut off from home, or its action was tried.
+fn was_examined(driver: Driver, cut_off: Set<Text>, problem: Problem) -> Bool {
+  match problem {
+    :trap(screen) | :stranded(screen) =>
+      driver.atlas.find(screen) is not none and not cut_off.has(screen)
+    :back(link) => was_pressed(driver, link.from, link.action)
+    :error(control) | :dead(control) | :varies(control) =>
+      was_pressed(driver, control.screen, control.action)
+  }
+}
+
+fn was_pressed(driver: Driver, key: Str, action: Str) -> Bool {
+  atlas = driver.atlas
+  atlas.find(key) is some(screen)
+    and atlas.screens[screen].controls.get(action) is some(control)
+    and atlas.controls[control].presses > 0
 }
 
 // Each problem that was found, with its recipes.

@@ -7,6 +7,7 @@ import ./machines { Machine, machine }
 pub fn verdicts(report: Report) -> List<Text> {
   report.new_problems.map(problem => "new {problem}")
     + report.known_problems.map(problem => "known {problem}")
+    + report.gone_problems.map(problem => "gone {problem}")
     + report.unchecked_problems.map(problem => "unchecked {problem}")
 }
 
@@ -86,4 +87,56 @@ test "a trap that can't be reached any more is unchecked, and the report passes"
   report = explored(kiosk(home: "Tickets > tickets, Shut down > !"))
   expect verdicts(report) == [`known error "tickets" "Pay"`, `unchecked trap "language"`]
   expect report.passes() and report.saved() == kiosk_list
+}
+
+test "a trap that gains a way home is gone, and a control that does nothing is new" {
+  report =
+    explored(kiosk(tickets: "Pay > !, Back > home, Print > tickets", language: "Back > home"))
+  expect verdicts(report)
+    == [`new dead "tickets" "Print"`, `known error "tickets" "Pay"`, `gone trap "language"`]
+  expect not report.passes()
+  expect report.saved() == """
+    error "tickets" "Pay"
+      reset > "Tickets" > "Pay"
+    dead "tickets" "Print"
+
+    """
+}
+
+test "a problem that's gone doesn't keep a report from passing" {
+  report = explored(kiosk(language: "Back > home"))
+  expect report.gone_problems == [:trap("language")] and report.passes()
+}
+
+// What a sound program makes of a list with one problem.
+fn verdict_on(list: Str) -> Text {
+  program = machine(["home: Help > help, Shut down > !", "help: Back > home"])
+  [verdict] = verdicts(explored(program, list)) else panic("just one")
+  verdict.cut(' ').0
+}
+
+test "a problem with a screen is only gone if that screen was seen" {
+  kind = each("trap", "stranded")
+  expect verdict_on("{kind} \"help\"") == "gone"
+  expect verdict_on("{kind} \"about\"") == "unchecked"
+}
+
+test "a problem with an action is only gone if that action was tried on that screen" {
+  form = each("error _", "dead _", "varies _", `back _ "about"`)
+  expect verdict_on(form.replace("_", `"help" "Back"`)) == "gone"
+  for control in [`"home" "Back"`, `"about" "Back"`, `"home" "Shut down"`] {
+    expect verdict_on(form.replace("_", control)) == "unchecked"
+  }
+}
+
+test "a problem is only gone if every one of its recipes was performed to its end" {
+  list = "trap \"help\"\nreset\nreset > \"Help\"\n"
+  expect verdict_on(list) == "gone"
+  expect verdict_on("{list}reset > \"Help\" > \"Help\"") == "unchecked"
+}
+
+test "a crash cuts a recipe short, unless it's at the last action" {
+  list = "dead \"tickets\" \"Pay\"\nreset > \"Tickets\" > \"Pay\""
+  expect verdicts(explored(kiosk(), list))[2] == `gone dead "tickets" "Pay"`
+  expect verdicts(explored(kiosk(), "{list} > \"Back\""))[2] == `unchecked dead "tickets" "Pay"`
 }

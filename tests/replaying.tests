@@ -65,8 +65,9 @@ test "a crash that the search misses is found by its recipe" {
   expect explored(Shop {}, each("{shop_list}varies \"home\" \"Pay\"", report.saved())).passes()
 }
 
-test "a recipe that shows nothing is replayed once" {
+test "a recipe that shows nothing is replayed once, and its problem is gone" {
   report = explored(Shop { is_fixed: true }, max_steps: each(17, 1_000))
+  expect verdicts(report) == [`gone error "home" "Pay"`] and report.saved() == ""
   expect report.steps == 17 and report.passes() and report.is_clean()
 }
 
