@@ -15,23 +15,40 @@ pub fn Report.is_clean(self) -> Bool {
 Report is Shown {
   fn text(self) -> Text {
     var lines: List<Text> = [headline(self)]
-    if @is_clean() { lines.push("Nothing was found wrong.") }
-    stranded = @stranded()
+    if not @accepted.recipes.is_empty() {
+      (new, known) = (@new_problems.size.with_commas(), @known_problems.size.with_commas())
+      lines.push("Problems: {new} new, {known} known.")
+    } else if @is_clean() {
+      lines.push("Nothing was found wrong.")
+    }
+
     add_section(edit lines, "Resets that led somewhere else", describe_unexpected_starts(self))
-    add_section(edit lines, "Errors", @errors.map(describe_error))
-    add_section(edit lines, "Traps", describe_traps(self))
-    add_section(edit lines, "Other screens with no known way home", stranded.map(key => quote(key)))
-    add_section(edit lines, "Back actions that go astray", @stray_backs.map(describe_stray_back))
-    add_section(
-      edit lines,
-      "Controls that did nothing visible",
-      @dead_controls.map(describe_control),
-    )
-    add_section(edit lines, "Screens that behave in two ways", @inconsistencies.map(describe_ways))
+    add_new_problems(edit lines, self)
     add_section(edit lines, "Not tried", @untried.map(describe_control))
     add_section(edit lines, "Forbidden", @forbidden.map(describe_control))
+    add_section(edit lines, "Listed problems that are gone", saved_lines(@gone_problems))
+    add_section(
+      edit lines,
+      "Listed problems that weren't checked",
+      saved_lines(@unchecked_problems),
+    )
     lines.join("\n")
   }
+}
+
+fn add_new_problems(edit lines: List<Text>, report: Report) {
+  known = Set.of(report.known_problems)
+  errors = report.errors.filter(error => not known.has(error.problem()))
+  stranded = report.stranded().filter(screen => not known.has(:stranded(screen)))
+  strays = report.stray_backs.filter(stray => not known.has(stray.problem()))
+  dead = report.dead_controls.filter(control => not known.has(:dead(control)))
+  varying = report.inconsistencies.filter(ways => not known.has(ways.problem()))
+  add_section(edit lines, "Errors", errors.map(describe_error))
+  add_section(edit lines, "Traps", describe_traps(report, known))
+  add_section(edit lines, "Other screens with no known way home", stranded.map(key => quote(key)))
+  add_section(edit lines, "Back actions that go astray", strays.map(describe_stray_back))
+  add_section(edit lines, "Controls that did nothing visible", dead.map(describe_control))
+  add_section(edit lines, "Screens that behave in two ways", varying.map(describe_ways))
 }
 
 fn headline(report: Report) -> Text {
@@ -46,6 +63,8 @@ fn add_section(edit lines: List<Text>, title: Str, items: [Text]) {
   lines.push("\n{title}")
   for item in items { lines.push("  {item.replace("\n", "\n    ")}") }
 }
+
+fn saved_lines(problems: [Problem]) -> List<Text> { problems.map(problem => "{problem}") }
 
 fn describe_control(control: Control) -> Text { action_on(control.action, control.screen) }
 
@@ -68,12 +87,13 @@ fn describe_error(error: Error) -> Text {
   "{action_on(error.action, error.screen)}: {quote(error.message)}\n{describe_recipe(error.recipe)}"
 }
 
-fn describe_traps(report: Report) -> List<Text> {
-  var items =
-    report.trap_entrances.map(each => "{quote(each.screen)}\n{describe_recipe(each.recipe)}")
+fn describe_traps(report: Report, known: Set<Problem>) -> List<Text> {
+  new_entrances = report.trap_entrances.filter(each => not known.has(:trap(each.screen)))
+  var items = new_entrances.map(each => "{quote(each.screen)}\n{describe_recipe(each.recipe)}")
   entrances = Set.of(report.trap_entrances.map(each => copy each.screen))
   for screen in report.traps {
-    if not entrances.has(screen) { items.push("{quote(screen)}, behind another trap") }
+    if entrances.has(screen) or known.has(:trap(screen)) { continue }
+    items.push("{quote(screen)}, behind another trap")
   }
 
   items

@@ -140,3 +140,30 @@ test "a crash cuts a recipe short, unless it's at the last action" {
   expect verdicts(explored(kiosk(), list))[2] == `gone dead "tickets" "Pay"`
   expect verdicts(explored(kiosk(), "{list} > \"Back\""))[2] == `unchecked dead "tickets" "Pay"`
 }
+
+test "with a list, the text counts the problems, and leaves out those that are known" {
+  expect "{explored(kiosk())}" == """
+    Mapped 3 screens and 3 links in 17 steps.
+    Problems: 0 new, 2 known.
+
+    Forbidden
+      "Shut down" on "home"
+    """
+}
+
+test "the text ends with the problems that are gone, and those that weren't checked" {
+  report = explored(kiosk(home: "Tickets > tickets, Shut down > !", tickets: "Pay > home"))
+  expect report.is_clean()
+  expect "{report}".cut('\n').1 == """
+    Problems: 0 new, 0 known.
+
+    Forbidden
+      "Shut down" on "home"
+
+    Listed problems that are gone
+      error "tickets" "Pay"
+
+    Listed problems that weren't checked
+      trap "language"
+    """
+}

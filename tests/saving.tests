@@ -11,8 +11,8 @@ test "a sound program is saved as nothing" {
   expect saved(machine(["home: Help > help", "help: Back > home"])) == ""
 }
 
-test "each kind of problem is saved, with whatever recipes it has" {
-  program = machine([
+fn with_every_kind() -> Machine {
+  machine([
     "home: Share > home, Next > one, Admin > admin, Update > update, Print > !",
     "one: Next > two",
     "two: Back > home",
@@ -21,7 +21,10 @@ test "each kind of problem is saved, with whatever recipes it has" {
     "failed: Hide > failed#hidden",
     "failed#hidden:",
   ])
-  expect saved(program) == """
+}
+
+test "each kind of problem is saved, with whatever recipes it has" {
+  expect saved(with_every_kind()) == """
     error "home" "Print"
       reset > "Print"
     trap "failed"
@@ -36,6 +39,28 @@ test "each kind of problem is saved, with whatever recipes it has" {
       reset > "Update" > "Install" > "Hide"
 
     """
+}
+
+test "a problem that's taken off the saved list is the only one that's printed" {
+  (dropped, section) = each(
+    (`error "home"`, "Errors\n  \"Print\" on"),
+    (`trap "failed"`, "Traps\n  \"failed\", behind another trap"),
+    (`trap "update"`, "Traps\n  \"update\"\n"),
+    (`stranded "admin"`, "Other screens with no known way home\n  \"admin\""),
+    (`back "two"`, "Back actions that go astray\n  \"Back\" on"),
+    (`dead "home"`, "Controls that did nothing visible\n  \"Share\" on"),
+    (`varies "failed"`, "Screens that behave in two ways\n  \"Hide\" on"),
+  )
+  text = saved(with_every_kind())
+  kept = text.lines().filter(line => not line.starts_with(dropped) and not line.starts_with(" "))
+  accepted = ProblemList.parse(kept.join("\n"))
+  var program = with_every_kind()
+  report = explore(edit program, Options { max_steps: 1_000, is_forbidden: is_dangerous, accepted })
+  printed = "{report}"
+  expect not report.passes() and printed.contains("\nProblems: 1 new, 6 known.\n\n{section}")
+
+  // The other entry is the forbidden action.
+  expect printed.count("\n  \"") == 2
 }
 
 test "a control with two inconsistencies is one problem, with the recipes of both" {
