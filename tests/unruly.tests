@@ -3,7 +3,9 @@
 // says that it should hold.
 
 import random
-import ../explorer { Behavior, Control, Crash, Options, Program, Recipe, Report, explore }
+import ../explorer {
+  Behavior, Control, Crash, Options, Problem, ProblemList, Program, Recipe, Report, explore,
+}
 
 const labels: List<Text> = ["Back", "Next", "Open", "Erase"]
 
@@ -67,10 +69,10 @@ fn page_of(screen: Str) -> Text { screen.cut('/').0 }
 fn is_home(screen: Str) -> Bool { screen == "3/1" }
 
 // Every other search is likely to be cut short.
-fn explored(seed: u32) -> (Report, List<Entry>) {
+fn explored(seed: u32, accepted: ProblemList = ProblemList.empty()) -> (Report, List<Entry>) {
   var program = Unruly.new(seed)
   max_steps = if seed % 2 == 0 { 2_000 } else { Int(seed) / 2 % 100 }
-  options = Options { max_steps, is_forbidden, page_of, is_home, max_retries: 2 }
+  options = Options { max_steps, is_forbidden, page_of, is_home, max_retries: 2, accepted }
   report = explore(edit program, options)
   (report, program.diary)
 }
@@ -288,4 +290,102 @@ test "a way home is known just if it's steady, or some run took it" (seed: u32) 
   }
 
   expect report.no_way_home == report.screens.filter(screen => not known.has(screen))
+}
+
+// What's saved from another program with the same names, and sometimes from this one too.
+fn some_list(seed: u32) -> ProblemList {
+  own = if seed % 3 == 0 { explored(seed).0.saved() } else { "" }
+  ProblemList.parse(explored(seed ^ 1).0.saved() + own)
+}
+
+fn has_problem(report: Report, problem: Problem) -> Bool {
+  match problem {
+    :error(Control { screen, action }) =>
+      report.errors.any(each => each.screen == screen and each.action == action)
+    :trap(screen) => report.traps.has(screen)
+    :stranded(screen) => report.no_way_home.has(screen) and not report.traps.has(screen)
+    :back(link) => report.stray_backs.any(
+      each => each.screen == link.from and each.action == link.action and each.landed_on == link.to
+    )
+    :dead(control) => report.dead_controls.has(control)
+    :varies(Control { screen, action }) =>
+      report.inconsistencies.any(each => each.screen == screen and each.action == action)
+  }
+}
+
+// How many of these actions were performed in turn after each reset, and what showed after those.
+fn attempts(diary: [Entry], actions: [Text]) -> List<(Int, Entry)> {
+  var found = List<(Int, Entry)>()
+  for start, entry in diary {
+    if entry.action is not none { continue }
+    var done = 0
+    while done < actions.size
+        and diary.get(start + done + 1) is some(next)
+        and next.action == actions[done] {
+      done += 1
+    }
+
+    found.push((done, diary[start + done]))
+  }
+
+  found
+}
+
+fn was_looked_for(report: Report, diary: [Entry], problem: Problem, recipes: [List<Text>]) -> Bool {
+  was_examined = match problem {
+    :trap(screen) | :stranded(screen) =>
+      diary.any(entry => entry.key == screen) and not report.no_way_home.has(screen)
+    :back(link) => presses_of(diary, Control { screen: link.from, action: link.action }) != []
+    :error(control) | :dead(control) | :varies(control) => presses_of(diary, control) != []
+  }
+
+  report.is_finished
+    and report.untried == []
+    and report.unexpected_starts == []
+    and was_examined
+    and recipes.all(actions => attempts(diary, actions).any(((done, _)) => done == actions.size))
+}
+
+test "each listed problem is known, gone or unchecked, as the diary says" (seed: u32) {
+  accepted = some_list(seed)
+  (report, diary) = explored(seed, accepted)
+  listed = accepted.recipes.keys()
+  expect report.new_problems.all(each => has_problem(report, each) and not listed.has(each))
+  expect report.known_problems == listed.filter(each => has_problem(report, each))
+
+  lacking = listed.filter(each => not has_problem(report, each))
+  expect report.unchecked_problems == lacking.filter(each => not report.gone_problems.has(each))
+  looked_for = lacking.filter(each => was_looked_for(report, diary, each, accepted.recipes[each]))
+  expect report.gone_problems.all(each => looked_for.has(each))
+
+  // A random program may cut a replay short, and yet let the search take the same steps.
+  if Unruly.new(seed).unruliness == 0 { expect report.gone_problems == looked_for }
+}
+
+test "a list only adds steps at the end, and no lacking problem's recipe is skipped" (seed: u32) {
+  accepted = some_list(seed)
+  (report, diary) = explored(seed, accepted)
+  unaided = explored(seed).1
+  expect diary.starts_with(unaided)
+  for problem, recipes in accepted.recipes {
+    if not report.is_finished or has_problem(report, problem) { continue }
+    for actions in recipes {
+      expect attempts(diary[unaided.size..], actions).any(((done, last)) => {
+        next = actions.get(done) else return true
+        screen = last.key else return true
+        not last.offered.has(next) or is_forbidden(screen, next)
+      })
+    }
+  }
+}
+
+test "saving drops just the problems that are gone, and keeps the unchecked ones' recipes" (
+  seed: u32,
+) {
+  accepted = some_list(seed)
+  report = explored(seed, accepted).0
+  saved = ProblemList.parse(report.saved())
+  expect Set.of(saved.recipes.keys())
+    == Set.of(report.new_problems + report.known_problems + report.unchecked_problems)
+  expect report.unchecked_problems.all(each => saved.recipes[each] == accepted.recipes[each])
 }
