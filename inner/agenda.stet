@@ -96,6 +96,9 @@ pub fn Agenda.is_pending(self, errand: Errand) -> Bool { @pending.has(errand) }
 // Whether every errand that ever came up has been done, or has had its turn to be chased.
 pub spec fn Agenda.has_none_to_chase(self) -> Bool { @unchased.is_empty() }
 
+// Whether `first_at` has an errand for any screen.
+pub fn Agenda.is_worth_a_trip(self) -> Bool { not @queues.is_empty() }
+
 pub fn Agenda.first_at(self, screen: ScreenId) -> Errand? { (try @queues.get(screen))[0] }
 
 // Stops making trips for the first errand at a screen. It stays pending.

@@ -40,6 +40,8 @@ pub data Control {
 pub type Atlas {
   pub readonly screens: List<Screen> = [],
   pub readonly controls: List<Control> = [],
+  // How many of those have had an effect.
+  pub readonly live_controls: Size = 0,
   // The screens that a reset has led to.
   pub readonly starts: List<ScreenId> = [],
   pub readonly journal: List<Step> = [],
@@ -150,7 +152,11 @@ pub fn Atlas.record(edit self, move: Move, view: View?) {
       control.presses += 1
 
       // Another screen has other controls, and a crash has none.
-      if @offered != offered_before { control.has_had_effect = true }
+      if @offered != offered_before and not control.has_had_effect {
+        control.has_had_effect = true
+        @live_controls += 1
+      }
+
       if is_new { control.outcomes.push(to) }
     }
   }

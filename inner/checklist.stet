@@ -4,16 +4,40 @@ import ../explorer { Program, Report }
 import ./driver { Halt }
 import ./walker { Walker }
 
+pub type Checklist {
+  // The recipes of the accepted problems that the report would lack, in saved order.
+  due: Deque<List<Text>> = Deque(),
+  // The walker's revision when those were worked out, which costs a look at the whole map.
+  revision: Int? = none,
+}
+
+pub fn Checklist.new() -> Checklist { Checklist {} }
+
 // Returns the first recipe that hasn't been replayed, of an accepted problem that the report would
-// lack.
-pub fn next(walker: Walker) -> List<Text>? {
+// lack. The caller has to replay it.
+pub fn Checklist.next(edit self, walker: Walker) -> List<Text>? {
+  if @revision != walker.revision() {
+    self = Checklist { due: recipes_due(walker), revision: walker.revision() }
+  }
+
+  while @due.pop_front() is some(actions) {
+    if not walker.replayed.has(actions) { return actions }
+  }
+
+  none
+}
+
+fn recipes_due(walker: Walker) -> Deque<List<Text>> {
   accepted = walker.driver.options.accepted
-  if accepted.recipes.is_empty() { return none }
+  var due = Deque<List<Text>>()
+  if accepted.recipes.is_empty() { return due }
 
   // An unfinished report leaves all the problems that it lacks unchecked.
-  lacking = Report.new(walker, is_finished: false).unchecked_problems
-  recipes = lacking.flat_map(problem => copy accepted.recipes[problem])
-  recipes.first_where(actions => not walker.replayed.has(actions))
+  for problem in Report.new(walker, is_finished: false).unchecked_problems {
+    for actions in accepted.recipes[problem] { due.push_back(actions) }
+  }
+
+  due
 }
 
 // Performs the actions after a reset. It stops at a crash, or before an action that's forbidden or

@@ -3,7 +3,7 @@
 import ../explorer { Program }
 import ./agenda { Errand }
 import ./atlas { Atlas, ScreenId, Step }
-import ./checklist
+import ./checklist { Checklist }
 import ./driver { Halt }
 import ./homeward
 import ./rechecks
@@ -27,6 +27,7 @@ pub fn run<P: Program>(edit walker: Walker, edit program: P) fails Halt {
 
   _ = walker.make(edit program, :reset)
   var replayed = 0, shortened = 0, surveyed_links = 0, walked_from = Set<ScreenId>()
+  var to_check = Checklist.new()
   loop {
     // Problems come first, so that they have been replayed even if the steps run out.
     if replayed < walker.findings.all.size {
@@ -46,7 +47,7 @@ pub fn run<P: Program>(edit walker: Walker, edit program: P) fails Halt {
     }
 
     if shortened == walker.findings.all.size {
-      recipe = checklist.next(walker) else return
+      recipe = to_check.next(walker) else return
       checklist.replay(edit walker, edit program, recipe)
 
       // An action that turns out to be sometimes missing puts ways home in doubt, with no new link.
@@ -76,6 +77,7 @@ fn run_nearest_errand<P: Program>(edit walker: Walker, edit program: P) -> Bool 
     return true
   }
 
+  if not walker.agenda.is_worth_a_trip() { return false }
   route = routes.nearest(
     atlas,
     atlas.here(),

@@ -104,6 +104,12 @@ pub fn Walker.homes(self) -> List<Bool> {
 // Whether each screen is a trap.
 pub fn Walker.traps(self) -> List<Bool> { traps.find(@driver.atlas, @homes()) }
 
+// A number that grows with each step that could add a problem to the report, or take one off it.
+pub fn Walker.revision(self) -> Int {
+  atlas = @driver.atlas
+  atlas.links.size + atlas.live_controls + @findings.all.size + @went_home.size
+}
+
 // Makes the run that has just ended the evidence for a symptom.
 internal fn Walker.mark_reproduced(edit self, symptom: Symptom) {
   proved require was_shown(@driver, symptom, @driver.atlas.journal.size - 1)

@@ -1,6 +1,7 @@
-// Explores a menu of 87,381 screens, all of which share one Help screen, and checks the map.
+// Explores a menu of 87,381 screens, all of which share one Help screen, and checks the map. Then
+// it explores it again, with a list that has a problem and a recipe for each screen.
 
-import explorer { Options, Program }
+import explorer { Options, ProblemList, Program, Report }
 
 const screen_count = 87_381  // A full tree of nine levels, with four branches at each.
 const help = -1
@@ -30,13 +31,43 @@ Menu is Program {
   }
 }
 
-fn main() -> u8 {
+fn explored(list: Str) -> Report {
   var menu = Menu {}
-  report = explorer.explore(edit menu, Options { max_steps: 10 * screen_count })
+  accepted = ProblemList.parse(list)
 
+  // No recipe takes more than ten steps.
+  max_steps = 10 * screen_count + 10 * accepted.recipes.size
+  explorer.explore(edit menu, Options { max_steps, accepted })
+}
+
+fn is_mapped(report: Report) -> Bool {
   // There's a link each way between a screen and its parent, and between a screen and Help.
   is_whole = report.screens.size == screen_count + 1 and report.links.size == 4 * screen_count - 2
-  if is_whole and report.is_clean() { return 0 }
-  Console.print("{report}".first_bytes(2_000))
-  1
+  is_whole and report.is_clean()
+}
+
+// The list from a time when Help crashed everywhere.
+fn old_errors() -> Text {
+  var routes: List<Text> = ["reset"], list = ""
+  for screen in 1..screen_count {
+    routes.push("{routes[(screen - 1) / 4]} > \"{(screen - 1) % 4 + 1}\"")
+  }
+
+  for screen, route in routes {
+    list.add("error \"{screen}\" \"Help\"\n  {route} > \"Help\"\n")
+  }
+
+  list
+}
+
+fn main() -> u8 {
+  for (list, gone) in [(Text(""), 0), (old_errors(), screen_count)] {
+    report = explored(list)
+    if not is_mapped(report) or report.gone_problems.size != gone {
+      Console.print("{report}".first_bytes(2_000))
+      return 1
+    }
+  }
+
+  0
 }

@@ -6,6 +6,7 @@ import random
 import ../explorer {
   Behavior, Control, Crash, Options, Problem, ProblemList, Program, Recipe, Report, explore,
 }
+import ../inner/walker { Walker }
 
 const labels: List<Text> = ["Back", "Next", "Open", "Erase"]
 
@@ -388,4 +389,21 @@ test "saving drops just the problems that are gone, and keeps the unchecked ones
   expect Set.of(saved.recipes.keys())
     == Set.of(report.new_problems + report.known_problems + report.unchecked_problems)
   expect report.unchecked_problems.all(each => saved.recipes[each] == accepted.recipes[each])
+}
+
+// The checklist relies on this to keep its recipes from one replay to the next.
+test "no step changes a report's problems and leaves the revision alone" (seed: u32) {
+  var program = Unruly.new(seed), dice = random.new(~seed)
+  var walker = Walker.new(Options { max_steps: 100, is_forbidden, page_of, is_home })
+  var problems_at = Map<Int, List<Problem>>()
+  for _ in 0..100 {
+    if dice.below(10) > 0 and dice.choice(walker.driver.atlas.offered) is some(control) {
+      _ = walker.make(edit program, :press(control))
+    } else {
+      _ = walker.make(edit program, :reset)
+    }
+
+    problems = Report.new(walker, is_finished: false).new_problems
+    expect problems_at.get_or_insert(walker.revision(), problems) == problems
+  }
 }
