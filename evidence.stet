@@ -164,3 +164,50 @@ spec fn Way.happened_in(self, events: [Event], screen: Str, action: Str) -> Bool
     }
   }
 }
+
+// Whether the report's errors, traps and so on include this problem.
+internal spec fn Report.has_problem(self, problem: Problem) -> Bool {
+  match problem {
+    :error(control) => any error in @errors {
+      error.screen == control.screen and error.action == control.action
+    }
+    :trap(screen) => @traps.has(screen)
+    :stranded(screen) => @no_way_home.has(screen) and not @traps.has(screen)
+    :back(link) => any stray in @stray_backs {
+      stray.screen == link.from and stray.action == link.action and stray.landed_on == link.to
+    }
+    :dead(control) => @dead_controls.has(control)
+    :varies(control) => any found in @inconsistencies {
+      found.screen == control.screen and found.action == control.action
+    }
+  }
+}
+
+// Whether each problem is in the list that it belongs in, taking gone and unchecked together.
+internal spec fn Report.is_compared_with(self, accepted: ProblemList) -> Bool {
+  every problem: Problem {
+    is_found = @has_problem(problem)
+    is_listed = accepted.recipes.has(problem)
+    is_lacking = @gone_problems.has(problem) or @unchecked_problems.has(problem)
+    @new_problems.has(problem) == (is_found and not is_listed)
+      and @known_problems.has(problem) == (is_found and is_listed)
+      and is_lacking == (is_listed and not is_found)
+  }
+}
+
+internal spec fn Report.gone_were_looked_for(self, events: [Event], accepted: ProblemList) -> Bool {
+  every problem in @gone_problems {
+    @is_finished
+      and @untried.is_empty()
+      and @unexpected_starts.is_empty()
+      and accepted.recipes.get(problem) is some(recipes)
+      and (every actions in recipes { was_run(events, actions) })
+      and match problem {
+        :trap(screen) | :stranded(screen) =>
+          was_seen(events, screen) and not @no_way_home.has(screen)
+        :back(link) => was_tried(events, link.from, link.action)
+        :error(control) | :dead(control) | :varies(control) =>
+          was_tried(events, control.screen, control.action)
+      }
+  }
+}

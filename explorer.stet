@@ -13,7 +13,9 @@ import ./inner/quoting { quote, read_quoted }
 import ./inner/search
 import ./inner/traps
 import ./inner/walker { Walker }
-import ./transcript { ends_run, has_led, is_on, lacks, offers, performs, was_tried }
+import ./transcript {
+  ends_run, has_led, is_on, lacks, offers, performs, was_run, was_seen, was_tried,
+}
 
 // Only proofs have any use for this. See `Program.remembers`.
 pub type Event = transcript.Event

@@ -35,6 +35,8 @@ fn Problem.sort_key(self) -> (Int, Text, List<Text>) {
 }
 
 fn in_saved_order(problems: [Problem]) -> List<Problem> {
+  claim every problem: Problem { result.has(problem) == problems.has(problem) }
+
   problems.sorted_by(problem => problem.sort_key())
 }
 

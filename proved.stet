@@ -1,7 +1,9 @@
 // Proves the rules about `explore` and its report, against a program's own record of what was done
 // to it. This file has no `pub module` line, so the package's users can't import it.
 
-import ./explorer { Control, Crash, Options, Program, Report, are_unexpected_starts }
+import ./explorer {
+  Control, Crash, Options, Problem, ProblemList, Program, Report, are_unexpected_starts,
+}
 import ./inner/atlas { ControlId, Move }
 import ./inner/driver { Driver }
 import ./transcript { Event, Response, was_tried }
@@ -55,6 +57,7 @@ pub data Choices {
   backs: List<Control> = [],
   pages: Map<Text, Text> = Map(),
   homes: List<Text> = [],
+  accepted: ProblemList = ProblemList.empty(),
 }
 
 fn Choices.options(self) -> Options {
@@ -65,6 +68,7 @@ fn Choices.options(self) -> Options {
     is_back: lists_control(_, _, @backs),
     page_of: page_in(_, @pages),
     is_home: lists_screen(_, @homes),
+    accepted: @accepted,
   }
 }
 
@@ -153,6 +157,41 @@ pub fn explored(script: [Turn], choices: Choices) -> Outcome {
 
   // However it ends, every action that crashed has an error.
   claim report.has_every_crash(events)
+
+  // The new and the known problems are those that were found. The other listed ones aren't lost.
+  claim report.is_compared_with(choices.accepted)
+
+  // Rule 9. A report that passes has no problem that isn't listed.
+  claim every problem: Problem {
+    if report.passes() and report.has_problem(problem) { choices.accepted.recipes.has(problem) }
+  }
+
+  // Nor did any action really crash that isn't listed as an error.
+  claim every at in 1..events.size {
+    if report.passes()
+        and events[at].action is some(action)
+        and events[at].response is :crashes(_)
+        and events[at - 1].response is :shows(view) {
+      choices.accepted.recipes.has(:error(Control { screen: view.key, action }))
+    }
+  }
+
+  // Rules 9 and 10. It only passes, or calls a problem gone, after a finished search that tried
+  // every allowed action that it was offered, and had no unexpected start.
+  claim if report.passes() or not report.gone_problems.is_empty() {
+    report.is_finished and report.unexpected_starts.is_empty() and every event in events {
+      if event.response is :shows(view) {
+        every action in view.actions {
+          was_tried(events, view.key, action)
+            or choices.forbidden.has(Control { screen: view.key, action })
+        }
+      }
+    }
+  }
+
+  // Rule 10. Each recipe of a problem that's gone was performed to its end. Its action was tried on
+  // its screen, or else its screen was seen, and isn't among those with no known way home.
+  claim report.gone_were_looked_for(events, choices.accepted)
 
   var witness = Witness { script }
   found = explorer.explore(edit witness, choices.options()) catch failure {

@@ -23,3 +23,11 @@ test "the witness can crash as it acts, or as either part of its screen is read"
   // Its script has run out by the next reset.
   expect outcome.did_reset_fail and outcome.events.size == 3
 }
+
+test "the witness can pass, with one listed problem known and another gone" {
+  script = [showing("home", ["Quit"]), showing("gone", [])].repeat(4)
+  accepted = ProblemList.parse("trap \"gone\"\nerror \"home\" \"Quit\"\nreset > \"Quit\"")
+  report = explored(script, Choices { max_steps: 8, accepted }).report
+  expect report.passes() and report.known_problems == [:trap("gone")]
+  expect report.gone_problems == [:error(Control { screen: "home", action: "Quit" })]
+}

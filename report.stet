@@ -84,6 +84,7 @@ pub type Report {
 internal fn Report.new(walker: Walker, is_finished: Bool) -> Report {
   spec events = walker.driver.events
 
+  claim result.is_finished == is_finished and result.steps == events.size
   claim result.traps_were_tried(events)
   claim result.traps_led_to_traps(events)
   claim result.has_every_entrance(events)
@@ -95,6 +96,8 @@ internal fn Report.new(walker: Walker, is_finished: Bool) -> Report {
   claim result.problems_happened(events)
   claim result.has_every_crash(events)
   claim result.admits_untried(events, walker.driver.options)
+  claim result.is_compared_with(walker.driver.options.accepted)
+  claim result.gone_were_looked_for(events, walker.driver.options.accepted)
 
   atlas = walker.driver.atlas
   options = walker.driver.options

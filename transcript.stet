@@ -31,6 +31,10 @@ pub spec fn performs(events: [Event], at: Int, screen: Str, action: Str) -> Bool
   at < events.size and is_on(events, at - 1, screen) and events[at].action == action
 }
 
+pub spec fn was_seen(events: [Event], screen: Str) -> Bool {
+  any at in 0..events.size { is_on(events, at, screen) }
+}
+
 pub spec fn was_tried(events: [Event], screen: Str, action: Str) -> Bool {
   any at in 0..events.size { performs(events, at, screen, action) }
 }
@@ -46,4 +50,9 @@ pub spec fn ends_run(events: [Event], at: Int, actions: [Text]) -> Bool {
     and at < events.size
     and events[start].action is none
     and every index, action in actions { events[start + 1 + index].action == action }
+}
+
+// Whether these actions were ever performed in turn, straight after a reset.
+pub spec fn was_run(events: [Event], actions: [Text]) -> Bool {
+  any at in 0..events.size { ends_run(events, at, actions) }
 }

@@ -12,13 +12,27 @@ fn Report.is_complete(self) -> Bool {
 // The report's problems and their recipes, as text that `ProblemList.parse` reads. It keeps the
 // unchecked problems too, so that a short run loses nothing.
 pub fn Report.saved(self) -> Text {
-  var recipes = @found()
+  var recipes = Map<Problem, List<List<Text>>>()
+  for problem in @found() { recipes[problem] = [] }
+  for error in @errors { recipes[error.problem()].push(error.recipe.actions) }
+  for entrance in @trap_entrances {
+    recipes[:trap(entrance.screen)].push(entrance.recipe.actions)
+  }
+
+  for stray in @stray_backs { recipes[stray.problem()].push(stray.recipe.actions) }
+  for ways in @inconsistencies {
+    recipes[ways.problem()].append([ways.first.recipe.actions, ways.second.recipe.actions])
+  }
+
   for problem in @unchecked_problems { recipes[problem] = @accepted.recipes[problem] }
   "{ProblemList.of(recipes)}"
 }
 
 // Fills in the lists that compare the report with the accepted problems.
 fn Report.compared(take self, walker: Walker) -> Report {
+  claim result.is_compared_with(old @accepted)
+  claim result.gone_were_looked_for(walker.driver.events, old @accepted)
+
   found = @found()
   problems = in_saved_order(found.keys())
   new_problems = problems.filter(problem => not @accepted.recipes.has(problem))
@@ -34,10 +48,26 @@ fn Report.compared(take self, walker: Walker) -> Report {
     if is_gone { gone_problems.push(problem) } else { unchecked_problems.push(problem) }
   }
 
+  prove every each: Problem { problems.has(each) == found.has(each) }
+  prove every each: Problem {
+    new_problems.has(each) == (found.has(each) and not @accepted.recipes.has(each))
+  }
+
+  prove every each: Problem {
+    known_problems.has(each) == (found.has(each) and @accepted.recipes.has(each))
+  }
+
+  prove every each: Problem {
+    (gone_problems.has(each) or unchecked_problems.has(each))
+      == (@accepted.recipes.has(each) and not found.has(each))
+  }
+
   Report { ..self, new_problems, known_problems, gone_problems, unchecked_problems }
 }
 
 fn was_replayed_to_end(walker: Walker, actions: List<Text>) -> Bool {
+  claim if result { was_run(walker.driver.events, actions) }
+
   walker.replayed.get(actions) is some(end) and run_up_to(walker.driver, end) == actions
 }
 
@@ -53,32 +83,38 @@ fn was_examined(driver: Driver, cut_off: Set<Text>, problem: Problem) -> Bool {
 }
 
 fn was_pressed(driver: Driver, key: Str, action: Str) -> Bool {
+  claim if result { was_tried(driver.events, key, action) }
+
   atlas = driver.atlas
   atlas.find(key) is some(screen)
     and atlas.screens[screen].controls.get(action) is some(control)
     and atlas.controls[control].presses > 0
 }
 
-// Each problem that was found, with its recipes.
-fn Report.found(self) -> Map<Problem, List<List<Text>>> {
-  var found = Map<Problem, List<List<Text>>>()
-  for error in @errors { found[error.problem()] = [error.recipe.actions] }
-  for screen in @traps { found[:trap(screen)] = [] }
-  for entrance in @trap_entrances { found[:trap(entrance.screen)].push(entrance.recipe.actions) }
-  for screen in @stranded() { found[:stranded(screen)] = [] }
-  for stray in @stray_backs { found[stray.problem()] = [stray.recipe.actions] }
-  for control in @dead_controls { found[:dead(control)] = [] }
+fn Report.found(self) -> Set<Problem> {
+  claim every problem: Problem { result.has(problem) == @has_problem(problem) }
 
-  // One control can vary both in what it does and in whether it's offered.
-  for ways in @inconsistencies {
-    edit recipes = found.get_or_insert(ways.problem(), [])
-    recipes.append([ways.first.recipe.actions, ways.second.recipe.actions])
-  }
-
-  found
+  found = @errors.map(error => error.problem())
+    + @traps.map(screen => Problem.trap(screen))
+    + @stranded().map(screen => Problem.stranded(screen))
+    + @stray_backs.map(stray => stray.problem())
+    + @dead_controls.map(control => Problem.dead(control))
+    + @inconsistencies.map(ways => ways.problem())
+  prove every problem in found { @has_problem(problem) }
+  prove every error in @errors { found.has(error.problem()) }
+  prove every screen in @traps { found.has(:trap(screen)) }
+  prove every screen in @no_way_home { @traps.has(screen) or found.has(:stranded(screen)) }
+  prove every stray in @stray_backs { found.has(stray.problem()) }
+  prove every control in @dead_controls { found.has(:dead(control)) }
+  prove every ways in @inconsistencies { found.has(ways.problem()) }
+  Set.of(found)
 }
 
 fn Report.stranded(self) -> List<Text> {
+  claim every key: Text {
+    result.has(key) == (@no_way_home.has(key) and not @traps.has(key))
+  }
+
   trapped = Set.of(@traps)
   @no_way_home.filter(screen => not trapped.has(screen))
 }
