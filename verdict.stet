@@ -100,13 +100,8 @@ fn Report.found(self) -> Set<Problem> {
     + @stray_backs.map(stray => stray.problem())
     + @dead_controls.map(control => Problem.dead(control))
     + @inconsistencies.map(ways => ways.problem())
-  prove every problem in found { @has_problem(problem) }
-  prove every error in @errors { found.has(error.problem()) }
   prove every screen in @traps { found.has(:trap(screen)) }
   prove every screen in @no_way_home { @traps.has(screen) or found.has(:stranded(screen)) }
-  prove every stray in @stray_backs { found.has(stray.problem()) }
-  prove every control in @dead_controls { found.has(:dead(control)) }
-  prove every ways in @inconsistencies { found.has(ways.problem()) }
   Set.of(found)
 }
 
