@@ -74,6 +74,7 @@ demo/main.stet is a larger example, with one of each kind of fault. Run it with 
 | `page_of(screen)` | Which keys are one page, such as its tabs or the states of its switches. Back needn't undo a move within a page, and the whole starting page is home | Each key is a page |
 | `is_home(screen)` | Which other screens count as home, such as a wizard's last. A reset may lead to these too | None do |
 | `max_retries` | How many more times to head for an action, or to recheck a Back, when routes fail at random | 10 |
+| `accepted` | The problems that a report may have and still pass. See [Gating a build](#gating-a-build) | None |
 
 ## The report
 | Field | What it holds |
@@ -88,10 +89,73 @@ demo/main.stet is a larger example, with one of each kind of fault. Run it with 
 | `traps`, `trap_entrances` | Those of them from which every reachable action was tried, and each of those that was entered from outside |
 | `untried`, `forbidden` | Actions that were left alone |
 | `is_finished`, `steps` | Whether the search got to its end, and what it cost |
+| `accepted`, `new_problems`, `known_problems`, `gone_problems`, `unchecked_problems` | The list that you gave, and how the report compares with it |
 
 Errors, stray Backs, inconsistencies and trap entrances come with a `Recipe`, which lists the actions of a real run, starting from a reset. It's marked `is_reproduced` if it was replayed twice and showed the problem both times. Any steps that are left over go to cutting its detours.
 
 `is_clean()` is true if the search finished, tried every allowed action that it saw, and found nothing wrong. If a reset crashes, or the screen after it can't be read, `explore` fails with `ResetFailed`, which holds the report so far.
+
+## Gating a build
+Few real programs are clean, so save today's problems, and fail only on new ones. Give the kiosk this `main`. It needs `import io`, `ProblemList` among its imports from the explorer, and `may edit accepted.txt` in package.stet's limits.
+
+```stet
+fn main() -> u8 {
+  accepted = ProblemList.parse(io.read_text("accepted.txt"))
+  var kiosk = Kiosk {}
+  options = Options { max_steps: 1_000, is_forbidden: is_dangerous, accepted }
+  report = explorer.explore(edit kiosk, options)
+  Console.print("{report}")
+  if Env.args() is ["--accept"] {
+    io.save("accepted.txt", report.saved())
+    return 0
+  }
+
+  if report.passes() { 0 } else { 1 }
+}
+```
+
+1. Start with an empty accepted.txt. The gate fails, since both problems are new.
+2. Run it with `--accept`, and commit what it saves:
+   ```text
+   error "tickets" "Pay"
+     reset > "Tickets" > "Pay"
+   trap "language"
+     reset > "Language"
+   ```
+3. Have the build run it with no arguments. It now passes, and leaves the known problems out:
+   ```text
+   Mapped 3 screens and 3 links in 17 steps.
+   Problems: 0 new, 2 known.
+
+   Forbidden
+     "Shut down" on "home"
+   ```
+
+`passes()` is true if nothing is new and the search is complete, which means finished, with nothing untried and no unexpected start. Known problems still make a report unclean, and are still in `errors` and the other lists.
+
+| A problem is | If it's | Saving |
+|-|-|-|
+| New | Found, and not listed | Adds it |
+| Known | Found, and listed | Keeps it, with this report's recipes |
+| Gone | Listed, not found, and properly looked for | Drops it |
+| Unchecked | Any other that's listed | Keeps it, with its listed recipes |
+
+Once the search has nothing left to do, it replays the recipes of each listed problem that it hasn't found, and explores whatever they come across. That costs steps too. A problem was *properly looked for* if the search is complete, each of its recipes was performed to its end, and its action was tried on its screen. A trap or a stranded screen must instead have been seen, and have a known way home. So a problem whose screen or button you've removed stays unchecked until you delete its lines.
+
+There are two limits:
+- **A different crash of a listed control counts as known.** Messages and recipes don't tell problems apart.
+- **A fault that strikes at random may be called gone,** since each recipe is only replayed once.
+
+You can edit the list, and add recipes of your own under any problem. Its order, blank lines, white space around a line and lines that begin with `#` don't matter. For anything else, `parse` fails with `BadLine`, which has the line's number. Names are quoted as in the printed report.
+
+| Line | Problem |
+|-|-|
+| `error SCREEN ACTION` | A crash |
+| `trap SCREEN` | A trap |
+| `stranded SCREEN` | Any other screen with no known way home |
+| `back SCREEN ACTION LANDED_ON` | A Back that goes astray |
+| `dead SCREEN ACTION` | A dead control |
+| `varies SCREEN ACTION` | An inconsistency |
 
 ## What's proved, and what's tested
 proved.stet calls the real `explore` on a program that can respond in any way, with any options, and compares the report with that program's own record of what was done to it. The numbers here are those of the rules in NOTES.md. These are proved, of the report in a `ResetFailed` too:
@@ -103,6 +167,8 @@ proved.stet calls the real `explore` on a program that can respond in any way, w
 - **Resets (8).** The unexpected starts are just the screens that a reset led to, apart from those on the first reset's page and those marked as home. If a reset led to such a screen, the report isn't clean.
 - **Steps (6).** `steps` is the number of resets and actions that were performed, and it's no more than `max_steps`. A search is only unfinished if it used them all, or a reset crashed.
 - **Clean results (6).** A clean report is of a finished search, in which every allowed action that was seen was tried, and none crashed. A search that wanted more steps than it had isn't called finished, unless they ran out while a recipe was being shortened, and nothing that it had noted to try was still waiting its turn. That it notes every new action is only tested. Clean doesn't mean faultless, since state that the keys leave out can hide a fault.
+- **Passing (9).** The new problems are just those in the report that aren't listed, and the known ones just those that are. Every other listed problem is gone or unchecked. If a report passes, each problem in it is listed, and so is each action that crashed. Its search finished, tried every allowed action that it saw, and had no unexpected start.
+- **Gone problems (10).** A problem is only called gone after such a search, if it's listed and isn't in the report. Each of its recipes was performed to its end, straight after a reset. Its action was tried on its screen, or for a trap or a stranded screen, that screen was seen and isn't in `no_way_home`. That `no_way_home` is right is only tested.
 
 Those proofs are about calls that return, and about a program whose screen only changes when it's reset or acted on. One more is about a program that may answer differently each time that it's read, and covers any two moves in a row of the one module that touches the program:
 - **Screens that move (7).** An action is only performed if the key was read both before and after the actions and was the same each time, and the action was among those and is allowed under that key.
@@ -117,9 +183,13 @@ The rest is only tested, with examples and with generated programs that keep the
 - that a trap, a dead control, an inconsistency or a stray Back makes a report unclean, and that a sound program's is clean;
 - that a Back which is blamed did land in the wrong place, and where it should have led;
 - that a recipe marked `is_reproduced` showed its problem twice, and that recipes are short;
+- that saved text reads back as the same problems and recipes (11), which is tried with every character, and what's saved and refused;
+- which listed recipes are replayed and when, that a problem which was properly looked for is called gone, that a complete search with nothing new passes, and the order of the four lists;
 - the lists of screens, starts, dead controls, forbidden actions and screens with no known way home, that each unexpected start is listed once and in order, that an action listed as untried really was, and the printed report.
 
 ## Size
 A sound program usually takes 2 to 4 steps for each link, and about 10 if its screens open each other in loops and Back remembers them all. A screen whose Back leads to several places may need a walk home of its own, so deep programs cost more.
 
 The explorer's own work is usually small beside a real program's. A menu of 87,000 screens with Back takes under a second and 210 MB. Each reset or jump to home means searching the map again, so programs that force many take longer: 22,000 screens that each have a Home button take 6 seconds, 10,000 that each crash take 10, and a tree of 100,000 with no Back takes 35. A menu that's 20,000 levels deep, with both Up and Back, takes 7.
+
+Replaying a listed recipe for each of those 87,000 screens brings that menu to about 2 seconds and 390 MB. A replay that finds something means going over the map again, which there takes a tenth of a second each time.
