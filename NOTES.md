@@ -1,7 +1,7 @@
 # Notes
 
 ## Open questions
-- Should saving keep a known problem's listed recipes too? Today it's saved with just the recipes that this report has for it, since the ticket only keeps the listed ones of unchecked problems. A report has none for a dead control, a stranded screen or a trap behind another. So if only a listed recipe leads to one of those, the problem stays on the saved list, but later runs won't find it again.
+- Should saving keep a known problem's listed recipes too? Today it's saved with just the recipes that this report has for it, since the ticket only keeps the listed ones of unchecked problems. A report has none for a dead control, a stranded screen or a trap behind another. So if the search alone misses one of those, it stays on the saved list, but is only found again if another problem's recipe leads there.
 
 ## Rules that must always hold
 1. The explorer never presses something that the screen in front of it doesn't offer.
