@@ -1,7 +1,7 @@
 # Notes
 
 ## Open questions
-- Should saving keep a known problem's listed recipes too? Today it's saved with just the recipes that this report has for it, since the ticket only keeps the listed ones of unchecked problems. A report has none for a dead control, a stranded screen or a trap behind another. So if the search alone misses one of those, it stays on the saved list, but is only found again if another problem's recipe leads there.
+- May a dead control's recipe be a route that was never performed? The ticket asks for the shortest route on the map, but rule 5 outranks it. So that route is only given once it has been walked. If the steps run out first, or the route doesn't work, the recipe is the shortest real run that pressed the control. After a search that was cut short, that can be nearly as long as the search.
 
 ## Rules that must always hold
 1. The explorer never presses something that the screen in front of it doesn't offer.
@@ -15,6 +15,9 @@
 9. A report never passes with a problem that I haven't listed, or after an incomplete search.
 10. A problem is never called gone unless it was properly looked for.
 11. Saved text reads back as the same problems and recipes, whatever characters the names hold.
+12. Every dead control in a report has a recipe, which ends with that control.
+13. No step is spent on a dead control's recipe in a program whose controls all do something.
+14. Saving never leaves a known problem with no recipe, if it was listed with one.
 
 ## Other rules
 - Back should lead to a screen from which this one was entered, on the way here. So a Back that goes up to a parent that the user skipped by a shortcut is reported.
@@ -26,6 +29,8 @@
 - A crash while a screen's key or actions are read counts against the action that led there. Reading isn't a step. An action that crashed counts as tried, and makes no link.
 - A control has at most one error, whatever its messages. The message is from the run in its recipe.
 - A control that seems to do nothing is pressed a second time, after the others on its screen.
+- Routes to dead controls are walked last, after the listed recipes, since any earlier step may show that a control does something. A route is skipped if a run as short has already pressed the control, or if too few steps are left for all of it, which doesn't make the search unfinished. Whatever a walk comes across is explored.
+- Those routes start where the latest reset led. If the shortest one goes wrong, as through a shared Help screen's Back, the shortest one whose links have always behaved the same is walked. They're only tried again if a walk finds something new.
 - The order of a screen's actions is ignored, so a control that only reorders them is dead.
 - If a control has three or more results, only the first two are reported as an inconsistency. The map has them all.
 - A Back that leads to different screens isn't an inconsistency, even if some are on its own page. One that stays on its screen is a dead control, or an inconsistency if it only does so sometimes.
