@@ -136,7 +136,7 @@ fn main() -> u8 {
 | A problem is | If it's | Saving |
 |-|-|-|
 | New | Found, and not listed | Adds it |
-| Known | Found, and listed | Keeps it, with this report's recipes |
+| Known | Found, and listed | Keeps it, with this report's recipes, or its listed ones if the report has none |
 | Gone | Listed, not found, and properly looked for | Drops it |
 | Unchecked | Any other that's listed | Keeps it, with its listed recipes |
 

@@ -10,7 +10,8 @@ fn Report.is_complete(self) -> Bool {
 }
 
 // The report's problems and their recipes, as text that `ProblemList.parse` reads. It keeps the
-// unchecked problems too, so that a short run loses nothing.
+// unchecked problems too, so that a short run loses nothing. A known problem keeps its listed
+// recipes if the report has none for it.
 pub fn Report.saved(self) -> Text {
   var recipes = Map<Problem, List<List<Text>>>()
   for problem in @found() { recipes[problem] = [] }
@@ -22,6 +23,10 @@ pub fn Report.saved(self) -> Text {
   for stray in @stray_backs { recipes[stray.problem()].push(stray.recipe.actions) }
   for ways in @inconsistencies {
     recipes[ways.problem()].append([ways.first.recipe.actions, ways.second.recipe.actions])
+  }
+
+  for problem in @known_problems {
+    if recipes[problem].is_empty() { recipes[problem] = @accepted.recipes[problem] }
   }
 
   for problem in @unchecked_problems { recipes[problem] = @accepted.recipes[problem] }

@@ -83,6 +83,36 @@ test "a trap that gains a forbidden action is a new stranded screen, and isn't g
   expect not report.passes()
 }
 
+test "a known problem is saved with its listed recipes only if the report has none" {
+  report = explored(kiosk(language: "Quit > home"), """
+    error "tickets" "Pay"
+      reset > "Tickets" > "Back" > "Tickets" > "Pay"
+    stranded "language"
+      reset > "Language"
+    """)
+  expect verdicts(report) == [`known error "tickets" "Pay"`, `known stranded "language"`]
+  expect report.passes() and report.saved() == """
+    error "tickets" "Pay"
+      reset > "Tickets" > "Pay"
+    stranded "language"
+      reset > "Language"
+
+    """
+}
+
+test "a trap behind another keeps all of its listed recipes" {
+  list = """
+    trap "failed"
+      reset > "Update" > "Retry"
+      reset > "Update" > "Install"
+    trap "update"
+      reset > "Update"
+
+    """
+  report = explored(machine(["home: Update > update", "update: Install > failed", "failed:"]), list)
+  expect report.known_problems.size == 2 and report.saved() == list
+}
+
 test "a trap that can't be reached any more is unchecked, and the report passes" {
   report = explored(kiosk(home: "Tickets > tickets, Shut down > !"))
   expect verdicts(report) == [`known error "tickets" "Pay"`, `unchecked trap "language"`]

@@ -391,6 +391,25 @@ test "saving drops just the problems that are gone, and keeps the unchecked ones
   expect report.unchecked_problems.all(each => saved.recipes[each] == accepted.recipes[each])
 }
 
+test "a known problem is saved with the report's recipes, or else with its listed ones" (
+  seed: u32,
+) {
+  stale: List<Text> = ["Stale"]
+  lines = some_list(seed).recipes.keys().map(problem => "{problem}\nreset > \"Stale\"")
+  report = explored(seed, ProblemList.parse(lines.join("\n"))).0
+  saved = ProblemList.parse(report.saved())
+  for problem in report.known_problems {
+    has_own = match problem {
+      :stranded(_) | :dead(_) => false
+      :trap(screen) => report.trap_entrances.any(entrance => entrance.screen == screen)
+      else => true
+    }
+
+    recipes = saved.recipes[problem]
+    expect if has_own { recipes != [] and not recipes.has(stale) } else { recipes == [stale] }
+  }
+}
+
 // The checklist relies on this to keep its recipes from one replay to the next.
 test "no step changes a report's problems and leaves the revision alone" (seed: u32) {
   var program = Unruly.new(seed), dice = random.new(~seed)
