@@ -54,7 +54,8 @@ pub type Report {
   pub readonly forbidden: List<Control>,
   // One for each control that has crashed.
   pub readonly errors: List<Error>,
-  // Controls that were tried, and never changed the key or the actions on offer.
+  // Controls that were tried, and never changed the key or the actions on offer. `dead_recipe` has
+  // the way to each.
   pub readonly dead_controls: List<Control>,
   // One for each wrong place that a Back has led to.
   pub readonly stray_backs: List<StrayBack>,
@@ -79,6 +80,25 @@ pub type Report {
   pub readonly gone_problems: List<Problem> = [],
   // Every other listed problem.
   pub readonly unchecked_problems: List<Problem> = [],
+  dead_recipes: DeadRecipes,
+}
+
+// Other packages can compare reports, despite the private field.
+Report is Equal
+
+// The actions of the shortest real run that ended with this control, beginning straight after a
+// reset. It's none unless the control is one of `dead_controls`.
+pub fn Report.dead_recipe(self, control: Control) -> List<Text>? {
+  Run { reset_at, end } = try @dead_recipes.runs.get(control)
+  copy @dead_recipes.actions[reset_at + 1..end + 1]
+}
+
+// The dead controls' recipes share one list of actions. Until their routes have been walked, each
+// may be nearly as long as the search, so separate lists could fill the memory.
+data DeadRecipes {
+  runs: Map<Control, Run>,
+  // The label of each step in the journal, or "" for a reset. It's empty if there are no runs.
+  actions: List<Text>,
 }
 
 internal fn Report.new(walker: Walker, is_finished: Bool) -> Report {
@@ -123,6 +143,7 @@ internal fn Report.new(walker: Walker, is_finished: Bool) -> Report {
     traps: keys_of(atlas, is_trap),
     trap_entrances: trap_entrances_of(walker, is_trap),
     accepted: options.accepted,
+    dead_recipes: dead_recipes_of(walker.driver),
   }
 
   report.compared(walker)
@@ -210,6 +231,20 @@ fn run_up_to(driver: Driver, at: At) -> List<Text> {
     :press(id) = step.move else panic("only the first step of a trail is a reset")
     copy driver.atlas.controls[id].action
   })
+}
+
+fn dead_recipes_of(driver: Driver) -> DeadRecipes {
+  atlas = driver.atlas
+  var runs = Map<Control, Run>()
+  for id, run in directions.shortest_runs(atlas) { runs[control_of(atlas, id)] = run }
+  if runs.is_empty() { return DeadRecipes { runs, actions: [] } }
+
+  actions = atlas.journal.map(step => match step.move {
+    :reset => Text("")
+    :press(id) => copy atlas.controls[id].action
+  })
+
+  DeadRecipes { runs, actions }
 }
 
 fn errors_of(walker: Walker) -> List<Error> {

@@ -47,7 +47,11 @@ fn add_new_problems(edit lines: List<Text>, report: Report) {
   add_section(edit lines, "Traps", describe_traps(report, known))
   add_section(edit lines, "Other screens with no known way home", stranded.map(key => quote(key)))
   add_section(edit lines, "Back actions that go astray", strays.map(describe_stray_back))
-  add_section(edit lines, "Controls that did nothing visible", dead.map(describe_control))
+  add_section(
+    edit lines,
+    "Controls that did nothing visible",
+    dead.map(control => describe_dead(report, control)),
+  )
   add_section(edit lines, "Screens that behave in two ways", varying.map(describe_ways))
 }
 
@@ -102,6 +106,11 @@ fn describe_traps(report: Report, known: Set<Problem>) -> List<Text> {
 fn describe_stray_back(stray: StrayBack) -> Text {
   outcome = "led to {quote(stray.landed_on)}, and not to {quote(stray.expected)}"
   "{action_on(stray.action, stray.screen)} {outcome}\n{describe_recipe(stray.recipe)}"
+}
+
+fn describe_dead(report: Report, control: Control) -> Text {
+  actions = report.dead_recipe(control) else panic("every dead control has a recipe")
+  "{describe_control(control)}\n{describe_run(actions)}"
 }
 
 fn describe_ways(found: Inconsistency) -> Text {

@@ -21,6 +21,11 @@ pub fn Report.saved(self) -> Text {
   }
 
   for stray in @stray_backs { recipes[stray.problem()].push(stray.recipe.actions) }
+  for control in @dead_controls {
+    actions = @dead_recipe(control) else panic("every dead control has a recipe")
+    recipes[:dead(control)].push(actions)
+  }
+
   for ways in @inconsistencies {
     recipes[ways.problem()].append([ways.first.recipe.actions, ways.second.recipe.actions])
   }

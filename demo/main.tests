@@ -22,7 +22,9 @@ test "each of the television's faults is found" {
 
     Controls that did nothing visible
       "Eco mode" on "picture"
+        reset > "Settings" > "Picture" > "Eco mode"
       "Disconnect" on "network"
+        reset > "Settings" > "Network" > "Disconnect"
 
     Screens that behave in two ways
       "Scan" on "network"

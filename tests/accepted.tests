@@ -129,6 +129,7 @@ test "a trap that gains a way home is gone, and a control that does nothing is n
     error "tickets" "Pay"
       reset > "Tickets" > "Pay"
     dead "tickets" "Print"
+      reset > "Tickets" > "Print"
 
     """
 }

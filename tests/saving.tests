@@ -34,6 +34,7 @@ test "each kind of problem is saved, with whatever recipes it has" {
     back "two" "Back" "home"
       reset > "Next" > "Next" > "Back"
     dead "home" "Share"
+      reset > "Share"
     varies "failed" "Hide"
       reset > "Update" > "Install"
       reset > "Update" > "Install" > "Hide"

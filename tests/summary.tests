@@ -63,12 +63,13 @@ test "a key or a label can't start a line or move the cursor" {
   var program =
     Machine.new([State { key: "a\nb", buttons: [Button { label: "\u{1b}[2J", to: 0 }] }])
   report = explore(edit program, Options { max_steps: 9 })
-  expect "{report}".ends_with(`"\u001b[2J" on "a\nb"`)
+  expect "{report}".lines().last_items(2) == [`  "\u001b[2J" on "a\nb"`, `    reset > "\u001b[2J"`]
 }
 
 test "nor can a control character beyond ASCII, or a mark that reverses the text" {
   key = "a\u{85}b\u{9b}2J\u{202e}"
   var program = Machine.new([State { key, buttons: [Button { label: "Go", to: 0 }] }])
   report = explore(edit program, Options { max_steps: 9 })
-  expect "{report}".ends_with(`"Go" on "a\u{85}b\u{9b}2J\u{202e}"`)
+  expect "{report}".lines().last_items(2)
+    == [`  "Go" on "a\u{85}b\u{9b}2J\u{202e}"`, `    reset > "Go"`]
 }

@@ -159,6 +159,24 @@ test "a control is dead just if it was pressed, and no press changed anything" (
   })
 }
 
+// The actions since the latest reset, up to and including the entry at `at`.
+fn run_up_to(diary: [Entry], at: Int) -> List<Text> {
+  start = diary[..at + 1].find_last_where(entry => entry.action is none) else panic("it was reset")
+  diary[start..at + 1].filter_map(entry => copy entry.action)
+}
+
+test "just the dead controls have recipes, each a shortest real run that ended with it" (
+  seed: u32,
+) {
+  (report, diary) = explored(seed)
+  for control in controls_seen(diary) {
+    expect (report.dead_recipe(control) is not none) == report.dead_controls.has(control)
+    recipe = report.dead_recipe(control) else continue
+    runs = presses_of(diary, control).map(at => run_up_to(diary, at))
+    expect runs.has(recipe) and runs.all(run => run.size >= recipe.size)
+  }
+}
+
 test "each action that was only sometimes on offer is reported once" (seed: u32) {
   (report, diary) = explored(seed)
   for control in controls_seen(diary) {
@@ -400,7 +418,7 @@ test "a known problem is saved with the report's recipes, or else with its liste
   saved = ProblemList.parse(report.saved())
   for problem in report.known_problems {
     has_own = match problem {
-      :stranded(_) | :dead(_) => false
+      :stranded(_) => false
       :trap(screen) => report.trap_entrances.any(entrance => entrance.screen == screen)
       else => true
     }
