@@ -54,6 +54,47 @@ pub fn nearest(
   none
 }
 
+// A shortest route to each screen that can be reached from one start, for the cost of one search.
+pub type Tree { arrivals: Map<ScreenId, Arrival> }
+
+// The last step of a route, and how many it has in all.
+data Arrival { step: Step, steps: Size }
+
+// Each route is a reset that leads to `start`, and then presses that `can_make` accepts.
+pub fn Tree.new(atlas: Atlas, start: ScreenId, can_make: fn(Move) -> Bool) -> Tree {
+  var arrivals = Map<ScreenId, Arrival>(), waiting = Deque<ScreenId>(), presses = List<Step>()
+  arrivals[start] = Arrival { step: Step { move: :reset, to: start }, steps: 1 }
+  waiting.push_back(start)
+  while waiting.pop_front() is some(screen) {
+    presses.clear()
+    add_presses(edit presses, atlas, screen, can_make)
+    steps = arrivals[screen].steps + 1
+    for step in presses {
+      to = step.to else continue
+      if arrivals.has(to) { continue }
+      arrivals[to] = Arrival { step, steps }
+      waiting.push_back(to)
+    }
+  }
+
+  Tree { arrivals }
+}
+
+// The route to a screen, if there's one of at most `max_steps`.
+pub fn Tree.route_to(self, atlas: Atlas, goal: ScreenId, max_steps: Int) -> List<Step>? {
+  var arrival = try @arrivals.get(goal)
+  if arrival.steps > max_steps { return none }
+
+  var route: List<Step> = [arrival.step]
+  while arrival.step.move is :press(id) {
+    arrival = @arrivals[atlas.controls[id].screen]
+    route.push(arrival.step)
+  }
+
+  route.reverse()
+  route
+}
+
 fn add_presses(edit steps: List<Step>, atlas: Atlas, screen: ScreenId, can_make: fn(Move) -> Bool) {
   for _, id in atlas.screens[screen].controls {
     // This is asked first, since a shared screen's Back may have as many outcomes as there are

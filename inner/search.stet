@@ -4,6 +4,7 @@ import ../explorer { Program }
 import ./agenda { Errand }
 import ./atlas { Atlas, ScreenId, Step }
 import ./checklist { Checklist }
+import ./directions
 import ./driver { Halt }
 import ./homeward
 import ./rechecks
@@ -27,7 +28,7 @@ pub fn run<P: Program>(edit walker: Walker, edit program: P) fails Halt {
 
   _ = walker.make(edit program, :reset)
   var replayed = 0, shortened = 0, surveyed_links = 0, walked_from = Set<ScreenId>()
-  var to_check = Checklist.new()
+  var to_check = Checklist.new(), directed_at: Int? = none
   loop {
     // Problems come first, so that they have been replayed even if the steps run out.
     if replayed < walker.findings.all.size {
@@ -47,8 +48,15 @@ pub fn run<P: Program>(edit walker: Walker, edit program: P) fails Halt {
     }
 
     if shortened == walker.findings.all.size {
-      recipe = to_check.next(walker) else return
-      checklist.replay(edit walker, edit program, recipe)
+      if to_check.next(walker) is some(recipe) {
+        checklist.replay(edit walker, edit program, recipe)
+      } else if directed_at != walker.revision() {
+        // This comes last, since any other step might show that a control isn't dead after all.
+        directed_at = walker.revision()
+        directions.walk_routes(edit walker, edit program)
+      } else {
+        return
+      }
 
       // An action that turns out to be sometimes missing puts ways home in doubt, with no new link.
       if shortened < walker.findings.all.size { surveyed_links = 0 }

@@ -134,6 +134,49 @@ test "a trap that gains a way home is gone, and a control that does nothing is n
     """
 }
 
+fn kiosk_with_print(to: Str) -> Machine { kiosk(tickets: "Pay > !, Back > home, Print > {to}") }
+
+const print_list = "{kiosk_list}dead \"tickets\" \"Print\"\n  reset > \"Tickets\" > \"Print\"\n"
+
+test "a dead control is printed and saved with its recipe" {
+  report = explored(kiosk_with_print("tickets"), "")
+  expect report.saved() == print_list
+  expect "{report}".split_text("\n\n").has("""
+    Controls that did nothing visible
+      "Print" on "tickets"
+        reset > "Tickets" > "Print"
+    """)
+}
+
+test "a dead control that's listed with no recipe is known, and is saved with one" {
+  report = explored(kiosk_with_print("tickets"), "{kiosk_list}dead \"tickets\" \"Print\"\n")
+  expect report.passes() and report.known_problems.size == 3
+  expect not "{report}".contains("did nothing") and report.saved() == print_list
+}
+
+test "a dead control that's listed with its recipe is gone once it does something" {
+  report = explored(kiosk_with_print("home"), print_list)
+  expect report.gone_problems.map(problem => "{problem}") == [`dead "tickets" "Print"`]
+  expect report.passes()
+}
+
+test "a program with no dead control takes no steps for their recipes" {
+  expect "{explored(kiosk(), "")}" == """
+    Mapped 3 screens and 3 links in 17 steps.
+
+    Errors
+      "Pay" on "tickets": "Pay broke"
+        reset > "Tickets" > "Pay"
+
+    Traps
+      "language"
+        reset > "Language"
+
+    Forbidden
+      "Shut down" on "home"
+    """
+}
+
 test "a problem that's gone doesn't keep a report from passing" {
   report = explored(kiosk(language: "Back > home"))
   expect report.gone_problems == [:trap("language")] and report.passes()

@@ -1,4 +1,4 @@
-import ../explorer { Control, Options, Report, explore }
+import ../explorer { Control, Options, ProblemList, Report, explore }
 import ./machines { machine }
 
 fn explored(lines: [Str], max_steps: Size = 1_000) -> Report {
@@ -52,4 +52,82 @@ test "a dead control's recipe presses it once, and is printed with no remark" {
 test "a search that's cut short gives the run that really pressed a dead control" {
   report = explored(["home: Sound > sound", "sound: Mute > sound, Back > home"], 5)
   expect not report.is_finished and recipes(report) == ["Sound Back Sound Mute"]
+}
+
+const sound_menu: List<Str> = [
+  "home: Settings > settings, Sound > sound",
+  "settings: Audio > sound, Home > home",
+  "sound: Mute > sound, Test > sound, Home > home",
+]
+
+test "a recipe takes the shortest route on the map, and not the one that was found first" {
+  expect recipes(explored(sound_menu)) == ["Sound Mute", "Sound Test"]
+}
+
+fn is_sound(_screen: Str, action: Str) -> Bool { action == "Sound" }
+
+test "a recipe goes round a forbidden action" {
+  var program = machine(sound_menu)
+  report = explore(edit program, Options { max_steps: 1_000, is_forbidden: is_sound })
+  expect recipes(report) == ["Settings Audio Mute", "Settings Audio Test"]
+}
+
+test "a route is only walked if there are steps for all of it, and the search is finished anyway" {
+  enough = explored(sound_menu).steps
+  report = explored(sound_menu, enough - each(1..=3))
+  expect report.is_finished and report.steps == enough - 3
+  expect recipes(report) == ["Sound Mute", "Settings Audio Mute Test"]
+}
+
+test "a recipe doesn't take a shortcut by a shared Help screen's Back" {
+  report = explored([
+    "home: Help > help#home, A > a",
+    "a: B > b, Back > home",
+    "b: C > c, Back > a",
+    "c: Help > help#c, Mute > c, Back > b",
+    "help#home: Back > home",
+    "help#c: Back > c",
+  ])
+  expect recipes(report) == ["A B C Mute"]
+}
+
+test "a recipe takes a link that has behaved in two ways, if it works" {
+  report = explored([
+    "home: Settings > settings, Sound > sound",
+    "settings: Audio > sound",
+    "sound: Mute > sound, Home > home#tired, Restart > home",
+    "home#tired: Settings > settings",
+  ])
+  expect recipes(report) == ["Sound Mute"]
+}
+
+test "a control that the shortest route doesn't offer keeps a run that does" {
+  report = explored(["page: Type > page#typed", "page#typed: Undo > page#typed"])
+  expect report.dead_recipe(Control { screen: "page", action: "Undo" }) == ["Type", "Undo"]
+}
+
+test "a control that does something at the end of its route isn't dead, and is followed up" {
+  report = explored([
+    "home: Settings > settings, Sound > sound#direct",
+    "settings: Audio > sound",
+    "sound: Mute > sound, Home > home",
+    "sound#direct: Mute > muted, Home > home",
+    "muted: Print > !, Home > home",
+  ])
+  expect report.is_finished and report.dead_controls == [] and report.untried == []
+  expect report.errors.map(error => copy error.recipe.actions) == [["Sound", "Mute", "Print"]]
+}
+
+test "no route is walked to a control that only a listed recipe shows to do something" {
+  var program = machine([
+    "home: Hall > hall, Wait > home#1",
+    "hall: Back > home",
+    "home#1: Hall > hall, Wait > home#2",
+    "home#2: Hall > hall, Wait > home#3",
+    "home#3: Hall > hall, Wait > hall",
+  ])
+  accepted = ProblemList.parse("varies \"home\" \"Wait\"\nreset{` > "Wait"`.repeat(4)}")
+  report = explore(edit program, Options { max_steps: 1_000, accepted })
+  expect report.dead_controls == []
+  expect program.runs[1].map(press => copy press.action) == ["Wait", "Wait", "Wait", "Wait"]
 }

@@ -1,7 +1,7 @@
 import sim
 import tasks
 import ../explorer { Crash, Error, Options, Program, Recipe, ResetFailed, explore }
-import ./machines { machine }
+import ./machines { machine, steps_to_search }
 
 const plenty = 100_000
 
@@ -129,7 +129,7 @@ test "the detours around an action that matters are cut out" {
 
 test "running out of steps while a recipe is shortened doesn't make the search unfinished" {
   var museum = Museum { rooms: 5 }
-  needed = explore(edit museum, Options { max_steps: plenty }).steps
+  needed = steps_to_search(museum, Options { max_steps: plenty })
   report = explore(edit museum, Options { max_steps: needed - 1 })
   expect report.is_finished and report.steps == needed - 1
 }

@@ -103,6 +103,37 @@ test "if keys hide nothing, the map is the whole program" (seed: u32) {
   expect Set.of(report.dead_controls) == dead and report.inconsistencies == []
 }
 
+// The fewest allowed presses that lead from the start to each state that can be reached.
+fn distances(machine: Machine) -> Map<Text, Int> {
+  var found = Map<Text, Int>()
+  found["0"] = 0
+  for _ in machine.states {
+    for state in machine.states {
+      from = found.get(state.key) else continue
+      for button in state.buttons {
+        if button.to is some(to) and not is_forbidden(state.key, button.label) {
+          found["{to}"] = min(from + 1, found.get("{to}") else (from + 1))
+        }
+      }
+    }
+  }
+
+  found
+}
+
+test "if keys hide nothing, a dead control's recipe is a shortest route and then the control" (
+  seed: u32,
+) {
+  var machine = generate(seed, false)
+  report = run(edit machine, plenty)
+  for control in report.dead_controls {
+    Control { screen, action } = control
+    recipe = report.dead_recipe(control) else panic("it has a recipe")
+    expect recipe.size == distances(machine)[screen] + 1 and was_run(machine, recipe)
+    expect replay(machine, recipe).runs[0].last() == Press { from: screen, action, to: screen }
+  }
+}
+
 // The states that a user can come to without pressing Back, and without passing through `avoided`.
 fn reachable_around(machine: Machine, avoided: Size) -> List<Size> {
   states = List.filled_by(machine.states.size, id => {

@@ -2,7 +2,9 @@
 // it.
 
 import tasks
-import ../explorer { Crash, Program }
+import ../explorer { Crash, Options, ProblemList, Program }
+import ../inner/search
+import ../inner/walker { Walker }
 
 // Several states may share a key, which hides the difference between them from the explorer.
 pub data State { key: Text, buttons: List<Button> }
@@ -65,6 +67,15 @@ pub Machine is Program {
     @runs[@runs.size - 1].push(Press { from, action, to })
     if to is none { fail Crash { message: "{action} broke" } }
   }
+}
+
+// How many steps a search takes before it turns to the listed recipes and the routes to dead
+// controls, or in all if it never gets that far. A listed recipe of just a reset marks the spot.
+pub fn steps_to_search<P: Program>(take program: P, options: Options) -> Int {
+  accepted = ProblemList.parse("trap \"nowhere\"\nreset")
+  var walker = Walker.new(Options { ..options, accepted })
+  search.run(edit walker, edit program) catch _ {}
+  walker.replayed.get([]) else walker.driver.atlas.journal.size
 }
 
 // Each call to `key` or `actions` can take a second by this, so that a screen can change between

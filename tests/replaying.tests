@@ -117,10 +117,13 @@ test "recipes are replayed in saved order, once each, and only for problems that
       reset > "B"
       reset > "A"
     """))
-  expect program.runs[..unaided.runs.size] == unaided.runs
-  replays =
-    program.runs[unaided.runs.size..].map(run => run.map(press => copy press.action).join(" "))
-  expect replays == ["B", "A", "A Back"]
+
+  // Both end by walking the route to Wait.
+  searched = unaided.runs.size - 1
+  expect program.runs[..searched] == unaided.runs[..searched]
+  expect program.runs.last() == unaided.runs.last()
+  replays = program.runs[searched..].map(run => run.map(press => copy press.action).join(" "))
+  expect replays == ["B", "A", "A Back", "Wait"]
 }
 
 // The search alone never presses Wait a third time.

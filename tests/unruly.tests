@@ -7,6 +7,7 @@ import ../explorer {
   Behavior, Control, Crash, Options, Problem, ProblemList, Program, Recipe, Report, explore,
 }
 import ../inner/walker { Walker }
+import ./machines { steps_to_search }
 
 const labels: List<Text> = ["Back", "Next", "Open", "Erase"]
 
@@ -70,11 +71,14 @@ fn page_of(screen: Str) -> Text { screen.cut('/').0 }
 fn is_home(screen: Str) -> Bool { screen == "3/1" }
 
 // Every other search is likely to be cut short.
+fn options_for(seed: u32) -> Options {
+  max_steps = if seed % 2 == 0 { 2_000 } else { Int(seed) / 2 % 100 }
+  Options { max_steps, is_forbidden, page_of, is_home, max_retries: 2 }
+}
+
 fn explored(seed: u32, accepted: ProblemList = ProblemList.empty()) -> (Report, List<Entry>) {
   var program = Unruly.new(seed)
-  max_steps = if seed % 2 == 0 { 2_000 } else { Int(seed) / 2 % 100 }
-  options = Options { max_steps, is_forbidden, page_of, is_home, max_retries: 2, accepted }
-  report = explore(edit program, options)
+  report = explore(edit program, Options { ..options_for(seed), accepted })
   (report, program.diary)
 }
 
@@ -151,12 +155,22 @@ fn did_nothing(diary: [Entry], at: Int) -> Bool {
     and diary[at].offered.sorted() == diary[at - 1].offered.sorted()
 }
 
-test "a control is dead just if it was pressed, and no press changed anything" (seed: u32) {
-  (report, diary) = explored(seed)
-  expect report.dead_controls == controls_seen(diary).filter(control => {
+fn dead_in(diary: [Entry]) -> List<Control> {
+  controls_seen(diary).filter(control => {
     presses = presses_of(diary, control)
     not presses.is_empty() and presses.all(at => did_nothing(diary, at))
   })
+}
+
+test "a control is dead just if it was pressed, and no press changed anything" (seed: u32) {
+  (report, diary) = explored(seed)
+  expect report.dead_controls == dead_in(diary)
+}
+
+test "steps are only added to a search that has ended with a dead control" (seed: u32) {
+  diary = explored(seed).1
+  searched = steps_to_search(Unruly.new(seed), options_for(seed))
+  expect diary.size == searched or dead_in(diary[..searched]) != []
 }
 
 // The actions since the latest reset, up to and including the entry at `at`.
@@ -381,10 +395,12 @@ test "each listed problem is known, gone or unchecked, as the diary says" (seed:
   if Unruly.new(seed).unruliness == 0 { expect report.gone_problems == looked_for }
 }
 
-test "a list only adds steps at the end, and no lacking problem's recipe is skipped" (seed: u32) {
+test "a list only adds steps after the search, and no lacking problem's recipe is skipped" (
+  seed: u32,
+) {
   accepted = some_list(seed)
   (report, diary) = explored(seed, accepted)
-  unaided = explored(seed).1
+  unaided = explored(seed).1[..steps_to_search(Unruly.new(seed), options_for(seed))]
   expect diary.starts_with(unaided)
   for problem, recipes in accepted.recipes {
     if not report.is_finished or has_problem(report, problem) { continue }
