@@ -125,6 +125,21 @@ internal spec fn Report.problems_happened(self, events: [Event]) -> Bool {
     }
 }
 
+// Whether each dead control has a recipe, whose run ended by pressing it and staying on its screen.
+internal spec fn Report.has_every_dead_recipe(self, events: [Event]) -> Bool {
+  every control in @dead_controls {
+    @dead_recipe(control) is some(actions)
+      and actions.last() == control.action
+      and any at in 0..events.size {
+        ends_run(events, at, actions) and stays_after(events, at, control)
+      }
+  }
+}
+
+spec fn stays_after(events: [Event], at: Int, control: Control) -> Bool {
+  performs(events, at, control.screen, control.action) and is_on(events, at, control.screen)
+}
+
 spec fn Error.happened_in(self, events: [Event]) -> Bool {
   any at in 0..events.size {
     ends_run(events, at, @recipe.actions)

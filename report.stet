@@ -95,11 +95,14 @@ pub fn Report.dead_recipe(self, control: Control) -> List<Text>? {
 
 // The dead controls' recipes share one list of actions. Until their routes have been walked, each
 // may be nearly as long as the search, so separate lists could fill the memory.
-data DeadRecipes {
+type DeadRecipes {
   runs: Map<Control, Run>,
   // The label of each step in the journal, or "" for a reset. It's empty if there are no runs.
   actions: List<Text>,
 }
+  claim every _, run in @runs { run.reset_at < run.end < @actions.size }
+
+DeadRecipes is Equal
 
 internal fn Report.new(walker: Walker, is_finished: Bool) -> Report {
   spec events = walker.driver.events
@@ -114,6 +117,7 @@ internal fn Report.new(walker: Walker, is_finished: Bool) -> Report {
   claim result.links_happened(events)
   claim result.has_every_link(events)
   claim result.problems_happened(events)
+  claim result.has_every_dead_recipe(events)
   claim result.has_every_crash(events)
   claim result.admits_untried(events, walker.driver.options)
   claim result.is_compared_with(walker.driver.options.accepted)
@@ -172,6 +176,10 @@ fn control_of(atlas: Atlas, id: ControlId) -> Control {
 fn controls_where(atlas: Atlas, matches: fn(ControlId) -> Bool) -> List<Control> {
   claim every id: ControlId, _ in atlas.controls {
     if matches(id) { result.has(control_of(atlas, id)) }
+  }
+
+  claim every control in result {
+    any id: ControlId, _ in atlas.controls { matches(id) and control == control_of(atlas, id) }
   }
 
   var found = List<Control>()
@@ -234,15 +242,40 @@ fn run_up_to(driver: Driver, at: At) -> List<Text> {
 }
 
 fn dead_recipes_of(driver: Driver) -> DeadRecipes {
+  claim every id: ControlId, control in driver.atlas.controls {
+    if control.presses > 0 and not control.has_had_effect {
+      result.runs.has(control_of(driver.atlas, id))
+    }
+  }
+
+  claim every control, run in result.runs {
+    ends_run(driver.events, run.end, result.actions[run.reset_at + 1..run.end + 1])
+      and stays_after(driver.events, run.end, control)
+  }
+
   atlas = driver.atlas
-  var runs = Map<Control, Run>()
-  for id, run in directions.shortest_runs(atlas) { runs[control_of(atlas, id)] = run }
-  if runs.is_empty() { return DeadRecipes { runs, actions: [] } }
+  shortest = directions.shortest_runs(atlas)
+  if shortest.is_empty() { return DeadRecipes { runs: Map(), actions: [] } }
 
   actions = atlas.journal.map(step => match step.move {
     :reset => Text("")
     :press(id) => copy atlas.controls[id].action
   })
+
+  var runs = Map<Control, Run>()
+  for id, run in shortest {
+    invariant every done, _ in shortest { _rest.has(done) or runs.has(control_of(atlas, done)) }
+    invariant every control, kept in runs {
+      kept.reset_at < kept.end < actions.size
+        and ends_run(driver.events, kept.end, actions[kept.reset_at + 1..kept.end + 1])
+        and stays_after(driver.events, kept.end, control)
+    }
+
+    prove run.leads_to(atlas, id)
+    prove ends_run(driver.events, run.end, actions[run.reset_at + 1..run.end + 1])
+    prove stays_after(driver.events, run.end, control_of(atlas, id))
+    runs[control_of(atlas, id)] = run
+  }
 
   DeadRecipes { runs, actions }
 }

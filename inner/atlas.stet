@@ -83,6 +83,11 @@ pub type Atlas {
   claim every index, control in @controls {
     (control.presses > 0) == any step in @journal { step.move is :press(id) and Int(id) == index }
   }
+  claim every step in @journal {
+    if step.move is :press(id) and not @controls[id].has_had_effect {
+      step.to == @controls[id].screen
+    }
+  }
 
 pub fn Atlas.new() -> Atlas { Atlas {} }
 
@@ -151,8 +156,7 @@ pub fn Atlas.record(edit self, move: Move, view: View?) {
       edit control = @controls[id]
       control.presses += 1
 
-      // Another screen has other controls, and a crash has none.
-      if @offered != offered_before and not control.has_had_effect {
+      if (to != control.screen or @offered != offered_before) and not control.has_had_effect {
         control.has_had_effect = true
         @live_controls += 1
       }
@@ -169,6 +173,10 @@ fn Atlas.record_view(edit self, view: View, at: At) -> ScreenId {
   claim notes_sight(old self, self, result, view.actions, at)
   claim every index, control in @controls {
     control.presses == if index < old @controls.size { (old @controls)[index].presses } else { 0 }
+  }
+
+  claim every index, control in old @controls {
+    @controls[index].has_had_effect == control.has_had_effect
   }
 
   id = @find(view.key) else { @add_screen(view.key, at) }

@@ -16,11 +16,34 @@ pub data Run { reset_at: At, end: At }
 // How many steps it took, counting the reset.
 fn Run.size(self) -> Int { @end - @reset_at + 1 }
 
+// Whether a run begins with a reset, has no other, and ends by pressing this control.
+pub spec fn Run.leads_to(self, atlas: Atlas, id: ControlId) -> Bool {
+  @reset_at < @end < atlas.journal.size
+    and atlas.journal[@reset_at].move is :reset
+    and (every at in @reset_at + 1..@end { atlas.journal[at].move is :press(_) })
+    and atlas.journal[@end].move == :press(id)
+}
+
 // For each dead control, the shortest real run that ended by pressing it. So that run pressed it
 // only once.
 pub fn shortest_runs(atlas: Atlas) -> Map<ControlId, Run> {
+  spec has_begun = atlas.journal.is_empty() or atlas.journal[0].move is :reset
+
+  claim every id, run in result {
+    Int(id) < atlas.controls.size
+      and not atlas.controls[id].has_had_effect
+      and if has_begun { run.leads_to(atlas, id) }
+  }
+
+  claim every step in atlas.journal {
+    if step.move is :press(id) and not atlas.controls[id].has_had_effect { result.has(id) }
+  }
+
   var runs = Map<ControlId, Run>(), reset_at = 0
   for at, step in atlas.journal {
+    invariant if has_begun and at > 0 { reset_at < at and atlas.journal[reset_at].move is :reset }
+    invariant every since in reset_at + 1..at { atlas.journal[since].move is :press(_) }
+
     match step.move {
       :reset => reset_at = at
       :press(id) => {
