@@ -226,3 +226,14 @@ internal spec fn Report.gone_were_looked_for(self, events: [Event], accepted: Pr
       }
   }
 }
+
+// Whether the problem is saved with a recipe, if it was listed with one.
+spec fn keeps_a_recipe(
+  saved: Map<Problem, List<List<Text>>>,
+  accepted: ProblemList,
+  problem: Problem,
+) -> Bool {
+  if accepted.recipes.get(problem) is some(listed) and not listed.is_empty() {
+    saved.get(problem) is some(kept) and not kept.is_empty()
+  }
+}

@@ -49,10 +49,20 @@ pub fn ProblemList.empty() -> ProblemList { ProblemList { recipes: Map() } }
 
 // Puts the problems in saved order, and drops any recipe that one of them has twice.
 fn ProblemList.of(recipes: Map<Problem, List<List<Text>>>) -> ProblemList {
-  problems = in_saved_order(recipes.keys())
-  ProblemList {
-    recipes: Map.of(problems, problem => (copy problem, Set.of(recipes[problem]).keys())),
+  claim every problem, given in recipes {
+    result.recipes.get(problem) is some(kept) and kept.is_empty() == given.is_empty()
   }
+
+  var ordered = Map<Problem, List<List<Text>>>()
+  for problem in in_saved_order(recipes.keys()) {
+    invariant every done, kept in ordered {
+      recipes.get(done) is some(given) and kept.is_empty() == given.is_empty()
+    }
+
+    ordered[problem] = Set.of(recipes[problem]).keys()
+  }
+
+  ProblemList { recipes: ordered }
 }
 
 // A list prints as the text that `parse` reads.

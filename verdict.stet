@@ -12,7 +12,12 @@ fn Report.is_complete(self) -> Bool {
 // The report's problems and their recipes, as text that `ProblemList.parse` reads. It keeps the
 // unchecked problems too, so that a short run loses nothing. A known problem keeps its listed
 // recipes if the report has none for it.
-pub fn Report.saved(self) -> Text {
+pub fn Report.saved(self) -> Text { "{@to_save()}" }
+
+fn Report.to_save(self) -> ProblemList {
+  // Rule 14.
+  claim every problem in @known_problems { keeps_a_recipe(result.recipes, @accepted, problem) }
+
   var recipes = Map<Problem, List<List<Text>>>()
   for problem in @found() { recipes[problem] = [] }
   for error in @errors { recipes[error.problem()].push(error.recipe.actions) }
@@ -30,12 +35,19 @@ pub fn Report.saved(self) -> Text {
     recipes[ways.problem()].append([ways.first.recipe.actions, ways.second.recipe.actions])
   }
 
-  for problem in @known_problems {
+  for at, problem in @known_problems {
+    invariant every done in @known_problems[..at] { keeps_a_recipe(recipes, @accepted, done) }
+
     if recipes[problem].is_empty() { recipes[problem] = @accepted.recipes[problem] }
   }
 
-  for problem in @unchecked_problems { recipes[problem] = @accepted.recipes[problem] }
-  "{ProblemList.of(recipes)}"
+  for problem in @unchecked_problems {
+    invariant every known in @known_problems { keeps_a_recipe(recipes, @accepted, known) }
+
+    recipes[problem] = @accepted.recipes[problem]
+  }
+
+  ProblemList.of(recipes)
 }
 
 // Fills in the lists that compare the report with the accepted problems.
