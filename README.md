@@ -82,7 +82,7 @@ demo/main.stet is a larger example, with one of each kind of fault. Run it with 
 | `screens`, `starts`, `links` | The map |
 | `unexpected_starts` | Screens that a later reset led to, unless they're on the first reset's page or are marked as home. They still count as home in the other lists |
 | `errors` | Actions that crashed |
-| `dead_controls` | Actions that never changed the key or what's on offer |
+| `dead_controls` | Actions that never changed the key or what's on offer. `report.dead_recipe(control)` returns the actions that lead to one and press it |
 | `stray_backs` | Back actions that didn't return to a screen that theirs was entered from. Back is tried after each link from another screen, even another Back, and again without detours if one may have excused it |
 | `inconsistencies` | Keys that behaved in two ways: an action had two results, or was only sometimes on offer |
 | `no_way_home` | Screens with no known way home, apart from a reset |
@@ -92,6 +92,16 @@ demo/main.stet is a larger example, with one of each kind of fault. Run it with 
 | `accepted`, `new_problems`, `known_problems`, `gone_problems`, `unchecked_problems` | The list that you gave, and how the report compares with it |
 
 Errors, stray Backs, inconsistencies and trap entrances come with a `Recipe`, which lists the actions of a real run, starting from a reset. It's marked `is_reproduced` if it was replayed twice and showed the problem both times. Any steps that are left over go to cutting its detours.
+
+A dead control's recipe is the shortest route on the map to its screen, and then the control:
+
+```text
+Controls that did nothing visible
+  "Print" on "tickets"
+    reset > "Tickets" > "Print"
+```
+
+It's a real run too, so the explorer walks that route at the very end, which costs steps. If there aren't enough left, or the route doesn't work because the keys hide some state, you get the shortest run that did press the control. That can be long, so if a recipe wanders, try a higher `max_steps`.
 
 `is_clean()` is true if the search finished, tried every allowed action that it saw, and found nothing wrong. If a reset crashes, or the screen after it can't be read, `explore` fails with `ResetFailed`, which holds the report so far.
 
@@ -140,7 +150,7 @@ fn main() -> u8 {
 | Gone | Listed, not found, and properly looked for | Drops it |
 | Unchecked | Any other that's listed | Keeps it, with its listed recipes |
 
-Once the search has nothing left to do, it replays the recipes of each listed problem that it hasn't found, and explores whatever they come across. That costs steps too. A problem was *properly looked for* if the search is complete, each of its recipes was performed to its end, and its action was tried on its screen. A trap or a stranded screen must instead have been seen, and have a known way home. So a problem whose screen or button you've removed stays unchecked until you delete its lines.
+Once the search has nothing left to explore, it replays the recipes of each listed problem that it hasn't found, and explores whatever they come across. That costs steps too. A problem was *properly looked for* if the search is complete, each of its recipes was performed to its end, and its action was tried on its screen. A trap or a stranded screen must instead have been seen, and have a known way home. So a problem whose screen or button you've removed stays unchecked until you delete its lines.
 
 There are two limits:
 - **A different crash of a listed control counts as known.** Messages and recipes don't tell problems apart.
@@ -163,12 +173,14 @@ proved.stet calls the real `explore` on a program that can respond in any way, w
 - **Traps (3).** Every action that a trap was seen to offer was tried, and every screen that it led to is a trap too. No trap is marked as home, or is on a page that a reset led to. Every action that led into the traps from outside led to a reported entrance.
 - **Links (4).** Every link on the map happened, and every link that happened is on the map.
 - **Recipes (5).** Each recipe's actions were performed straight after a reset. That run ended in the crash and the message that are reported, on the trap's entrance, or with the action leading there, being offered or being missing, as the report says. The two ways of an inconsistency differ. A stray Back's run ended with that action landing where the report says.
+- **Dead controls (5, 12).** Every dead control has a recipe, which ends with that control. Its actions were performed straight after a reset, and the last was pressed on that screen and stayed there. That it left the same actions on offer is only tested.
 - **Errors and Back.** Every action that crashed has an error. Only a Back is said to go astray, and never on a page that a reset led to.
 - **Resets (8).** The unexpected starts are just the screens that a reset led to, apart from those on the first reset's page and those marked as home. If a reset led to such a screen, the report isn't clean.
 - **Steps (6).** `steps` is the number of resets and actions that were performed, and it's no more than `max_steps`. A search is only unfinished if it used them all, or a reset crashed.
 - **Clean results (6).** A clean report is of a finished search, in which every allowed action that was seen was tried, and none crashed. A search that wanted more steps than it had isn't called finished, unless they ran out while a recipe was being shortened, and nothing that it had noted to try was still waiting its turn. That it notes every new action is only tested. Clean doesn't mean faultless, since state that the keys leave out can hide a fault.
 - **Passing (9).** The new problems are just those in the report that aren't listed, and the known ones just those that are. Every other listed problem is gone or unchecked. If a report passes, each problem in it is listed, and so is each action that crashed. Its search finished, tried every allowed action that it saw, and had no unexpected start.
 - **Gone problems (10).** A problem is only called gone after such a search, if it's listed and isn't in the report. Each of its recipes was performed to its end, straight after a reset. Its action was tried on its screen, or for a trap or a stranded screen, that screen was seen and isn't in `no_way_home`. That `no_way_home` is right is only tested.
+- **Saving (14).** A known problem that was listed with a recipe has one in the list that's saved. Writing that list as text is only tested.
 
 Those proofs are about calls that return, and about a program whose screen only changes when it's reset or acted on. One more is about a program that may answer differently each time that it's read, and covers any two moves in a row of the one module that touches the program:
 - **Screens that move (7).** An action is only performed if the key was read both before and after the actions and was the same each time, and the action was among those and is allowed under that key.
@@ -183,6 +195,7 @@ The rest is only tested, with examples and with generated programs that keep the
 - that a trap, a dead control, an inconsistency or a stray Back makes a report unclean, and that a sound program's is clean;
 - that a Back which is blamed did land in the wrong place, and where it should have led;
 - that a recipe marked `is_reproduced` showed its problem twice, and that recipes are short;
+- that a dead control's recipe is the shortest real run that pressed it, and a shortest route if keys hide nothing and there are enough steps, and that a program with no dead control takes no steps for them (13);
 - that saved text reads back as the same problems and recipes (11), which is tried with every character, and what's saved and refused;
 - which listed recipes are replayed and when, that a problem which was properly looked for is called gone, that a complete search with nothing new passes, and the order of the four lists;
 - the lists of screens, starts, dead controls, forbidden actions and screens with no known way home, that each unexpected start is listed once and in order, that an action listed as untried really was, and the printed report.
@@ -193,3 +206,5 @@ A sound program usually takes 2 to 4 steps for each link, and about 10 if its sc
 The explorer's own work is usually small beside a real program's. A menu of 87,000 screens with Back takes under a second and 210 MB. Each reset or jump to home means searching the map again, so programs that force many take longer: 22,000 screens that each have a Home button take 6 seconds, 10,000 that each crash take 10, and a tree of 100,000 with no Back takes 35. A menu that's 20,000 levels deep, with both Up and Back, takes 7.
 
 Replaying a listed recipe for each of those 87,000 screens brings that menu to about 2 seconds and 390 MB. A replay that finds something means going over the map again, which there takes a tenth of a second each time.
+
+With a dead control on each of those screens, walking and saving their recipes takes about 3 seconds and 550 MB. If the steps run out before those walks, each recipe may be nearly as long as the search. The report holds them cheaply, but printing or saving spells each one out, so that takes up to the number of dead controls times the number of steps.
