@@ -101,7 +101,7 @@ Controls that did nothing visible
     reset > "Tickets" > "Print"
 ```
 
-It's a real run too, so the explorer walks that route at the very end, which costs steps. If there aren't enough left, or the route doesn't work because the keys hide some state, you get the shortest run that did press the control. That can be long, so if a recipe wanders, try a higher `max_steps`.
+It's a real run too, so the explorer walks that route at the very end, which costs steps. If there aren't enough left, or the route goes wrong, as it may if keys hide some state or the program is random, you get the shortest run that did press the control. That can be long, so if a recipe wanders, try a higher `max_steps`.
 
 `is_clean()` is true if the search finished, tried every allowed action that it saw, and found nothing wrong. If a reset crashes, or the screen after it can't be read, `explore` fails with `ResetFailed`, which holds the report so far.
 
