@@ -172,17 +172,20 @@ proved.stet calls the real `explore` on a program that can respond in any way, w
 - **Actions (1, 2).** Only actions that the current screen offers are performed, and forbidden ones never are.
 - **Traps (3).** Every action that a trap was seen to offer was tried, and every screen that it led to is a trap too. No trap is marked as home, or is on a page that a reset led to. Every action that led into the traps from outside led to a reported entrance.
 - **Links (4).** Every link on the map happened, and every link that happened is on the map.
-- **Recipes (5).** Each recipe's actions were performed straight after a reset. That run ended in the crash and the message that are reported, on the trap's entrance, or with the action leading there, being offered or being missing, as the report says. The two ways of an inconsistency differ. A stray Back's run ended with that action landing where the report says.
+- **Recipes (5).** Each recipe's actions were performed straight after a reset, and ended as the report says: in that crash and message, on that trap's entrance, or with that Back landing on that screen. An inconsistency's two ways differ, and each happened. That a recipe works again isn't proved, and one that begins on a welcome screen may not.
 - **Dead controls (5, 12).** Every dead control has a recipe, which ends with that control. Its actions were performed straight after a reset, and the last was pressed on that screen and stayed there. That it left the same actions on offer is only tested.
 - **Errors and Back.** Every action that crashed has an error. Only a Back is said to go astray, and never on a page that a reset led to.
 - **Resets (8).** The unexpected starts are just the screens that a reset led to, apart from those on the first reset's page and those marked as home. If a reset led to such a screen, the report isn't clean.
 - **Steps (6).** `steps` is the number of resets and actions that were performed, and it's no more than `max_steps`. A search is only unfinished if it used them all, or a reset crashed.
-- **Clean results (6).** A clean report is of a finished search, in which every allowed action that was seen was tried, and none crashed. A search that wanted more steps than it had isn't called finished, unless they ran out while a recipe was being shortened, and nothing that it had noted to try was still waiting its turn. That it notes every new action is only tested. Clean doesn't mean faultless, since state that the keys leave out can hide a fault.
-- **Passing (9).** The new problems are just those in the report that aren't listed, and the known ones just those that are. Every other listed problem is gone or unchecked. If a report passes, each problem in it is listed, and so is each action that crashed. Its search finished, tried every allowed action that it saw, and had no unexpected start.
-- **Gone problems (10).** A problem is only called gone after such a search, if it's listed and isn't in the report. Each of its recipes was performed to its end, straight after a reset. Its action was tried on its screen, or for a trap or a stranded screen, that screen was seen and isn't in `no_way_home`. That `no_way_home` is right is only tested.
-- **Saving (14).** A known problem that was listed with a recipe has one in the list that's saved. Writing that list as text is only tested.
+- **Finished searches (6).** A finished search has nothing left on its list of things to try. That every new action goes on that list is only tested. A search that runs out of steps isn't finished, unless it only lacked them to shorten a recipe or to walk the route to a dead control.
+- **Clean results (6).** A clean report is of a finished search, in which every allowed action that was seen was tried, and none crashed.
+- **Passing (9).** The new problems are just those in the report that aren't listed, and the known ones just those that are. Every other listed problem is gone or unchecked. If a report passes, each problem in it is listed, and so is each action that crashed. Its search was complete: it finished, tried every allowed action that it saw, and had no unexpected start.
+- **Gone problems (10).** A problem is only called gone if it's listed, isn't in the report, and the search was complete. Each of its recipes was performed to its end, straight after a reset, though it may now end on another screen. Its action was tried on its screen at some point, or for a trap or a stranded screen, that screen was seen and isn't in `no_way_home`. That `no_way_home` is right is only tested.
+- **Saving (14).** A known problem that was listed with a recipe has one in the list that's saved. Keeping the unchecked problems, and writing the list as text, are only tested.
 
-Those proofs are about calls that return, and about a program whose screen only changes when it's reset or acted on. One more is about a program that may answer differently each time that it's read, and covers any two moves in a row of the one module that touches the program:
+An action counts as tried after one press under its screen's key. So if keys leave out some state, or the program is random, a clean or passing report can miss a fault, a problem that's gone may still be there, and a trap may have a way out.
+
+The proofs above are about calls that return, and about a program whose screen only changes when it's reset or acted on. One more is about a program that may answer differently each time that it's read, and covers any two moves in a row of the one module that touches the program:
 - **Screens that move (7).** An action is only performed if the key was read both before and after the actions and was the same each time, and the action was among those and is allowed under that key.
 
 All are made with the package's own stand-ins for your program, and aren't made again for yours.
@@ -195,7 +198,7 @@ The rest is only tested, with examples and with generated programs that keep the
 - that a trap, a dead control, an inconsistency or a stray Back makes a report unclean, and that a sound program's is clean;
 - that a Back which is blamed did land in the wrong place, and where it should have led;
 - that a recipe marked `is_reproduced` showed its problem twice, and that recipes are short;
-- that a dead control's recipe is the shortest real run that pressed it, and a shortest route if keys hide nothing and there are enough steps, and that a program with no dead control takes no steps for them (13);
+- that a dead control's recipe is the shortest real run that pressed it, and a shortest route if keys hide nothing and there are enough steps, and that no steps are spent on those routes unless a control has seemed dead (13);
 - that saved text reads back as the same problems and recipes (11), which is tried with every character, and what's saved and refused;
 - which listed recipes are replayed and when, that a problem which was properly looked for is called gone, that a complete search with nothing new passes, and the order of the four lists;
 - the lists of screens, starts, dead controls, forbidden actions and screens with no known way home, that each unexpected start is listed once and in order, that an action listed as untried really was, and the printed report.
