@@ -64,3 +64,88 @@ These follow from README.md or NOTES.md, so they aren't counted as bugs. Each wa
 6. **A finished search can give dead controls very long recipes, with no remark** (the open question in NOTES.md). Take a menu of 341 screens, with four branches at each level, a Back and a dead "Share". With 3,000 steps it's finished, and a recipe has 161 actions where the map's route needs at most 5. With 21,845 screens, a shared Help and 270,000 steps, it's finished too, and prints 231 MB.
 7. **A declared welcome screen with two buttons can never pass.** With `welcome: Continue > home, Skip > home`, "Skip" stays untried, which no list can accept. It would have to be forbidden, and README.md doesn't say so.
 8. **Accepting can make a finished search unfinished,** if `max_steps` is tight, since the new list's recipes cost steps. That or bug 2 failed 43 of the generated programs that had finished with few steps.
+
+## 2027-01-08, at a265573
+This looked where the review above didn't, and doesn't repeat its findings. Tried from a caller that isn't committed:
+- About 280,000 generated sound programs with a stack of screens, and with tabs (`page_of`), a welcome screen or two starting screens. No Back was wrongly blamed and no trap was invented, but see bug 2.
+- About 50,000 with one planted fault, each explored, accepted, mended and explored again. Every crash, trap and dead control was found, but see bugs 1 and 3.
+- 90,000 whose keys hide nothing. Each passed with its own list, and was then explored with its buttons in another order.
+- 100,000 with hidden state, several starts, failing resets, two Backs, few steps and another program's list. None panicked.
+- Lists with a byte order mark, CR LF or Unicode spaces, and `max_steps` of 0 and 1. All were right.
+- The time taken by wide screens, grids, long wizards and pages of switches (bug 4).
+
+Programs are written as above, and `page_of` is the part of a key before any `/`. Some keep a stack of screens, which a reset leaves with just the start in it. There `>` replaces the top screen, `+` pushes one, and a bare `Back` pops one.
+
+### Bug 1. A wrong Back on a page's second screen is missed, and the report is clean
+Input: nothing here is hidden or random.
+
+    home: Help > help/1, Files > files
+    files: Help > help/1, Back > home
+    help/1: More > help/2
+    help/2: Less > help/1, Back > home
+
+Right answer: "Back" on "help/2" goes astray. After `reset > "Files" > "Help" > "More" > "Back"` it leads to "home", and not to "files". README.md says that a Back which always leads to one place is caught if its screen can be opened from another, where keys hide nothing.
+
+What it did: it finished in 10 steps with "Nothing was found wrong", and did the same with 1,000,000 steps. With `back "help/2" "Back" "home"` listed and no recipe, that's called gone. With the recipe above listed too, it's found, so the explorer agrees that it's a fault.
+
+The same happens where every tab has a Back, and one of them is wired to home. Of 862 generated programs with tabs and one such Back, 127 were called clean. Of 644 with no tabs, none was.
+
+### Bug 2. A sound program has screens with "no known way home", and fails the gate
+Input: a stack, and a shop with two tabs, of which only the first has a Back.
+
+    home: Shop + shop/about
+    shop/about: Items > shop/items, Back
+    shop/items: About > shop/about, Hat + hat
+    hat: Shop + shop/about, Back
+
+Right answer: a clean report, as README.md says of a sound program. Every screen can get home, however it was reached. After `reset > "Shop" > "Items" > "Hat"`, the way is "Back", "About" and "Back".
+
+What it did: it finished in 19 steps, listed "hat" under "Other screens with no known way home", and didn't pass. It did the same with 1,000,000 steps. Of 500 generated programs of up to 40 pages, with Back on each page's first tab and no loops between pages, 78 got such a false alarm.
+
+It also happens with no tabs, though rarely, if resets lead to more than one screen. Here the first reset leads to "welcome", later ones lead to "home", and `is_home` picks out "home":
+
+    welcome: Go > home
+    home: 1 + 1, 2 + 2
+    1: 3 + 3, Back, 6 + 6, 2 + 2, 4 + 4
+    2: Back, 5 + 5
+    3: 7 + 7, 4 + 4, Back
+    4: 8 + 8, Back, 7 + 7, 6 + 6
+    5: Back, 7 + 7
+    6: Back
+    7: Back
+    8: Back
+
+It finished in 60 steps, with no known way home from "8". Without the welcome screen, it's clean.
+
+### Bug 3. If resets lead to two screens of one page, a crash that always happens is "not reproduced"
+Input: resets lead to "home/day" and "home/night" in turn. README.md allows that, since they're one page.
+
+    home/day: Tickets > tickets
+    home/night: Tickets > tickets
+    tickets: Back > home/day, Pay > !
+
+Right answer: `reset > "Tickets" > "Pay"`, reproduced. SPEC.md promises reproducible errors, those actions crash after every reset, and 982 steps are left over. Unlike the earlier review's bug 1, there's no welcome screen, and every recipe can be followed from either start.
+
+What it did: it finished in 18 steps, with `reset > "Tickets" > "Back" > "Tickets" > "Pay" (seen, but not reproduced)`. Traps and stray Backs fare the same.
+- In a menu of 341 screens, with four branches at each level, a Back and a crash on the last screen, the recipe has 387 actions. With one start it has 5.
+- With the start drawn at random, the small program's crash was "not reproduced" in 447 of 1,000 explorations. With five starts, it was 891.
+
+### Bug 4. One settings page with 14 switches takes nearly four minutes
+Input: "home" offers "Settings", which opens the page with every switch off. Its keys are `s/0` to `s/16383`, since README.md says to put switches in the key and on one page. Each offers 14 actions that flip one switch each, and a Back that leads home. `max_steps` is 50,000,000.
+
+Right answer: a clean report within seconds. The program's own steps cost next to nothing. README.md does warn that jumps to home take longer, but its figure for that is 6 seconds for 22,000 screens, and its slowest is 35 seconds for 100,000.
+
+What it did, built with `stet build`. Each report was clean.
+
+| Switches | Screens | Steps | Time |
+|-|-|-|-|
+| 12 | 4,097 | 442,371 | 7 s |
+| 13 | 8,193 | 1,011,715 | 36 s |
+| 14 | 16,385 | 2,293,763 | 222 s |
+| 14, with "Done" in place of each Back | 16,385 | 376,833 | 51 s |
+| 14, with no Back, and "Done" on `s/0` alone | 16,385 | 237,571 | 0.6 s |
+
+### For the owner to decide
+These follow from README.md or NOTES.md, so they aren't counted as bugs. Each was seen.
+1. **Reordering buttons can fail the gate.** One wrong Back can hide another, depending on the order. Take `home: A > a`, `a: Back > b`, `b: Back > d, C > c`, `c: D > d, B > b` and `d: C > c, Home > home`. Only the Back on "a" is reported. Swap the buttons on "c", and the one on "b" is too. Reordering gave a new problem in 81 of 30,000 generated programs, and in 415 of 30,000 with pages.
+2. **A home page with many variants often can't pass with the default `max_retries`.** With bug 3's program and ten starts drawn at random, as for a tip of the day, 749 of 1,000 explorations left an action untried, which no list can accept. None used more than 102 of its 1,000 steps. With five starts, it was 89. The report doesn't point to `max_retries`.
