@@ -241,3 +241,23 @@ test "the text ends with the problems that are gone, and those that weren't chec
       trap "language"
     """
 }
+
+// Only the routes to its dead controls show all that's wrong with it.
+fn syncer() -> Machine {
+  machine([
+    "home: Offline > home#off, Sync > dialog, About > dialog#stuck",
+    "home#off: Offline > home#off, Sync > home#off, About > dialog#stuck",
+    "dialog: OK > home",
+    "dialog#stuck: OK > dialog#stuck",
+  ])
+}
+
+test "a program with hidden state passes with its own list, whenever its search is complete" {
+  max_steps = each(1_000, each(0..60))
+  first = explored(syncer(), "", max_steps)
+  second = explored(syncer(), first.saved(), max_steps)
+  expect second.new_problems == [] and second.gone_problems == []
+  expect second.unchecked_problems == []
+  expect second.steps == first.steps and second.saved() == first.saved()
+  expect second.passes() == first.is_finished and (first.is_finished or max_steps < 1_000)
+}
