@@ -2,7 +2,7 @@
 // done to it. A Machine panics if it's given an action that it isn't offering.
 
 import random
-import ../explorer { Control, Error, Link, Options, Report, Way, explore }
+import ../explorer { Control, Error, Link, Options, ProblemList, Report, Way, explore }
 import ./machines { Button, Machine, Placeholder, Press, Slow, State }
 
 const labels: List<Text> = ["Back", "Next", "Open", "Save", "Erase"]
@@ -324,4 +324,22 @@ test "a screen that changes as it's read is never acted on, and is just like a c
   expect report.untried == expected.untried and report.forbidden == expected.forbidden
   expect report.errors.map(error => Error { ..error, message: "" })
     == expected.errors.map(error => Error { ..error, message: "" })
+}
+
+test "a program's own list changes nothing that's done to it, and nothing that's found" (
+  seed: u32,
+  limit: u8,
+) {
+  // Few programs keep a problem back until their last steps, so each run tries many.
+  var dice = random.new(seed)
+  for max_steps in [Int(limit), plenty].repeat(20) {
+    var unaided = generate(u32(dice.below(1 << 32)), true), aided = Machine.new(unaided.states)
+    options = Options { max_steps, is_forbidden }
+    first = explore(edit unaided, options)
+    second = explore(edit aided, Options { ..options, accepted: ProblemList.parse(first.saved()) })
+    expect aided.runs == unaided.runs and second.saved() == first.saved()
+    expect second.known_problems == first.new_problems and second.new_problems == []
+    expect second.gone_problems == [] and second.unchecked_problems == []
+    expect second.passes() == (first.is_finished and first.untried == [])
+  }
 }
