@@ -16,8 +16,9 @@
 10. A problem is never called gone unless it was properly looked for.
 11. Saved text reads back as the same problems and recipes, whatever characters the names hold.
 12. Every dead control in a report has a recipe, which ends with that control.
-13. No step is spent on a dead control's recipe in a program whose controls all do something.
+13. No step is spent on a dead control's recipe unless a control still seems dead when there's nothing left to explore.
 14. Saving never leaves a known problem with no recipe, if it was listed with one.
+15. If a program isn't random and starts afresh, it takes the same steps and has the same problems with its own saved list as with none. So if that search was complete, it passes, and nothing is gone.
 
 ## Other rules
 - Back should lead to a screen from which this one was entered, on the way here. So a Back that goes up to a parent that the user skipped by a shortcut is reported.
@@ -29,7 +30,7 @@
 - A crash while a screen's key or actions are read counts against the action that led there. Reading isn't a step. An action that crashed counts as tried, and makes no link.
 - A control has at most one error, whatever its messages. The message is from the run in its recipe.
 - A control that seems to do nothing is pressed a second time, after the others on its screen.
-- Routes to dead controls are walked last, after the listed recipes, since any earlier step may show that a control does something. A route is skipped if a run as short has already pressed the control, or if too few steps are left for all of it, which doesn't make the search unfinished. Whatever a walk comes across is explored.
+- Routes to dead controls are walked before the listed recipes, and again after them if those found something new. A route is skipped if a run as short has already pressed the control, or if too few steps are left for all of it, which doesn't make the search unfinished. Whatever a walk comes across is explored.
 - Those routes start where the latest reset led. If the shortest one goes wrong, as through a shared Help screen's Back, the shortest one whose links have always behaved the same is walked. They're only tried again if a walk finds something new.
 - The order of a screen's actions is ignored, so a control that only reorders them is dead.
 - If a control has three or more results, only the first two are reported as an inconsistency. The map has them all.

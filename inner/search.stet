@@ -27,46 +27,69 @@ pub fn run<P: Program>(edit walker: Walker, edit program: P) fails Halt {
   }
 
   _ = walker.make(edit program, :reset)
-  var replayed = 0, shortened = 0, surveyed_links = 0, walked_from = Set<ScreenId>()
-  var to_check = Checklist.new(), directed_at: Int? = none
+  var progress = Progress {}, to_check = Checklist.new(), directed_at: Int? = none
+  loop {
+    catch_up(edit walker, edit program, edit progress)
+
+    // The list isn't looked at until a search without one would have ended, so that a program's own
+    // list changes nothing. From then on it comes first, or each replay could repeat the walks.
+    are_walks_due = directed_at != walker.revision()
+    if (to_check.has_begun() or not are_walks_due) and to_check.next(walker) is some(recipe) {
+      checklist.replay(edit walker, edit program, recipe)
+    } else if are_walks_due {
+      directed_at = walker.revision()
+      directions.walk_routes(edit walker, edit program)
+    } else {
+      return
+    }
+  }
+}
+
+// How far the search has got through the findings, the links and the doubtful ways home.
+pub data Progress {
+  replayed: Size = 0,
+  shortened: Size = 0,
+  surveyed_links: Size = 0,
+  walked_from: Set<ScreenId> = Set(),
+}
+
+// Does all that there is to do, apart from the routes to dead controls and the listed recipes.
+pub fn catch_up<P: Program>(edit walker: Walker, edit program: P, edit progress: Progress)
+    fails Halt {
+  claim if old walker.is_in_step(program) { walker.is_in_step(program) }
+  claim if fails halt { walker.driver.has_cause_for(halt) }
+  claim if succeeds {
+    Walker.make never failed or replays.shorten failed :out_of_steps
+  }
+
+  claim if succeeds {
+    walker.agenda.has_none_to_chase() and walker.agenda.excused.is_empty()
+  }
+
+  // An action that turns out to be sometimes missing puts ways home in doubt, with no new link.
+  if progress.shortened < walker.findings.all.size { progress.surveyed_links = 0 }
   loop {
     // Problems come first, so that they have been replayed even if the steps run out.
-    if replayed < walker.findings.all.size {
-      replays.reproduce(edit walker, edit program, walker.findings.all[replayed])
-      replayed += 1
+    if progress.replayed < walker.findings.all.size {
+      replays.reproduce(edit walker, edit program, walker.findings.all[progress.replayed])
+      progress.replayed += 1
       continue
     }
 
     if run_nearest_errand(edit walker, edit program) { continue }
     if chase_errand(edit walker, edit program) { continue }
     if rechecks.run_next(edit walker, edit program) { continue }
-    if surveyed_links < walker.driver.atlas.links.size {
-      surveyed_links = walker.driver.atlas.links.size
+    if progress.surveyed_links < walker.driver.atlas.links.size {
+      progress.surveyed_links = walker.driver.atlas.links.size
       walker.note_traps()
-      homeward.walk_doubtful_ways(edit walker, edit program, edit walked_from)
-      continue
-    }
-
-    if shortened == walker.findings.all.size {
-      if to_check.next(walker) is some(recipe) {
-        checklist.replay(edit walker, edit program, recipe)
-      } else if directed_at != walker.revision() {
-        // This comes last, since any other step might show that a control isn't dead after all.
-        directed_at = walker.revision()
-        directions.walk_routes(edit walker, edit program)
-      } else {
-        return
-      }
-
-      // An action that turns out to be sometimes missing puts ways home in doubt, with no new link.
-      if shortened < walker.findings.all.size { surveyed_links = 0 }
+      homeward.walk_doubtful_ways(edit walker, edit program, edit progress.walked_from)
       continue
     }
 
     // Shortening gets only the steps that are left over, so running out here is no halt in itself.
     // But its replays may have come across something new, so there's always another pass.
-    finding = walker.findings.all[shortened]
-    shortened += 1
+    finding = walker.findings.all.get(progress.shortened) else return
+    progress.shortened += 1
     if finding.is_reproduced {
       replays.shorten(edit walker, edit program, finding) catch :out_of_steps {}
     }

@@ -118,7 +118,7 @@ test "a control that does something at the end of its route isn't dead, and is f
   expect report.errors.map(error => copy error.recipe.actions) == [["Sound", "Mute", "Print"]]
 }
 
-test "no route is walked to a control that only a listed recipe shows to do something" {
+test "a control that only a listed recipe shows to do something has its route walked first" {
   var program = machine([
     "home: Hall > hall, Wait > home#1",
     "hall: Back > home",
@@ -129,5 +129,6 @@ test "no route is walked to a control that only a listed recipe shows to do some
   accepted = ProblemList.parse("varies \"home\" \"Wait\"\nreset{` > "Wait"`.repeat(4)}")
   report = explore(edit program, Options { max_steps: 1_000, accepted })
   expect report.dead_controls == []
-  expect program.runs[1].map(press => copy press.action) == ["Wait", "Wait", "Wait", "Wait"]
+  expect program.runs[1].map(press => copy press.action) == ["Wait"]
+  expect program.runs[2].map(press => copy press.action) == ["Wait", "Wait", "Wait", "Wait"]
 }

@@ -2,7 +2,7 @@
 // it.
 
 import tasks
-import ../explorer { Crash, Options, ProblemList, Program }
+import ../explorer { Crash, Options, Program }
 import ../inner/search
 import ../inner/walker { Walker }
 
@@ -69,13 +69,16 @@ pub Machine is Program {
   }
 }
 
-// How many steps a search takes before it turns to the listed recipes and the routes to dead
-// controls, or in all if it never gets that far. A listed recipe of just a reset marks the spot.
+// How many steps a search takes before it turns to the routes to dead controls and the listed
+// recipes, or in all if it never gets that far.
 pub fn steps_to_search<P: Program>(take program: P, options: Options) -> Int {
-  accepted = ProblemList.parse("trap \"nowhere\"\nreset")
-  var walker = Walker.new(Options { ..options, accepted })
-  search.run(edit walker, edit program) catch _ {}
-  walker.replayed.get([]) else walker.driver.atlas.journal.size
+  var walker = Walker.new(options), progress = search.Progress {}
+  {
+    _ = walker.make(edit program, :reset)
+    search.catch_up(edit walker, edit program, edit progress)
+  } catch _ {}
+
+  walker.driver.atlas.journal.size
 }
 
 // Each call to `key` or `actions` can take a second by this, so that a screen can change between

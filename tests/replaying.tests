@@ -118,12 +118,9 @@ test "recipes are replayed in saved order, once each, and only for problems that
       reset > "A"
     """))
 
-  // Both end by walking the route to Wait.
-  searched = unaided.runs.size - 1
-  expect program.runs[..searched] == unaided.runs[..searched]
-  expect program.runs.last() == unaided.runs.last()
-  replays = program.runs[searched..].map(run => run.map(press => copy press.action).join(" "))
-  expect replays == ["B", "A", "A Back", "Wait"]
+  expect program.runs.starts_with(unaided.runs)
+  replays = program.runs[unaided.runs.size..].map(run => run.map(press => copy press.action))
+  expect replays.map(actions => actions.join(" ")) == ["B", "A", "A Back"]
 }
 
 // The search alone never presses Wait a third time.

@@ -400,7 +400,7 @@ test "a list only adds steps after the search, and no lacking problem's recipe i
 ) {
   accepted = some_list(seed)
   (report, diary) = explored(seed, accepted)
-  unaided = explored(seed).1[..steps_to_search(Unruly.new(seed), options_for(seed))]
+  unaided = explored(seed).1
   expect diary.starts_with(unaided)
   for problem, recipes in accepted.recipes {
     if not report.is_finished or has_problem(report, problem) { continue }
