@@ -16,12 +16,16 @@ pub data Press { from: Text, action: Text, to: Text? }
 
 pub type Machine {
   pub readonly states: List<State>,
+  // The first reset leads to the first state, and the others to these in turn.
+  pub readonly later_starts: List<Size>,
   at: Size? = none,
   // What was pressed after each reset.
   pub readonly runs: List<List<Press>> = [],
 }
 
-pub fn Machine.new(take states: List<State>) -> Machine { Machine { states } }
+pub fn Machine.new(take states: List<State>, take later_starts: List<Size> = [0]) -> Machine {
+  Machine { states, later_starts }
+}
 
 // Reads lines such as "door#locked: Push > door#locked, Kick > !". The first state is the start,
 // the part of a name before its # is the key, and ! is a crash.
@@ -33,6 +37,12 @@ pub fn machine(lines: [Str]) -> Machine {
     State { key: name.cut('#').0, buttons: written.map(button => parse_button(button, names)) }
   }))
 }
+
+// Only the first reset leads to the first state. The others lead to the second.
+pub fn welcoming(lines: [Str]) -> Machine { Machine.new(machine(lines).states, [1]) }
+
+// Resets lead to the first two states in turn.
+pub fn alternating(lines: [Str]) -> Machine { Machine.new(machine(lines).states, [1, 0]) }
 
 fn parse_button(text: Str, names: [Str]) -> Button {
   (label, rest) = text.cut('>')
@@ -50,7 +60,7 @@ fn Machine.state(self) -> read State {
 
 pub Machine is Program {
   fn reset(edit self) {
-    @at = 0
+    @at = if @runs.is_empty() { 0 } else { @later_starts[(@runs.size - 1) % @later_starts.size] }
     @runs.push([])
   }
 

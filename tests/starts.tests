@@ -1,0 +1,69 @@
+// Recipes, in programs whose resets lead to more than one screen.
+
+import ../explorer { Options, ProblemList, Recipe, Report, explore }
+import ./accepted { verdicts }
+import ./machines { Machine, alternating, welcoming }
+
+fn is_home(screen: Str) -> Bool { screen == "home" }
+fn page_of(screen: Str) -> Text { screen.cut('/').0 }
+
+fn explored(take program: Machine, list: Str = "", max_retries: Size = 10) -> Report {
+  accepted = ProblemList.parse(list)
+  explore(edit program, Options { max_steps: 1_000, is_home, page_of, max_retries, accepted })
+}
+
+fn reproduced(take actions: List<Text>) -> Recipe { Recipe { actions, is_reproduced: true } }
+
+fn kiosk(pay: Str) -> Machine {
+  welcoming([
+    "welcome: Continue > home",
+    "home: Tickets > tickets",
+    "tickets: Pay > {pay}, Back > home",
+  ])
+}
+
+test "a crash's recipe leaves out the welcome screen, so it's gone once it's mended" {
+  report = explored(kiosk("!"), max_retries: each(0, 10, 1 << 50))
+  expect report.errors.map(error => copy error.recipe) == [reproduced(["Tickets", "Pay"])]
+  expect report.is_finished
+  expect verdicts(explored(kiosk("home"), report.saved())) == [`gone error "tickets" "Pay"`]
+}
+
+test "so does a trap's" {
+  lines: List<Str> = [
+    each("welcome: Continue > home", "welcome: Continue > language"),
+    "home: Language > language",
+  ]
+  report = explored(welcoming(lines + ["language:"]))
+  expect report.trap_entrances.map(each => copy each.recipe) == [reproduced(["Language"])]
+  expect verdicts(explored(welcoming(lines + ["language: Home > home"]), report.saved()))
+    == [`gone trap "language"`]
+}
+
+fn speaker(mute: Str) -> Machine {
+  welcoming(["welcome: Start > sound", "home: Sound > sound", "sound: Mute > {mute}, Home > home"])
+}
+
+test "so does a dead control's" {
+  saved = explored(speaker("sound")).saved()
+  expect saved.lines() == [`dead "sound" "Mute"`, `  reset > "Sound" > "Mute"`]
+  expect verdicts(explored(speaker("home"), saved)) == [`gone dead "sound" "Mute"`]
+}
+
+test "a problem that only the welcome screen leads to keeps its real run" {
+  program = welcoming(["welcome: Tour > tour", "home:", "tour: Mute > tour, Play > !"])
+  report = explored(program)
+  expect report.errors.map(error => copy error.recipe)
+    == [Recipe { actions: ["Tour", "Mute", "Play"], is_reproduced: false }]
+  expect report.dead_controls.map(each => report.dead_recipe(each)) == [["Tour", "Mute"]]
+}
+
+test "a replay counts whichever screen of the starting page it begins on" {
+  program = alternating([
+    "home/day: Tickets > tickets",
+    "home/night: Tickets > tickets",
+    "tickets: Back > home/day, Pay > !",
+  ])
+  expect explored(program, max_retries: each(0, 10)).errors.map(error => copy error.recipe)
+    == [reproduced(["Tickets", "Pay"])]
+}
