@@ -103,10 +103,10 @@ test "if keys hide nothing, the map is the whole program" (seed: u32) {
   expect Set.of(report.dead_controls) == dead and report.inconsistencies == []
 }
 
-// The fewest allowed presses that lead from the start to each state that can be reached.
-fn distances(machine: Machine) -> Map<Text, Int> {
+// The fewest allowed presses that lead from a start to each state that can be reached.
+fn distances(machine: Machine, start: Size = 0) -> Map<Text, Int> {
   var found = Map<Text, Int>()
-  found["0"] = 0
+  found["{start}"] = 0
   for _ in machine.states {
     for state in machine.states {
       from = found.get(state.key) else continue
@@ -342,4 +342,77 @@ test "a program's own list changes nothing that's done to it, and nothing that's
     expect second.gone_problems == [] and second.unchecked_problems == []
     expect second.passes() == (first.is_finished and first.untried == [])
   }
+}
+
+// What the last of these actions does after a reset that leads to `start`, if it gets that far.
+fn last_press(machine: Machine, start: Size, actions: [Text]) -> Press? {
+  var at: Size? = start, last: Press? = none
+  for action in actions {
+    state = machine.states[try at]
+    at = (try state.buttons.first_where(button => button.label == action)).to
+    last = Press { from: state.key, action, to: at.map(to => copy machine.states[to].key) }
+  }
+
+  last
+}
+
+fn starts_as_one_page(screen: Str) -> Text {
+  if screen is "0" | "1" | "2" { "start" } else { screen }
+}
+
+test "if a later reset leads to a problem, a short recipe shows it from there" (seed: u32) {
+  states = generate(seed, false).states
+  later_starts = each([1].list(), [1, 0].list(), [1, 2].list(), [1, 2, 0].list())
+  var machine = Machine.new(states, later_starts.map(start => start % states.size))
+  options = Options { max_steps: plenty, is_forbidden, page_of: starts_as_one_page }
+  report = explore(edit machine, options)
+  for error in report.errors {
+    crash = Press { from: error.screen, action: error.action, to: none }
+    expect error.recipe.is_reproduced == expect_short_recipe(machine, error.recipe.actions, crash)
+  }
+
+  for control in report.dead_controls {
+    press = Press { from: control.screen, action: control.action, to: control.screen }
+    _ = expect_short_recipe(machine, report.dead_recipe(control) else panic("it has one"), press)
+  }
+
+  for entrance in report.trap_entrances {
+    starts = machine.later_starts.filter(start => distances(machine, start).has(entrance.screen))
+    expect entrance.recipe.is_reproduced == (starts != [])
+    expect starts == [] or starts.any(start => {
+      last_press(machine, start, entrance.recipe.actions) is some(last)
+        and last.to == entrance.screen
+    })
+  }
+}
+
+// Returns false if no later reset leads to the press.
+fn expect_short_recipe(machine: Machine, actions: [Text], press: Press) -> Bool {
+  lengths = machine.later_starts.filter_map(start => distances(machine, start).get(press.from))
+  longest = lengths.max() else return false
+  expect machine.later_starts.any(start => last_press(machine, start, actions) == press)
+  expect actions.size <= longest + 1
+  true
+}
+
+// The same machine, behind a welcome screen.
+fn behind_welcome(machine: Machine) -> Machine {
+  welcome = State { key: "welcome", buttons: [Button { label: "Continue", to: 1 }] }
+  moved = machine.states.map(state => {
+    buttons = state.buttons.map(button => Button { ..button, to: button.to.map(to => to + 1) })
+    State { ..state, buttons }
+  })
+
+  Machine.new([welcome] + moved, [1])
+}
+
+test "whatever its keys hide, a welcome screen spoils none of a program's recipes" (seed: u32) {
+  var machine = behind_welcome(generate(seed, each(false, true)))
+  report = run(edit machine, plenty)
+  expect report.is_finished and report.untried == [] and not report.saved().contains("Continue")
+  recipes = report.errors.map(error => copy error.recipe)
+    + report.stray_backs.map(stray => copy stray.recipe)
+    + report.trap_entrances.map(entrance => copy entrance.recipe)
+    + report.inconsistencies.flat_map(ways => [ways.first.recipe, ways.second.recipe].list())
+  expect recipes.all(recipe => recipe.is_reproduced and was_run(machine, recipe.actions))
 }
