@@ -27,18 +27,21 @@
 - State that the keys leave out gets no harder search than this: Back is tried after each link, and a dead control gets one more press. So a screen that only opens a shared Help screen seems to have a way home if Help's return button isn't an `is_back`. And a Next that waits for a hidden tick is called dead if a Cancel clears the tick first.
 - A reset counts as one step, even if it crashes, both against `max_steps` and in deciding which action is nearest. It loses a tie with a route that doesn't reset.
 - Unexpected starts are in the order that resets first led to them, even if an action had led to one earlier. `is_home` is asked about the screen itself, so marking one doesn't cover the rest of its page.
+- The first reset's screen is a welcome screen if every later reset has led elsewhere. The search makes at least ten of those, to tell it from one of several starts. It also makes a second reset before it ends with a dead control, if there's a step left.
+- No route starts on a welcome screen. A recipe only does if no later run showed its problem, even if that makes a dead control's longer.
+- If a replay begins on another screen than was planned, the same actions are performed from there, and it counts if it shows the problem. Otherwise the program is reset until it starts as planned, up to `max_retries` times.
 - A crash while a screen's key or actions are read counts against the action that led there. Reading isn't a step. An action that crashed counts as tried, and makes no link.
 - A control has at most one error, whatever its messages. The message is from the run in its recipe.
 - A control that seems to do nothing is pressed a second time, after the others on its screen.
 - Routes to dead controls are walked before the listed recipes, and again after them if those found something new. A route is skipped if a run as short has already pressed the control, or if too few steps are left for all of it, which doesn't make the search unfinished. Whatever a walk comes across is explored.
-- Those routes start where the latest reset led. If the shortest one goes wrong, as through a shared Help screen's Back, the shortest one whose links have always behaved the same is walked. They're only tried again if a walk finds something new.
+- If the shortest of those routes goes wrong, as through a shared Help screen's Back, the shortest one whose links have always behaved the same is walked. They're only tried again if a walk finds something new.
 - The order of a screen's actions is ignored, so a control that only reorders them is dead.
 - If a control has three or more results, only the first two are reported as an inconsistency. The map has them all.
 - A Back that leads to different screens isn't an inconsistency, even if some are on its own page. One that stays on its screen is a dead control, or an inconsistency if it only does so sometimes.
 - Back isn't judged on a page that any reset led to, even a later one, or on a page that an earlier Back landed on from nowhere on the way there.
 - If Back doesn't undo the link that opened its page, but goes to where the run had entered that page from earlier, it's tried after that link again, in a fresh run that enters the page only once. That run uses no Back and no link that has behaved in two ways, and is left out if there's no such run.
 - A way home is known if every link on it has always behaved the same, or if some run went home from that screen. So a shared Help screen's Back isn't a way out of a screen that only offers Help.
-- A trap that several links enter from outside is one entrance, whose recipe ends with the first of them to be seen. The map has them all.
+- A trap that several links enter from outside is one entrance, whose recipe ends with the first of them to be seen, unless it begins on another start. The map has them all.
 - If a retry's first action isn't on offer, the program is reset first, so every retry takes at least one step.
 - Running out of steps while recipes are being shortened doesn't make the search unfinished, unless a replay has come across something new to try, or a listed recipe is still to be replayed.
 - Recipes with the same actions are one recipe. A problem keeps it once, and it's replayed once, however many problems list it. A problem's recipes stay in the order that they were listed or reported.

@@ -12,7 +12,7 @@ pub data Link { from: Text, action: Text, to: Text }
 pub data Recipe {
   actions: List<Text>,
   // True if they were replayed twice, and showed the problem both times. Otherwise they're the run
-  // that first showed it.
+  // that first showed it, or the latest if the first began on a welcome screen.
   is_reproduced: Bool,
 }
 
@@ -22,7 +22,8 @@ pub data Error { screen: Text, action: Text, message: Text, recipe: Recipe }
 // A Back that didn't return to the screen before. The recipe ends with it.
 pub data StrayBack { screen: Text, action: Text, expected: Text, landed_on: Text, recipe: Recipe }
 
-// A way into the traps. The recipe's last action leads to this screen from one that isn't a trap.
+// A way into the traps. The recipe's last action leads to this screen from one that isn't a trap,
+// unless resets lead to several screens, and the recipe's start has a way there through the traps.
 pub data TrapEntrance { screen: Text, recipe: Recipe }
 
 pub type Behavior = leads_to(Text) | crashes(Text) | is_offered | is_missing
@@ -87,7 +88,8 @@ pub type Report {
 Report is Equal
 
 // The actions of the shortest real run that ended with this control, beginning straight after a
-// reset. It's none unless the control is one of `dead_controls`.
+// reset. It only begins on a welcome screen if no other run pressed the control. It's none unless
+// the control is one of `dead_controls`.
 pub fn Report.dead_recipe(self, control: Control) -> List<Text>? {
   Run { reset_at, end } = try @dead_recipes.runs.get(control)
   copy @dead_recipes.actions[reset_at + 1..end + 1]
@@ -324,8 +326,9 @@ fn error_of(walker: Walker, finding: Finding) -> Error? {
   :outcome(Step { move: :press(id), to: none }) = finding.symptom else return none
   atlas = walker.driver.atlas
   Control { screen, action } = control_of(atlas, id)
-  message = walker.driver.crashes[finding.seen_at]
-  Error { screen, action, message, recipe: recipe_of(walker.driver, finding) }
+  best = finding.renewed(walker.driver, walker.history)
+  message = walker.driver.crashes[best.seen_at]
+  Error { screen, action, message, recipe: recipe_of(walker.driver, best) }
 }
 
 fn stray_back_of(walker: Walker, finding: Finding) -> StrayBack? {
@@ -342,13 +345,14 @@ fn stray_back_of(walker: Walker, finding: Finding) -> StrayBack? {
   if walker.history.is_start_page(atlas.controls[id].screen) { return none }
 
   Control { screen, action } = control_of(atlas, id)
-  expected = key_of(atlas, walker.history.strays[finding.seen_at])
+  best = finding.renewed(walker.driver, walker.history)
+  expected = key_of(atlas, walker.history.strays[best.seen_at])
   StrayBack {
     screen,
     action,
     expected,
     landed_on: key_of(atlas, to),
-    recipe: recipe_of(walker.driver, finding),
+    recipe: recipe_of(walker.driver, best),
   }
 }
 
@@ -380,9 +384,10 @@ fn trap_entrance_of(walker: Walker, link: Step) -> TrapEntrance {
   screen = link.to else panic("an entrance is a screen")
 
   // If the search was cut short, it hasn't looked for a better way in than the first.
-  finding = walker.findings.get(:outcome(link))
-    else Finding { symptom: :outcome(link), seen_at: atlas.links[link] }
-  TrapEntrance { screen: key_of(atlas, screen), recipe: recipe_of(walker.driver, finding) }
+  finding = walker.findings.get(:arrival(link))
+    else Finding { symptom: :arrival(link), seen_at: atlas.links[link] }
+  best = finding.renewed(walker.driver, walker.history)
+  TrapEntrance { screen: key_of(atlas, screen), recipe: recipe_of(walker.driver, best) }
 }
 
 fn inconsistency_of(walker: Walker, conflict: Conflict) -> Inconsistency {
@@ -396,13 +401,14 @@ fn inconsistency_of(walker: Walker, conflict: Conflict) -> Inconsistency {
 fn way_of(walker: Walker, symptom: Symptom) -> Way {
   atlas = walker.driver.atlas
   finding = walker.findings.get(symptom) else panic("both sides of a conflict are findings")
+  best = finding.renewed(walker.driver, walker.history)
   behavior: Behavior = match symptom {
     :outcome(Step { to: some(to), .. }) => :leads_to(key_of(atlas, to))
-    :outcome(_) => :crashes(walker.driver.crashes[finding.seen_at])
-    :stray(_) => panic("that's never part of a conflict")
+    :outcome(_) => :crashes(walker.driver.crashes[best.seen_at])
+    :stray(_) | :arrival(_) => panic("that's never part of a conflict")
     :offered(_) => :is_offered
     :missing(_) => :is_missing
   }
 
-  Way { behavior, recipe: recipe_of(walker.driver, finding) }
+  Way { behavior, recipe: recipe_of(walker.driver, best) }
 }

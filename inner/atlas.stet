@@ -44,6 +44,9 @@ pub type Atlas {
   pub readonly live_controls: Size = 0,
   // The screens that a reset has led to.
   pub readonly starts: List<ScreenId> = [],
+  // How many resets there have been.
+  pub readonly resets: Size = 0,
+  has_first_start_recurred: Bool = false,
   pub readonly journal: List<Step> = [],
   // Each different step in the journal, and where it first appears.
   pub readonly links: Map<Step, At> = Map(),
@@ -103,6 +106,26 @@ pub fn Atlas.now(self) -> At {
   @journal.size - 1
 }
 
+// The screen that the first reset led to, if the later ones have all led elsewhere.
+pub fn Atlas.welcome(self) -> ScreenId? {
+  if @starts.size > 1 and not @has_first_start_recurred { @starts[0] } else { none }
+}
+
+// The screens that the next reset can be expected to lead to.
+pub fn Atlas.usual_starts(self) -> [ScreenId] {
+  if @welcome() is none { @starts[..] } else { @starts[1..] }
+}
+
+// Whether resets have led to several screens, but had only led to one by the step at `at`.
+pub fn Atlas.is_before_second_start(self, at: At) -> Bool {
+  @starts.get(1) is some(second) and at < @links[Step { move: :reset, to: second }]
+}
+
+// Whether the step at `at` is in a run that began on a welcome screen, which nobody can repeat.
+pub fn Atlas.is_in_welcome_run(self, at: At) -> Bool {
+  @welcome() is not none and @is_before_second_start(at)
+}
+
 // Whether the screen that the program is on offers this control right now.
 pub fn Atlas.is_offered(self, control: ControlId) -> Bool {
   @controls[control].last_offered_at == @journal.size - 1
@@ -151,7 +174,11 @@ pub fn Atlas.record(edit self, move: Move, view: View?) {
   if is_new { @links[step] = at }
 
   match move {
-    :reset => if is_new and to is some(start) { @starts.push(start) }
+    :reset => {
+      @resets += 1
+      if at > 0 and step == @journal[0] { @has_first_start_recurred = true }
+      if is_new and to is some(start) { @starts.push(start) }
+    }
     :press(id) => {
       edit control = @controls[id]
       control.presses += 1

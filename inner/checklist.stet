@@ -50,10 +50,6 @@ pub fn replay<P: Program>(edit walker: Walker, edit program: P, actions: List<Te
   claim if fails halt { walker.driver.has_cause_for(halt) } else { Walker.make never failed }
 
   _ = walker.make(edit program, :reset)
-  for action in actions {
-    control = walker.driver.find_allowed(action) else break
-    if not walker.make(edit program, :press(control)) { panic("it's offered and allowed") }
-  }
-
+  _ = walker.perform(edit program, actions)
   walker.replayed[actions] = walker.driver.atlas.now()
 }

@@ -7,6 +7,7 @@
 import ../explorer { Program }
 import ./atlas { At, Atlas, ControlId, Step }
 import ./driver { Halt }
+import ./restarts
 import ./routes { Tree }
 import ./walker { Walker }
 
@@ -16,6 +17,9 @@ pub data Run { reset_at: At, end: At }
 // How many steps it took, counting the reset.
 fn Run.size(self) -> Int { @end - @reset_at + 1 }
 
+// Lower is better. Any run that can be repeated beats one that began on a welcome screen.
+fn Run.rank(self, atlas: Atlas) -> (Bool, Int) { (atlas.is_in_welcome_run(@end), @size()) }
+
 // Whether a run begins with a reset, has no other, and ends by pressing this control.
 pub spec fn Run.leads_to(self, atlas: Atlas, id: ControlId) -> Bool {
   @reset_at < @end < atlas.journal.size
@@ -24,8 +28,8 @@ pub spec fn Run.leads_to(self, atlas: Atlas, id: ControlId) -> Bool {
     and atlas.journal[@end].move == :press(id)
 }
 
-// For each dead control, the shortest real run that ended by pressing it. So that run pressed it
-// only once.
+// For each dead control, the shortest real run that ended by pressing it, by `rank`. So that run
+// pressed it only once.
 pub fn shortest_runs(atlas: Atlas) -> Map<ControlId, Run> {
   spec has_begun = atlas.journal.is_empty() or atlas.journal[0].move is :reset
 
@@ -49,7 +53,7 @@ pub fn shortest_runs(atlas: Atlas) -> Map<ControlId, Run> {
       :press(id) => {
         if atlas.controls[id].has_had_effect { continue }
         run = Run { reset_at, end: at }
-        if runs.get(id) is some(best) and best.size() <= run.size() { continue }
+        if runs.get(id) is some(best) and best.rank(atlas) <= run.rank(atlas) { continue }
         runs[id] = run
       }
     }
@@ -58,14 +62,11 @@ pub fn shortest_runs(atlas: Atlas) -> Map<ControlId, Run> {
   runs
 }
 
-// Walks the shortest route to each dead control, and presses it, unless a run as short has done so
+// Walks the shortest route to each dead control, and presses it, unless a run as good has done so
 // already. It never runs out of steps, since it only begins a route that it could finish.
 pub fn walk_routes<P: Program>(edit walker: Walker, edit program: P) fails Halt {
   claim if old walker.is_in_step(program) { walker.is_in_step(program) }
   claim if fails halt { walker.driver.has_cause_for(halt) } else { Walker.make never failed }
-
-  start = walker.driver.atlas.trail(walker.driver.atlas.now())[0].to
-    else panic("a reset that crashes ends the search")
 
   // The map may have a shortcut that isn't real, as from a shared Help screen by its Back. So the
   // controls that are left get a second route, by steady links.
@@ -73,13 +74,33 @@ pub fn walk_routes<P: Program>(edit walker: Walker, edit program: P) fails Halt 
     atlas = walker.driver.atlas
     runs = shortest_runs(atlas)
     if runs.is_empty() { return }
-    tree = Tree.new(atlas, start, move => not is_cautious or routes.is_steady(atlas, move))
+    tree = Tree.new(atlas, atlas.usual_starts(), move => {
+      not is_cautious or routes.is_steady(atlas, move)
+    })
+
     for id, run in runs {
       screen = walker.driver.atlas.controls[id].screen
-      steps_left = walker.driver.options.max_steps - walker.driver.atlas.journal.size
-      longest_walk = min(run.size() - 1, steps_left)
-      route = tree.route_to(walker.driver.atlas, screen, longest_walk - 1) else continue
-      _ = walker.follow(edit program, route + [Step { move: :press(id), to: screen }])
+      steps = (tree.steps_to(screen) else continue) + 1
+      if steps > steps_left(walker) or run.rank(walker.driver.atlas) <= (false, steps) { continue }
+      press = Step { move: :press(id), to: screen }
+      route = tree.route_to(walker.driver.atlas, screen) + [press]
+
+      // Retries cost a reset each, on top of the presses of a second walk.
+      spare_steps = max(steps_left(walker) - steps - (steps - 1), 0)
+      max_retries = min(walker.driver.options.max_retries, spare_steps)
+      _ = restarts.shows(edit walker, edit program, route, :outcome(press), max_retries)
+
+      // The search comes back here once it has explored from the new start.
+      if route[0].to == walker.driver.atlas.welcome() { return }
     }
   }
+
+  // Only a second reset can show whether the recipes begin on a welcome screen.
+  if walker.driver.atlas.resets == 1 and steps_left(walker) > 0 {
+    _ = walker.make(edit program, :reset)
+  }
+}
+
+fn steps_left(walker: Walker) -> Int {
+  walker.driver.options.max_steps - walker.driver.atlas.journal.size
 }

@@ -7,7 +7,13 @@ import ./driver { Driver }
 import ./history { History }
 
 // Something that the last step of a run can show.
-pub type Symptom = outcome(Step) | stray(Step) | offered(ControlId) | missing(ControlId)
+pub type Symptom =
+  | outcome(Step)
+  | stray(Step)
+  // Being on the screen that this step led to, whichever step led there this time.
+  | arrival(Step)
+  | offered(ControlId)
+  | missing(ControlId)
 
 // Two ways that one control has behaved.
 pub data Conflict { control: ControlId, first: Symptom, second: Symptom }
@@ -37,7 +43,7 @@ spec fn is_about(symptom: Symptom, control: ControlId) -> Bool {
   match symptom {
     :outcome(step) => step.move == :press(control)
     :offered(id) | :missing(id) => id == control
-    :stray(_) => false
+    :stray(_) | :arrival(_) => false
   }
 }
 
@@ -47,6 +53,7 @@ pub spec fn was_shown(driver: Driver, symptom: Symptom, at: Int) -> Bool {
   atlas = driver.atlas
   0 <= at < atlas.journal.size and match symptom {
     :outcome(step) | :stray(step) => atlas.journal[at] == step
+    :arrival(step) => atlas.journal[at].to == step.to
     :offered(id) => atlas.controls.get(Int(id)) is some(control)
       and offers(driver.events, at, atlas.screens[control.screen].key, control.action)
     :missing(id) => atlas.controls.get(Int(id)) is some(control)
@@ -119,17 +126,36 @@ pub fn is_showing(atlas: Atlas, history: History, symptom: Symptom) -> Bool {
   match symptom {
     :outcome(step) => atlas.journal[atlas.now()] == step
     :stray(step) => atlas.journal[atlas.now()] == step and history.strays.has(atlas.now())
+    :arrival(step) => atlas.journal[atlas.now()].to == step.to
     :offered(control) => atlas.is_offered(control)
     :missing(control) =>
       atlas.here() == atlas.controls[control].screen and not atlas.is_offered(control)
   }
 }
 
+// If a finding's run began on a welcome screen, this swaps it for the latest that showed the same.
+pub fn Finding.renewed(self, driver: Driver, history: History) -> Finding {
+  claim result.symptom == @symptom
+  claim if was_shown(driver, @symptom, @seen_at) { was_shown(driver, @symptom, result.seen_at) }
+
+  atlas = driver.atlas
+  if not atlas.is_in_welcome_run(@seen_at) { return self }
+  latest: At? = match @symptom {
+    :outcome(step) => atlas.journal.find_last_where(each => each == step)
+    :stray(step) => history.strays.keys().last_where(at => atlas.journal[at] == step)
+    :arrival(step) => atlas.journal.find_last_where(each => each.to == step.to)
+    :offered(control) => atlas.controls[control].last_offered_at
+    :missing(_) => none
+  }
+
+  Finding { ..self, seen_at: latest else @seen_at }
+}
+
 pub fn Findings.get(self, symptom: Symptom) -> Finding? { @all[try @positions.get(symptom)] }
 
 // A trap only shows once the map is finished, so the search has to ask for the way into it.
 pub fn Findings.add_entrance(edit self, atlas: Atlas, link: Step) {
-  @add(:outcome(link), atlas.links[link])
+  @add(:arrival(link), atlas.links[link])
 }
 
 pub fn Findings.mark_reproduced(edit self, symptom: Symptom, at: At) {

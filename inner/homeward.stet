@@ -7,6 +7,7 @@
 import ../explorer { Program }
 import ./atlas { Move, ScreenId }
 import ./driver { Halt }
+import ./restarts
 import ./routes
 import ./traps
 import ./walker { Walker }
@@ -50,9 +51,7 @@ fn go_to<P: Program>(edit walker: Walker, edit program: P, goal: ScreenId) -> Bo
     routes.nearest(atlas, atlas.here(), move => routes.is_steady(atlas, move), id => id == goal)
   if route is some(steady) and walker.follow(edit program, steady.steps) is none { return true }
 
-  first_seen_at = walker.driver.atlas.screens[goal].first_seen_at
-  trail = copy walker.driver.atlas.trail(first_seen_at)
-  walker.follow(edit program, trail) is none
+  restarts.return_to(edit walker, edit program, walker.driver.atlas.screens[goal].first_seen_at)
 }
 
 // Heads home without a reset. When a control lets it down, it goes on from there without planning

@@ -3,28 +3,43 @@
 import ../explorer { Program }
 import ./atlas { Atlas, Step }
 import ./driver { Halt }
-import ./findings { Finding, Symptom, is_showing }
+import ./findings { Finding, Symptom }
+import ./restarts
 import ./routes
 import ./walker { Walker }
 
-// Most problems depend only on the last few steps. So this goes the shortest way to the last step,
-// then to the last two, the last four and so on, and only then repeats the whole run.
 pub fn reproduce<P: Program>(edit walker: Walker, edit program: P, finding: Finding) fails Halt {
   claim if old walker.is_in_step(program) { walker.is_in_step(program) }
   claim if fails halt { walker.driver.has_cause_for(halt) } else { Walker.make never failed }
 
-  trail = copy walker.driver.atlas.trail(finding.seen_at)
+  seen_at = finding.renewed(walker.driver, walker.history).seen_at
+  for run in restarts.repeats_of(walker, seen_at) {
+    if reproduce_by(edit walker, edit program, run, finding.symptom) { return }
+  }
+}
+
+// Most problems depend only on the last few steps. So this goes the shortest way to the last step,
+// then to the last two, the last four and so on, and only then repeats the whole run.
+fn reproduce_by<P: Program>(
+  edit walker: Walker,
+  edit program: P,
+  trail: [Step],
+  symptom: Symptom,
+) -> Bool fails Halt {
+  claim if old walker.is_in_step(program) { walker.is_in_step(program) }
+  claim if fails halt { walker.driver.has_cause_for(halt) } else { Walker.make never failed }
+
   var kept = 1
   while kept < trail.size {
     if with_shortcut(walker.driver.atlas, trail, 0, trail.size - 1 - kept) is some(steps)
-        and reproduces(edit walker, edit program, steps, finding.symptom) {
-      return
+        and reproduces(edit walker, edit program, steps, symptom) {
+      return true
     }
 
     kept *= 2
   }
 
-  _ = reproduces(edit walker, edit program, trail, finding.symptom)
+  reproduces(edit walker, edit program, trail, symptom)
 }
 
 // Cuts the detours out of a finding's run, long ones first, as far as it still shows the problem.
@@ -78,9 +93,9 @@ fn reproduces<P: Program>(
   claim if old walker.is_in_step(program) { walker.is_in_step(program) }
   claim if fails halt { walker.driver.has_cause_for(halt) } else { Walker.make never failed }
 
+  max_retries = walker.driver.options.max_retries
   for _ in 0..2 {
-    if walker.follow(edit program, steps) is not none { return false }
-    if not is_showing(walker.driver.atlas, walker.history, symptom) { return false }
+    if not restarts.shows(edit walker, edit program, steps, symptom, max_retries) { return false }
   }
 
   walker.mark_reproduced(symptom)

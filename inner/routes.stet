@@ -1,16 +1,23 @@
 // Finds shortest routes over the links in an atlas.
 
+import ../explorer { Options }
 import ./atlas { Atlas, Move, ScreenId, Step }
 
 pub data Route { steps: List<Step>, end: ScreenId }
 
-// Whether a move has always been on offer, and has always had the same result.
+// Whether a move has always been on offer, and has always had the same result. A welcome screen
+// doesn't count against a reset.
 pub fn is_steady(atlas: Atlas, move: Move) -> Bool {
   match move {
-    :reset => atlas.starts.size == 1
+    :reset => atlas.usual_starts().size == 1
     :press(id) =>
       atlas.controls[id].outcomes.size == 1 and atlas.controls[id].first_missing_at is none
   }
+}
+
+// Whether a move is a steady press, and isn't a Back, whose result depends on the way there.
+pub fn is_onward(atlas: Atlas, options: Options, move: Move) -> Bool {
+  move is :press(id) and is_steady(atlas, move) and not options.goes_back(atlas, id)
 }
 
 // A screen that the search has come to, with the step that led there from an earlier visit.
@@ -37,7 +44,7 @@ pub fn nearest(
 
     // A reset is no use later in a route. It comes last, so that it loses a tie.
     if next == 0 and can_make(:reset) {
-      steps.append(atlas.starts.map(to => Step { move: :reset, to }))
+      steps.append(atlas.usual_starts().map(to => Step { move: :reset, to }))
     }
 
     for step in steps {
@@ -54,17 +61,20 @@ pub fn nearest(
   none
 }
 
-// A shortest route to each screen that can be reached from one start, for the cost of one search.
+// A shortest route to each screen that can be reached from some starts, for the cost of one search.
 pub type Tree { arrivals: Map<ScreenId, Arrival> }
 
 // The last step of a route, and how many it has in all.
 data Arrival { step: Step, steps: Size }
 
-// Each route is a reset that leads to `start`, and then presses that `can_make` accepts.
-pub fn Tree.new(atlas: Atlas, start: ScreenId, can_make: fn(Move) -> Bool) -> Tree {
+// Each route is a reset that leads to one of `starts`, and then presses that `can_make` accepts.
+pub fn Tree.new(atlas: Atlas, starts: [ScreenId], can_make: fn(Move) -> Bool) -> Tree {
   var arrivals = Map<ScreenId, Arrival>(), waiting = Deque<ScreenId>(), presses = List<Step>()
-  arrivals[start] = Arrival { step: Step { move: :reset, to: start }, steps: 1 }
-  waiting.push_back(start)
+  for start in starts {
+    arrivals[start] = Arrival { step: Step { move: :reset, to: start }, steps: 1 }
+    waiting.push_back(start)
+  }
+
   while waiting.pop_front() is some(screen) {
     presses.clear()
     add_presses(edit presses, atlas, screen, can_make)
@@ -80,11 +90,11 @@ pub fn Tree.new(atlas: Atlas, start: ScreenId, can_make: fn(Move) -> Bool) -> Tr
   Tree { arrivals }
 }
 
-// The route to a screen, if there's one of at most `max_steps`.
-pub fn Tree.route_to(self, atlas: Atlas, goal: ScreenId, max_steps: Int) -> List<Step>? {
-  var arrival = try @arrivals.get(goal)
-  if arrival.steps > max_steps { return none }
+// How many steps the route to a screen has, if there is one.
+pub fn Tree.steps_to(self, goal: ScreenId) -> Size? { @arrivals.get(goal)?.steps }
 
+pub fn Tree.route_to(self, atlas: Atlas, goal: ScreenId) -> List<Step> {
+  var arrival = @arrivals.get(goal) else panic("the caller has asked `steps_to`")
   var route: List<Step> = [arrival.step]
   while arrival.step.move is :press(id) {
     arrival = @arrivals[atlas.controls[id].screen]

@@ -9,6 +9,7 @@ import ./driver { Halt }
 import ./homeward
 import ./rechecks
 import ./replays
+import ./restarts
 import ./routes
 import ./walker { Walker }
 
@@ -77,6 +78,7 @@ pub fn catch_up<P: Program>(edit walker: Walker, edit program: P, edit progress:
     }
 
     if run_nearest_errand(edit walker, edit program) { continue }
+    if restarts.test_welcome(edit walker, edit program) { continue }
     if chase_errand(edit walker, edit program) { continue }
     if rechecks.run_next(edit walker, edit program) { continue }
     if progress.surveyed_links < walker.driver.atlas.links.size {
@@ -86,9 +88,15 @@ pub fn catch_up<P: Program>(edit walker: Walker, edit program: P, edit progress:
       continue
     }
 
+    // Its first replays may have come before the way from the later starts was known.
+    waiting = walker.findings.all.get(progress.shortened) else return
+    if not waiting.is_reproduced and walker.driver.atlas.is_before_second_start(waiting.seen_at) {
+      replays.reproduce(edit walker, edit program, waiting)
+    }
+
     // Shortening gets only the steps that are left over, so running out here is no halt in itself.
     // But its replays may have come across something new, so there's always another pass.
-    finding = walker.findings.all.get(progress.shortened) else return
+    finding = walker.findings.all[progress.shortened]
     progress.shortened += 1
     if finding.is_reproduced {
       replays.shorten(edit walker, edit program, finding) catch :out_of_steps {}
@@ -136,11 +144,9 @@ fn chase_errand<P: Program>(edit walker: Walker, edit program: P) -> Bool fails 
   head_for(edit walker, edit program, errand)
 
   // A program that hides some state from its keys, but isn't random, has to repeat a whole run.
-  if walker.agenda.is_pending(errand) {
-    trail = copy walker.driver.atlas.trail(possible_at)
-    if walker.follow(edit program, trail) is none {
-      _ = walker.make(edit program, :press(errand.control()))
-    }
+  if walker.agenda.is_pending(errand)
+      and restarts.return_to(edit walker, edit program, possible_at) {
+    _ = walker.make(edit program, :press(errand.control()))
   }
 
   for _ in 0..walker.driver.options.max_retries {
@@ -163,20 +169,25 @@ fn head_for<P: Program>(edit walker: Walker, edit program: P, errand: Errand) fa
   if walker.driver.atlas.here() == goal {
     if run_errand(edit walker, edit program, errand) { return }
     _ = walker.make(edit program, :reset)
-  } else if any_route(walker.driver.atlas, goal)[0].move is :press(first)
-      and not walker.driver.atlas.is_offered(first) {
+  } else if not can_set_out(walker.driver.atlas, goal) {
     _ = walker.make(edit program, :reset)
   }
 
-  if walker.follow(edit program, any_route(walker.driver.atlas, goal)) is none {
+  route = any_route(walker.driver.atlas, goal) else return
+  if walker.follow(edit program, route) is none {
     _ = run_errand(edit walker, edit program, errand)
   }
 }
 
-fn any_route(atlas: Atlas, goal: ScreenId) -> List<Step> {
-  route = routes.nearest(atlas, atlas.here(), _ => true, screen => screen == goal)
-    else panic("every screen was reached from a reset")
-  route.steps
+// Whether there's a route to another screen, whose first move can be made right now.
+fn can_set_out(atlas: Atlas, goal: ScreenId) -> Bool {
+  route = any_route(atlas, goal) else return false
+  if route[0].move is :press(first) { atlas.is_offered(first) } else { true }
+}
+
+// There's none if only a welcome screen leads to the goal.
+fn any_route(atlas: Atlas, goal: ScreenId) -> List<Step>? {
+  routes.nearest(atlas, atlas.here(), _ => true, screen => screen == goal)?.steps
 }
 
 // Does an errand that starts from the current screen, and returns whether it's done.

@@ -92,6 +92,20 @@ pub fn Walker.follow<P: Program>(edit self, edit program: P, steps: [Step]) -> S
   none
 }
 
+// Performs the actions wherever they lead. It returns false if one of them is forbidden or isn't
+// offered, and needs no spare step to do so.
+pub fn Walker.perform<P: Program>(edit self, edit program: P, actions: [Text]) -> Bool fails Halt {
+  claim if old @is_in_step(program) { @is_in_step(program) }
+  claim if fails halt { @driver.has_cause_for(halt) } else { Walker.make never failed }
+
+  for action in actions {
+    control = @driver.find_allowed(action) else return false
+    if not @make(edit program, :press(control)) { panic("it's offered and allowed") }
+  }
+
+  true
+}
+
 pub fn Walker.is_home(self, screen: ScreenId) -> Bool {
   @history.is_start_page(screen) or @driver.options.is_home(@driver.atlas.screens[screen].key)
 }

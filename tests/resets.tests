@@ -36,7 +36,7 @@ test "a trap that survives a reset isn't clean, even if the first screen is mark
   expect report.starts == ["home", "language"] and report.traps == []
   expect report.unexpected_starts == ["language"]
   expect "{report}" == """
-    Mapped 3 screens and 3 links in 6 steps.
+    Mapped 3 screens and 3 links in 16 steps.
 
     Resets that led somewhere else
       "language", and not "home"

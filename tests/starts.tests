@@ -67,3 +67,14 @@ test "a replay counts whichever screen of the starting page it begins on" {
   expect explored(program, max_retries: each(0, 10)).errors.map(error => copy error.recipe)
     == [reproduced(["Tickets", "Pay"])]
 }
+
+test "a replay waits for the one start that leads to its problem" {
+  (day, night) = each(("Tickets > tickets", ""), ("Sleep > !", "Tickets > tickets"))
+  program = alternating(["home/day: {day}", "home/night: {night}", "tickets: Pay > !"])
+  expect explored(program).errors.last()?.recipe == reproduced(["Tickets", "Pay"])
+}
+
+test "a problem on the welcome screen is reproduced, if a later run can get there" {
+  program = welcoming(["welcome: Tour > !", "home: {each("About", "Back")} > welcome"])
+  expect explored(program).errors.map(error => error.recipe.is_reproduced) == [true]
+}

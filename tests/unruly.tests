@@ -213,7 +213,8 @@ fn behaves(diary: [Entry], at: Int, control: Control, behavior: Behavior) -> Boo
 }
 
 // Whether a run showed a problem at the end of its recipe. If that's marked as reproduced, the next
-// run has to have started straight afterward, and shown it too.
+// run has to have started straight afterward, and shown it too. Only runs that began on another
+// screen than the second may come between them.
 fn is_backed(diary: [Entry], recipe: Recipe, shows: fn(Int) -> Bool) -> Bool {
   var run: List<Text?> = [none]
   for action in recipe.actions { run.push(action) }
@@ -223,7 +224,16 @@ fn is_backed(diary: [Entry], recipe: Recipe, shows: fn(Int) -> Bool) -> Bool {
     if entries.map(entry => copy entry.action) == run and shows(end) { ends.add(end) }
   }
 
-  ends.any(end => not recipe.is_reproduced or ends.has(end + run.size))
+  ends.any(
+    end => not recipe.is_reproduced or ends.any(next => {
+      start = next + 1 - run.size
+      end < start
+        and diary[end + 1].action is none
+        and diary[end + 1..start].all(
+          entry => entry.action is not none or entry.key != diary[start].key
+        )
+    })
+  )
 }
 
 test "a recipe is only called reproduced if two runs in a row showed its problem" (seed: u32) {

@@ -1,0 +1,128 @@
+// Takes runs from a reset, in a program whose resets may lead to more than one screen.
+
+import ../explorer { Program }
+import ./atlas { At, Atlas, Step }
+import ./driver { Halt }
+import ./findings { Symptom, is_showing }
+import ./routes { Tree }
+import ./walker { Walker }
+
+// How many resets in a row have to miss the first one's screen before it's given up on.
+const resets_to_confirm_welcome = 10
+
+// Resets the program if what seems to be a welcome screen may only be one of several starts, and
+// returns whether it did.
+pub fn test_welcome<P: Program>(edit walker: Walker, edit program: P) -> Bool fails Halt {
+  claim if old walker.is_in_step(program) { walker.is_in_step(program) }
+  claim if fails halt { walker.driver.has_cause_for(halt) } else { Walker.make never failed }
+
+  atlas = walker.driver.atlas
+  if atlas.welcome() is none or atlas.resets > resets_to_confirm_welcome { return false }
+  walker.make(edit program, :reset)
+}
+
+// Takes a run that begins with a reset, and returns whether it got to the end. If the reset leads
+// somewhere else, the same actions are performed from there, wherever they lead.
+pub fn retrace<P: Program>(edit walker: Walker, edit program: P, run: [Step]) -> Bool fails Halt {
+  claim if old walker.is_in_step(program) { walker.is_in_step(program) }
+  claim if fails halt { walker.driver.has_cause_for(halt) } else { Walker.make never failed }
+
+  _ = walker.make(edit program, :reset)
+  atlas = walker.driver.atlas
+  if atlas.here() == run[0].to { return walker.follow(edit program, run[1..]) is none }
+  actions = run[1..].map(step => {
+    :press(id) = step.move else panic("only the first step of a run is a reset")
+    copy atlas.controls[id].action
+  })
+
+  walker.perform(edit program, actions)
+}
+
+// If the latest reset missed a run's start, this resets until one leads there, and takes the run.
+// It returns whether that got to the end.
+pub fn retry<P: Program>(
+  edit walker: Walker,
+  edit program: P,
+  run: [Step],
+  max_retries: Size,
+) -> Bool fails Halt {
+  claim if old walker.is_in_step(program) { walker.is_in_step(program) }
+  claim if fails halt { walker.driver.has_cause_for(halt) } else { Walker.make never failed }
+
+  atlas = walker.driver.atlas
+  if atlas.trail(atlas.now())[0] == run[0] or run[0].to == atlas.welcome() { return false }
+  for _ in 0..max_retries {
+    if walker.follow(edit program, run[..1]) is none {
+      return walker.follow(edit program, run[1..]) is none
+    }
+  }
+
+  false
+}
+
+// Whether a run ends in this symptom, from wherever the next reset leads or else from its own
+// start.
+pub fn shows<P: Program>(
+  edit walker: Walker,
+  edit program: P,
+  run: [Step],
+  symptom: Symptom,
+  max_retries: Size,
+) -> Bool fails Halt {
+  claim if old walker.is_in_step(program) { walker.is_in_step(program) }
+  claim if fails halt { walker.driver.has_cause_for(halt) } else { Walker.make never failed }
+
+  if retrace(edit walker, edit program, run)
+      and is_showing(walker.driver.atlas, walker.history, symptom) {
+    return true
+  }
+
+  retry(edit walker, edit program, run, max_retries)
+    and is_showing(walker.driver.atlas, walker.history, symptom)
+}
+
+// The runs that might repeat the real one that ended at `at`. That's just itself, unless it began
+// on a welcome screen. Then they join it from a usual start, as early as they can.
+pub fn repeats_of(walker: Walker, at: At) -> List<List<Step>> {
+  atlas = walker.driver.atlas
+  trail = atlas.trail(at)
+  if not atlas.is_in_welcome_run(at) { return [copy trail] }
+
+  // The map's ways back to the welcome screen may have been for that run alone.
+  last_welcome = trail.find_last_where(step => step.to == trail[0].to) else panic("it began there")
+
+  // A bold route keeps more of the run's hidden state, and a cautious one is surer to work.
+  var runs = List<List<Step>>()
+  for is_cautious in [false, true] {
+    tree = Tree.new(atlas, atlas.usual_starts(), move => {
+      not is_cautious or routes.is_onward(atlas, walker.driver.options, move)
+    })
+
+    for rest in [trail[last_welcome + 1..], trail] {
+      if join(atlas, tree, rest) is some(run) { runs.push_unique(run) }
+    }
+  }
+
+  runs
+}
+
+// A route in the tree, and then the last of these steps, as many as stay on the tree's screens.
+fn join(atlas: Atlas, tree: Tree, steps: [Step]) -> List<Step>? {
+  last_lost = steps.find_last_where(step => step.to is some(to) and tree.steps_to(to) is none)
+  kept = if last_lost is some(lost) { steps[lost + 1..] } else { steps }
+  tree.route_to(atlas, try (try kept.first()).to) + kept[1..]
+}
+
+// Repeats the run that ended at `at`, and returns whether that led to the same screen.
+pub fn return_to<P: Program>(edit walker: Walker, edit program: P, at: At) -> Bool fails Halt {
+  claim if old walker.is_in_step(program) { walker.is_in_step(program) }
+  claim if fails halt { walker.driver.has_cause_for(halt) } else { Walker.make never failed }
+
+  arrival: Symptom = :arrival(walker.driver.atlas.journal[at])
+  max_retries = walker.driver.options.max_retries
+  for run in repeats_of(walker, at) {
+    if shows(edit walker, edit program, run, arrival, max_retries) { return true }
+  }
+
+  false
+}
