@@ -45,5 +45,6 @@
 - If a retry's first action isn't on offer, the program is reset first, so every retry takes at least one step.
 - Running out of steps while recipes are being shortened doesn't make the search unfinished, unless a replay has come across something new to try, or a listed recipe is still to be replayed.
 - Recipes with the same actions are one recipe. A problem keeps it once, and it's replayed once, however many problems list it. A problem's recipes stay in the order that they were listed or reported.
+- A listed recipe that stops short is tried from each other start, for up to `max_retries` more resets.
 - A listed recipe was performed to its end if its own replay performed every action, even if the last one crashed. It doesn't count that the search happened to take the same steps.
 - Within a line, a list has to be spelled just as it would be saved: single spaces, and no other escapes, such as `\u0041` for `A`. A comment can't follow a problem on its line. A byte order mark at the start is ignored.

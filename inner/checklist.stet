@@ -1,7 +1,9 @@
 // Looks for the accepted problems that the search hasn't found, by replaying their recipes.
 
 import ../explorer { Program, Report }
+import ./atlas { ScreenId }
 import ./driver { Halt }
+import ./restarts
 import ./walker { Walker }
 
 pub type Checklist {
@@ -44,12 +46,19 @@ fn recipes_due(walker: Walker) -> Deque<List<Text>> {
 }
 
 // Performs the actions after a reset. It stops at a crash, or before an action that's forbidden or
-// isn't offered, and needs no spare step to do so.
+// isn't offered, and needs no spare step to do so. If it stops short, the other starts get a turn.
 pub fn replay<P: Program>(edit walker: Walker, edit program: P, actions: List<Text>) fails Halt {
   claim if old walker.is_in_step(program) { walker.is_in_step(program) }
   claim if fails halt { walker.driver.has_cause_for(halt) } else { Walker.make never failed }
 
-  _ = walker.make(edit program, :reset)
-  _ = walker.perform(edit program, actions)
+  var tried = Set<ScreenId?>()
+  for _ in 0..=walker.driver.options.max_retries {
+    _ = walker.make(edit program, :reset)
+    if tried.add(walker.driver.atlas.here()) and walker.perform(edit program, actions) { break }
+    atlas = walker.driver.atlas
+    has_tried_all = atlas.usual_starts().all(start => tried.has(start))
+    if has_tried_all and not restarts.is_welcome_in_doubt(atlas) { break }
+  }
+
   walker.replayed[actions] = walker.driver.atlas.now()
 }

@@ -10,15 +10,17 @@ import ./walker { Walker }
 // How many resets in a row have to miss the first one's screen before it's given up on.
 const resets_to_confirm_welcome = 10
 
-// Resets the program if what seems to be a welcome screen may only be one of several starts, and
-// returns whether it did.
+// Whether what seems to be a welcome screen may only be one of several starts.
+pub fn is_welcome_in_doubt(atlas: Atlas) -> Bool {
+  atlas.welcome() is not none and atlas.resets <= resets_to_confirm_welcome
+}
+
+// Resets the program if a welcome screen is in doubt, and returns whether it did.
 pub fn test_welcome<P: Program>(edit walker: Walker, edit program: P) -> Bool fails Halt {
   claim if old walker.is_in_step(program) { walker.is_in_step(program) }
   claim if fails halt { walker.driver.has_cause_for(halt) } else { Walker.make never failed }
 
-  atlas = walker.driver.atlas
-  if atlas.welcome() is none or atlas.resets > resets_to_confirm_welcome { return false }
-  walker.make(edit program, :reset)
+  is_welcome_in_doubt(walker.driver.atlas) and walker.make(edit program, :reset)
 }
 
 // Takes a run that begins with a reset, and returns whether it got to the end. If the reset leads

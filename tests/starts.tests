@@ -78,3 +78,10 @@ test "a problem on the welcome screen is reproduced, if a later run can get ther
   program = welcoming(["welcome: Tour > !", "home: {each("About", "Back")} > welcome"])
   expect explored(program).errors.map(error => error.recipe.is_reproduced) == [true]
 }
+
+test "a listed recipe that only one start offers is tried from each, so its problem can be gone" {
+  (day, night) = each(("Tickets > tickets", ""), ("Sleep > !", "Tickets > tickets"))
+  program = alternating(["home/day: {day}", "home/night: {night}", "tickets: Pay > home/day"])
+  report = explored(program, "error \"tickets\" \"Pay\"\nreset > \"Tickets\" > \"Pay\"")
+  expect verdicts(report).last() == `gone error "tickets" "Pay"`
+}
