@@ -9,8 +9,11 @@ import ../inner/walker { Walker }
 // Several states may share a key, which hides the difference between them from the explorer.
 pub data State { key: Text, buttons: List<Button> }
 
-// A button that leads to no state crashes the program.
-pub data Button { label: Text, to: Size? }
+// What a button does to the stack of states.
+pub type Effect = replaces | pushes | pops
+
+// A button that leads to no state crashes the program, unless it pops one.
+pub data Button { label: Text, to: Size?, effect: Effect = :replaces }
 
 pub data Press { from: Text, action: Text, to: Text? }
 
@@ -18,7 +21,7 @@ pub type Machine {
   pub readonly states: List<State>,
   // The first reset leads to the first state, and the others to these in turn.
   pub readonly later_starts: List<Size>,
-  at: Size? = none,
+  stack: List<Size> = [],
   // What was pressed after each reset.
   pub readonly runs: List<List<Press>> = [],
 }
@@ -28,7 +31,8 @@ pub fn Machine.new(take states: List<State>, take later_starts: List<Size> = [0]
 }
 
 // Reads lines such as "door#locked: Push > door#locked, Kick > !". The first state is the start,
-// the part of a name before its # is the key, and ! is a crash.
+// the part of a name before its # is the key, and ! is a crash. "Help + help" pushes a state, and
+// a bare "Back" pops one.
 pub fn machine(lines: [Str]) -> Machine {
   names = lines.map(line => line.cut(':').0)
   Machine.new(lines.map(line => {
@@ -45,22 +49,24 @@ pub fn welcoming(lines: [Str]) -> Machine { Machine.new(machine(lines).states, [
 pub fn alternating(lines: [Str]) -> Machine { Machine.new(machine(lines).states, [1, 0]) }
 
 fn parse_button(text: Str, names: [Str]) -> Button {
-  (label, rest) = text.cut('>')
-  target = (rest else panic("a button needs a >")).trim()
+  is_push = text.has('+')
+  (label, rest) = if is_push { text.cut('+') } else { text.cut('>') }
+  target = (rest else return Button { label: label.trim(), to: none, effect: :pops }).trim()
   if target == "!" { return Button { label: label.trim(), to: none } }
   to = names.find(target) else panic("there's no state called {target}")
-  Button { label: label.trim(), to }
+  Button { label: label.trim(), to, effect: if is_push { :pushes } else { :replaces } }
 }
 
 pub fn Machine.steps(self) -> Int { @runs.sum(run => 1 + run.size) }
 
 fn Machine.state(self) -> read State {
-  @states[@at else panic("it was used before a reset, or after a crash")]
+  @states[@stack.last() else panic("it was used before a reset, or after a crash")]
 }
 
 pub Machine is Program {
   fn reset(edit self) {
-    @at = if @runs.is_empty() { 0 } else { @later_starts[(@runs.size - 1) % @later_starts.size] }
+    start = if @runs.is_empty() { 0 } else { @later_starts[(@runs.size - 1) % @later_starts.size] }
+    @stack = [start]
     @runs.push([])
   }
 
@@ -72,8 +78,14 @@ pub Machine is Program {
     from = copy @state().key
     button = @state().buttons.first_where(each => each.label == action)
       else panic("{from} doesn't offer {action}")
-    @at = button.to
-    to = @at.map(state => copy @states[state].key)
+    if button.effect is not :pushes { _ = @stack.pop() }
+    if button.to is some(state) {
+      @stack.push(state)
+    } else if button.effect is not :pops {
+      @stack.clear()
+    }
+
+    to = @stack.last().map(state => copy @states[state].key)
     @runs[@runs.size - 1].push(Press { from, action, to })
     if to is none { fail Crash { message: "{action} broke" } }
   }
