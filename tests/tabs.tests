@@ -1,8 +1,10 @@
 // Programs with a stack of screens, whose pages have several screens each.
 
+import graph
+import random
 import ../explorer { Options, ProblemList, Report, explore }
 import ./accepted { verdicts }
-import ./machines { Machine, machine }
+import ./machines { Button, Effect, Machine, State, machine }
 
 fn is_home(screen: Str) -> Bool { screen == "home" }
 fn page_of(screen: Str) -> Text { screen.cut('/').0 }
@@ -35,4 +37,95 @@ test "a right one isn't blamed" {
     "help/2: Less > help/1, Back",
   ])
   expect explored(program).is_clean()
+}
+
+// Where a program's resets lead.
+type Starts = one | after_welcome | two_in_turn
+
+// Its pages open each other's screens, and some of the screens have a Back, which works. A move
+// within a page may have no way back. In a browser it's pushed, and every screen has a Back.
+fn generate(edit dice: random.Rng, starts: Starts) -> Machine {
+  var keys: List<Text> = match starts {
+    :one => ["home"]
+    :after_welcome => ["welcome", "home"]
+    :two_in_turn => ["home/day", "home/night"]
+  }
+
+  first = keys.size
+  for page in 0..2 + dice.below(9) {
+    for tab in 0..=dice.below(3) { keys.push("{page}/{tab}") }
+  }
+
+  is_browser = dice.below(4) == 0
+  var states = keys.map(key => State { key, buttons: [] })
+  for from, key in keys {
+    edit buttons = states[from].buttons
+    if key == "welcome" {
+      buttons.push(Button { label: "Go", to: 1 })
+      continue
+    }
+
+    for to in first..keys.size {
+      is_tab = page_of(keys[to]) == page_of(key)
+      if to == from or dice.below(if is_tab { 3 } else { keys.size }) >= 2 { continue }
+      effect: Effect = if is_tab and not is_browser { :replaces } else { :pushes }
+      buttons.push(Button { label: "{buttons.size}", to, effect })
+    }
+
+    if from >= first and (is_browser or dice.below(3) > 0) {
+      buttons.push(Button { label: "Back", to: none, effect: :pops })
+    }
+
+    dice.shuffle(edit buttons)
+  }
+
+  Machine.new(states, match starts {
+    :one => [0]
+    :after_welcome => [1]
+    :two_in_turn => [1, 0]
+  })
+}
+
+fn page(program: Machine, state: Size) -> Text { page_of(program.states[state].key) }
+
+// The states that these lead to without a Back, by the moves that `can_go` accepts.
+fn reached(program: Machine, starts: [Size], can_go: fn(Size, Size) -> Bool) -> Set<Size> {
+  graph.reachable(starts, from => {
+    onward = program.states[from].buttons.filter(button => button.label != "Back")
+    onward.filter_map(button => button.to).filter(to => can_go(from, to))
+  })
+}
+
+fn with_wired_back(program: Machine, faulty: Size, landing: Size) -> Machine {
+  var states = copy program.states
+  states[faulty].buttons.retain(button => button.label != "Back")
+  states[faulty].buttons.push(Button { label: "Back", to: landing, effect: :pushes })
+  Machine.new(states, program.later_starts)
+}
+
+test "a Back that's wired to one place is caught, if its page can be opened from others" (
+  seed: u32,
+) {
+  var dice = random.new(seed)
+  sound = generate(edit dice, each(Starts.all))
+  for _ in 0..3 {
+    (faulty, landing) = (dice.below(sound.states.size), dice.below(sound.states.size))
+    (own, other) = (page(sound, faulty), page(sound, landing))
+    exposed = reached(sound, sound.later_starts, (from, to) => {
+      (page(sound, from), page(sound, to)) != (other, own)
+    })
+
+    if own == "home" or own == other or not exposed.has(faulty) { continue }
+    report = explored(with_wired_back(sound, faulty, landing), max_steps: 1_000_000)
+    expect report.stray_backs.any(stray => {
+      stray.screen == sound.states[faulty].key and stray.recipe.is_reproduced
+    })
+  }
+}
+
+test "a Back that works is never blamed, and every action is tried" (seed: u32) {
+  var dice = random.new(seed)
+  report = explored(generate(edit dice, each(Starts.all)), max_steps: 1_000_000)
+  expect report.stray_backs == [] and report.inconsistencies == []
+  expect report.is_finished and report.untried == []
 }
