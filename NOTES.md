@@ -40,6 +40,7 @@
 - A Back that leads to different screens isn't an inconsistency, even if some are on its own page. One that stays on its screen is a dead control, or an inconsistency if it only does so sometimes.
 - Back isn't judged on a page that any reset led to, even a later one, or on a page that an earlier Back landed on from nowhere on the way there.
 - If Back doesn't undo the link that opened its page, but goes to where the run had entered that page from earlier, it's tried after that link again, in a fresh run that enters the page only once. That run uses no Back and no link that has behaved in two ways, and is left out if there's no such run.
+- A Back that has always led to one other page is tried once more, in a run of such links that never enters its page from that one. A Back that stays on its own page is never blamed.
 - A way home is known if every link on it has always behaved the same, or if some run went home from that screen. So a shared Help screen's Back isn't a way out of a screen that only offers Help.
 - A trap that several links enter from outside is one entrance, whose recipe ends with the first of them to be seen, unless it begins on another start. The map has them all.
 - If a retry's first action isn't on offer, the program is reset first, so every retry takes at least one step.

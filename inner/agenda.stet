@@ -30,6 +30,19 @@ pub fn Errand.screen(self, atlas: Atlas) -> ScreenId {
   atlas.controls[@control()].screen
 }
 
+// A reason to try a Back again, in a fresh run.
+pub type Recheck =
+  // It didn't return after this link, and yet wasn't blamed.
+  | excused(Step, ControlId)
+  // It has always led to the same page.
+  | fixed(ControlId)
+
+pub fn Recheck.back(self) -> ControlId {
+  match self {
+    :excused(_, back) | :fixed(back) => back
+  }
+}
+
 pub type Agenda {
   pending: Set<Errand> = Set(),
   finished: Set<Errand> = Set(),
@@ -39,8 +52,8 @@ pub type Agenda {
   // Every errand in the order that it came up, with a time when its control was there to press.
   unchased: Deque<(Errand, At)> = Deque(),
   known_controls: Size = 0,
-  // Each link after which Back didn't return and yet wasn't blamed, with that Back.
-  pub excused: Deque<(Step, ControlId)> = Deque(),
+  pub rechecks: Deque<Recheck> = Deque(),
+  pub rechecked: Set<Recheck> = Set(),
 }
 
 pub fn Agenda.new() -> Agenda { Agenda {} }
@@ -51,7 +64,7 @@ pub fn Agenda.update(edit self, atlas: Atlas, history: History, options: Options
   if step.move is :press(control) {
     entry = atlas.journal[atlas.now() - 1]
     if @is_pending(:back_after(entry, control)) and history.has_excused(atlas, options) {
-      @excused.push_back((entry, control))
+      @rechecks.push_back(:excused(entry, control))
     }
 
     @note_press(atlas, control)

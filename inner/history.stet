@@ -4,7 +4,7 @@ import ../explorer { Options }
 import ./atlas { At, Atlas, ScreenId, Step }
 
 // Screens whose keys have the same `page_of` have the same number.
-type Page = Size
+pub type Page = Size
 
 pub type History {
   pages: SideTable<ScreenId, Page> = SideTable.new(),
@@ -44,6 +44,10 @@ fn History.leaves_page(self, atlas: Atlas, step: Step) -> Bool {
     and step.to is some(to)
     and not @is_same_page(atlas.controls[id].screen, to)
 }
+
+pub fn History.page(self, screen: ScreenId) -> Page { @pages[screen] }
+
+pub fn History.page_count(self) -> Size { @page_numbers.size }
 
 pub fn History.is_start_page(self, screen: ScreenId) -> Bool { @start_pages.has(@pages[screen]) }
 

@@ -1,93 +1,209 @@
-// Tries a Back again if a detour may have hidden its fault.
+// Tries a Back again, in a fresh run, if the way that the search came may have hidden its fault.
 //
 // The history accepts any screen from which Back's page was entered on the way there. So a Back
 // that always goes home passes after Files opens Help, if that run had also opened Help from home.
-// A run that enters the page only once leaves just one right answer.
+// And if it's on Help's second screen, the search may only ever have come to it from home.
 
+import graph { Graph }
 import ../explorer { Program }
-import ./atlas { Atlas, ScreenId, Step }
+import ./agenda { Recheck }
+import ./atlas { Atlas, ControlId, ScreenId, Step }
 import ./driver { Halt }
-import ./routes
+import ./history { Page }
+import ./restarts
+import ./routes { Tree }
 import ./walker { Walker }
 
-// Rechecks one excused Back, and returns false if there's none. It passes over any whose link can
-// only be reached through Back's own page, as a link up from a submenu can.
-pub fn run_next<P: Program>(edit walker: Walker, edit program: P) -> Bool fails Halt {
+// Adds a recheck for each Back that has always led to one page, if another page can open its own.
+pub fn add_fixed_backs(edit walker: Walker) {
+  openers = openers_of_pages(walker)
+  for index in 0..walker.driver.atlas.controls.size {
+    back = ControlId(index)
+    landing = fixed_landing(walker, back) else continue
+    page = walker.history.page(walker.driver.atlas.controls[back].screen)
+    if openers[page].any(opener => opener != landing)
+        and not walker.agenda.rechecked.has(:fixed(back)) {
+      walker.agenda.rechecks.push_back(:fixed(back))
+    }
+  }
+}
+
+// The one page that a Back has always led to, if it could be blamed for that and hasn't been.
+fn fixed_landing(walker: Walker, back: ControlId) -> Page? {
+  atlas = walker.driver.atlas
+  history = walker.history
+  control = atlas.controls[back]
+  first = try try control.outcomes.first()
+  stray = walker.findings.get(:stray(Step { move: :press(back), to: first }))
+  is_suspect = walker.driver.options.goes_back(atlas, back)
+    and not history.is_start_page(control.screen)
+    and not history.is_same_page(control.screen, first)
+    and control.outcomes.all(outcome => outcome is some(to) and history.is_same_page(to, first))
+    and stray?.is_reproduced != true
+  if is_suspect { history.page(first) } else { none }
+}
+
+// For each page, those that can be the first to open it in a run without Backs. That leaves out its
+// own submenus, which would each take a long search to rule out.
+fn openers_of_pages(walker: Walker) -> List<List<Page>> {
+  history = walker.history
+  var openings = List<(Int, Int)>()
+  for link in onward_links(walker) {
+    openings.push((history.page(link.from), history.page(link.to)))
+  }
+
+  // One more node stands for a reset.
+  reset = history.page_count()
+  starts = walker.driver.atlas.usual_starts().map(start => (Int(reset), Int(history.page(start))))
+  pages = Graph.from_edges(reset + 1, openings + starts) else panic("each page has a number")
+  dominators = pages.dominators(reset)
+  var openers = List.filled(reset, List<Page>())
+  for (from, to) in openings {
+    if not dominators.dominates(to, from) { openers[to].push(from) }
+  }
+
+  openers
+}
+
+// Rechecks Backs until one finds something, and returns false if none was waiting.
+pub fn run_some<P: Program>(edit walker: Walker, edit program: P) -> Bool fails Halt {
   claim if old walker.is_in_step(program) { walker.is_in_step(program) }
   claim if fails halt { walker.driver.has_cause_for(halt) } else { Walker.make never failed }
   claim if succeeds and not result {
-    walker.agenda.excused.is_empty()
+    walker.agenda.rechecks.is_empty()
       and if old walker.agenda.has_none_to_chase() { walker.agenda.has_none_to_chase() }
   }
 
-  if walker.agenda.excused.is_empty() { return false }
+  if walker.agenda.rechecks.is_empty() { return false }
   var approaches = Approaches.new(walker)
-  while walker.agenda.excused.pop_front() is some((entry, back)) {
-    if approaches.through(walker, entry) is none { continue }
+  found_before = walker.findings.all.size
+  while walker.agenda.rechecks.pop_front() is some(recheck) {
     for _ in 0..=walker.driver.options.max_retries {
-      steps = approaches.through(walker, entry) else break
-      if walker.follow(edit program, steps) is none {
-        _ = walker.make(edit program, :press(back))
+      run = approaches.run_for(walker, recheck) else break
+      has_arrived = restarts.retrace(edit walker, edit program, run) and has_come_by(walker, run)
+
+      // It has to wait until the search has explored from the new start.
+      if run[0].to == walker.driver.atlas.welcome() {
+        walker.agenda.rechecks.push_front(recheck)
+        return true
+      }
+
+      walker.agenda.rechecked.add(recheck)
+      if has_arrived {
+        _ = walker.make(edit program, :press(recheck.back()))
         break
       }
 
-      // A link wasn't steady after all, or the reset led somewhere else.
-      approaches = Approaches.new(walker)
+      // Either the reset led somewhere else, or a link wasn't steady after all.
+      if walker.findings.all.size > found_before { approaches = Approaches.new(walker) }
     }
 
-    return true
+    if walker.findings.all.size > found_before { break }
   }
 
-  false
+  true
 }
 
-// The latest reset, and the steady links into each screen apart from Backs.
-type Approaches { reset: Step, links_into: Map<ScreenId, List<Step>> }
+// Whether the current run has come to the same screen as this one, through the same pages.
+fn has_come_by(walker: Walker, run: [Step]) -> Bool {
+  atlas = walker.driver.atlas
+  atlas.here() == run[run.size - 1].to
+    and pages_of(walker, atlas.trail(atlas.now())) == pages_of(walker, run)
+}
+
+fn pages_of(walker: Walker, run: [Step]) -> List<Page> {
+  run.filter_map(step => walker.history.page(try step.to))
+}
+
+data Link { from: ScreenId, to: ScreenId, step: Step }
+
+fn onward_links(walker: Walker) -> List<Link> {
+  atlas = walker.driver.atlas
+  atlas.links.filter_map((step, _) => {
+    :press(id) = step.move else return none
+    if not routes.is_onward(atlas, walker.driver.options, step.move) { return none }
+    Link { from: atlas.controls[id].screen, to: try step.to, step }
+  })
+}
+
+// The runs that use only steady links, and no Back.
+type Approaches {
+  shortest: Tree,
+  // The fewest steps that it takes to get to each page.
+  steps_to_page: Map<Page, Size>,
+  links_into: Map<ScreenId, List<Link>>,
+}
 
 fn Approaches.new(walker: Walker) -> Approaches {
   atlas = walker.driver.atlas
-  var links_into = Map<ScreenId, List<Step>>()
-  for step, _ in atlas.links {
-    if step.move is :press(id)
-        and step.to is some(to)
-        and routes.is_steady(atlas, step.move)
-        and not walker.driver.options.goes_back(atlas, id) {
-      links_into.get_or_insert(to, []).push(step)
-    }
+  shortest = Tree.new(atlas, atlas.usual_starts(), move => {
+    routes.is_onward(atlas, walker.driver.options, move)
+  })
+
+  var steps_to_page = Map<Page, Size>(), links_into = Map<ScreenId, List<Link>>()
+  for link in onward_links(walker) {
+    steps = (shortest.steps_to(link.from) else continue) + 1
+    edit fewest = steps_to_page.get_or_insert(walker.history.page(link.to), steps)
+    fewest = min(fewest, steps)
+    links_into.get_or_insert(link.to, []).push(link)
   }
 
-  Approaches { reset: atlas.trail(atlas.now())[0], links_into }
+  Approaches { shortest, steps_to_page, links_into }
 }
 
-// Returns a shortest run that ends with `entry`, and isn't on that link's page until then. It
-// searches backward, so that finding no such run only costs a look at the submenu.
-fn Approaches.through(self, walker: Walker, entry: Step) -> List<Step>? {
+// The run to take before a Back is pressed again. There's none if its page can't be opened in that
+// way, as when the link comes up from a submenu.
+fn Approaches.run_for(self, walker: Walker, recheck: Recheck) -> List<Step>? {
   atlas = walker.driver.atlas
-  goal = entry.to else panic("a Back was pressed after it")
-  var onward = Map<ScreenId, Step>(), waiting = Deque<Step>()
-  waiting.push_back(entry)
-  while waiting.pop_front() is some(step) {
-    screen = source_of(atlas, step)
-    if onward.has(screen) or walker.history.is_same_page(screen, goal) { continue }
-    onward[screen] = step
-    if screen == @reset.to { return steps_from(@reset, onward) }
-    if @links_into.get(screen) is some(links) {
-      for link in links { waiting.push_back(link) }
+  screen = atlas.controls[recheck.back()].screen
+  page = walker.history.page(screen)
+  match recheck {
+    // A run that enters the page only once leaves just one right answer.
+    :excused(entry, _) => {
+      :press(opener) = entry.move else panic("a reset isn't a link")
+      (try @run_to(walker, atlas.controls[opener].screen, page, _ => false)) + [entry]
+    }
+    :fixed(back) => {
+      landing = try fixed_landing(walker, back)
+      @run_to(walker, screen, page, opener => opener != landing)
+    }
+  }
+}
+
+// Returns a run to `goal` that only enters `page` from pages that `may_open` accepts. It searches
+// backward, until it comes to a screen whose shortest run is too short to have been on that page.
+fn Approaches.run_to(
+  self,
+  walker: Walker,
+  goal: ScreenId,
+  page: Page,
+  may_open: fn(Page) -> Bool,
+) -> List<Step>? {
+  history = walker.history
+  steps_to_page = try @steps_to_page.get(page)
+  var onward = Map<ScreenId, Link>(), waiting = Deque<ScreenId>()
+  waiting.push_back(goal)
+  while waiting.pop_front() is some(screen) {
+    if history.page(screen) != page and (try @shortest.steps_to(screen)) <= steps_to_page {
+      return @shortest.route_to(walker.driver.atlas, screen) + steps_from(screen, onward)
+    }
+
+    for link in @links_into.get(screen) else continue {
+      if link.from == goal or onward.has(link.from) { continue }
+      if history.page(screen) == page and not may_open(history.page(link.from)) { continue }
+      onward[link.from] = link
+      waiting.push_back(link.from)
     }
   }
 
   none
 }
 
-fn source_of(atlas: Atlas, link: Step) -> ScreenId {
-  :press(id) = link.move else panic("a reset isn't a link")
-  atlas.controls[id].screen
-}
-
-fn steps_from(first: Step, onward: Map<ScreenId, Step>) -> List<Step> {
-  var steps: List<Step> = [first]
-  while steps[steps.size - 1].to is some(screen) and onward.get(screen) is some(next) {
-    steps.push(next)
+fn steps_from(start: ScreenId, onward: Map<ScreenId, Link>) -> List<Step> {
+  var steps = List<Step>(), screen = start
+  while onward.get(screen) is some(link) {
+    steps.push(link.step)
+    screen = link.to
   }
 
   steps

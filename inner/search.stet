@@ -24,7 +24,7 @@ pub fn run<P: Program>(edit walker: Walker, edit program: P) fails Halt {
 
   // Even then, whatever that replay came across has had its turn.
   claim if succeeds {
-    walker.agenda.has_none_to_chase() and walker.agenda.excused.is_empty()
+    walker.agenda.has_none_to_chase() and walker.agenda.rechecks.is_empty()
   }
 
   _ = walker.make(edit program, :reset)
@@ -64,7 +64,7 @@ pub fn catch_up<P: Program>(edit walker: Walker, edit program: P, edit progress:
   }
 
   claim if succeeds {
-    walker.agenda.has_none_to_chase() and walker.agenda.excused.is_empty()
+    walker.agenda.has_none_to_chase() and walker.agenda.rechecks.is_empty()
   }
 
   // An action that turns out to be sometimes missing puts ways home in doubt, with no new link.
@@ -80,10 +80,11 @@ pub fn catch_up<P: Program>(edit walker: Walker, edit program: P, edit progress:
     if run_nearest_errand(edit walker, edit program) { continue }
     if restarts.test_welcome(edit walker, edit program) { continue }
     if chase_errand(edit walker, edit program) { continue }
-    if rechecks.run_next(edit walker, edit program) { continue }
+    if rechecks.run_some(edit walker, edit program) { continue }
     if progress.surveyed_links < walker.driver.atlas.links.size {
       progress.surveyed_links = walker.driver.atlas.links.size
       walker.note_traps()
+      rechecks.add_fixed_backs(edit walker)
       homeward.walk_doubtful_ways(edit walker, edit program, edit progress.walked_from)
       continue
     }

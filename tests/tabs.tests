@@ -111,13 +111,16 @@ test "a Back that's wired to one place is caught, if its page can be opened from
   for _ in 0..3 {
     (faulty, landing) = (dice.below(sound.states.size), dice.below(sound.states.size))
     (own, other) = (page(sound, faulty), page(sound, landing))
-    exposed = reached(sound, sound.later_starts, (from, to) => {
-      (page(sound, from), page(sound, to)) != (other, own)
-    })
-
-    if own == "home" or own == other or not exposed.has(faulty) { continue }
+    if own == "home" or own == "welcome" or own == other { continue }
     report = explored(with_wired_back(sound, faulty, landing), max_steps: 1_000_000)
-    expect report.stray_backs.any(stray => {
+
+    // A search that needs only one reset can't know of a second start.
+    starts: List<Size> =
+      report.starts.filter_map(key => sound.states.find_where(state => state.key == key))
+    exposed =
+      reached(sound, starts, (from, to) => { (page(sound, from), page(sound, to)) != (other, own) })
+
+    expect not exposed.has(faulty) or report.stray_backs.any(stray => {
       stray.screen == sound.states[faulty].key and stray.recipe.is_reproduced
     })
   }
