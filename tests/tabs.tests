@@ -4,7 +4,7 @@ import graph
 import random
 import ../explorer { Options, ProblemList, Report, explore }
 import ./accepted { verdicts }
-import ./machines { Button, Effect, Machine, State, machine }
+import ./machines { Button, Effect, Machine, State, machine, welcoming }
 
 fn is_home(screen: Str) -> Bool { screen == "home" }
 fn page_of(screen: Str) -> Text { screen.cut('/').0 }
@@ -37,6 +37,38 @@ test "a right one isn't blamed" {
     "help/2: Less > help/1, Back",
   ])
   expect explored(program).is_clean()
+}
+
+test "a way home may need a move to the tab that has the Back" {
+  program = machine([
+    "home: Shop + shop/about",
+    "shop/about: Items > shop/items, Back",
+    "shop/items: About > shop/about, Hat + hat",
+    "hat: Shop + shop/about, Back",
+  ])
+  expect explored(program).is_clean()
+}
+
+test "a welcome screen hides no way home" {
+  program = welcoming([
+    "welcome: Go > home",
+    "home: 1 + 1, 2 + 2",
+    "1: 3 + 3, Back, 6 + 6, 2 + 2, 4 + 4",
+    "2: Back, 5 + 5",
+    "3: 7 + 7, 4 + 4, Back",
+    "4: 8 + 8, Back, 7 + 7, 6 + 6",
+    "5: Back, 7 + 7",
+    "6: Back",
+    "7: Back",
+    "8: Back",
+  ])
+  expect explored(program).is_clean()
+}
+
+test "a screen that only opens a shared Help has no known way home" {
+  program =
+    machine(["home: Help + help, Language + language", "help: Back", "language: Help + help"])
+  expect verdicts(explored(program)) == [`new stranded "language"`]
 }
 
 // Where a program's resets lead.
