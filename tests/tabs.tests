@@ -164,3 +164,20 @@ test "a Back that works is never blamed, and every action is tried" (seed: u32) 
   expect report.stray_backs == [] and report.inconsistencies == []
   expect report.is_finished and report.untried == []
 }
+
+// Whether this state is home, or moves within its page lead to a Back.
+fn can_go_back(program: Machine, state: Size) -> Bool {
+  tabs = reached(program, [state], (from, to) => page(program, from) == page(program, to))
+  page(program, state) == "home"
+    or tabs.any(tab => program.states[tab].buttons.any(button => button.label == "Back"))
+}
+
+test "a screen that can get home by Backs and moves within pages has a known way" (seed: u32) {
+  var dice = random.new(seed)
+  program = generate(edit dice, each(Starts.all))
+  report = explored(program, max_steps: 1_000_000)
+  opened = reached(program, program.later_starts, (from, _) => can_go_back(program, from))
+  for state in opened {
+    expect not (can_go_back(program, state) and report.no_way_home.has(program.states[state].key))
+  }
+}
