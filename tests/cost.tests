@@ -71,3 +71,16 @@ test "however wide a sound program is, it takes a few steps for each link" (seed
   report = explored(opens, each(false, true))
   expect report.is_clean() and report.steps <= 8 * report.links.size
 }
+
+test "it takes a few for each link even if only Backs lead home, however its screens loop" (
+  seed: u32,
+) {
+  var dice = random.new(seed)
+  count = 2 + dice.below(500)
+  opens = List.filled_by(count, from => {
+    List.filled_by(3, _ => 1 + dice.below(count - 1)).filter(to => to != from)
+  })
+
+  report = explored(opens, each(false, true))
+  expect report.is_clean() and report.steps <= 5 * report.links.size
+}
