@@ -42,6 +42,7 @@
 - If Back doesn't undo the link that opened its page, but goes to where the run had entered that page from earlier, it's tried after that link again, in a fresh run that enters the page only once. That run uses no Back and no link that has behaved in two ways, and is left out if there's no such run.
 - A Back that has always led to one other page is tried once more, in a run of such links that never enters its page from that one. A Back that stays on its own page is never blamed.
 - A way home is known if every link on it has always behaved the same, or if some run went home from that screen. So a shared Help screen's Back isn't a way out of a screen that only offers Help.
+- A screen with no known way home is opened in a fresh run, which is then undone by Backs and by moves within pages. If only a welcome screen leads to it, there's no such run, so its way home is only known if the first run took it.
 - A trap that several links enter from outside is one entrance, whose recipe ends with the first of them to be seen, unless it begins on another start. The map has them all.
 - If a retry's first action isn't on offer, the program is reset first, so every retry takes at least one step.
 - Running out of steps while recipes are being shortened doesn't make the search unfinished, unless a replay has come across something new to try, or a listed recipe is still to be replayed.

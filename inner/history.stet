@@ -39,7 +39,7 @@ pub spec fn History.is_true_of(self, atlas: Atlas, options: Options, count: Int)
 pub fn History.new() -> History { History {} }
 
 // Whether a step is a press that led to another page.
-fn History.leaves_page(self, atlas: Atlas, step: Step) -> Bool {
+pub fn History.leaves_page(self, atlas: Atlas, step: Step) -> Bool {
   step.move is :press(id)
     and step.to is some(to)
     and not @is_same_page(atlas.controls[id].screen, to)

@@ -8,6 +8,7 @@ import ../explorer { Program }
 import ./atlas { Move, ScreenId }
 import ./driver { Halt }
 import ./restarts
+import ./retreat { Retreat }
 import ./routes
 import ./traps
 import ./walker { Walker }
@@ -20,23 +21,112 @@ pub fn known_ways(walker: Walker) -> List<Bool> {
   is_known
 }
 
-// Tries to walk home from each screen that only has a doubtful path there, unless it's in `tried`.
-pub fn walk_doubtful_ways<P: Program>(
+// What has been tried already.
+pub data Attempts {
+  // The latest plan, and the screens that it has been tried on.
+  plan: Retreat? = none,
+  retreated_from: Set<ScreenId> = Set(),
+  wandered_from: Set<ScreenId> = Set(),
+}
+
+// Tries to walk home from each screen that has no known way, but may have one.
+pub fn walk_doubtful_ways<P: Program>(edit walker: Walker, edit program: P, edit attempts: Attempts)
+    fails Halt {
+  claim if old walker.is_in_step(program) { walker.is_in_step(program) }
+  claim if fails halt { walker.driver.has_cause_for(halt) } else { Walker.make never failed }
+
+  loop {
+    doubtful = doubtful_screens(walker)
+    if doubtful.is_empty() { return }
+
+    // A retreat that fails may show what was wrong with the plan.
+    plan = Retreat.new(walker)
+    if plan != attempts.plan {
+      attempts.plan = plan
+      attempts.retreated_from.clear()
+    }
+
+    hopeful = doubtful.filter(screen => {
+      plan.should_work_from(screen) and not attempts.retreated_from.has(screen)
+    })
+
+    if hopeful.is_empty() {
+      wander_from(edit walker, edit program, doubtful, plan, edit attempts.wandered_from)
+      return
+    }
+
+    starts_before = walker.driver.atlas.starts.size
+    attempts.retreated_from.extend(hopeful)
+    retreat_from(edit walker, edit program, hopeful, plan)
+
+    // The search comes back here once it has explored from a new start.
+    if walker.driver.atlas.starts.size > starts_before { return }
+  }
+}
+
+// The screens that were found last come first. They tend to be farthest out, so their walks settle
+// others too.
+fn doubtful_screens(walker: Walker) -> List<ScreenId> {
+  var doubtful = List<ScreenId>()
+  for index, is_known in reverse known_ways(walker) {
+    if not is_known { doubtful.push(ScreenId(index)) }
+  }
+
+  doubtful
+}
+
+// Opens each screen in a fresh run that can be undone, and undoes it. The map needn't have a path
+// home, since a Back may not yet have been pressed where it would lead that way.
+fn retreat_from<P: Program>(
   edit walker: Walker,
   edit program: P,
+  screens: [ScreenId],
+  plan: Retreat,
+) fails Halt {
+  claim if old walker.is_in_step(program) { walker.is_in_step(program) }
+  claim if fails halt { walker.driver.has_cause_for(halt) } else { Walker.make never failed }
+
+  // The first run may have begun on a welcome screen, and be the only one to see some of these.
+  if walker.driver.atlas.resets == 1 { plan.go_home(edit walker, edit program) }
+  max_retries = walker.driver.options.max_retries
+  for screen in screens {
+    if walker.went_home.has(screen) { continue }
+    run = plan.run_to(walker.driver.atlas, screen)
+    if run[0].to == walker.driver.atlas.welcome() { return }
+    if restarts.retrace(edit walker, edit program, run) { plan.go_home(edit walker, edit program) }
+    if walker.went_home.has(screen) { continue }
+    if restarts.retry(edit walker, edit program, run, max_retries) {
+      plan.go_home(edit walker, edit program)
+    }
+  }
+}
+
+// Tries any way there and back, for each screen that has a path home on the map and isn't in
+// `tried`.
+fn wander_from<P: Program>(
+  edit walker: Walker,
+  edit program: P,
+  screens: [ScreenId],
+  plan: Retreat,
   edit tried: Set<ScreenId>,
 ) fails Halt {
   claim if old walker.is_in_step(program) { walker.is_in_step(program) }
   claim if fails halt { walker.driver.has_cause_for(halt) } else { Walker.make never failed }
 
-  is_known = known_ways(walker)
   has_path = traps.leading_to(walker.driver.atlas, walker.homes(), _ => true)
+  for screen in screens {
+    if not has_path[Int(screen)] or walker.went_home.has(screen) or not tried.add(screen) {
+      continue
+    }
 
-  // The screens that were found last tend to be farthest out, so their walks settle others too.
-  for index, may_lead_home in reverse has_path {
-    screen = ScreenId(index)
-    if not may_lead_home or is_known[index] or walker.went_home.has(screen) { continue }
-    if tried.add(screen) and go_to(edit walker, edit program, screen) {
+    // The plan has no run to a screen that only a Back leads to, but may still get home from it.
+    if plan.is_open_from(screen) and not plan.should_work_from(screen) {
+      // Without a reset, each walk that failed would leave more for the next one to undo.
+      _ = walker.make(edit program, :reset)
+      if go_to(edit walker, edit program, screen) { plan.go_home(edit walker, edit program) }
+    }
+
+    if not walker.went_home.has(screen) and go_to(edit walker, edit program, screen) {
       walk_home(edit walker, edit program)
     }
   }
@@ -54,8 +144,8 @@ fn go_to<P: Program>(edit walker: Walker, edit program: P, goal: ScreenId) -> Bo
   restarts.return_to(edit walker, edit program, walker.driver.atlas.screens[goal].first_seen_at)
 }
 
-// Heads home without a reset. When a control lets it down, it goes on from there without planning
-// on that control again, since a shared screen's Back may have a link to every other screen.
+// Heads home by any links. When a control lets it down, it goes on from there without planning on
+// that control again, since a shared screen's Back may have a link to every other screen.
 fn walk_home<P: Program>(edit walker: Walker, edit program: P) fails Halt {
   claim if old walker.is_in_step(program) { walker.is_in_step(program) }
   claim if fails halt { walker.driver.has_cause_for(halt) } else { Walker.make never failed }

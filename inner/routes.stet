@@ -105,6 +105,30 @@ pub fn Tree.route_to(self, atlas: Atlas, goal: ScreenId) -> List<Step> {
   route
 }
 
+// For each screen that isn't a goal but has a route to one, the first step of a shortest such
+// route.
+pub fn toward(atlas: Atlas, goals: [ScreenId], can_take: fn(Step) -> Bool) -> Map<ScreenId, Step> {
+  var links_into = List.filled(atlas.screens.size, List<(ScreenId, Step)>())
+  for step, _ in atlas.links {
+    if step.move is :press(id) and step.to is some(to) and can_take(step) {
+      links_into[Int(to)].push((atlas.controls[id].screen, step))
+    }
+  }
+
+  var first_steps = Map<ScreenId, Step>(), seen = Set.of(goals), found = copy goals, next = 0
+  while next < found.size {
+    for (from, step) in links_into[Int(found[next])] {
+      if not seen.add(from) { continue }
+      first_steps[from] = step
+      found.push(from)
+    }
+
+    next += 1
+  }
+
+  first_steps
+}
+
 fn add_presses(edit steps: List<Step>, atlas: Atlas, screen: ScreenId, can_make: fn(Move) -> Bool) {
   for _, id in atlas.screens[screen].controls {
     // This is asked first, since a shared screen's Back may have as many outcomes as there are

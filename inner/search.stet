@@ -51,7 +51,7 @@ pub data Progress {
   replayed: Size = 0,
   shortened: Size = 0,
   surveyed_links: Size = 0,
-  walked_from: Set<ScreenId> = Set(),
+  ways_home: homeward.Attempts = homeward.Attempts {},
 }
 
 // Does all that there is to do, apart from the routes to dead controls and the listed recipes.
@@ -83,9 +83,9 @@ pub fn catch_up<P: Program>(edit walker: Walker, edit program: P, edit progress:
     if rechecks.run_some(edit walker, edit program) { continue }
     if progress.surveyed_links < walker.driver.atlas.links.size {
       progress.surveyed_links = walker.driver.atlas.links.size
-      walker.note_traps()
       rechecks.add_fixed_backs(edit walker)
-      homeward.walk_doubtful_ways(edit walker, edit program, edit progress.walked_from)
+      homeward.walk_doubtful_ways(edit walker, edit program, edit progress.ways_home)
+      walker.note_traps()
       continue
     }
 

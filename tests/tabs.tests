@@ -49,6 +49,28 @@ test "a way home may need a move to the tab that has the Back" {
   expect explored(program).is_clean()
 }
 
+test "a page isn't a trap just because its Back was never pressed where it would lead home" {
+  program = machine([
+    "home: Mail + mail/inbox",
+    "mail/inbox: Search + mail/search, Folders > mail/folders",
+    "mail/search: Inbox > mail/inbox",
+    "mail/folders: Back",
+  ])
+  expect explored(program).is_clean()
+}
+
+test "a way home doesn't take a move within a page that Back would only undo" {
+  program = machine([
+    "home: Reviews + shop/reviews, Shop + shop/about",
+    "shop/reviews: Back",
+    "shop/about: Items > shop/items, Back",
+    "shop/items: Reviews + shop/reviews, Menu > shop/menu, Hat + hat",
+    "shop/menu: About > shop/about",
+    "hat: Shop + shop/about, Back",
+  ])
+  expect explored(program).is_clean()
+}
+
 test "a welcome screen hides no way home" {
   program = welcoming([
     "welcome: Go > home",
