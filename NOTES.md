@@ -1,7 +1,7 @@
 # Notes
 
 ## Open questions
-- May a dead control's recipe be a route that was never performed? The ticket asks for the shortest route on the map, but rule 5 outranks it. So that route is only given once it has been walked. If the steps run out first, or the route doesn't work, the recipe is the shortest real run that pressed the control. After a search that was cut short, that can be nearly as long as the search.
+None.
 
 ## Rules that must always hold
 1. The explorer never presses something that the screen in front of it doesn't offer.
@@ -35,6 +35,7 @@
 - A control that seems to do nothing is pressed a second time, after the others on its screen.
 - Routes to dead controls are walked before the listed recipes, and again after them if those found something new. A route is skipped if a run as short has already pressed the control, or if too few steps are left for all of it, which doesn't make the search unfinished. Whatever a walk comes across is explored.
 - If the shortest of those routes goes wrong, as through a shared Help screen's Back, the shortest one whose links have always behaved the same is walked. They're only tried again if a walk finds something new.
+- A dead control has a "shorter on the map, but not walked" line if the route that was next to be walked is shorter than its recipe, and needs more steps than were left. That goes for an unfinished search too. A route that was walked and went wrong is never printed.
 - The order of a screen's actions is ignored, so a control that only reorders them is dead.
 - If a control has three or more results, only the first two are reported as an inconsistency. The map has them all.
 - A Back that leads to different screens isn't an inconsistency, even if some are on its own page. One that stays on its screen is a dead control, or an inconsistency if it only does so sometimes.
