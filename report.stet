@@ -82,6 +82,7 @@ pub type Report {
   // Every other listed problem.
   pub readonly unchecked_problems: List<Problem> = [],
   dead_recipes: DeadRecipes,
+  unwalked: UnwalkedRoutes,
 }
 
 // Other packages can compare reports, despite the private field.
@@ -105,6 +106,39 @@ type DeadRecipes {
   claim every _, run in @runs { run.reset_at < run.end < @actions.size }
 
 DeadRecipes is Equal
+
+// The shorter routes to dead controls that there were too few steps to walk. They aren't recipes.
+// They're kept as trees, since in a deep menu they could fill the memory too.
+type UnwalkedRoutes {
+  // Each tree of routes, and the screen of each control that it has one for.
+  trees: List<(Tree, Map<Control, ScreenId>)>,
+  // The label of each control in the atlas. It's empty if there are no trees.
+  labels: List<Text>,
+}
+
+UnwalkedRoutes is Equal
+
+fn UnwalkedRoutes.new(walker: Walker) -> UnwalkedRoutes {
+  atlas = walker.driver.atlas
+  trees = directions.unwalked(walker).map(shortcuts => {
+    screens = Map.of(shortcuts.controls, id => (control_of(atlas, id), atlas.controls[id].screen))
+    (copy shortcuts.routes, screens)
+  })
+
+  if trees.is_empty() { return UnwalkedRoutes { trees, labels: [] } }
+  UnwalkedRoutes { trees, labels: atlas.controls.map(control => copy control.action) }
+}
+
+// The actions of the shortest, which end with the control.
+fn UnwalkedRoutes.to(self, control: Control) -> List<Text>? {
+  for (tree, screens) in @trees {
+    route = tree.route_to(screens.get(control) else continue)
+    actions = route[1..].map(step => copy @labels[Int(step.control())])
+    return actions + [control.action]
+  }
+
+  none
+}
 
 internal fn Report.new(walker: Walker, is_finished: Bool) -> Report {
   spec events = walker.driver.events
@@ -150,6 +184,7 @@ internal fn Report.new(walker: Walker, is_finished: Bool) -> Report {
     trap_entrances: trap_entrances_of(walker, is_trap),
     accepted: options.accepted,
     dead_recipes: dead_recipes_of(walker.driver),
+    unwalked: UnwalkedRoutes.new(walker),
   }
 
   report.compared(walker)

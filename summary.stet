@@ -110,7 +110,9 @@ fn describe_stray_back(stray: StrayBack) -> Text {
 
 fn describe_dead(report: Report, control: Control) -> Text {
   actions = report.dead_recipe(control) else panic("every dead control has a recipe")
-  "{describe_control(control)}\n{describe_run(actions)}"
+  described = "{describe_control(control)}\n{describe_run(actions)}"
+  shorter = report.unwalked.to(control) else return described
+  "{described}\nshorter on the map, but not walked: {describe_run(shorter)}"
 }
 
 fn describe_ways(found: Inconsistency) -> Text {

@@ -15,6 +15,12 @@ pub type Move = reset | press(ControlId)
 // A move, and the screen that it led to. That's none if the program crashed.
 pub data Step { move: Move, to: ScreenId? }
 
+// The control that a step pressed, if the caller knows that it wasn't a reset.
+pub fn Step.control(self) -> ControlId {
+  :press(id) = @move else panic("a reset has no control")
+  id
+}
+
 pub data Screen {
   key: Text,
   first_seen_at: At,

@@ -68,27 +68,26 @@ pub fn walk_routes<P: Program>(edit walker: Walker, edit program: P) fails Halt 
   claim if old walker.is_in_step(program) { walker.is_in_step(program) }
   claim if fails halt { walker.driver.has_cause_for(halt) } else { Walker.make never failed }
 
-  // The map may have a shortcut that isn't real, as from a shared Help screen by its Back. So the
-  // controls that are left get a second route, by steady links.
   for is_cautious in [false, true] {
     atlas = walker.driver.atlas
     runs = shortest_runs(atlas)
     if runs.is_empty() { return }
-    tree = Tree.new(atlas, atlas.usual_starts(), move => {
-      not is_cautious or routes.is_steady(atlas, move)
-    })
-
+    tree = routes_from_reset(atlas, is_cautious)
     for id, run in runs {
       screen = walker.driver.atlas.controls[id].screen
       steps = (tree.steps_to(screen) else continue) + 1
       if steps > steps_left(walker) or run.rank(walker.driver.atlas) <= (false, steps) { continue }
       press = Step { move: :press(id), to: screen }
-      route = tree.route_to(walker.driver.atlas, screen) + [press]
+      route = tree.route_to(screen)
 
       // Retries cost a reset each, on top of the presses of a second walk.
       spare_steps = max(steps_left(walker) - steps - (steps - 1), 0)
       max_retries = min(walker.driver.options.max_retries, spare_steps)
-      _ = restarts.shows(edit walker, edit program, route, :outcome(press), max_retries)
+      if restarts.shows(edit walker, edit program, route + [press], :outcome(press), max_retries) {
+        continue
+      }
+
+      walker.wrong_routes.get_or_insert(id, Set()).add(route)
 
       // The search comes back here once it has explored from the new start.
       if route[0].to == walker.driver.atlas.welcome() { return }
@@ -99,6 +98,34 @@ pub fn walk_routes<P: Program>(edit walker: Walker, edit program: P) fails Halt 
   if walker.driver.atlas.resets == 1 and steps_left(walker) > 0 {
     _ = walker.make(edit program, :reset)
   }
+}
+
+// The map may have a shortcut that isn't real, as from a shared Help screen by its Back. So the
+// controls that are left get a second, cautious route, by steady links.
+fn routes_from_reset(atlas: Atlas, is_cautious: Bool) -> Tree {
+  Tree.new(atlas, atlas.usual_starts(), move => not is_cautious or routes.is_steady(atlas, move))
+}
+
+// Some dead controls, and the routes to their screens.
+pub data Shortcuts { controls: List<ControlId>, routes: Tree }
+
+// The routes that are shorter than their dead controls' runs, but that too few steps are left to
+// walk. If a control has two, the shorter comes first.
+pub fn unwalked(walker: Walker) -> List<Shortcuts> {
+  atlas = walker.driver.atlas
+  long_runs = shortest_runs(atlas).filter((_, run) => run.size() > steps_left(walker))
+  if long_runs.is_empty() { return [] }
+  [false, true].map(is_cautious => {
+    tree = routes_from_reset(atlas, is_cautious)
+    controls = long_runs.filter_map((id, run) => {
+      screen = atlas.controls[id].screen
+      steps = (try tree.steps_to(screen)) + 1
+      was_walked = walker.wrong_routes.get(id) is some(wrong) and wrong.has(tree.route_to(screen))
+      if steps_left(walker) < steps < run.size() and not was_walked { id } else { none }
+    })
+
+    Shortcuts { controls, routes: tree }
+  })
 }
 
 fn steps_left(walker: Walker) -> Int {

@@ -91,7 +91,7 @@ fn retreat_from<P: Program>(
   max_retries = walker.driver.options.max_retries
   for screen in screens {
     if walker.went_home.has(screen) { continue }
-    run = plan.run_to(walker.driver.atlas, screen)
+    run = plan.run_to(screen)
     if run[0].to == walker.driver.atlas.welcome() { return }
     if restarts.retrace(edit walker, edit program, run) { plan.go_home(edit walker, edit program) }
     if walker.went_home.has(screen) { continue }

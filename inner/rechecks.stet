@@ -160,8 +160,8 @@ fn Approaches.run_for(self, walker: Walker, recheck: Recheck) -> List<Step>? {
   match recheck {
     // A run that enters the page only once leaves just one right answer.
     :excused(entry, _) => {
-      :press(opener) = entry.move else panic("a reset isn't a link")
-      (try @run_to(walker, atlas.controls[opener].screen, page, _ => false)) + [entry]
+      opener = atlas.controls[entry.control()].screen
+      (try @run_to(walker, opener, page, _ => false)) + [entry]
     }
     :fixed(back) => {
       landing = try fixed_landing(walker, back)
@@ -185,7 +185,7 @@ fn Approaches.run_to(
   waiting.push_back(goal)
   while waiting.pop_front() is some(screen) {
     if history.page(screen) != page and (try @shortest.steps_to(screen)) <= steps_to_page {
-      return @shortest.route_to(walker.driver.atlas, screen) + steps_from(screen, onward)
+      return @shortest.route_to(screen) + steps_from(screen, onward)
     }
 
     for link in @links_into.get(screen) else continue {

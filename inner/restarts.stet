@@ -32,11 +32,7 @@ pub fn retrace<P: Program>(edit walker: Walker, edit program: P, run: [Step]) ->
   _ = walker.make(edit program, :reset)
   atlas = walker.driver.atlas
   if atlas.here() == run[0].to { return walker.follow(edit program, run[1..]) is none }
-  actions = run[1..].map(step => {
-    :press(id) = step.move else panic("only the first step of a run is a reset")
-    copy atlas.controls[id].action
-  })
-
+  actions = run[1..].map(step => copy atlas.controls[step.control()].action)
   walker.perform(edit program, actions)
 }
 
@@ -101,7 +97,7 @@ pub fn repeats_of(walker: Walker, at: At) -> List<List<Step>> {
     })
 
     for rest in [trail[last_welcome + 1..], trail] {
-      if join(atlas, tree, rest) is some(run) { runs.push_unique(run) }
+      if join(tree, rest) is some(run) { runs.push_unique(run) }
     }
   }
 
@@ -109,10 +105,10 @@ pub fn repeats_of(walker: Walker, at: At) -> List<List<Step>> {
 }
 
 // A route in the tree, and then the last of these steps, as many as stay on the tree's screens.
-fn join(atlas: Atlas, tree: Tree, steps: [Step]) -> List<Step>? {
+fn join(tree: Tree, steps: [Step]) -> List<Step>? {
   last_lost = steps.find_last_where(step => step.to is some(to) and tree.steps_to(to) is none)
   kept = if last_lost is some(lost) { steps[lost + 1..] } else { steps }
-  tree.route_to(atlas, try (try kept.first()).to) + kept[1..]
+  tree.route_to(try (try kept.first()).to) + kept[1..]
 }
 
 // Repeats the run that ended at `at`, and returns whether that led to the same screen.

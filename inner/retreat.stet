@@ -2,7 +2,7 @@
 // screen of a large program may need such a walk.
 
 import ../explorer { Program }
-import ./atlas { Atlas, ControlId, ScreenId, Step }
+import ./atlas { ControlId, ScreenId, Step }
 import ./driver { Halt }
 import ./routes { Tree }
 import ./walker { Walker }
@@ -110,12 +110,12 @@ pub fn Retreat.should_work_from(self, screen: ScreenId) -> Bool {
   @is_open_from(screen) and @outward.any(tree => tree.steps_to(screen) is not none)
 }
 
-pub fn Retreat.run_to(self, atlas: Atlas, screen: ScreenId) -> List<Step> {
+pub fn Retreat.run_to(self, screen: ScreenId) -> List<Step> {
   tree = @outward.first_where(each => each.steps_to(screen) is not none)
     else panic("the caller has asked `should_work_from`")
-  way_out = tree.route_to(atlas, screen)
+  way_out = tree.route_to(screen)
   base = way_out[0].to else panic("a route begins on a screen")
-  @from_reset.route_to(atlas, base) + way_out[1..]
+  @from_reset.route_to(base) + way_out[1..]
 }
 
 // Undoes the current run, as far as it has to. It gives up if a move goes wrong.

@@ -64,14 +64,16 @@ pub fn nearest(
 // A shortest route to each screen that can be reached from some starts, for the cost of one search.
 pub type Tree { arrivals: Map<ScreenId, Arrival> }
 
-// The last step of a route, and how many it has in all.
-data Arrival { step: Step, steps: Size }
+Tree is Equal
+
+// The last step of a route, the screen that it's taken from, and how many steps there are in all.
+data Arrival { step: Step, from: ScreenId?, steps: Size }
 
 // Each route is a reset that leads to one of `starts`, and then presses that `can_make` accepts.
 pub fn Tree.new(atlas: Atlas, starts: [ScreenId], can_make: fn(Move) -> Bool) -> Tree {
   var arrivals = Map<ScreenId, Arrival>(), waiting = Deque<ScreenId>(), presses = List<Step>()
   for start in starts {
-    arrivals[start] = Arrival { step: Step { move: :reset, to: start }, steps: 1 }
+    arrivals[start] = Arrival { step: Step { move: :reset, to: start }, from: none, steps: 1 }
     waiting.push_back(start)
   }
 
@@ -82,7 +84,7 @@ pub fn Tree.new(atlas: Atlas, starts: [ScreenId], can_make: fn(Move) -> Bool) ->
     for step in presses {
       to = step.to else continue
       if arrivals.has(to) { continue }
-      arrivals[to] = Arrival { step, steps }
+      arrivals[to] = Arrival { step, from: screen, steps }
       waiting.push_back(to)
     }
   }
@@ -93,11 +95,11 @@ pub fn Tree.new(atlas: Atlas, starts: [ScreenId], can_make: fn(Move) -> Bool) ->
 // How many steps the route to a screen has, if there is one.
 pub fn Tree.steps_to(self, goal: ScreenId) -> Size? { @arrivals.get(goal)?.steps }
 
-pub fn Tree.route_to(self, atlas: Atlas, goal: ScreenId) -> List<Step> {
+pub fn Tree.route_to(self, goal: ScreenId) -> List<Step> {
   var arrival = @arrivals.get(goal) else panic("the caller has asked `steps_to`")
   var route: List<Step> = [arrival.step]
-  while arrival.step.move is :press(id) {
-    arrival = @arrivals[atlas.controls[id].screen]
+  while arrival.from is some(screen) {
+    arrival = @arrivals[screen]
     route.push(arrival.step)
   }
 

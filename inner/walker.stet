@@ -2,7 +2,7 @@
 
 import ../explorer { Options, Program }
 import ./agenda { Agenda }
-import ./atlas { At, Move, ScreenId, Step }
+import ./atlas { At, ControlId, Move, ScreenId, Step }
 import ./driver { Driver, Halt }
 import ./findings { Findings, Symptom, stay_shown, was_shown }
 import ./history { History }
@@ -17,6 +17,8 @@ pub type Walker {
   pub readonly went_home: Set<ScreenId> = Set(),
   // The accepted problems' recipes that have been replayed, and where each replay ended.
   pub replayed: Map<List<Text>, At> = Map(),
+  // The routes to each dead control that went wrong when they were walked.
+  pub wrong_routes: Map<ControlId, Set<List<Step>>> = Map(),
   // The screens that this run has been on since it was last home.
   away: List<ScreenId> = [],
 }

@@ -1,5 +1,5 @@
 import ../explorer { Control, Options, ProblemList, Report, explore }
-import ./machines { machine }
+import ./machines { Button, Machine, State, machine }
 
 fn explored(lines: [Str], max_steps: Size = 1_000) -> Report {
   var program = machine(lines)
@@ -79,16 +79,17 @@ test "a route is only walked if there are steps for all of it, and the search is
   expect recipes(report) == ["Sound Mute", "Settings Audio Mute Test"]
 }
 
+const shared_help: List<Str> = [
+  "home: Help > help#home, A > a",
+  "a: B > b, Back > home",
+  "b: C > c, Back > a",
+  "c: Help > help#c, Mute > c, Back > b",
+  "help#home: Back > home",
+  "help#c: Back > c",
+]
+
 test "a recipe doesn't take a shortcut by a shared Help screen's Back" {
-  report = explored([
-    "home: Help > help#home, A > a",
-    "a: B > b, Back > home",
-    "b: C > c, Back > a",
-    "c: Help > help#c, Mute > c, Back > b",
-    "help#home: Back > home",
-    "help#c: Back > c",
-  ])
-  expect recipes(report) == ["A B C Mute"]
+  expect recipes(explored(shared_help)) == ["A B C Mute"]
 }
 
 test "a recipe takes a link that has behaved in two ways, if it works" {
@@ -131,4 +132,59 @@ test "a control that only a listed recipe shows to do something has its route wa
   expect report.dead_controls == []
   expect program.runs[1].map(press => copy press.action) == ["Wait"]
   expect program.runs[2].map(press => copy press.action) == ["Wait", "Wait", "Wait", "Wait"]
+}
+
+const remark = "    shorter on the map, but not walked: "
+
+fn unwalked(report: Report) -> List<Text> {
+  text = "{report}"
+  text.lines().filter_map(line => Text(try line.strip_prefix(remark)))
+}
+
+test "a shorter route that there were too few steps for is printed, but isn't saved" {
+  report = explored(sound_menu, explored(sound_menu).steps - each(1..=3))
+  expect "{report}".cut_text("\n\n").1 == """
+    Controls that did nothing visible
+      "Mute" on "sound"
+        reset > "Sound" > "Mute"
+      "Test" on "sound"
+        reset > "Settings" > "Audio" > "Mute" > "Test"
+        shorter on the map, but not walked: reset > "Sound" > "Test"
+    """
+  expect report.saved().lines()[2..]
+    == [`dead "sound" "Test"`, `  reset > "Settings" > "Audio" > "Mute" > "Test"`]
+}
+
+test "a route that was walked and went wrong isn't printed, but the next one may be" {
+  enough = explored(shared_help).steps
+  expect unwalked(explored(shared_help, enough)) == []
+  expect unwalked(explored(shared_help, enough - 1)) == [`reset > "A" > "B" > "C" > "Mute"`]
+}
+
+// It has five levels, with four branches at each.
+fn large_menu() -> Machine {
+  Machine.new(List.filled_by(341, screen => {
+    branches = List.filled_by(4, at => Button { label: "{at}", to: 4 * screen + 1 + at })
+    var buttons: List<Button> = if screen < 85 { branches } else { [] }
+    buttons.push(Button { label: "Mute", to: screen })
+    if screen > 0 { buttons.push(Button { label: "Back", to: (screen - 1) / 4 }) }
+    State { key: "{screen}", buttons }
+  }))
+}
+
+test "in a large menu, each dead control has a short recipe or else a short route" {
+  var menu = large_menu()
+  max_steps = each(1_000, 3_000, 100_000)
+  report = explore(edit menu, Options { max_steps })
+  text = "{report}"
+  lines = text.lines()
+  for at, line in lines {
+    if not line.starts_with("    reset") { continue }
+    best = if lines.get(at + 1) is some(next) and next.starts_with(remark) { next } else { line }
+    expect best.count(" > ") <= 5 and best.ends_with(` > "Mute"`)
+  }
+
+  expect report.saved().lines().size == 2 * report.dead_controls.size + report.no_way_home.size
+  expect (unwalked(report) == []) == (max_steps == 100_000)
+  expect report.dead_controls.size == 341 or max_steps == 1_000
 }

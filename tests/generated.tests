@@ -134,6 +134,37 @@ test "if keys hide nothing, a dead control's recipe is a shortest route and then
   }
 }
 
+// The same machine, with only the buttons that are on a report's map.
+fn as_mapped(machine: Machine, report: Report) -> Machine {
+  Machine.new(machine.states.map(state => {
+    links = report.links.filter(link => link.from == state.key)
+    buttons = state.buttons.filter(button => links.any(link => link.action == button.label))
+    State { ..state, buttons }
+  }))
+}
+
+test "however few the steps, each dead control is printed with a shortest route on the map" (
+  seed: u32,
+  limit: u8,
+) {
+  var machine = generate(seed, false)
+  report = run(edit machine, limit)
+  mapped = as_mapped(machine, report)
+  text = "{report}"
+  lines = text.lines()
+  for control in report.dead_controls {
+    Control { screen, action } = control
+    fewest = distances(mapped)[screen] + 1
+    at = lines.find("  \"{action}\" on \"{screen}\"") else panic("it's printed")
+    below_recipe = lines.get(at + 2) else ""
+    route = below_recipe.strip_prefix("    shorter on the map, but not walked: reset > ")
+    expect (route is none) == (report.dead_recipe(control)?.size == fewest)
+    actions = (route else continue).split_text(" > ").map(name => Text(name[1..name.size - 1]))
+    expect actions.size == fewest
+    expect last_press(mapped, 0, actions) == Press { from: screen, action, to: screen }
+  }
+}
+
 // The states that a user can come to without pressing Back, and without passing through `avoided`.
 fn reachable_around(machine: Machine, avoided: Size) -> List<Size> {
   states = List.filled_by(machine.states.size, id => {
