@@ -24,6 +24,7 @@ pub fn Step.control(self) -> ControlId {
 pub data Screen {
   key: Text,
   first_seen_at: At,
+  last_seen_at: At,
   // Every action that it has ever offered, by its label.
   controls: Map<Text, ControlId> = Map(),
 }
@@ -34,8 +35,9 @@ pub data Control {
   action: Text,
   first_offered_at: At,
   last_offered_at: At,
-  // The first time that its screen was seen without it.
+  // The first and the last time that its screen was seen without it.
   first_missing_at: At?,
+  last_missing_at: At?,
   presses: Size = 0,
   // Whether a press has ever crashed, or changed the key or the actions on offer.
   has_had_effect: Bool = false,
@@ -222,6 +224,7 @@ fn Atlas.record_view(edit self, view: View, at: At) -> ScreenId {
       @controls[known].last_offered_at = at
     } else {
       first_missing_at: At? = if screen.first_seen_at < at { screen.first_seen_at } else { none }
+      last_missing_at: At? = if screen.last_seen_at < at { screen.last_seen_at } else { none }
       screen.controls[action] = ControlId(@controls.size)
       @controls.push(Control {
         screen: id,
@@ -229,6 +232,7 @@ fn Atlas.record_view(edit self, view: View, at: At) -> ScreenId {
         first_offered_at: at,
         last_offered_at: at,
         first_missing_at,
+        last_missing_at,
       })
     }
   }
@@ -237,11 +241,13 @@ fn Atlas.record_view(edit self, view: View, at: At) -> ScreenId {
     edit control = @controls[known]
     if control.last_offered_at == at {
       @offered.push(known)
-    } else if control.first_missing_at is none {
-      control.first_missing_at = at
+    } else {
+      if control.first_missing_at is none { control.first_missing_at = at }
+      control.last_missing_at = at
     }
   }
 
+  screen.last_seen_at = at
   id
 }
 
@@ -249,7 +255,7 @@ fn Atlas.add_screen(edit self, key: Str, at: At) -> ScreenId {
   proved require @find(key) is none
 
   id = ScreenId(@screens.size)
-  @screens.push(Screen { key, first_seen_at: at })
+  @screens.push(Screen { key, first_seen_at: at, last_seen_at: at })
   @screen_ids[key] = id
   id
 }
@@ -278,8 +284,10 @@ spec fn notes_sight(before: Atlas, after: Atlas, seen: ScreenId?, actions: [Text
   (every index, screen in after.screens {
     if index < before.screens.size {
       screen.first_seen_at == before.screens[index].first_seen_at
+        and (screen.last_seen_at == before.screens[index].last_seen_at
+          or (screen.last_seen_at == at and seen is some(id) and Int(id) == index))
     } else {
-      screen.first_seen_at == at and seen is some(id) and Int(id) == index
+      screen.first_seen_at == screen.last_seen_at == at and seen is some(id) and Int(id) == index
     }
   })
     and every index, control in after.controls {
@@ -291,12 +299,18 @@ spec fn notes_sight(before: Atlas, after: Atlas, seen: ScreenId?, actions: [Text
           and control.last_offered_at == (if is_offered { at } else { was.last_offered_at })
           and (control.first_missing_at == was.first_missing_at
             or (is_missing and control.first_missing_at == at))
+          and (control.last_missing_at == was.last_missing_at
+            or (is_missing and control.last_missing_at == at))
       } else {
         is_offered
           and control.first_offered_at == at
           and control.last_offered_at == at
-          and if control.first_missing_at is some(missed) {
+          and (if control.first_missing_at is some(missed) {
             missed == after.screens[control.screen].first_seen_at < at
+          })
+          and if control.last_missing_at is some(missed) {
+            Int(control.screen) < before.screens.size
+              and missed == before.screens[control.screen].last_seen_at
           }
       }
     }

@@ -77,27 +77,55 @@ pub fn walk_routes<P: Program>(edit walker: Walker, edit program: P) fails Halt 
       screen = walker.driver.atlas.controls[id].screen
       steps = (tree.steps_to(screen) else continue) + 1
       if steps > steps_left(walker) or run.rank(walker.driver.atlas) <= (false, steps) { continue }
-      press = Step { move: :press(id), to: screen }
       route = tree.route_to(screen)
-
-      // Retries cost a reset each, on top of the presses of a second walk.
-      spare_steps = max(steps_left(walker) - steps - (steps - 1), 0)
-      max_retries = min(walker.driver.options.max_retries, spare_steps)
-      if restarts.shows(edit walker, edit program, route + [press], :outcome(press), max_retries) {
-        continue
+      if not walk(edit walker, edit program, route, id) {
+        walker.wrong_routes.get_or_insert(id, Set()).add(route)
       }
-
-      walker.wrong_routes.get_or_insert(id, Set()).add(route)
 
       // The search comes back here once it has explored from the new start.
       if route[0].to == walker.driver.atlas.welcome() { return }
     }
   }
 
+  leave_out_welcome(edit walker, edit program)
+
   // Only a second reset can show whether the recipes begin on a welcome screen.
   if walker.driver.atlas.resets == 1 and steps_left(walker) > 0 {
     _ = walker.make(edit program, :reset)
   }
+}
+
+// Repeats from a usual start each recipe that still begins on a welcome screen. Its control may
+// need some hidden state that no shortest route sets up.
+fn leave_out_welcome<P: Program>(edit walker: Walker, edit program: P) fails Halt {
+  claim if old walker.is_in_step(program) { walker.is_in_step(program) }
+  claim if fails halt { walker.driver.has_cause_for(halt) } else { Walker.make never failed }
+
+  if walker.driver.atlas.welcome() is none { return }
+  tree = routes_from_reset(walker.driver.atlas, is_cautious: false)
+  for id, run in shortest_runs(walker.driver.atlas) {
+    is_in_reach = tree.steps_to(walker.driver.atlas.controls[id].screen) is not none
+    if not is_in_reach or not walker.driver.atlas.is_in_welcome_run(run.end) { continue }
+    for route in restarts.repeats_of(walker, run.end - 1) {
+      if walk(edit walker, edit program, route, id) { break }
+    }
+  }
+}
+
+// Takes a route and presses a dead control, if there are steps for that. Returns whether it did.
+fn walk<P: Program>(edit walker: Walker, edit program: P, route: [Step], id: ControlId) -> Bool
+    fails Halt {
+  claim if old walker.is_in_step(program) { walker.is_in_step(program) }
+  claim if fails halt { walker.driver.has_cause_for(halt) } else { Walker.make never failed }
+
+  press = Step { move: :press(id), to: walker.driver.atlas.controls[id].screen }
+  run = route + [press]
+  if run.size > steps_left(walker) { return false }
+
+  // Retries cost a reset each, on top of the presses of a second walk.
+  spare_steps = max(steps_left(walker) - run.size - (run.size - 1), 0)
+  max_retries = min(walker.driver.options.max_retries, spare_steps)
+  restarts.shows(edit walker, edit program, run, :outcome(press), max_retries)
 }
 
 // The map may have a shortcut that isn't real, as from a shared Help screen by its Back. So the

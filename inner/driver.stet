@@ -54,6 +54,7 @@ pub type Driver {
   }
   // The times that the map keeps are true.
   claim every screen in @atlas.screens { is_on(@events, screen.first_seen_at, screen.key) }
+  claim every screen in @atlas.screens { is_on(@events, screen.last_seen_at, screen.key) }
   claim every control in @atlas.controls {
     key = @atlas.screens[control.screen].key
     offers(@events, control.first_offered_at, key, control.action)
@@ -62,6 +63,10 @@ pub type Driver {
   claim every control in @atlas.controls {
     key = @atlas.screens[control.screen].key
     if control.first_missing_at is some(at) { lacks(@events, at, key, control.action) }
+  }
+  claim every control in @atlas.controls {
+    key = @atlas.screens[control.screen].key
+    if control.last_missing_at is some(at) { lacks(@events, at, key, control.action) }
   }
   claim every control in @atlas.controls {
     if offers(@events, @events.size - 1, @atlas.screens[control.screen].key, control.action) {

@@ -145,10 +145,10 @@ pub fn Finding.renewed(self, driver: Driver, history: History) -> Finding {
     :stray(step) => history.strays.keys().last_where(at => atlas.journal[at] == step)
     :arrival(step) => atlas.journal.find_last_where(each => each.to == step.to)
     :offered(control) => atlas.controls[control].last_offered_at
-    :missing(_) => none
+    :missing(control) => atlas.controls[control].last_missing_at
   }
 
-  Finding { ..self, seen_at: latest else @seen_at }
+  Finding { ..self, seen_at: latest else panic("it has been seen at least once") }
 }
 
 pub fn Findings.get(self, symptom: Symptom) -> Finding? { @all[try @positions.get(symptom)] }

@@ -85,3 +85,27 @@ test "a listed recipe that only one start offers is tried from each, so its prob
   report = explored(program, "error \"tickets\" \"Pay\"\nreset > \"Tickets\" > \"Pay\"")
   expect verdicts(report).last() == `gone error "tickets" "Pay"`
 }
+
+test "a dead control that needs hidden state keeps that, and loses the welcome screen" {
+  program = welcoming([
+    "welcome: Continue > home",
+    "home: Open > files, New > page",
+    "page: Back > page#typed, Open > page, Type > page#typed",
+    "files: Back > page#typed",
+    "page#typed: Open > page#typed, Save > page#typed, Type > page#typed",
+  ])
+  saved = explored(program).saved()
+  expect saved.contains(`dead "page" "Save"`) and not saved.contains("Continue")
+}
+
+test "an action that was first missing after the welcome screen gets a later run's recipe" {
+  program = welcoming([
+    "welcome: Start > cart#empty",
+    "home: Cart > cart, Clear > cleared",
+    "cleared: Cart > cart#empty",
+    "cart: Pay > home",
+    "cart#empty:",
+  ])
+  expect explored(program).inconsistencies.map(ways => copy ways.second.recipe)
+    == [reproduced(["Clear", "Cart"])]
+}

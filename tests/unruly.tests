@@ -179,6 +179,12 @@ fn run_up_to(diary: [Entry], at: Int) -> List<Text> {
   diary[start..at + 1].filter_map(entry => copy entry.action)
 }
 
+// The steps in the first run, if there were later resets and they all led elsewhere, or else 0.
+fn welcome_run_size(diary: [Entry]) -> Int {
+  if diary[1..].any(entry => entry.action is none and entry.key == diary[0].key) { return 0 }
+  1 + (diary[1..].find_where(entry => entry.action is none) else return 0)
+}
+
 test "just the dead controls have recipes, each a shortest real run that ended with it" (
   seed: u32,
 ) {
@@ -186,7 +192,9 @@ test "just the dead controls have recipes, each a shortest real run that ended w
   for control in controls_seen(diary) {
     expect (report.dead_recipe(control) is not none) == report.dead_controls.has(control)
     recipe = report.dead_recipe(control) else continue
-    runs = presses_of(diary, control).map(at => run_up_to(diary, at))
+    presses = presses_of(diary, control)
+    later = presses.filter(at => at >= welcome_run_size(diary))
+    runs = (if later.is_empty() { presses } else { later }).map(at => run_up_to(diary, at))
     expect runs.has(recipe) and runs.all(run => run.size >= recipe.size)
   }
 }
