@@ -90,8 +90,8 @@ test "a dead control that needs hidden state keeps that, and loses the welcome s
   program = welcoming([
     "welcome: Continue > home",
     "home: Open > files, New > page",
-    "page: Back > page#typed, Open > page, Type > page#typed",
-    "files: Back > page#typed",
+    "page: Edit > page#typed, Open > page, Type > page#typed",
+    "files: Edit > page#typed",
     "page#typed: Open > page#typed, Save > page#typed, Type > page#typed",
   ])
   saved = explored(program).saved()
@@ -108,4 +108,15 @@ test "an action that was first missing after the welcome screen gets a later run
   ])
   expect explored(program).inconsistencies.map(ways => copy ways.second.recipe)
     == [reproduced(["Clear", "Cart"])]
+}
+
+test "a trap that only the welcome screen opens from outside is reached through the other traps" {
+  program = welcoming([
+    "welcome: Start > failed",
+    "home: Update > update",
+    "update: Install > failed",
+    "failed:",
+  ])
+  expect explored(program).trap_entrances.map(each => copy each.recipe)
+    == [reproduced(["Update", "Install"]), reproduced(["Update"])]
 }

@@ -316,7 +316,7 @@ test "the entrances are the traps that were entered from outside, each with such
     expect is_backed(diary, entrance.recipe, at => {
       diary[at].key == entrance.screen
         and pressed(diary, at) is some(by)
-        and not traps.has(by.screen)
+        and (not traps.has(by.screen) or report.starts.size > 1)
     })
   }
 }
