@@ -34,6 +34,9 @@ pub fn Retreat.new(walker: Walker) -> Retreat {
   with_backs = backs.map(id => atlas.controls[id].screen)
   with_exits = backs.filter(id => is_exit(walker, id)).map(id => atlas.controls[id].screen)
 
+  // A Back that has only stayed on its page is the second choice, since it may always do so.
+  choices = [with_exits, with_backs]
+
   from_reset = Tree.new(atlas, atlas.usual_starts(), move => routes.is_onward(atlas, options, move))
   open_bases = bases.filter(base => from_reset.steps_to(base) is not none)
   var toward_back = Map<ScreenId, Step>(), can_leave = Set.of(bases + with_backs)
@@ -41,8 +44,7 @@ pub fn Retreat.new(walker: Walker) -> Retreat {
 
   // A link may only seem undone, if its screen was in the history twice, so it's a last resort.
   for avoided in [always_undone(walker), Set()] {
-    // A Back that has only stayed on its page is the second choice, since it may always do so.
-    for goals in [with_exits, with_backs] {
+    for goals in choices {
       moves = routes.toward(atlas, goals, step => {
         not walker.history.leaves_page(atlas, step) and not avoided.has(step)
       })
@@ -123,13 +125,16 @@ pub fn Retreat.go_home<P: Program>(self, edit walker: Walker, edit program: P) f
   claim if old walker.is_in_step(program) { walker.is_in_step(program) }
   claim if fails halt { walker.driver.has_cause_for(halt) } else { Walker.make never failed }
 
-  var backs_left = walker.history.depth
+  var backs_left = walker.history.depth, since_back = Set<ScreenId>()
   while walker.driver.atlas.here() is some(screen) and not walker.is_home(screen) {
     if not @toward_home.has(screen) and offered_back(walker) is some(back) {
       if backs_left == 0 { return }
       backs_left -= 1
+      since_back.clear()
       if not walker.make(edit program, :press(back)) { panic("it's offered and allowed") }
     } else {
+      // The moves can go round in a circle, if a Back that they lead to isn't on offer.
+      if not since_back.add(screen) { return }
       step = (@toward_home.get(screen) else @toward_back.get(screen)) else return
       if walker.follow(edit program, [step]) is not none { return }
     }

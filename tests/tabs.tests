@@ -71,6 +71,19 @@ test "a way home doesn't take a move within a page that Back would only undo" {
   expect explored(program).is_clean()
 }
 
+test "a walk home ends even if the Back that it heads for isn't on offer" {
+  program = machine([
+    "home: Open > page/a#bare, Edit > page/b, View > page/c",
+    "page/a#bare: B > page/b#bare, C > page/c#a",
+    "page/b#bare: A > page/a#bare",
+    "page/b: Back > page/d, A > page/a#bare",
+    "page/c#a: Back > page/a#bare",
+    "page/d:",
+    "page/c: Back > home",
+  ])
+  expect explored(program).is_finished
+}
+
 test "a welcome screen hides no way home" {
   program = welcoming([
     "welcome: Go > home",
