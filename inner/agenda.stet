@@ -51,6 +51,8 @@ pub type Agenda {
   queues: Map<ScreenId, Deque<Errand>> = Map(),
   // Every errand in the order that it came up, with a time when its control was there to press.
   unchased: Deque<(Errand, At)> = Deque(),
+  // Those that were chased when only a welcome screen was known to lead to them.
+  pub out_of_reach: List<(Errand, At)> = [],
   known_controls: Size = 0,
   pub rechecks: Deque<Recheck> = Deque(),
   pub rechecked: Set<Recheck> = Set(),
@@ -128,6 +130,17 @@ pub fn Agenda.next_to_chase(edit self) -> (Errand, At)? {
   }
 
   none
+}
+
+// Gives another chase to each errand that was out of reach, and no longer is.
+pub fn Agenda.revive(edit self, is_in_reach: fn(Errand) -> Bool) {
+  for (errand, at) in replace(edit @out_of_reach, []) {
+    if is_in_reach(errand) {
+      @unchased.push_back((errand, at))
+    } else {
+      @out_of_reach.push((errand, at))
+    }
+  }
 }
 
 fn Agenda.add(edit self, atlas: Atlas, errand: Errand) {

@@ -83,6 +83,7 @@ pub fn catch_up<P: Program>(edit walker: Walker, edit program: P, edit progress:
     if rechecks.run_some(edit walker, edit program) { continue }
     if progress.surveyed_links < walker.driver.atlas.links.size {
       progress.surveyed_links = walker.driver.atlas.links.size
+      walker.agenda.revive(errand => is_in_reach(walker.driver.atlas, errand))
       rechecks.add_fixed_backs(edit walker)
       homeward.walk_doubtful_ways(edit walker, edit program, edit progress.ways_home)
       walker.note_traps()
@@ -135,7 +136,7 @@ fn run_nearest_errand<P: Program>(edit walker: Walker, edit program: P) -> Bool 
 }
 
 // Goes after one of the errands that steady links couldn't get done, and returns false if there's
-// none. Each errand is chased only once, so that the search ends.
+// none. Each errand is chased only once while a reset leads to it, so that the search ends.
 fn chase_errand<P: Program>(edit walker: Walker, edit program: P) -> Bool fails Halt {
   claim if old walker.is_in_step(program) { walker.is_in_step(program) }
   claim if fails halt { walker.driver.has_cause_for(halt) } else { Walker.make never failed }
@@ -155,7 +156,17 @@ fn chase_errand<P: Program>(edit walker: Walker, edit program: P) -> Bool fails 
     head_for(edit walker, edit program, errand)
   }
 
+  if walker.agenda.is_pending(errand) and not is_in_reach(walker.driver.atlas, errand) {
+    walker.agenda.out_of_reach.push((errand, possible_at))
+  }
+
   true
+}
+
+// Whether the map has a route to an errand from where the next reset should lead.
+fn is_in_reach(atlas: Atlas, errand: Errand) -> Bool {
+  goal = errand.screen(atlas)
+  atlas.welcome() is none or routes.nearest(atlas, none, _ => true, id => id == goal) is not none
 }
 
 // Tries the shortest route to an errand, over any links that have ever been seen. This takes at

@@ -2,7 +2,7 @@
 
 import ../explorer { Options, ProblemList, Recipe, Report, explore }
 import ./accepted { verdicts }
-import ./machines { Machine, alternating, welcoming }
+import ./machines { Machine, alternating, machine, welcoming }
 
 fn is_home(screen: Str) -> Bool { screen == "home" }
 fn page_of(screen: Str) -> Text { screen.cut('/').0 }
@@ -119,4 +119,17 @@ test "a trap that only the welcome screen opens from outside is reached through 
   ])
   expect explored(program).trap_entrances.map(each => copy each.recipe)
     == [reproduced(["Update", "Install"]), reproduced(["Update"])]
+}
+
+test "an action that only the welcome screen led to is tried once a later start leads there" {
+  states = machine([
+    "home/welcome: Skip > home/night, Tour > tour, Tips > tips",
+    "home/day: Files > files, About > home/welcome",
+    "home/night: Wait > home/night, Sync > !",
+    "files: Open > !",
+    "tour: Play > !",
+    "tips:",
+  ]).states
+  report = explored(Machine.new(states, [1, 2]), max_retries: each(3..=10))
+  expect report.untried == [] and report.errors.size == 3
 }
