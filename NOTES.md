@@ -34,7 +34,7 @@ None.
 - A control has at most one error, whatever its messages. The message is from the run in its recipe.
 - A control that seems to do nothing is pressed a second time, after the others on its screen.
 - Routes to dead controls are walked before the listed recipes, and again after them if those found something new. A route is skipped if a run as short has already pressed the control, or if too few steps are left for all of it, which doesn't make the search unfinished. Whatever a walk comes across is explored.
-- If the shortest of those routes goes wrong, as through a shared Help screen's Back, the shortest one whose links have always behaved the same is walked. They're only tried again if a walk finds something new.
+- If the shortest of those routes goes wrong, as through a shared Help screen's Back, the shortest one whose links have always behaved the same is walked. They're only tried again if something new is found.
 - A dead control has a "shorter on the map, but not walked" line if the route that was next to be walked is shorter than its recipe, and needs more steps than were left. That goes for an unfinished search too. A route that was walked and went wrong is never printed.
 - The order of a screen's actions is ignored, so a control that only reorders them is dead.
 - If a control has three or more results, only the first two are reported as an inconsistency. The map has them all.

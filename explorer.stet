@@ -64,8 +64,8 @@ pub data Options {
   // picks out the screen.
   is_home: fn(Str) -> Bool = is_no_screen,
   // How many more times to head for an untried action, after its route and the run that first found
-  // it have both led elsewhere, or to recheck a Back. This only matters if the program behaves at
-  // random, or its resets lead to several screens.
+  // it have both led elsewhere, to recheck a Back, or to reset for another start. This only
+  // matters if the program behaves at random, or its resets lead to several screens.
   max_retries: Size = 10,
   // The problems that a report may have and still pass. If the search doesn't find one, its
   // recipes are replayed.
