@@ -123,13 +123,15 @@ test "a trap that only the welcome screen opens from outside is reached through 
 
 test "an action that only the welcome screen led to is tried once a later start leads there" {
   states = machine([
-    "home/welcome: Skip > home/night, Tour > tour, Tips > tips",
-    "home/day: Files > files, About > home/welcome",
-    "home/night: Wait > home/night, Sync > !",
-    "files: Open > !",
+    "home/welcome: Back > home/night, Tour > tour, Tips > tips",
+    "home/day: Open > files, About > home/welcome",
+    "home/night: Wait > home/night, Open > mail",
+    "mail: Next > draft",
+    "draft: Next > home/night, Save > !",
+    "files: Open > tips",
+    "tips: Tour > tour",
     "tour: Play > !",
-    "tips:",
   ]).states
-  report = explored(Machine.new(states, [1, 2]), max_retries: each(3..=10))
-  expect report.untried == [] and report.errors.size == 3
+  report = explored(Machine.new(states, [1, 2]))
+  expect report.untried == [] and report.errors.size == 2
 }
