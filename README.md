@@ -222,4 +222,4 @@ The explorer's own work is usually small beside a real program's. A menu of 87,0
 
 Replaying a listed recipe for each of those 87,000 screens brings that menu to about 2 seconds and 390 MB. A replay that finds something means going over the map again, which there takes a tenth of a second each time.
 
-With a dead control on each of those screens, walking and saving their recipes takes about 3 seconds and 550 MB. If the steps run out before those walks, each recipe may be nearly as long as the search. The report holds them cheaply, but printing or saving spells each one out, so that takes up to the number of dead controls times the number of steps.
+With a dead control on each of those screens, walking and saving their recipes takes about 3 seconds and 580 MB. If the steps run out before those walks, each recipe may be nearly as long as the search. The report holds them cheaply, but printing or saving spells each one out, so that takes up to the number of dead controls times the number of steps.
