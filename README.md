@@ -182,7 +182,7 @@ proved.stet calls the real `explore` on a program that can respond in any way, w
 - **Traps (3).** Every action that a trap was seen to offer was tried, and every screen that it led to is a trap too. No trap is marked as home, or is on a page that a reset led to. Every action that led into the traps from outside led to a reported entrance.
 - **Links (4).** Every link on the map happened, and every link that happened is on the map.
 - **Recipes (5).** Each recipe's actions were performed straight after a reset, and ended as the report says: in that crash and message, on that trap's entrance, or with that Back landing on that screen. An inconsistency's two ways differ, and each happened. That a recipe works again isn't proved, and one that begins on a welcome screen may not.
-- **Dead controls (5, 12).** Every dead control has a recipe, which ends with that control. Its actions were performed straight after a reset, and the last was pressed on that screen and stayed there. That it left the same actions on offer is only tested.
+- **Dead controls (5).** Every dead control has a recipe, which ends with that control. Its actions were performed straight after a reset, and the last was pressed on that screen and stayed there. That it left the same actions on offer is only tested.
 - **Errors and Back.** Every action that crashed has an error. Only a Back is said to go astray, and never on a page that a reset led to.
 - **Resets (8).** The unexpected starts are just the screens that a reset led to, apart from those on the first reset's page and those marked as home. If a reset led to such a screen, the report isn't clean.
 - **Steps (6).** `steps` is the number of resets and actions that were performed, and it's no more than `max_steps`. A search is only unfinished if it used them all, or a reset crashed.
@@ -190,9 +190,9 @@ proved.stet calls the real `explore` on a program that can respond in any way, w
 - **Clean results (6).** A clean report is of a finished search, in which every allowed action that was seen was tried, and none crashed.
 - **Passing (9).** The new problems are just those in the report that aren't listed, and the known ones just those that are. Every other listed problem is gone or unchecked. If a report passes, each problem in it is listed, and so is each action that crashed. Its search was complete: it finished, tried every allowed action that it saw, and had no unexpected start.
 - **Gone problems (10).** A problem is only called gone if it's listed, isn't in the report, and the search was complete. Each of its recipes was performed to its end, straight after a reset, though it may now end on another screen. Its action was tried on its screen at some point, or for a trap or a stranded screen, that screen was seen and isn't in `no_way_home`. That `no_way_home` is right is only tested.
-- **Saving (14).** A known problem that was listed with a recipe has one in the list that's saved. Keeping the unchecked problems, and writing the list as text, are only tested.
+- **Saving (13).** A known problem that was listed with a recipe has one in the list that's saved. Keeping the unchecked problems, and writing the list as text, are only tested.
 
-An action counts as tried after one press under its screen's key. So if keys leave out some state, or the program is random, a clean or passing report can miss a fault, a problem that's gone may still be there, and a trap may have a way out.
+An action counts as tried after one press under its screen's key. So if keys leave out some state, or the program is random, a clean or passing report can miss a fault, a problem that's gone may still be there, and a trap may have a way out. A screen that only opens a shared Help screen seems to have a way home if Help's return button isn't an `is_back`, and a Next that waits for a hidden tick is called dead if a Cancel clears the tick first.
 
 The proofs above are about calls that return, and about a program whose screen only changes when it's reset or acted on. One more is about a program that may answer differently each time that it's read, and covers any two moves in a row of the one module that touches the program:
 - **Screens that move (7).** An action is only performed if the key was read both before and after the actions and was the same each time, and the action was among those and is allowed under that key.
@@ -206,11 +206,11 @@ The rest is only tested, with examples and with generated programs that keep the
 - that Back is tried after each link unless the program is random, and that a Back which always leads to one place is caught on any screen of its page, where keys hide nothing. That needs a run without Backs to its screen that never enters the page from that place, and leaves out starting pages and a Back that stays on its own page;
 - that a screen which gets home by Backs and moves within pages has a known way home. That can be missed if only a welcome screen leads to it, or, rarely, if Back undoes some of a page's moves and not others;
 - that a recipe starts where later resets lead, and is reproduced, if its problem can be reached from there. With hidden state, the search has to come across such a way;
-- that a program's own saved list changes neither its steps nor its problems (15);
+- that a program's own saved list changes neither its steps nor its problems (14);
 - that a trap, a dead control, an inconsistency or a stray Back makes a report unclean, and that a sound program's is clean;
 - that a Back which is blamed did land in the wrong place, and where it should have led;
 - that a recipe marked `is_reproduced` showed its problem twice, and that recipes are short;
-- that a dead control's recipe is the shortest real run that pressed it, from a welcome screen only as a last resort, and a shortest route if keys hide nothing and there are enough steps, that a shorter route is printed if there aren't, and that no steps are spent on those routes unless a control has seemed dead (13);
+- that a dead control's recipe is the shortest real run that pressed it, from a welcome screen only as a last resort, and a shortest route if keys hide nothing and there are enough steps, that a shorter route is printed if there aren't, and that no steps are spent on those routes unless a control has seemed dead (12);
 - that saved text reads back as the same problems and recipes (11), which is tried with every character, and what's saved and refused;
 - which listed recipes are replayed and when, that a problem which was properly looked for is called gone, that a complete search with nothing new passes, and the order of the four lists;
 - the lists of screens, starts, dead controls, forbidden actions and screens with no known way home, that each unexpected start is listed once and in order, that an action listed as untried really was, and the printed report.

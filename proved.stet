@@ -110,8 +110,8 @@ pub fn explored(script: [Turn], choices: Choices) -> Outcome {
   // Rule 5. Each problem's steps were performed straight after a reset, and ended in that problem.
   claim report.problems_happened(events)
 
-  // Rules 5 and 12. Each dead control has such steps too. They end with that control, which was
-  // pressed on its screen and stayed there.
+  // Each dead control has such steps too. They end with that control, which was pressed on its
+  // screen and stayed there.
   claim report.has_every_dead_recipe(events)
 
   // Only a Back is said to go astray, and never on a page that a reset led to.

@@ -15,7 +15,7 @@ fn Report.is_complete(self) -> Bool {
 pub fn Report.saved(self) -> Text { "{@to_save()}" }
 
 fn Report.to_save(self) -> ProblemList {
-  // Rule 14.
+  // Rule 13.
   claim every problem in @known_problems { keeps_a_recipe(result.recipes, @accepted, problem) }
 
   var recipes = Map<Problem, List<List<Text>>>()
