@@ -43,6 +43,21 @@ test "after an edit is saved, Back may go up a level or return to the edit" {
   expect report.stray_backs == []
 }
 
+test "a Back that goes up to a parent which a shortcut skipped has gone astray" {
+  report = explored([
+    "home: Settings > settings, Wifi > wifi",
+    "settings: Wifi > wifi, Back > home",
+    "wifi: Back > settings",
+  ])
+  expect "{report}" == """
+    Mapped 3 screens and 5 links in 15 steps.
+
+    Back actions that go astray
+      "Back" on "wifi" led to "settings", and not to "home"
+        reset > "Wifi" > "Back"
+    """
+}
+
 test "Back on the home screen may lead anywhere" {
   report = explored(["home: Back > quit?, Files > files", "quit?: No > home", "files: Home > home"])
   expect report.stray_backs == []

@@ -172,6 +172,28 @@ test "an action that leads two ways is reported, with steps for each" {
   ]
 }
 
+test "an action's third result is on the map, but isn't another inconsistency" {
+  var wheel = machine([
+    "home: Spin > a",
+    "a: Again > home#1, Stop > home",
+    "home#1: Spin > b",
+    "b: Again > home#2, Stop > home",
+    "home#2: Spin > c",
+    "c: Stop > home",
+  ])
+  report = explore(edit wheel, Options { max_steps: 1_000 })
+  spins = report.links.filter(link => link.action == "Spin")
+  expect spins.map(link => copy link.to) == ["a", "b", "c"]
+  expect "{report}" == """
+    Mapped 4 screens and 8 links in 39 steps.
+
+    Screens that behave in two ways
+      "Spin" on "home"
+        leads to "a": reset > "Spin"
+        leads to "b": reset > "Spin" > "Again" > "Spin"
+    """
+}
+
 test "an action that's only sometimes on offer is reported, with steps for each" {
   var editor = machine(["page: Type > page#typed", "page#typed: Type > page#typed, Undo > page"])
   expect explore(edit editor, Options { max_steps: plenty }).inconsistencies == [

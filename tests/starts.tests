@@ -1,6 +1,6 @@
 // Recipes, in programs whose resets lead to more than one screen.
 
-import ../explorer { Options, ProblemList, Recipe, Report, explore }
+import ../explorer { Control, Options, ProblemList, Recipe, Report, explore }
 import ./accepted { verdicts }
 import ./machines { Machine, alternating, machine, welcoming }
 
@@ -134,4 +134,57 @@ test "an action that only the welcome screen led to is tried once a later start 
   ]).states
   report = explored(Machine.new(states, [1, 2]))
   expect report.untried == [] and report.errors.size == 2
+}
+
+fn is_skip(_screen: Str, action: Str) -> Bool { action == "Skip" }
+
+test "a welcome screen's second button stays untried, so it has to be forbidden" {
+  var program = welcoming([
+    "welcome: Continue > home, Skip > home",
+    "home: Tickets > tickets",
+    "tickets: Back > home",
+  ])
+  report = explored(program)
+  expect report.is_finished and report.steps == 25 and not report.passes()
+  expect report.untried == [Control { screen: "welcome", action: "Skip" }]
+
+  without_skip = explore(edit program, Options { max_steps: 1_000, is_home, is_forbidden: is_skip })
+  expect without_skip.is_clean() and without_skip.steps == 4
+}
+
+test "a dead control's second reset shows up a welcome screen that wasn't declared" {
+  (max_steps, steps, unexpected) = each((1_000, 13, "home"), (3, 3, ""))
+  var program = welcoming(["welcome: Refresh > welcome", "home:"])
+  report = explore(edit program, Options { max_steps })
+  expect report.is_finished and report.steps == steps
+  expect report.unexpected_starts.join(" ") == unexpected
+  expect report.saved().lines() == [`dead "welcome" "Refresh"`, `  reset > "Refresh"`]
+}
+
+test "a start that comes back rarely isn't a welcome screen" {
+  states = machine(["home/tip: Read > !", "home/plain:"]).states
+  report = explored(Machine.new(states, [1, 1, 1, 1, 0]))
+  expect "{report}" == """
+    Mapped 2 screens and 0 links in 19 steps.
+
+    Errors
+      "Read" on "home/tip": "Read broke"
+        reset > "Read"
+    """
+}
+
+test "a later run to a dead control beats a shorter one from the welcome screen" {
+  program = welcoming([
+    "welcome: Start > sound",
+    "home: Settings > settings",
+    "settings: Sound > sound, Home > home",
+    "sound: Mute > sound, Home > home",
+  ])
+  expect "{explored(program)}" == """
+    Mapped 4 screens and 6 links in 24 steps.
+
+    Controls that did nothing visible
+      "Mute" on "sound"
+        reset > "Settings" > "Sound" > "Mute"
+    """
 }

@@ -72,6 +72,20 @@ test "every screen on the starting page is home" {
   expect explored(inbox, Options { max_steps: plenty, page_of: before_slash }).traps == []
 }
 
+fn is_first_done(screen: Str) -> Bool { screen == "done/1" }
+
+test "marking a screen as home doesn't cover the rest of its page" {
+  options = Options { max_steps: 1_000, page_of: before_slash, is_home: is_first_done }
+  report = explored(["home: Start > done/1", "done/1: Details > done/2", "done/2:"], options)
+  expect "{report}" == """
+    Mapped 3 screens and 2 links in 9 steps.
+
+    Traps
+      "done/2"
+        reset > "Start" > "Details"
+    """
+}
+
 test "a shared Help screen isn't a way home" {
   report = explored([
     "home: Help > help#home, Update > stuck",
