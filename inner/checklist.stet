@@ -53,7 +53,7 @@ pub fn replay<P: Program>(edit walker: Walker, edit program: P, actions: List<Te
 
   var tried = Set<ScreenId?>()
   for _ in 0..=walker.driver.options.max_retries {
-    _ = walker.make(edit program, :reset)
+    walker.reset(edit program)
     if tried.add(walker.driver.atlas.here()) and walker.perform(edit program, actions) { break }
     atlas = walker.driver.atlas
     has_tried_all = atlas.usual_starts().all(start => tried.has(start))

@@ -90,9 +90,7 @@ pub fn walk_routes<P: Program>(edit walker: Walker, edit program: P) fails Halt 
   leave_out_welcome(edit walker, edit program)
 
   // Only a second reset can show whether the recipes begin on a welcome screen.
-  if walker.driver.atlas.resets == 1 and steps_left(walker) > 0 {
-    _ = walker.make(edit program, :reset)
-  }
+  if walker.driver.atlas.resets == 1 and steps_left(walker) > 0 { walker.reset(edit program) }
 }
 
 // Repeats from a usual start each recipe that still begins on a welcome screen. Its control may

@@ -122,7 +122,7 @@ fn wander_from<P: Program>(
     // The plan has no run to a screen that only a Back leads to, but may still get home from it.
     if plan.is_open_from(screen) and not plan.should_work_from(screen) {
       // Without a reset, each walk that failed would leave more for the next one to undo.
-      _ = walker.make(edit program, :reset)
+      walker.reset(edit program)
       if go_to(edit walker, edit program, screen) { plan.go_home(edit walker, edit program) }
     }
 
@@ -177,7 +177,7 @@ fn step_back<P: Program>(edit walker: Walker, edit program: P) -> Bool fails Hal
   driver = walker.driver
   back = driver.atlas.offered.first_where(id => driver.options.may_go_back(driver.atlas, id))
     else return false
-  if not walker.make(edit program, :press(back)) { panic("it's offered and allowed") }
+  walker.press(edit program, back)
   atlas = walker.driver.atlas
   atlas.leaves_screen(atlas.journal[atlas.now()])
 }

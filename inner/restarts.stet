@@ -29,7 +29,7 @@ pub fn retrace<P: Program>(edit walker: Walker, edit program: P, run: [Step]) ->
   claim if old walker.is_in_step(program) { walker.is_in_step(program) }
   claim if fails halt { walker.driver.has_cause_for(halt) } else { Walker.make never failed }
 
-  _ = walker.make(edit program, :reset)
+  walker.reset(edit program)
   atlas = walker.driver.atlas
   if atlas.here() == run[0].to { return walker.follow(edit program, run[1..]) is none }
   actions = run[1..].map(step => copy atlas.controls[step.control()].action)

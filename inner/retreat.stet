@@ -131,7 +131,7 @@ pub fn Retreat.go_home<P: Program>(self, edit walker: Walker, edit program: P) f
       if backs_left == 0 { return }
       backs_left -= 1
       since_back.clear()
-      if not walker.make(edit program, :press(back)) { panic("it's offered and allowed") }
+      walker.press(edit program, back)
     } else {
       // The moves can go round in a circle, if a Back that they lead to isn't on offer.
       if not since_back.add(screen) { return }

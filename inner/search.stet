@@ -27,7 +27,7 @@ pub fn run<P: Program>(edit walker: Walker, edit program: P) fails Halt {
     walker.agenda.has_none_to_chase() and walker.agenda.rechecks.is_empty()
   }
 
-  _ = walker.make(edit program, :reset)
+  walker.reset(edit program)
   var progress = Progress {}, to_check = Checklist.new(), directed_at: Int? = none
   loop {
     catch_up(edit walker, edit program, edit progress)
@@ -114,7 +114,7 @@ fn run_nearest_errand<P: Program>(edit walker: Walker, edit program: P) -> Bool 
 
   atlas = walker.driver.atlas
   if walker.agenda.at_hand(atlas) is some(control) {
-    if not walker.make(edit program, :press(control)) { panic("it's offered and allowed") }
+    walker.press(edit program, control)
     return true
   }
 
@@ -180,9 +180,9 @@ fn head_for<P: Program>(edit walker: Walker, edit program: P, errand: Errand) fa
   // An action that isn't on offer now may be there on the next visit.
   if walker.driver.atlas.here() == goal {
     if run_errand(edit walker, edit program, errand) { return }
-    _ = walker.make(edit program, :reset)
+    walker.reset(edit program)
   } else if not can_set_out(walker.driver.atlas, goal) {
-    _ = walker.make(edit program, :reset)
+    walker.reset(edit program)
   }
 
   route = any_route(walker.driver.atlas, goal) else return

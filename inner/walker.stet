@@ -82,6 +82,21 @@ fn Walker.note_going_home(edit self) {
   }
 }
 
+pub fn Walker.reset<P: Program>(edit self, edit program: P) fails Halt {
+  claim if old @is_in_step(program) { @is_in_step(program) }
+  claim if fails halt { @driver.has_cause_for(halt) } else { Walker.make never failed }
+
+  _ = @make(edit program, :reset)
+}
+
+// Presses a control that the caller knows to be on offer and allowed. If it may not be, use `make`.
+pub fn Walker.press<P: Program>(edit self, edit program: P, control: ControlId) fails Halt {
+  claim if old @is_in_step(program) { @is_in_step(program) }
+  claim if fails halt { @driver.has_cause_for(halt) } else { Walker.make never failed }
+
+  if not @make(edit program, :press(control)) { panic("it's offered and allowed") }
+}
+
 // Takes the steps for as long as they go as expected, and returns the first one that didn't.
 pub fn Walker.follow<P: Program>(edit self, edit program: P, steps: [Step]) -> Step? fails Halt {
   claim if old @is_in_step(program) { @is_in_step(program) }
@@ -102,7 +117,7 @@ pub fn Walker.perform<P: Program>(edit self, edit program: P, actions: [Text]) -
 
   for action in actions {
     control = @driver.find_allowed(action) else return false
-    if not @make(edit program, :press(control)) { panic("it's offered and allowed") }
+    @press(edit program, control)
   }
 
   true
