@@ -6,7 +6,7 @@ part evidence, problems, report, summary, verdict
 
 import unicode
 import ./inner/atlas { At, Atlas, ControlId, ScreenId, Step }
-import ./inner/directions { Run }
+import ./inner/directions { Span }
 import ./inner/driver { Driver }
 import ./inner/findings { Conflict, Finding, Symptom, was_shown }
 import ./inner/homeward

@@ -71,7 +71,7 @@ ProblemList is Shown {
     var text = ""
     for problem, recipes in @recipes {
       text.add("{problem}\n")
-      for actions in recipes { text.add("  {describe_run(actions)}\n") }
+      for actions in recipes { text.add("  {describe_actions(actions)}\n") }
     }
 
     text

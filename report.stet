@@ -92,14 +92,14 @@ Report is Equal
 // reset. It only begins on a welcome screen if no other run pressed the control. It's none unless
 // the control is one of `dead_controls`.
 pub fn Report.dead_recipe(self, control: Control) -> List<Text>? {
-  Run { reset_at, end } = try @dead_recipes.runs.get(control)
+  Span { reset_at, end } = try @dead_recipes.runs.get(control)
   copy @dead_recipes.actions[reset_at + 1..end + 1]
 }
 
 // The dead controls' recipes share one list of actions. Until their routes have been walked, each
 // may be nearly as long as the search, so separate lists could fill the memory.
 type DeadRecipes {
-  runs: Map<Control, Run>,
+  runs: Map<Control, Span>,
   // The label of each step in the journal, or "" for a reset. It's empty if there are no runs.
   actions: List<Text>,
 }
@@ -265,15 +265,15 @@ fn links_of(driver: Driver) -> List<Link> {
 fn recipe_of(driver: Driver, finding: Finding) -> Recipe {
   claim ends_run(driver.events, finding.seen_at, result.actions)
 
-  Recipe { actions: run_up_to(driver, finding.seen_at), is_reproduced: finding.is_reproduced }
+  Recipe { actions: actions_up_to(driver, finding.seen_at), is_reproduced: finding.is_reproduced }
 }
 
 // The actions of a real run, from its reset up to and including the step at `at`.
-fn run_up_to(driver: Driver, at: At) -> List<Text> {
+fn actions_up_to(driver: Driver, at: At) -> List<Text> {
   claim ends_run(driver.events, at, result)
 
-  driver.atlas.trail(at)[1..].map(step => {
-    :press(id) = step.move else panic("only the first step of a trail is a reset")
+  driver.atlas.run_up_to(at)[1..].map(step => {
+    :press(id) = step.move else panic("only the first step of a run is a reset")
     copy driver.atlas.controls[id].action
   })
 }
@@ -299,7 +299,7 @@ fn dead_recipes_of(driver: Driver) -> DeadRecipes {
     :press(id) => copy atlas.controls[id].action
   })
 
-  var runs = Map<Control, Run>()
+  var runs = Map<Control, Span>()
   for id, run in shortest {
     invariant every done, _ in shortest { _rest.has(done) or runs.has(control_of(atlas, done)) }
     invariant every control, kept in runs {

@@ -74,12 +74,12 @@ fn describe_control(control: Control) -> Text { action_on(control.action, contro
 
 fn action_on(action: Str, screen: Str) -> Text { "{quote(action)} on {quote(screen)}" }
 
-fn describe_run(actions: [Text]) -> Text {
+fn describe_actions(actions: [Text]) -> Text {
   (["reset"].map(word => Text(word)) + actions.map(action => quote(action))).join(" > ")
 }
 
 fn describe_recipe(recipe: Recipe) -> Text {
-  steps = describe_run(recipe.actions)
+  steps = describe_actions(recipe.actions)
   if recipe.is_reproduced { steps } else { "{steps} (seen, but not reproduced)" }
 }
 
@@ -110,9 +110,9 @@ fn describe_stray_back(stray: StrayBack) -> Text {
 
 fn describe_dead(report: Report, control: Control) -> Text {
   actions = report.dead_recipe(control) else panic("every dead control has a recipe")
-  described = "{describe_control(control)}\n{describe_run(actions)}"
+  described = "{describe_control(control)}\n{describe_actions(actions)}"
   shorter = report.unwalked.to(control) else return described
-  "{described}\nshorter on the map, but not walked: {describe_run(shorter)}"
+  "{described}\nshorter on the map, but not walked: {describe_actions(shorter)}"
 }
 
 fn describe_ways(found: Inconsistency) -> Text {

@@ -90,7 +90,7 @@ fn Report.compared(take self, walker: Walker) -> Report {
 fn was_replayed_to_end(walker: Walker, actions: List<Text>) -> Bool {
   claim if result { was_run(walker.driver.events, actions) }
 
-  walker.replayed.get(actions) is some(end) and run_up_to(walker.driver, end) == actions
+  walker.replayed.get(actions) is some(end) and actions_up_to(walker.driver, end) == actions
 }
 
 // Whether the problem's screen was seen and isn't cut off from home, or its action was tried.

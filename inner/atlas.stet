@@ -1,5 +1,10 @@
 // What's known of a program: a journal of every step that was taken, and the map that it adds up
 // to.
+//
+// The package has three words for steps:
+// - A run is steps that were really taken, from a reset on. Recipes come from runs.
+// - A route is steps that are to be taken, and may not go as planned.
+// - A link is a step that has happened at least once, and so is on the map.
 
 pub type ScreenId = index of Atlas.screens
 pub type ControlId = index of Atlas.controls
@@ -145,7 +150,7 @@ pub fn Atlas.leaves_screen(self, step: Step) -> Bool {
 }
 
 // The steps of a real run, from its reset up to and including the step at `at`.
-pub fn Atlas.trail(self, at: At) -> [Step] {
+pub fn Atlas.run_up_to(self, at: At) -> [Step] {
   require at < @journal.size
 
   start = @journal[..at + 1].find_last_where(step => step.move is :reset)

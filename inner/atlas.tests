@@ -37,13 +37,13 @@ test "an action that comes or goes is noticed" {
   expect not atlas.is_offered(atlas.control("home", "Quit"))
 }
 
-test "a trail starts at the reset of its own run" {
+test "a run starts at its own reset" {
   var atlas = at_home()
   open = atlas.control("home", "Open")
   atlas.record(:press(open), none)
   atlas.record(:reset, View { key: "home", actions: ["Open", "Quit"] })
   atlas.record(:press(open), View { key: "file", actions: [] })
-  expect atlas.trail(1) == atlas.journal[..2]
-  expect atlas.trail(2) == atlas.journal[2..3]
-  expect atlas.trail(3) == atlas.journal[2..]
+  expect atlas.run_up_to(1) == atlas.journal[..2]
+  expect atlas.run_up_to(2) == atlas.journal[2..3]
+  expect atlas.run_up_to(3) == atlas.journal[2..]
 }

@@ -11,17 +11,17 @@ import ./restarts
 import ./routes { Tree }
 import ./walker { Walker }
 
-// The part of the journal from a reset up to and including a later step.
-pub data Run { reset_at: At, end: At }
+// Where a run is in the journal, from its reset up to and including a later step.
+pub data Span { reset_at: At, end: At }
 
 // How many steps it took, counting the reset.
-fn Run.size(self) -> Int { @end - @reset_at + 1 }
+fn Span.size(self) -> Int { @end - @reset_at + 1 }
 
 // Lower is better. Any run that can be repeated beats one that began on a welcome screen.
-fn Run.rank(self, atlas: Atlas) -> (Bool, Int) { (atlas.is_in_welcome_run(@end), @size()) }
+fn Span.rank(self, atlas: Atlas) -> (Bool, Int) { (atlas.is_in_welcome_run(@end), @size()) }
 
 // Whether a run begins with a reset, has no other, and ends by pressing this control.
-pub spec fn Run.leads_to(self, atlas: Atlas, id: ControlId) -> Bool {
+pub spec fn Span.leads_to(self, atlas: Atlas, id: ControlId) -> Bool {
   @reset_at < @end < atlas.journal.size
     and atlas.journal[@reset_at].move is :reset
     and (every at in @reset_at + 1..@end { atlas.journal[at].move is :press(_) })
@@ -30,7 +30,7 @@ pub spec fn Run.leads_to(self, atlas: Atlas, id: ControlId) -> Bool {
 
 // For each dead control, the shortest real run that ended by pressing it, by `rank`. So that run
 // pressed it only once.
-pub fn shortest_runs(atlas: Atlas) -> Map<ControlId, Run> {
+pub fn shortest_runs(atlas: Atlas) -> Map<ControlId, Span> {
   spec has_begun = atlas.journal.is_empty() or atlas.journal[0].move is :reset
 
   claim every id, run in result {
@@ -43,7 +43,7 @@ pub fn shortest_runs(atlas: Atlas) -> Map<ControlId, Run> {
     if step.move is :press(id) and not atlas.controls[id].has_had_effect { result.has(id) }
   }
 
-  var runs = Map<ControlId, Run>(), reset_at = 0
+  var runs = Map<ControlId, Span>(), reset_at = 0
   for at, step in atlas.journal {
     invariant if has_begun and at > 0 { reset_at < at and atlas.journal[reset_at].move is :reset }
     invariant every since in reset_at + 1..at { atlas.journal[since].move is :press(_) }
@@ -52,7 +52,7 @@ pub fn shortest_runs(atlas: Atlas) -> Map<ControlId, Run> {
       :reset => reset_at = at
       :press(id) => {
         if atlas.controls[id].has_had_effect { continue }
-        run = Run { reset_at, end: at }
+        run = Span { reset_at, end: at }
         if runs.get(id) is some(best) and best.rank(atlas) <= run.rank(atlas) { continue }
         runs[id] = run
       }
@@ -117,16 +117,16 @@ fn walk<P: Program>(edit walker: Walker, edit program: P, route: [Step], id: Con
   claim if fails halt { walker.driver.has_cause_for(halt) } else { Walker.make never failed }
 
   press = Step { move: :press(id), to: walker.driver.atlas.controls[id].screen }
-  run = route + [press]
-  if run.size > steps_left(walker) { return false }
+  steps = route + [press]
+  if steps.size > steps_left(walker) { return false }
 
   // Retries cost a reset each, on top of the presses of a second walk.
-  spare_steps = max(steps_left(walker) - run.size - (run.size - 1), 0)
+  spare_steps = max(steps_left(walker) - steps.size - (steps.size - 1), 0)
   max_retries = min(walker.driver.options.max_retries, spare_steps)
-  restarts.shows(edit walker, edit program, run, :outcome(press), max_retries)
+  restarts.shows(edit walker, edit program, steps, :outcome(press), max_retries)
 }
 
-// The map may have a shortcut that isn't real, as from a shared Help screen by its Back. So the
+// A route on the map may not be real, as from a shared Help screen by its Back. So the
 // controls that are left get a second, cautious route, by steady links.
 fn routes_from_reset(atlas: Atlas, is_cautious: Bool) -> Tree {
   Tree.new(atlas, atlas.usual_starts(), move => not is_cautious or routes.is_steady(atlas, move))

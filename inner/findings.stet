@@ -10,7 +10,9 @@ import ./history { History }
 pub type Symptom =
   | outcome(Step)
   | stray(Step)
-  // Being on the screen that this step led to, whichever step led there this time.
+  // Being on the screen that this step led to, whichever step led there this time. It holds the
+  // whole step so that each link into a trap is a finding of its own. If the screen before turns
+  // out to be a trap too, another link becomes the entrance, and needs a new recipe.
   | arrival(Step)
   | offered(ControlId)
   | missing(ControlId)

@@ -91,11 +91,14 @@ fn retreat_from<P: Program>(
   max_retries = walker.driver.options.max_retries
   for screen in screens {
     if walker.went_home.has(screen) { continue }
-    run = plan.run_to(screen)
-    if run[0].to == walker.driver.atlas.welcome() { return }
-    if restarts.retrace(edit walker, edit program, run) { plan.go_home(edit walker, edit program) }
+    route = plan.route_to(screen)
+    if route[0].to == walker.driver.atlas.welcome() { return }
+    if restarts.retrace(edit walker, edit program, route) {
+      plan.go_home(edit walker, edit program)
+    }
+
     if walker.went_home.has(screen) { continue }
-    if restarts.retry(edit walker, edit program, run, max_retries) {
+    if restarts.retry(edit walker, edit program, route, max_retries) {
       plan.go_home(edit walker, edit program)
     }
   }
@@ -119,7 +122,7 @@ fn wander_from<P: Program>(
       continue
     }
 
-    // The plan has no run to a screen that only a Back leads to, but may still get home from it.
+    // The plan has no route to a screen that only a Back leads to, but may still get home from it.
     if plan.is_open_from(screen) and not plan.should_work_from(screen) {
       // Without a reset, each walk that failed would leave more for the next one to undo.
       walker.reset(edit program)
@@ -139,7 +142,7 @@ fn go_to<P: Program>(edit walker: Walker, edit program: P, goal: ScreenId) -> Bo
   atlas = walker.driver.atlas
   route =
     routes.nearest(atlas, atlas.here(), move => routes.is_steady(atlas, move), id => id == goal)
-  if route is some(steady) and walker.follow(edit program, steady.steps) is none { return true }
+  if route is some(steady) and walker.follow(edit program, steady) is none { return true }
 
   restarts.return_to(edit walker, edit program, walker.driver.atlas.screens[goal].first_seen_at)
 }
@@ -159,7 +162,7 @@ fn walk_home<P: Program>(edit walker: Walker, edit program: P) fails Halt {
       screen => walker.is_home(screen),
     )
     if route is some(found) {
-      step = walker.follow(edit program, found.steps) else return
+      step = walker.follow(edit program, found) else return
       missed.add(step.move)
     } else if not step_back(edit walker, edit program) {
       return

@@ -48,8 +48,8 @@ fn fixed_landing(walker: Walker, back: ControlId) -> Page? {
 fn openers_of_pages(walker: Walker) -> List<List<Page>> {
   history = walker.history
   var openings = List<(Int, Int)>()
-  for link in onward_links(walker) {
-    openings.push((history.page(link.from), history.page(link.to)))
+  for hop in onward_hops(walker) {
+    openings.push((history.page(hop.from), history.page(hop.to)))
   }
 
   // One more node stands for a reset.
@@ -79,11 +79,12 @@ pub fn run_some<P: Program>(edit walker: Walker, edit program: P) -> Bool fails 
   found_before = walker.findings.all.size
   while walker.agenda.rechecks.pop_front() is some(recheck) {
     for _ in 0..=walker.driver.options.max_retries {
-      run = approaches.run_for(walker, recheck) else break
-      has_arrived = restarts.retrace(edit walker, edit program, run) and has_come_by(walker, run)
+      route = approaches.route_for(walker, recheck) else break
+      has_arrived =
+        restarts.retrace(edit walker, edit program, route) and has_come_by(walker, route)
 
       // It has to wait until the search has explored from the new start.
-      if run[0].to == walker.driver.atlas.welcome() {
+      if route[0].to == walker.driver.atlas.welcome() {
         walker.agenda.rechecks.push_front(recheck)
         return true
       }
@@ -104,34 +105,35 @@ pub fn run_some<P: Program>(edit walker: Walker, edit program: P) -> Bool fails 
   true
 }
 
-// Whether the current run has come to the same screen as this one, through the same pages.
-fn has_come_by(walker: Walker, run: [Step]) -> Bool {
+// Whether the current run has come to the same screen as this route, through the same pages.
+fn has_come_by(walker: Walker, route: [Step]) -> Bool {
   atlas = walker.driver.atlas
-  atlas.here() == run[run.size - 1].to
-    and pages_of(walker, atlas.trail(atlas.now())) == pages_of(walker, run)
+  atlas.here() == route[route.size - 1].to
+    and pages_of(walker, atlas.run_up_to(atlas.now())) == pages_of(walker, route)
 }
 
-fn pages_of(walker: Walker, run: [Step]) -> List<Page> {
-  run.filter_map(step => walker.history.page(try step.to))
+fn pages_of(walker: Walker, steps: [Step]) -> List<Page> {
+  steps.filter_map(step => walker.history.page(try step.to))
 }
 
-data Link { from: ScreenId, to: ScreenId, step: Step }
+// A link, with the screens at both of its ends.
+data Hop { from: ScreenId, to: ScreenId, step: Step }
 
-fn onward_links(walker: Walker) -> List<Link> {
+fn onward_hops(walker: Walker) -> List<Hop> {
   atlas = walker.driver.atlas
   atlas.links.filter_map((step, _) => {
     :press(id) = step.move else return none
     if not routes.is_onward(atlas, walker.driver.options, step.move) { return none }
-    Link { from: atlas.controls[id].screen, to: try step.to, step }
+    Hop { from: atlas.controls[id].screen, to: try step.to, step }
   })
 }
 
-// The runs that use only steady links, and no Back.
+// The routes from a reset that use only steady links, and no Back.
 type Approaches {
   shortest: Tree,
   // The fewest steps that it takes to get to each page.
   steps_to_page: Map<Page, Size>,
-  links_into: Map<ScreenId, List<Link>>,
+  hops_into: Map<ScreenId, List<Hop>>,
 }
 
 fn Approaches.new(walker: Walker) -> Approaches {
@@ -140,20 +142,20 @@ fn Approaches.new(walker: Walker) -> Approaches {
     routes.is_onward(atlas, walker.driver.options, move)
   })
 
-  var steps_to_page = Map<Page, Size>(), links_into = Map<ScreenId, List<Link>>()
-  for link in onward_links(walker) {
-    steps = (shortest.steps_to(link.from) else continue) + 1
-    edit fewest = steps_to_page.get_or_insert(walker.history.page(link.to), steps)
+  var steps_to_page = Map<Page, Size>(), hops_into = Map<ScreenId, List<Hop>>()
+  for hop in onward_hops(walker) {
+    steps = (shortest.steps_to(hop.from) else continue) + 1
+    edit fewest = steps_to_page.get_or_insert(walker.history.page(hop.to), steps)
     fewest = min(fewest, steps)
-    links_into.get_or_insert(link.to, []).push(link)
+    hops_into.get_or_insert(hop.to, []).push(hop)
   }
 
-  Approaches { shortest, steps_to_page, links_into }
+  Approaches { shortest, steps_to_page, hops_into }
 }
 
-// The run to take before a Back is pressed again. There's none if its page can't be opened in that
-// way, as when the link comes up from a submenu.
-fn Approaches.run_for(self, walker: Walker, recheck: Recheck) -> List<Step>? {
+// The route to take before a Back is pressed again. There's none if its page can't be opened in
+// that way, as when the link comes up from a submenu.
+fn Approaches.route_for(self, walker: Walker, recheck: Recheck) -> List<Step>? {
   atlas = walker.driver.atlas
   screen = atlas.controls[recheck.back()].screen
   page = walker.history.page(screen)
@@ -161,18 +163,18 @@ fn Approaches.run_for(self, walker: Walker, recheck: Recheck) -> List<Step>? {
     // A run that enters the page only once leaves just one right answer.
     :excused(entry, _) => {
       opener = atlas.controls[entry.control()].screen
-      (try @run_to(walker, opener, page, _ => false)) + [entry]
+      (try @route_to(walker, opener, page, _ => false)) + [entry]
     }
     :fixed(back) => {
       landing = try fixed_landing(walker, back)
-      @run_to(walker, screen, page, opener => opener != landing)
+      @route_to(walker, screen, page, opener => opener != landing)
     }
   }
 }
 
-// Returns a run to `goal` that only enters `page` from pages that `may_open` accepts. It searches
-// backward, until it comes to a screen whose shortest run is too short to have been on that page.
-fn Approaches.run_to(
+// Returns a route to `goal` that only enters `page` from pages that `may_open` accepts. It searches
+// backward, until it comes to a screen whose shortest route is too short to have been on that page.
+fn Approaches.route_to(
   self,
   walker: Walker,
   goal: ScreenId,
@@ -181,29 +183,29 @@ fn Approaches.run_to(
 ) -> List<Step>? {
   history = walker.history
   steps_to_page = try @steps_to_page.get(page)
-  var onward = Map<ScreenId, Link>(), waiting = Deque<ScreenId>()
+  var onward = Map<ScreenId, Hop>(), waiting = Deque<ScreenId>()
   waiting.push_back(goal)
   while waiting.pop_front() is some(screen) {
     if history.page(screen) != page and (try @shortest.steps_to(screen)) <= steps_to_page {
       return @shortest.route_to(screen) + steps_from(screen, onward)
     }
 
-    for link in @links_into.get(screen) else continue {
-      if link.from == goal or onward.has(link.from) { continue }
-      if history.page(screen) == page and not may_open(history.page(link.from)) { continue }
-      onward[link.from] = link
-      waiting.push_back(link.from)
+    for hop in @hops_into.get(screen) else continue {
+      if hop.from == goal or onward.has(hop.from) { continue }
+      if history.page(screen) == page and not may_open(history.page(hop.from)) { continue }
+      onward[hop.from] = hop
+      waiting.push_back(hop.from)
     }
   }
 
   none
 }
 
-fn steps_from(start: ScreenId, onward: Map<ScreenId, Link>) -> List<Step> {
+fn steps_from(start: ScreenId, onward: Map<ScreenId, Hop>) -> List<Step> {
   var steps = List<Step>(), screen = start
-  while onward.get(screen) is some(link) {
-    steps.push(link.step)
-    screen = link.to
+  while onward.get(screen) is some(hop) {
+    steps.push(hop.step)
+    screen = hop.to
   }
 
   steps

@@ -13,25 +13,25 @@ pub fn reproduce<P: Program>(edit walker: Walker, edit program: P, finding: Find
   claim if fails halt { walker.driver.has_cause_for(halt) } else { Walker.make never failed }
 
   seen_at = finding.renewed(walker.driver, walker.history).seen_at
-  for run in restarts.repeats_of(walker, seen_at) {
-    if reproduce_by(edit walker, edit program, run, finding.symptom) { return }
+  for route in restarts.repeats_of(walker, seen_at) {
+    if reproduce_by(edit walker, edit program, route, finding.symptom) { return }
   }
 }
 
 // Most problems depend only on the last few steps. So this goes the shortest way to the last step,
-// then to the last two, the last four and so on, and only then repeats the whole run.
+// then to the last two, the last four and so on, and only then repeats the whole route.
 fn reproduce_by<P: Program>(
   edit walker: Walker,
   edit program: P,
-  trail: [Step],
+  route: [Step],
   symptom: Symptom,
 ) -> Bool fails Halt {
   claim if old walker.is_in_step(program) { walker.is_in_step(program) }
   claim if fails halt { walker.driver.has_cause_for(halt) } else { Walker.make never failed }
 
   var kept = 1
-  while kept < trail.size {
-    if with_shortcut(walker.driver.atlas, trail, 0, trail.size - 1 - kept) is some(steps)
+  while kept < route.size {
+    if without_detour(walker.driver.atlas, route, 0, route.size - 1 - kept) is some(steps)
         and reproduces(edit walker, edit program, steps, symptom) {
       return true
     }
@@ -39,7 +39,7 @@ fn reproduce_by<P: Program>(
     kept *= 2
   }
 
-  reproduces(edit walker, edit program, trail, symptom)
+  reproduces(edit walker, edit program, route, symptom)
 }
 
 // Cuts the detours out of a finding's run, long ones first, as far as it still shows the problem.
@@ -47,19 +47,19 @@ pub fn shorten<P: Program>(edit walker: Walker, edit program: P, finding: Findin
   claim if old walker.is_in_step(program) { walker.is_in_step(program) }
   claim if fails halt { walker.driver.has_cause_for(halt) } else { Walker.make never failed }
 
-  var trail = copy walker.driver.atlas.trail(finding.seen_at)
+  var route = copy walker.driver.atlas.run_up_to(finding.seen_at)
   var tried = Set<List<Step>>()
 
   // The reset and the last step always stay.
-  var span = trail.size - 2
+  var span = route.size - 2
   while span >= 1 {
     var from = 0
-    while from < trail.size - 2 {
-      to = min(from + span, trail.size - 2)
-      if with_shortcut(walker.driver.atlas, trail, from, to) is some(steps)
+    while from < route.size - 2 {
+      to = min(from + span, route.size - 2)
+      if without_detour(walker.driver.atlas, route, from, to) is some(steps)
           and tried.add(copy steps)
           and reproduces(edit walker, edit program, steps, finding.symptom) {
-        trail = steps
+        route = steps
       } else {
         // The stretches overlap, since a detour may begin anywhere.
         from += max(1, span / 4)
@@ -70,16 +70,16 @@ pub fn shorten<P: Program>(edit walker: Walker, edit program: P, finding: Findin
   }
 }
 
-// Replaces the steps between two positions of a trail with a shorter route, if there is one.
-fn with_shortcut(atlas: Atlas, trail: [Step], from: Size, to: Size) -> List<Step>? {
-  route = try routes.nearest(
+// Replaces the steps between two positions of a route with fewer, if the map allows.
+fn without_detour(atlas: Atlas, route: [Step], from: Size, to: Size) -> List<Step>? {
+  direct = try routes.nearest(
     atlas,
-    trail[from].to,
+    route[from].to,
     move => move is not :reset and routes.is_steady(atlas, move),
-    screen => screen == trail[to].to,
+    screen => screen == route[to].to,
   )
-  if route.steps.size >= to - from { return none }
-  trail[..from + 1] + route.steps + trail[to + 1..]
+  if direct.size >= to - from { return none }
+  route[..from + 1] + direct + route[to + 1..]
 }
 
 // Runs the steps twice, since once could be luck. If both runs show the symptom, they become its

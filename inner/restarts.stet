@@ -1,4 +1,4 @@
-// Takes runs from a reset, in a program whose resets may lead to more than one screen.
+// Takes routes from a reset, in a program whose resets may lead to more than one screen.
 
 import ../explorer { Program }
 import ./atlas { At, Atlas, Step }
@@ -23,85 +23,85 @@ pub fn test_welcome<P: Program>(edit walker: Walker, edit program: P) -> Bool fa
   is_welcome_in_doubt(walker.driver.atlas) and walker.make(edit program, :reset)
 }
 
-// Takes a run that begins with a reset, and returns whether it got to the end. If the reset leads
+// Takes a route that begins with a reset, and returns whether it got to the end. If the reset leads
 // somewhere else, the same actions are performed from there, wherever they lead.
-pub fn retrace<P: Program>(edit walker: Walker, edit program: P, run: [Step]) -> Bool fails Halt {
+pub fn retrace<P: Program>(edit walker: Walker, edit program: P, route: [Step]) -> Bool fails Halt {
   claim if old walker.is_in_step(program) { walker.is_in_step(program) }
   claim if fails halt { walker.driver.has_cause_for(halt) } else { Walker.make never failed }
 
   walker.reset(edit program)
   atlas = walker.driver.atlas
-  if atlas.here() == run[0].to { return walker.follow(edit program, run[1..]) is none }
-  actions = run[1..].map(step => copy atlas.controls[step.control()].action)
+  if atlas.here() == route[0].to { return walker.follow(edit program, route[1..]) is none }
+  actions = route[1..].map(step => copy atlas.controls[step.control()].action)
   walker.perform(edit program, actions)
 }
 
-// If the latest reset missed a run's start, this resets until one leads there, and takes the run.
-// It returns whether that got to the end.
+// If the latest reset missed a route's start, this resets until one leads there, and takes the
+// route. It returns whether that got to the end.
 pub fn retry<P: Program>(
   edit walker: Walker,
   edit program: P,
-  run: [Step],
+  route: [Step],
   max_retries: Size,
 ) -> Bool fails Halt {
   claim if old walker.is_in_step(program) { walker.is_in_step(program) }
   claim if fails halt { walker.driver.has_cause_for(halt) } else { Walker.make never failed }
 
   atlas = walker.driver.atlas
-  if atlas.trail(atlas.now())[0] == run[0] or run[0].to == atlas.welcome() { return false }
+  if atlas.run_up_to(atlas.now())[0] == route[0] or route[0].to == atlas.welcome() { return false }
   for _ in 0..max_retries {
-    if walker.follow(edit program, run[..1]) is none {
-      return walker.follow(edit program, run[1..]) is none
+    if walker.follow(edit program, route[..1]) is none {
+      return walker.follow(edit program, route[1..]) is none
     }
   }
 
   false
 }
 
-// Whether a run ends in this symptom, from wherever the next reset leads or else from its own
+// Whether a route ends in this symptom, from wherever the next reset leads or else from its own
 // start.
 pub fn shows<P: Program>(
   edit walker: Walker,
   edit program: P,
-  run: [Step],
+  route: [Step],
   symptom: Symptom,
   max_retries: Size,
 ) -> Bool fails Halt {
   claim if old walker.is_in_step(program) { walker.is_in_step(program) }
   claim if fails halt { walker.driver.has_cause_for(halt) } else { Walker.make never failed }
 
-  if retrace(edit walker, edit program, run)
+  if retrace(edit walker, edit program, route)
       and is_showing(walker.driver.atlas, walker.history, symptom) {
     return true
   }
 
-  retry(edit walker, edit program, run, max_retries)
+  retry(edit walker, edit program, route, max_retries)
     and is_showing(walker.driver.atlas, walker.history, symptom)
 }
 
-// The runs that might repeat the real one that ended at `at`. That's just itself, unless it began
+// The routes that might repeat the run that ended at `at`. That's just itself, unless it began
 // on a welcome screen. Then they join it from a usual start, as early as they can.
 pub fn repeats_of(walker: Walker, at: At) -> List<List<Step>> {
   atlas = walker.driver.atlas
-  trail = atlas.trail(at)
-  if not atlas.is_in_welcome_run(at) { return [copy trail] }
+  run = atlas.run_up_to(at)
+  if not atlas.is_in_welcome_run(at) { return [copy run] }
 
   // The map's ways back to the welcome screen may have been for that run alone.
-  last_welcome = trail.find_last_where(step => step.to == trail[0].to) else panic("it began there")
+  last_welcome = run.find_last_where(step => step.to == run[0].to) else panic("it began there")
 
   // A bold route keeps more of the run's hidden state, and a cautious one is surer to work.
-  var runs = List<List<Step>>()
+  var repeats = List<List<Step>>()
   for is_cautious in [false, true] {
     tree = Tree.new(atlas, atlas.usual_starts(), move => {
       not is_cautious or routes.is_onward(atlas, walker.driver.options, move)
     })
 
-    for rest in [trail[last_welcome + 1..], trail] {
-      if join(tree, rest) is some(run) { runs.push_unique(run) }
+    for rest in [run[last_welcome + 1..], run] {
+      if join(tree, rest) is some(route) { repeats.push_unique(route) }
     }
   }
 
-  runs
+  repeats
 }
 
 // A route in the tree, and then the last of these steps, as many as stay on the tree's screens.
@@ -118,8 +118,8 @@ pub fn return_to<P: Program>(edit walker: Walker, edit program: P, at: At) -> Bo
 
   arrival: Symptom = :arrival(walker.driver.atlas.journal[at])
   max_retries = walker.driver.options.max_retries
-  for run in repeats_of(walker, at) {
-    if shows(edit walker, edit program, run, arrival, max_retries) { return true }
+  for route in repeats_of(walker, at) {
+    if shows(edit walker, edit program, route, arrival, max_retries) { return true }
   }
 
   false

@@ -107,12 +107,12 @@ fn always_undone(walker: Walker) -> Set<Step> {
 // Whether `go_home` has anything to try on this screen.
 pub fn Retreat.is_open_from(self, screen: ScreenId) -> Bool { @can_leave.has(screen) }
 
-// Whether it should also get there, after the run that `run_to` gives.
+// Whether it should also get there, after the route that `route_to` gives.
 pub fn Retreat.should_work_from(self, screen: ScreenId) -> Bool {
   @is_open_from(screen) and @outward.any(tree => tree.steps_to(screen) is not none)
 }
 
-pub fn Retreat.run_to(self, screen: ScreenId) -> List<Step> {
+pub fn Retreat.route_to(self, screen: ScreenId) -> List<Step> {
   tree = @outward.first_where(each => each.steps_to(screen) is not none)
     else panic("the caller has asked `should_work_from`")
   way_out = tree.route_to(screen)

@@ -3,8 +3,6 @@
 import ../explorer { Options }
 import ./atlas { Atlas, Move, ScreenId, Step }
 
-pub data Route { steps: List<Step>, end: ScreenId }
-
 // Whether a move has always been on offer, and has always had the same result. A welcome screen
 // doesn't count against a reset.
 pub fn is_steady(atlas: Atlas, move: Move) -> Bool {
@@ -30,11 +28,11 @@ pub fn nearest(
   from: ScreenId?,
   can_make: fn(Move) -> Bool,
   is_goal: fn(ScreenId) -> Bool,
-) -> Route? {
+) -> List<Step>? {
   var visits: List<Visit> = [Visit { screen: from, came_by: none }]
   var seen = Set<ScreenId>(), steps = List<Step>(), next = 0
   if from is some(screen) {
-    if is_goal(screen) { return Route { steps: [], end: screen } }
+    if is_goal(screen) { return [] }
     seen.add(screen)
   }
 
@@ -52,7 +50,7 @@ pub fn nearest(
       if seen.has(to) { continue }
       seen.add(to)
       visits.push(Visit { screen: to, came_by: (next, step) })
-      if is_goal(to) { return Route { steps: steps_to_last(visits), end: to } }
+      if is_goal(to) { return steps_to_last(visits) }
     }
 
     next += 1

@@ -13,7 +13,7 @@ fn record_run(edit atlas: Atlas, presses: [(Str, Str)]) {
 fn steady_route(atlas: Atlas, from: Str, to: Str) -> List<Text>? {
   goal = atlas.find(to)
   route = try nearest(atlas, atlas.find(from), move => is_steady(atlas, move), id => id == goal)
-  route.steps.map(step => match step.move {
+  route.map(step => match step.move {
     :reset => Text("reset")
     :press(id) => copy atlas.controls[id].action
   })

@@ -125,13 +125,14 @@ fn run_nearest_errand<P: Program>(edit walker: Walker, edit program: P) -> Bool 
     move => routes.is_steady(atlas, move),
     screen => walker.agenda.first_at(screen) is not none,
   ) else return false
-  if not route.steps.is_empty() {
-    _ = walker.follow(edit program, route.steps)
+  if not route.is_empty() {
+    _ = walker.follow(edit program, route)
     return true
   }
 
-  errand = walker.agenda.first_at(route.end) else panic("the route ends at an errand")
-  if not run_errand(edit walker, edit program, errand) { walker.agenda.put_off_first(route.end) }
+  here = walker.driver.atlas.here() else panic("only a screen has an empty route")
+  errand = walker.agenda.first_at(here) else panic("the route ends at an errand")
+  if not run_errand(edit walker, edit program, errand) { walker.agenda.put_off_first(here) }
   true
 }
 
@@ -199,7 +200,7 @@ fn can_set_out(atlas: Atlas, goal: ScreenId) -> Bool {
 
 // There's none if only a welcome screen leads to the goal.
 fn any_route(atlas: Atlas, goal: ScreenId) -> List<Step>? {
-  routes.nearest(atlas, atlas.here(), _ => true, screen => screen == goal)?.steps
+  routes.nearest(atlas, atlas.here(), _ => true, screen => screen == goal)
 }
 
 // Does an errand that starts from the current screen, and returns whether it's done.
