@@ -11,7 +11,7 @@ import ./inner/driver { Driver }
 import ./inner/findings { Conflict, Finding, Symptom, was_shown }
 import ./inner/homeward
 import ./inner/quoting { quote, read_quoted }
-import ./inner/routes { Tree }
+import ./inner/routes { ResetRoutes }
 import ./inner/search
 import ./inner/traps
 import ./inner/walker { Walker }

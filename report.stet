@@ -111,7 +111,7 @@ DeadRecipes is Equal
 // They're kept as trees, since in a deep menu they could fill the memory too.
 type UnwalkedRoutes {
   // Each tree of routes, and the screen of each control that it has one for.
-  trees: List<(Tree, Map<Control, ScreenId>)>,
+  trees: List<(ResetRoutes, Map<Control, ScreenId>)>,
   // The label of each control in the atlas. It's empty if there are no trees.
   labels: List<Text>,
 }

@@ -8,8 +8,12 @@ import ../explorer { Program }
 import ./atlas { At, Atlas, ControlId, Step }
 import ./driver { Halt }
 import ./restarts
-import ./routes { Tree }
+import ./routes { LinkKind, ResetRoutes }
 import ./walker { Walker }
+
+// The shortest route on the map may not be real, as from a shared Help screen by its Back. So the
+// controls that are left get a second route, by steady links.
+const route_kinds: List<LinkKind> = [:seen, :steady]
 
 // Where a run is in the journal, from its reset up to and including a later step.
 pub data Span { reset_at: At, end: At }
@@ -68,11 +72,11 @@ pub fn walk_routes<P: Program>(edit walker: Walker, edit program: P) fails Halt 
   claim if old walker.is_in_step(program) { walker.is_in_step(program) }
   claim if fails halt { walker.driver.has_cause_for(halt) } else { Walker.make never failed }
 
-  for is_cautious in [false, true] {
+  for kind in route_kinds {
     atlas = walker.driver.atlas
     runs = shortest_runs(atlas)
     if runs.is_empty() { return }
-    tree = routes_from_reset(atlas, is_cautious)
+    tree = ResetRoutes.new(atlas, walker.driver.options, kind)
     for id, run in runs {
       screen = walker.driver.atlas.controls[id].screen
       steps = (tree.steps_to(screen) else continue) + 1
@@ -100,9 +104,9 @@ fn leave_out_welcome<P: Program>(edit walker: Walker, edit program: P) fails Hal
   claim if fails halt { walker.driver.has_cause_for(halt) } else { Walker.make never failed }
 
   if walker.driver.atlas.welcome() is none { return }
-  tree = routes_from_reset(walker.driver.atlas, is_cautious: false)
+  tree = ResetRoutes.new(walker.driver.atlas, walker.driver.options, :seen)
   for id, run in shortest_runs(walker.driver.atlas) {
-    is_in_reach = tree.steps_to(walker.driver.atlas.controls[id].screen) is not none
+    is_in_reach = tree.has(walker.driver.atlas.controls[id].screen)
     if not is_in_reach or not walker.driver.atlas.is_in_welcome_run(run.end) { continue }
     for route in restarts.repeats_of(walker, run.end - 1) {
       if walk(edit walker, edit program, route, id) { break }
@@ -126,14 +130,8 @@ fn walk<P: Program>(edit walker: Walker, edit program: P, route: [Step], id: Con
   restarts.shows(edit walker, edit program, steps, :outcome(press), max_retries)
 }
 
-// A route on the map may not be real, as from a shared Help screen by its Back. So the
-// controls that are left get a second, cautious route, by steady links.
-fn routes_from_reset(atlas: Atlas, is_cautious: Bool) -> Tree {
-  Tree.new(atlas, atlas.usual_starts(), move => not is_cautious or routes.is_steady(atlas, move))
-}
-
 // Some dead controls, and the routes to their screens.
-pub data Shortcuts { controls: List<ControlId>, routes: Tree }
+pub data Shortcuts { controls: List<ControlId>, routes: ResetRoutes }
 
 // The routes that are shorter than their dead controls' runs, but that too few steps are left to
 // walk. If a control has two, the shorter comes first.
@@ -141,8 +139,8 @@ pub fn unwalked(walker: Walker) -> List<Shortcuts> {
   atlas = walker.driver.atlas
   long_runs = shortest_runs(atlas).filter((_, run) => run.size() > steps_left(walker))
   if long_runs.is_empty() { return [] }
-  [false, true].map(is_cautious => {
-    tree = routes_from_reset(atlas, is_cautious)
+  route_kinds.map(kind => {
+    tree = ResetRoutes.new(atlas, walker.driver.options, kind)
     controls = long_runs.filter_map((id, run) => {
       screen = atlas.controls[id].screen
       steps = (try tree.steps_to(screen)) + 1

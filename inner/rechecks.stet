@@ -11,7 +11,7 @@ import ./atlas { Atlas, ControlId, ScreenId, Step }
 import ./driver { Halt }
 import ./history { Page }
 import ./restarts
-import ./routes { Tree }
+import ./routes { ResetRoutes }
 import ./walker { Walker }
 
 // Adds a recheck for each Back that has always led to one page, if another page can open its own.
@@ -130,7 +130,7 @@ fn onward_hops(walker: Walker) -> List<Hop> {
 
 // The routes from a reset that use only steady links, and no Back.
 type Approaches {
-  shortest: Tree,
+  shortest: ResetRoutes,
   // The fewest steps that it takes to get to each page.
   steps_to_page: Map<Page, Size>,
   hops_into: Map<ScreenId, List<Hop>>,
@@ -138,10 +138,7 @@ type Approaches {
 
 fn Approaches.new(walker: Walker) -> Approaches {
   atlas = walker.driver.atlas
-  shortest = Tree.new(atlas, atlas.usual_starts(), move => {
-    routes.is_onward(atlas, walker.driver.options, move)
-  })
-
+  shortest = ResetRoutes.new(atlas, walker.driver.options, :onward)
   var steps_to_page = Map<Page, Size>(), hops_into = Map<ScreenId, List<Hop>>()
   for hop in onward_hops(walker) {
     steps = (shortest.steps_to(hop.from) else continue) + 1

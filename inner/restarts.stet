@@ -4,7 +4,7 @@ import ../explorer { Program }
 import ./atlas { At, Atlas, Step }
 import ./driver { Halt }
 import ./findings { Symptom, is_showing }
-import ./routes { Tree }
+import ./routes { LinkKind, ResetRoutes }
 import ./walker { Walker }
 
 // How many resets in a row have to miss the first one's screen before it's given up on.
@@ -89,26 +89,23 @@ pub fn repeats_of(walker: Walker, at: At) -> List<List<Step>> {
   // The map's ways back to the welcome screen may have been for that run alone.
   last_welcome = run.find_last_where(step => step.to == run[0].to) else panic("it began there")
 
-  // A bold route keeps more of the run's hidden state, and a cautious one is surer to work.
+  // Any link that was seen keeps more of the run's hidden state, and onward ones are surer to work.
   var repeats = List<List<Step>>()
-  for is_cautious in [false, true] {
-    tree = Tree.new(atlas, atlas.usual_starts(), move => {
-      not is_cautious or routes.is_onward(atlas, walker.driver.options, move)
-    })
-
+  for kind in [LinkKind.seen, LinkKind.onward] {
+    from_reset = ResetRoutes.new(atlas, walker.driver.options, kind)
     for rest in [run[last_welcome + 1..], run] {
-      if join(tree, rest) is some(route) { repeats.push_unique(route) }
+      if join(from_reset, rest) is some(route) { repeats.push_unique(route) }
     }
   }
 
   repeats
 }
 
-// A route in the tree, and then the last of these steps, as many as stay on the tree's screens.
-fn join(tree: Tree, steps: [Step]) -> List<Step>? {
-  last_lost = steps.find_last_where(step => step.to is some(to) and tree.steps_to(to) is none)
+// A route from a reset, and then the last of these steps, as many as stay on screens that have one.
+fn join(from_reset: ResetRoutes, steps: [Step]) -> List<Step>? {
+  last_lost = steps.find_last_where(step => step.to is some(to) and not from_reset.has(to))
   kept = if last_lost is some(lost) { steps[lost + 1..] } else { steps }
-  tree.route_to(try (try kept.first()).to) + kept[1..]
+  from_reset.route_to(try (try kept.first()).to) + kept[1..]
 }
 
 // Repeats the run that ended at `at`, and returns whether that led to the same screen.

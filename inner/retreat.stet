@@ -4,7 +4,7 @@
 import ../explorer { Program }
 import ./atlas { ControlId, ScreenId, Step }
 import ./driver { Halt }
-import ./routes { Tree }
+import ./routes { ResetRoutes, Tree }
 import ./walker { Walker }
 
 pub type Retreat {
@@ -15,7 +15,7 @@ pub type Retreat {
   // The screens that have one of those, or are home, or have a Back themselves.
   can_leave: Set<ScreenId>,
   // The routes from a reset, with no Back.
-  from_reset: Tree,
+  from_reset: ResetRoutes,
   // The routes that Backs can undo, from the screens that get home without one. The surer come
   // first.
   outward: List<Tree>,
@@ -37,8 +37,8 @@ pub fn Retreat.new(walker: Walker) -> Retreat {
   // A Back that has only stayed on its page is the second choice, since it may always do so.
   choices = [with_exits, with_backs]
 
-  from_reset = Tree.new(atlas, atlas.usual_starts(), move => routes.is_onward(atlas, options, move))
-  open_bases = bases.filter(base => from_reset.steps_to(base) is not none)
+  from_reset = ResetRoutes.new(atlas, options, :onward)
+  open_bases = bases.filter(base => from_reset.has(base))
   var toward_back = Map<ScreenId, Step>(), can_leave = Set.of(bases + with_backs)
   var outward = List<Tree>()
 
@@ -109,15 +109,14 @@ pub fn Retreat.is_open_from(self, screen: ScreenId) -> Bool { @can_leave.has(scr
 
 // Whether it should also get there, after the route that `route_to` gives.
 pub fn Retreat.should_work_from(self, screen: ScreenId) -> Bool {
-  @is_open_from(screen) and @outward.any(tree => tree.steps_to(screen) is not none)
+  @is_open_from(screen) and @outward.any(tree => tree.has(screen))
 }
 
 pub fn Retreat.route_to(self, screen: ScreenId) -> List<Step> {
-  tree = @outward.first_where(each => each.steps_to(screen) is not none)
+  tree = @outward.first_where(each => each.has(screen))
     else panic("the caller has asked `should_work_from`")
-  way_out = tree.route_to(screen)
-  base = way_out[0].to else panic("a route begins on a screen")
-  @from_reset.route_to(base) + way_out[1..]
+  (base, presses) = tree.branch_to(screen)
+  @from_reset.route_to(base) + presses
 }
 
 // Undoes the current run, as far as it has to. It gives up if a move goes wrong.

@@ -59,30 +59,30 @@ pub fn nearest(
   none
 }
 
-// A shortest route to each screen that can be reached from some starts, for the cost of one search.
+// The shortest presses to each screen from the nearest of some roots, for the cost of one search.
 pub type Tree { arrivals: Map<ScreenId, Arrival> }
 
 Tree is Equal
 
-// The last step of a route, the screen that it's taken from, and how many steps there are in all.
-data Arrival { step: Step, from: ScreenId?, steps: Size }
+// How many presses lead to a screen. Unless it's a root, this has the last, and the screen that
+// it's made on.
+data Arrival { presses: Size, came_by: (ScreenId, Step)? }
 
-// Each route is a reset that leads to one of `starts`, and then presses that `can_make` accepts.
-pub fn Tree.new(atlas: Atlas, starts: [ScreenId], can_make: fn(Move) -> Bool) -> Tree {
-  var arrivals = Map<ScreenId, Arrival>(), waiting = Deque<ScreenId>(), presses = List<Step>()
-  for start in starts {
-    arrivals[start] = Arrival { step: Step { move: :reset, to: start }, from: none, steps: 1 }
-    waiting.push_back(start)
+pub fn Tree.new(atlas: Atlas, roots: [ScreenId], can_make: fn(Move) -> Bool) -> Tree {
+  var arrivals = Map<ScreenId, Arrival>(), waiting = Deque<ScreenId>(), steps = List<Step>()
+  for root in roots {
+    arrivals[root] = Arrival { presses: 0, came_by: none }
+    waiting.push_back(root)
   }
 
   while waiting.pop_front() is some(screen) {
-    presses.clear()
-    add_presses(edit presses, atlas, screen, can_make)
-    steps = arrivals[screen].steps + 1
-    for step in presses {
+    steps.clear()
+    add_presses(edit steps, atlas, screen, can_make)
+    presses = arrivals[screen].presses + 1
+    for step in steps {
       to = step.to else continue
       if arrivals.has(to) { continue }
-      arrivals[to] = Arrival { step, from: screen, steps }
+      arrivals[to] = Arrival { presses, came_by: (screen, step) }
       waiting.push_back(to)
     }
   }
@@ -90,19 +90,49 @@ pub fn Tree.new(atlas: Atlas, starts: [ScreenId], can_make: fn(Move) -> Bool) ->
   Tree { arrivals }
 }
 
-// How many steps the route to a screen has, if there is one.
-pub fn Tree.steps_to(self, goal: ScreenId) -> Size? { @arrivals.get(goal)?.steps }
+pub fn Tree.has(self, screen: ScreenId) -> Bool { @arrivals.has(screen) }
 
-pub fn Tree.route_to(self, goal: ScreenId) -> List<Step> {
-  var arrival = @arrivals.get(goal) else panic("the caller has asked `steps_to`")
-  var route: List<Step> = [arrival.step]
-  while arrival.from is some(screen) {
-    arrival = @arrivals[screen]
-    route.push(arrival.step)
+// The root that's nearest to a screen of the tree, and the presses from there.
+pub fn Tree.branch_to(self, goal: ScreenId) -> (ScreenId, List<Step>) {
+  var presses = List<Step>(), screen = goal
+  while @arrivals[screen].came_by is some((from, step)) {
+    presses.push(step)
+    screen = from
   }
 
-  route.reverse()
-  route
+  presses.reverse()
+  (screen, presses)
+}
+
+// The links that a route may use, from the boldest choice to the most cautious.
+pub type LinkKind = seen | steady | onward
+
+// A shortest route to each screen that can be reached from a reset, by one kind of link.
+pub type ResetRoutes { tree: Tree }
+
+ResetRoutes is Equal
+
+pub fn ResetRoutes.new(atlas: Atlas, options: Options, kind: LinkKind) -> ResetRoutes {
+  tree = Tree.new(atlas, atlas.usual_starts(), move => match kind {
+    :seen => true
+    :steady => is_steady(atlas, move)
+    :onward => is_onward(atlas, options, move)
+  })
+
+  ResetRoutes { tree }
+}
+
+pub fn ResetRoutes.has(self, screen: ScreenId) -> Bool { @tree.has(screen) }
+
+// How many steps the route to a screen has, counting its reset, if there is one.
+pub fn ResetRoutes.steps_to(self, goal: ScreenId) -> Size? {
+  (try @tree.arrivals.get(goal)).presses + 1
+}
+
+// The route to a screen that has one.
+pub fn ResetRoutes.route_to(self, goal: ScreenId) -> List<Step> {
+  (start, presses) = @tree.branch_to(goal)
+  [Step { move: :reset, to: start }] + presses
 }
 
 // For each screen that isn't a goal but has a route to one, the first step of a shortest such
