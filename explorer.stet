@@ -15,6 +15,7 @@ import ./inner/routes { ResetRoutes }
 import ./inner/search
 import ./inner/traps
 import ./inner/walker { Walker }
+import ./inner/welcome
 import ./transcript {
   ends_run, has_led, is_on, lacks, offers, performs, was_run, was_seen, was_tried,
 }

@@ -262,10 +262,15 @@ fn links_of(driver: Driver) -> List<Link> {
   links
 }
 
-fn recipe_of(driver: Driver, finding: Finding) -> Recipe {
-  claim ends_run(driver.events, finding.seen_at, result.actions)
+// A finding's recipe, and where in the journal that run ended.
+fn recipe_of(walker: Walker, finding: Finding) -> (Recipe, At) {
+  claim ends_run(walker.driver.events, result.1, result.0.actions)
+  claim if was_shown(walker.driver, finding.symptom, finding.seen_at) {
+    was_shown(walker.driver, finding.symptom, result.1)
+  }
 
-  Recipe { actions: actions_up_to(driver, finding.seen_at), is_reproduced: finding.is_reproduced }
+  end = welcome.best_sighting(walker.driver, walker.history, finding)
+  (Recipe { actions: actions_up_to(walker.driver, end), is_reproduced: finding.is_reproduced }, end)
 }
 
 // The actions of a real run, from its reset up to and including the step at `at`.
@@ -361,9 +366,8 @@ fn error_of(walker: Walker, finding: Finding) -> Error? {
   :outcome(Step { move: :press(id), to: none }) = finding.symptom else return none
   atlas = walker.driver.atlas
   Control { screen, action } = control_of(atlas, id)
-  best = finding.renewed(walker.driver, walker.history)
-  message = walker.driver.crashes[best.seen_at]
-  Error { screen, action, message, recipe: recipe_of(walker.driver, best) }
+  (recipe, end) = recipe_of(walker, finding)
+  Error { screen, action, message: walker.driver.crashes[end], recipe }
 }
 
 fn stray_back_of(walker: Walker, finding: Finding) -> StrayBack? {
@@ -380,15 +384,9 @@ fn stray_back_of(walker: Walker, finding: Finding) -> StrayBack? {
   if walker.history.is_start_page(atlas.controls[id].screen) { return none }
 
   Control { screen, action } = control_of(atlas, id)
-  best = finding.renewed(walker.driver, walker.history)
-  expected = key_of(atlas, walker.history.strays[best.seen_at])
-  StrayBack {
-    screen,
-    action,
-    expected,
-    landed_on: key_of(atlas, to),
-    recipe: recipe_of(walker.driver, best),
-  }
+  (recipe, end) = recipe_of(walker, finding)
+  expected = key_of(atlas, walker.history.strays[end])
+  StrayBack { screen, action, expected, landed_on: key_of(atlas, to), recipe }
 }
 
 fn trap_entrances_of(walker: Walker, is_trap: [Bool]) -> List<TrapEntrance> {
@@ -421,8 +419,7 @@ fn trap_entrance_of(walker: Walker, link: Step) -> TrapEntrance {
   // If the search was cut short, it hasn't looked for a better way in than the first.
   finding = walker.findings.get(:arrival(link))
     else Finding { symptom: :arrival(link), seen_at: atlas.links[link] }
-  best = finding.renewed(walker.driver, walker.history)
-  TrapEntrance { screen: key_of(atlas, screen), recipe: recipe_of(walker.driver, best) }
+  TrapEntrance { screen: key_of(atlas, screen), recipe: recipe_of(walker, finding).0 }
 }
 
 fn inconsistency_of(walker: Walker, conflict: Conflict) -> Inconsistency {
@@ -436,14 +433,14 @@ fn inconsistency_of(walker: Walker, conflict: Conflict) -> Inconsistency {
 fn way_of(walker: Walker, symptom: Symptom) -> Way {
   atlas = walker.driver.atlas
   finding = walker.findings.get(symptom) else panic("both sides of a conflict are findings")
-  best = finding.renewed(walker.driver, walker.history)
+  (recipe, end) = recipe_of(walker, finding)
   behavior: Behavior = match symptom {
     :outcome(Step { to: some(to), .. }) => :leads_to(key_of(atlas, to))
-    :outcome(_) => :crashes(walker.driver.crashes[best.seen_at])
+    :outcome(_) => :crashes(walker.driver.crashes[end])
     :stray(_) | :arrival(_) => panic("that's never part of a conflict")
     :offered(_) => :is_offered
     :missing(_) => :is_missing
   }
 
-  Way { behavior, recipe: recipe_of(walker.driver, best) }
+  Way { behavior, recipe }
 }

@@ -59,7 +59,8 @@ pub type Atlas {
   pub readonly starts: List<ScreenId> = [],
   // How many resets there have been.
   pub readonly resets: Size = 0,
-  has_first_start_recurred: Bool = false,
+  // Whether a later one has led where the first did.
+  pub readonly has_first_start_recurred: Bool = false,
   pub readonly journal: List<Step> = [],
   // Each different step in the journal, and where it first appears.
   pub readonly links: Map<Step, At> = Map(),
@@ -117,26 +118,6 @@ pub fn Atlas.now(self) -> At {
   require not @journal.is_empty()
 
   @journal.size - 1
-}
-
-// The screen that the first reset led to, if the later ones have all led elsewhere.
-pub fn Atlas.welcome(self) -> ScreenId? {
-  if @starts.size > 1 and not @has_first_start_recurred { @starts[0] } else { none }
-}
-
-// The screens that the next reset can be expected to lead to.
-pub fn Atlas.usual_starts(self) -> [ScreenId] {
-  if @welcome() is none { @starts[..] } else { @starts[1..] }
-}
-
-// Whether resets have led to several screens, but had only led to one by the step at `at`.
-pub fn Atlas.is_before_second_start(self, at: At) -> Bool {
-  @starts.get(1) is some(second) and at < @links[Step { move: :reset, to: second }]
-}
-
-// Whether the step at `at` is in a run that began on a welcome screen, which nobody can repeat.
-pub fn Atlas.is_in_welcome_run(self, at: At) -> Bool {
-  @welcome() is not none and @is_before_second_start(at)
 }
 
 // Whether the screen that the program is on offers this control right now.

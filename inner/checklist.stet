@@ -3,8 +3,8 @@
 import ../explorer { Program, Report }
 import ./atlas { ScreenId }
 import ./driver { Halt }
-import ./restarts
 import ./walker { Walker }
+import ./welcome
 
 pub type Checklist {
   // The recipes of the accepted problems that the report would lack, in saved order.
@@ -56,8 +56,8 @@ pub fn replay<P: Program>(edit walker: Walker, edit program: P, actions: List<Te
     walker.reset(edit program)
     if tried.add(walker.driver.atlas.here()) and walker.perform(edit program, actions) { break }
     atlas = walker.driver.atlas
-    has_tried_all = atlas.usual_starts().all(start => tried.has(start))
-    if has_tried_all and not restarts.is_welcome_in_doubt(atlas) { break }
+    has_tried_all = welcome.usual_starts(atlas).all(start => tried.has(start))
+    if has_tried_all and not welcome.is_in_doubt(atlas) { break }
   }
 
   walker.replayed[actions] = walker.driver.atlas.now()

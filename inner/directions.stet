@@ -10,6 +10,7 @@ import ./driver { Halt }
 import ./restarts
 import ./routes { LinkKind, ResetRoutes }
 import ./walker { Walker }
+import ./welcome
 
 // The shortest route on the map may not be real, as from a shared Help screen by its Back. So the
 // controls that are left get a second route, by steady links.
@@ -22,7 +23,7 @@ pub data Span { reset_at: At, end: At }
 fn Span.size(self) -> Int { @end - @reset_at + 1 }
 
 // Lower is better. Any run that can be repeated beats one that began on a welcome screen.
-fn Span.rank(self, atlas: Atlas) -> (Bool, Int) { (atlas.is_in_welcome_run(@end), @size()) }
+fn Span.rank(self, atlas: Atlas) -> (Bool, Int) { (welcome.began_run(atlas, @end), @size()) }
 
 // Whether a run begins with a reset, has no other, and ends by pressing this control.
 pub spec fn Span.leads_to(self, atlas: Atlas, id: ControlId) -> Bool {
@@ -87,14 +88,16 @@ pub fn walk_routes<P: Program>(edit walker: Walker, edit program: P) fails Halt 
       }
 
       // The search comes back here once it has explored from the new start.
-      if route[0].to == walker.driver.atlas.welcome() { return }
+      if welcome.has_outdated(walker.driver.atlas, route) { return }
     }
   }
 
   leave_out_welcome(edit walker, edit program)
 
   // Only a second reset can show whether the recipes begin on a welcome screen.
-  if walker.driver.atlas.resets == 1 and steps_left(walker) > 0 { walker.reset(edit program) }
+  if welcome.is_untested(walker.driver.atlas) and steps_left(walker) > 0 {
+    walker.reset(edit program)
+  }
 }
 
 // Repeats from a usual start each recipe that still begins on a welcome screen. Its control may
@@ -103,12 +106,12 @@ fn leave_out_welcome<P: Program>(edit walker: Walker, edit program: P) fails Hal
   claim if old walker.is_in_step(program) { walker.is_in_step(program) }
   claim if fails halt { walker.driver.has_cause_for(halt) } else { Walker.make never failed }
 
-  if walker.driver.atlas.welcome() is none { return }
+  if not welcome.is_known(walker.driver.atlas) { return }
   tree = ResetRoutes.new(walker.driver.atlas, walker.driver.options, :seen)
   for id, run in shortest_runs(walker.driver.atlas) {
     is_in_reach = tree.has(walker.driver.atlas.controls[id].screen)
-    if not is_in_reach or not walker.driver.atlas.is_in_welcome_run(run.end) { continue }
-    for route in restarts.repeats_of(walker, run.end - 1) {
+    if not is_in_reach or not welcome.began_run(walker.driver.atlas, run.end) { continue }
+    for route in welcome.repeats_of(walker.driver.atlas, walker.driver.options, run.end - 1) {
       if walk(edit walker, edit program, route, id) { break }
     }
   }

@@ -135,24 +135,6 @@ pub fn is_showing(atlas: Atlas, history: History, symptom: Symptom) -> Bool {
   }
 }
 
-// If a finding's run began on a welcome screen, this swaps it for the latest that showed the same.
-pub fn Finding.renewed(self, driver: Driver, history: History) -> Finding {
-  claim result.symptom == @symptom
-  claim if was_shown(driver, @symptom, @seen_at) { was_shown(driver, @symptom, result.seen_at) }
-
-  atlas = driver.atlas
-  if not atlas.is_in_welcome_run(@seen_at) { return self }
-  latest: At? = match @symptom {
-    :outcome(step) => atlas.journal.find_last_where(each => each == step)
-    :stray(step) => history.strays.keys().last_where(at => atlas.journal[at] == step)
-    :arrival(step) => atlas.journal.find_last_where(each => each.to == step.to)
-    :offered(control) => atlas.controls[control].last_offered_at
-    :missing(control) => atlas.controls[control].last_missing_at
-  }
-
-  Finding { ..self, seen_at: latest else panic("it has been seen at least once") }
-}
-
 pub fn Findings.get(self, symptom: Symptom) -> Finding? { @all[try @positions.get(symptom)] }
 
 // A trap only shows once the map is finished, so the search has to ask for the way into it.

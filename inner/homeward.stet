@@ -12,6 +12,7 @@ import ./retreat { Retreat }
 import ./routes
 import ./traps
 import ./walker { Walker }
+import ./welcome
 
 // Whether each screen has a known way home.
 pub fn known_ways(walker: Walker) -> List<Bool> {
@@ -87,12 +88,12 @@ fn retreat_from<P: Program>(
   claim if fails halt { walker.driver.has_cause_for(halt) } else { Walker.make never failed }
 
   // The first run may have begun on a welcome screen, and be the only one to see some of these.
-  if walker.driver.atlas.resets == 1 { plan.go_home(edit walker, edit program) }
+  if welcome.is_untested(walker.driver.atlas) { plan.go_home(edit walker, edit program) }
   max_retries = walker.driver.options.max_retries
   for screen in screens {
     if walker.went_home.has(screen) { continue }
     route = plan.route_to(screen)
-    if route[0].to == walker.driver.atlas.welcome() { return }
+    if welcome.has_outdated(walker.driver.atlas, route) { return }
     if restarts.retrace(edit walker, edit program, route) {
       plan.go_home(edit walker, edit program)
     }

@@ -13,6 +13,7 @@ import ./history { Page }
 import ./restarts
 import ./routes { ResetRoutes }
 import ./walker { Walker }
+import ./welcome
 
 // Adds a recheck for each Back that has always led to one page, if another page can open its own.
 pub fn add_fixed_backs(edit walker: Walker) {
@@ -54,7 +55,8 @@ fn openers_of_pages(walker: Walker) -> List<List<Page>> {
 
   // One more node stands for a reset.
   reset = history.page_count()
-  starts = walker.driver.atlas.usual_starts().map(start => (Int(reset), Int(history.page(start))))
+  starts =
+    welcome.usual_starts(walker.driver.atlas).map(start => (Int(reset), Int(history.page(start))))
   pages = Graph.from_edges(reset + 1, openings + starts) else panic("each page has a number")
   dominators = pages.dominators(reset)
   var openers = List.filled(reset, List<Page>())
@@ -84,7 +86,7 @@ pub fn run_some<P: Program>(edit walker: Walker, edit program: P) -> Bool fails 
         restarts.retrace(edit walker, edit program, route) and has_come_by(walker, route)
 
       // It has to wait until the search has explored from the new start.
-      if route[0].to == walker.driver.atlas.welcome() {
+      if welcome.has_outdated(walker.driver.atlas, route) {
         walker.agenda.rechecks.push_front(recheck)
         return true
       }

@@ -7,13 +7,14 @@ import ./findings { Finding, Symptom }
 import ./restarts
 import ./routes
 import ./walker { Walker }
+import ./welcome
 
 pub fn reproduce<P: Program>(edit walker: Walker, edit program: P, finding: Finding) fails Halt {
   claim if old walker.is_in_step(program) { walker.is_in_step(program) }
   claim if fails halt { walker.driver.has_cause_for(halt) } else { Walker.make never failed }
 
-  seen_at = finding.renewed(walker.driver, walker.history).seen_at
-  for route in restarts.repeats_of(walker, seen_at) {
+  seen_at = welcome.best_sighting(walker.driver, walker.history, finding)
+  for route in welcome.repeats_of(walker.driver.atlas, walker.driver.options, seen_at) {
     if reproduce_by(edit walker, edit program, route, finding.symptom) { return }
   }
 }

@@ -1,26 +1,18 @@
 // Takes routes from a reset, in a program whose resets may lead to more than one screen.
 
 import ../explorer { Program }
-import ./atlas { At, Atlas, Step }
+import ./atlas { At, Step }
 import ./driver { Halt }
 import ./findings { Symptom, is_showing }
-import ./routes { LinkKind, ResetRoutes }
 import ./walker { Walker }
-
-// How many resets in a row have to miss the first one's screen before it's given up on.
-const resets_to_confirm_welcome = 10
-
-// Whether what seems to be a welcome screen may only be one of several starts.
-pub fn is_welcome_in_doubt(atlas: Atlas) -> Bool {
-  atlas.welcome() is not none and atlas.resets <= resets_to_confirm_welcome
-}
+import ./welcome
 
 // Resets the program if a welcome screen is in doubt, and returns whether it did.
 pub fn test_welcome<P: Program>(edit walker: Walker, edit program: P) -> Bool fails Halt {
   claim if old walker.is_in_step(program) { walker.is_in_step(program) }
   claim if fails halt { walker.driver.has_cause_for(halt) } else { Walker.make never failed }
 
-  is_welcome_in_doubt(walker.driver.atlas) and walker.make(edit program, :reset)
+  welcome.is_in_doubt(walker.driver.atlas) and walker.make(edit program, :reset)
 }
 
 // Takes a route that begins with a reset, and returns whether it got to the end. If the reset leads
@@ -48,7 +40,10 @@ pub fn retry<P: Program>(
   claim if fails halt { walker.driver.has_cause_for(halt) } else { Walker.make never failed }
 
   atlas = walker.driver.atlas
-  if atlas.run_up_to(atlas.now())[0] == route[0] or route[0].to == atlas.welcome() { return false }
+  if atlas.run_up_to(atlas.now())[0] == route[0] or welcome.has_outdated(atlas, route) {
+    return false
+  }
+
   for _ in 0..max_retries {
     if walker.follow(edit program, route[..1]) is none {
       return walker.follow(edit program, route[1..]) is none
@@ -79,35 +74,6 @@ pub fn shows<P: Program>(
     and is_showing(walker.driver.atlas, walker.history, symptom)
 }
 
-// The routes that might repeat the run that ended at `at`. That's just itself, unless it began
-// on a welcome screen. Then they join it from a usual start, as early as they can.
-pub fn repeats_of(walker: Walker, at: At) -> List<List<Step>> {
-  atlas = walker.driver.atlas
-  run = atlas.run_up_to(at)
-  if not atlas.is_in_welcome_run(at) { return [copy run] }
-
-  // The map's ways back to the welcome screen may have been for that run alone.
-  last_welcome = run.find_last_where(step => step.to == run[0].to) else panic("it began there")
-
-  // Any link that was seen keeps more of the run's hidden state, and onward ones are surer to work.
-  var repeats = List<List<Step>>()
-  for kind in [LinkKind.seen, LinkKind.onward] {
-    from_reset = ResetRoutes.new(atlas, walker.driver.options, kind)
-    for rest in [run[last_welcome + 1..], run] {
-      if join(from_reset, rest) is some(route) { repeats.push_unique(route) }
-    }
-  }
-
-  repeats
-}
-
-// A route from a reset, and then the last of these steps, as many as stay on screens that have one.
-fn join(from_reset: ResetRoutes, steps: [Step]) -> List<Step>? {
-  last_lost = steps.find_last_where(step => step.to is some(to) and not from_reset.has(to))
-  kept = if last_lost is some(lost) { steps[lost + 1..] } else { steps }
-  from_reset.route_to(try (try kept.first()).to) + kept[1..]
-}
-
 // Repeats the run that ended at `at`, and returns whether that led to the same screen.
 pub fn return_to<P: Program>(edit walker: Walker, edit program: P, at: At) -> Bool fails Halt {
   claim if old walker.is_in_step(program) { walker.is_in_step(program) }
@@ -115,7 +81,7 @@ pub fn return_to<P: Program>(edit walker: Walker, edit program: P, at: At) -> Bo
 
   arrival: Symptom = :arrival(walker.driver.atlas.journal[at])
   max_retries = walker.driver.options.max_retries
-  for route in repeats_of(walker, at) {
+  for route in welcome.repeats_of(walker.driver.atlas, walker.driver.options, at) {
     if shows(edit walker, edit program, route, arrival, max_retries) { return true }
   }
 

@@ -2,12 +2,13 @@
 
 import ../explorer { Options }
 import ./atlas { Atlas, Move, ScreenId, Step }
+import ./welcome
 
 // Whether a move has always been on offer, and has always had the same result. A welcome screen
 // doesn't count against a reset.
 pub fn is_steady(atlas: Atlas, move: Move) -> Bool {
   match move {
-    :reset => atlas.usual_starts().size == 1
+    :reset => welcome.usual_starts(atlas).size == 1
     :press(id) =>
       atlas.controls[id].outcomes.size == 1 and atlas.controls[id].first_missing_at is none
   }
@@ -42,7 +43,7 @@ pub fn nearest(
 
     // A reset is no use later in a route. It comes last, so that it loses a tie.
     if next == 0 and can_make(:reset) {
-      steps.append(atlas.usual_starts().map(to => Step { move: :reset, to }))
+      steps.append(welcome.usual_starts(atlas).map(to => Step { move: :reset, to }))
     }
 
     for step in steps {
@@ -113,7 +114,7 @@ pub type ResetRoutes { tree: Tree }
 ResetRoutes is Equal
 
 pub fn ResetRoutes.new(atlas: Atlas, options: Options, kind: LinkKind) -> ResetRoutes {
-  tree = Tree.new(atlas, atlas.usual_starts(), move => match kind {
+  tree = Tree.new(atlas, welcome.usual_starts(atlas), move => match kind {
     :seen => true
     :steady => is_steady(atlas, move)
     :onward => is_onward(atlas, options, move)

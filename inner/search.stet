@@ -12,6 +12,7 @@ import ./replays
 import ./restarts
 import ./routes
 import ./walker { Walker }
+import ./welcome
 
 pub fn run<P: Program>(edit walker: Walker, edit program: P) fails Halt {
   claim if old walker.is_in_step(program) { walker.is_in_step(program) }
@@ -92,7 +93,8 @@ pub fn catch_up<P: Program>(edit walker: Walker, edit program: P, edit progress:
 
     // Its first replays may have come before the way from the later starts was known.
     waiting = walker.findings.all.get(progress.shortened) else return
-    if not waiting.is_reproduced and walker.driver.atlas.is_before_second_start(waiting.seen_at) {
+    if not waiting.is_reproduced
+        and welcome.is_before_second_start(walker.driver.atlas, waiting.seen_at) {
       replays.reproduce(edit walker, edit program, waiting)
     }
 
@@ -164,10 +166,8 @@ fn chase_errand<P: Program>(edit walker: Walker, edit program: P) -> Bool fails 
   true
 }
 
-// Whether the map has a route to an errand from where the next reset should lead.
 fn is_in_reach(atlas: Atlas, errand: Errand) -> Bool {
-  goal = errand.screen(atlas)
-  atlas.welcome() is none or routes.nearest(atlas, none, _ => true, id => id == goal) is not none
+  not welcome.cuts_off(atlas, errand.screen(atlas))
 }
 
 // Tries the shortest route to an errand, over any links that have ever been seen. This takes at
