@@ -1,10 +1,9 @@
 // Looks for the accepted problems that the search hasn't found, by replaying their recipes.
 
 import ../explorer { Program, Report }
-import ./atlas { ScreenId }
 import ./driver { Halt }
+import ./restarts { Tries }
 import ./walker { Walker }
-import ./welcome
 
 pub type Checklist {
   // The recipes of the accepted problems that the report would lack, in saved order.
@@ -51,13 +50,9 @@ pub fn replay<P: Program>(edit walker: Walker, edit program: P, actions: List<Te
   claim if old walker.is_in_step(program) { walker.is_in_step(program) }
   claim if fails halt { walker.driver.has_cause_for(halt) } else { Walker.make never failed }
 
-  var tried = Set<ScreenId?>()
-  for _ in 0..=walker.driver.options.max_retries {
-    walker.reset(edit program)
-    if tried.add(walker.driver.atlas.here()) and walker.perform(edit program, actions) { break }
-    atlas = walker.driver.atlas
-    has_tried_all = welcome.usual_starts(atlas).all(start => tried.has(start))
-    if has_tried_all and not welcome.is_in_doubt(atlas) { break }
+  var tries = Tries.new(:each_once, walker.driver.options.max_retries)
+  while tries.next(edit walker, edit program) {
+    if walker.perform(edit program, actions) { break }
   }
 
   walker.replayed[actions] = walker.driver.atlas.now()

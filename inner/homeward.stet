@@ -7,7 +7,7 @@
 import ../explorer { Program }
 import ./atlas { Move, ScreenId }
 import ./driver { Halt }
-import ./restarts
+import ./restarts { Tries }
 import ./retreat { Retreat }
 import ./routes
 import ./traps
@@ -89,18 +89,15 @@ fn retreat_from<P: Program>(
 
   // The first run may have begun on a welcome screen, and be the only one to see some of these.
   if welcome.is_untested(walker.driver.atlas) { plan.go_home(edit walker, edit program) }
-  max_retries = walker.driver.options.max_retries
   for screen in screens {
     if walker.went_home.has(screen) { continue }
     route = plan.route_to(screen)
     if welcome.has_outdated(walker.driver.atlas, route) { return }
-    if restarts.retrace(edit walker, edit program, route) {
-      plan.go_home(edit walker, edit program)
-    }
-
-    if walker.went_home.has(screen) { continue }
-    if restarts.retry(edit walker, edit program, route, max_retries) {
-      plan.go_home(edit walker, edit program)
+    var tries = Tries.new(:same_as(route[0]), walker.driver.options.max_retries)
+    while not walker.went_home.has(screen) and tries.next(edit walker, edit program) {
+      if restarts.carry_on(edit walker, edit program, route) {
+        plan.go_home(edit walker, edit program)
+      }
     }
   }
 }

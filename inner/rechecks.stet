@@ -10,7 +10,7 @@ import ./agenda { Recheck }
 import ./atlas { Atlas, ControlId, ScreenId, Step }
 import ./driver { Halt }
 import ./history { Page }
-import ./restarts
+import ./restarts { Tries }
 import ./routes { ResetRoutes }
 import ./walker { Walker }
 import ./welcome
@@ -80,10 +80,12 @@ pub fn run_some<P: Program>(edit walker: Walker, edit program: P) -> Bool fails 
   var approaches = Approaches.new(walker)
   found_before = walker.findings.all.size
   while walker.agenda.rechecks.pop_front() is some(recheck) {
-    for _ in 0..=walker.driver.options.max_retries {
-      route = approaches.route_for(walker, recheck) else break
+    // Any start will do, so long as the route's actions lead through the same pages from there.
+    var tries = Tries.new(:whichever, walker.driver.options.max_retries)
+    while approaches.route_for(walker, recheck) is some(route)
+        and tries.next(edit walker, edit program) {
       has_arrived =
-        restarts.retrace(edit walker, edit program, route) and has_come_by(walker, route)
+        restarts.carry_on(edit walker, edit program, route) and has_come_by(walker, route)
 
       // It has to wait until the search has explored from the new start.
       if welcome.has_outdated(walker.driver.atlas, route) {
