@@ -49,13 +49,15 @@ pub type Agenda {
   // The errands that are worth a trip to each screen. The first in a queue is always pending, and
   // no queue is empty.
   queues: Map<ScreenId, Deque<Errand>> = Map(),
-  // Every errand in the order that it came up, with a time when its control was there to press.
+  // The errands that are waiting for a chase, in the order that they came up or were revived. Each
+  // has a time when its control was there to press.
   unchased: Deque<(Errand, At)> = Deque(),
   // Those that were chased when only a welcome screen was known to lead to them.
-  pub out_of_reach: List<(Errand, At)> = [],
+  out_of_reach: List<(Errand, At)> = [],
   known_controls: Size = 0,
-  pub rechecks: Deque<Recheck> = Deque(),
-  pub rechecked: Set<Recheck> = Set(),
+  rechecks: Deque<Recheck> = Deque(),
+  // The rechecks that have had a try.
+  rechecked: Set<Recheck> = Set(),
 }
 
 pub fn Agenda.new() -> Agenda { Agenda {} }
@@ -122,8 +124,8 @@ pub fn Agenda.put_off_first(edit self, screen: ScreenId) {
   @tidy(screen)
 }
 
-// Returns the oldest pending errand that this hasn't returned before, and when it could have been
-// done.
+// Returns the pending errand that has waited longest for a chase, and when it could have been done.
+// It's only returned again if it's set aside and then revived.
 pub fn Agenda.next_to_chase(edit self) -> (Errand, At)? {
   while @unchased.pop_front() is some((errand, at)) {
     if @pending.has(errand) { return (errand, at) }
@@ -132,16 +134,29 @@ pub fn Agenda.next_to_chase(edit self) -> (Errand, At)? {
   none
 }
 
-// Gives another chase to each errand that was out of reach, and no longer is.
+// Keeps an errand that was chased while it was out of reach, in case that changes.
+pub fn Agenda.set_aside(edit self, errand: Errand, at: At) { @out_of_reach.push((errand, at)) }
+
+// Gives another chase to each errand that was set aside, and is now in reach.
 pub fn Agenda.revive(edit self, is_in_reach: fn(Errand) -> Bool) {
   for (errand, at) in replace(edit @out_of_reach, []) {
-    if is_in_reach(errand) {
-      @unchased.push_back((errand, at))
-    } else {
-      @out_of_reach.push((errand, at))
-    }
+    if is_in_reach(errand) { @unchased.push_back((errand, at)) } else { @set_aside(errand, at) }
   }
 }
+
+// Asks for a recheck, unless it has had a try.
+pub fn Agenda.request_recheck(edit self, recheck: Recheck) {
+  if not @rechecked.has(recheck) { @rechecks.push_back(recheck) }
+}
+
+pub fn Agenda.has_rechecks(self) -> Bool { not @rechecks.is_empty() }
+
+pub fn Agenda.next_recheck(edit self) -> Recheck? { @rechecks.pop_front() }
+
+// Makes a recheck the next one again.
+pub fn Agenda.put_back(edit self, recheck: Recheck) { @rechecks.push_front(recheck) }
+
+pub fn Agenda.note_tried(edit self, recheck: Recheck) { @rechecked.add(recheck) }
 
 fn Agenda.add(edit self, atlas: Atlas, errand: Errand) {
   if @finished.has(errand) or not @pending.add(errand) { return }

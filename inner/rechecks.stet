@@ -22,9 +22,8 @@ pub fn add_fixed_backs(edit walker: Walker) {
     back = ControlId(index)
     landing = fixed_landing(walker, back) else continue
     page = walker.history.page(walker.driver.atlas.controls[back].screen)
-    if openers[page].any(opener => opener != landing)
-        and not walker.agenda.rechecked.has(:fixed(back)) {
-      walker.agenda.rechecks.push_back(:fixed(back))
+    if openers[page].any(opener => opener != landing) {
+      walker.agenda.request_recheck(:fixed(back))
     }
   }
 }
@@ -72,14 +71,14 @@ pub fn run_some<P: Program>(edit walker: Walker, edit program: P) -> Bool fails 
   claim if old walker.is_in_step(program) { walker.is_in_step(program) }
   claim if fails halt { walker.driver.has_cause_for(halt) } else { Walker.make never failed }
   claim if succeeds and not result {
-    walker.agenda.rechecks.is_empty()
+    not walker.agenda.has_rechecks()
       and if old walker.agenda.has_none_to_chase() { walker.agenda.has_none_to_chase() }
   }
 
-  if walker.agenda.rechecks.is_empty() { return false }
+  if not walker.agenda.has_rechecks() { return false }
   var approaches = Approaches.new(walker)
   found_before = walker.findings.all.size
-  while walker.agenda.rechecks.pop_front() is some(recheck) {
+  while walker.agenda.next_recheck() is some(recheck) {
     // Any start will do, so long as the route's actions lead through the same pages from there.
     var tries = Tries.new(:whichever, walker.driver.options.max_retries)
     while approaches.route_for(walker, recheck) is some(route)
@@ -89,11 +88,11 @@ pub fn run_some<P: Program>(edit walker: Walker, edit program: P) -> Bool fails 
 
       // It has to wait until the search has explored from the new start.
       if welcome.has_outdated(walker.driver.atlas, route) {
-        walker.agenda.rechecks.push_front(recheck)
+        walker.agenda.put_back(recheck)
         return true
       }
 
-      walker.agenda.rechecked.add(recheck)
+      walker.agenda.note_tried(recheck)
       if has_arrived {
         _ = walker.make(edit program, :press(recheck.back()))
         break
