@@ -113,6 +113,8 @@ pub fn Agenda.is_pending(self, errand: Errand) -> Bool { @pending.has(errand) }
 // Whether every errand that ever came up has been done, or has had its turn to be chased.
 pub spec fn Agenda.has_none_to_chase(self) -> Bool { @unchased.is_empty() }
 
+pub spec fn Agenda.is_done(self) -> Bool { @has_none_to_chase() and not @has_rechecks() }
+
 // Whether `first_at` has an errand for any screen.
 pub fn Agenda.is_worth_a_trip(self) -> Bool { not @queues.is_empty() }
 

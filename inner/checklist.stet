@@ -14,9 +14,6 @@ pub type Checklist {
 
 pub fn Checklist.new() -> Checklist { Checklist {} }
 
-// Whether `next` has been called.
-pub fn Checklist.has_begun(self) -> Bool { @revision is not none }
-
 // Returns the first recipe that hasn't been replayed, of an accepted problem that the report would
 // lack. The caller has to replay it.
 pub fn Checklist.next(edit self, walker: Walker) -> List<Text>? {

@@ -19,6 +19,20 @@ pub fn reproduce<P: Program>(edit walker: Walker, edit program: P, finding: Find
   }
 }
 
+// Gives a finding a second chance, if its first replays may have come before the way from the later
+// starts was known.
+pub fn reproduce_from_later_starts<P: Program>(
+  edit walker: Walker,
+  edit program: P,
+  finding: Finding,
+) fails Halt {
+  claim if old walker.is_in_step(program) { walker.is_in_step(program) }
+  claim if fails halt { walker.driver.has_cause_for(halt) } else { Walker.make never failed }
+
+  is_early = welcome.is_before_second_start(walker.driver.atlas, finding.seen_at)
+  if is_early and not finding.is_reproduced { reproduce(edit walker, edit program, finding) }
+}
+
 // Most problems depend only on the last few steps. So this goes the shortest way to the last step,
 // then to the last two, the last four and so on, and only then repeats the whole route.
 fn reproduce_by<P: Program>(
@@ -43,31 +57,34 @@ fn reproduce_by<P: Program>(
   reproduces(edit walker, edit program, route, symptom)
 }
 
-// Cuts the detours out of a finding's run, long ones first, as far as it still shows the problem.
-pub fn shorten<P: Program>(edit walker: Walker, edit program: P, finding: Finding) fails Halt {
+// If a symptom has been reproduced, this cuts the detours out of that run, long ones first, as far
+// as it still shows the symptom.
+pub fn shorten<P: Program>(edit walker: Walker, edit program: P, symptom: Symptom) fails Halt {
   claim if old walker.is_in_step(program) { walker.is_in_step(program) }
   claim if fails halt { walker.driver.has_cause_for(halt) } else { Walker.make never failed }
 
+  finding = walker.findings.get(symptom) else panic("only a finding is shortened")
+  if not finding.is_reproduced { return }
   var route = copy walker.driver.atlas.run_up_to(finding.seen_at)
   var tried = Set<List<Step>>()
 
   // The reset and the last step always stay.
-  var span = route.size - 2
-  while span >= 1 {
+  var stretch = route.size - 2
+  while stretch >= 1 {
     var from = 0
     while from < route.size - 2 {
-      to = min(from + span, route.size - 2)
+      to = min(from + stretch, route.size - 2)
       if without_detour(walker.driver.atlas, route, from, to) is some(steps)
           and tried.add(copy steps)
-          and reproduces(edit walker, edit program, steps, finding.symptom) {
+          and reproduces(edit walker, edit program, steps, symptom) {
         route = steps
       } else {
         // The stretches overlap, since a detour may begin anywhere.
-        from += max(1, span / 4)
+        from += max(1, stretch / 4)
       }
     }
 
-    span = if span > 8 { span / 2 } else { span - 1 }
+    stretch = if stretch > 8 { stretch / 2 } else { stretch - 1 }
   }
 }
 

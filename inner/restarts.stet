@@ -7,14 +7,6 @@ import ./findings { Symptom, is_showing }
 import ./walker { Walker }
 import ./welcome
 
-// Resets the program if a welcome screen is in doubt, and returns whether it did.
-pub fn test_welcome<P: Program>(edit walker: Walker, edit program: P) -> Bool fails Halt {
-  claim if old walker.is_in_step(program) { walker.is_in_step(program) }
-  claim if fails halt { walker.driver.has_cause_for(halt) } else { Walker.make never failed }
-
-  welcome.is_in_doubt(walker.driver.atlas) and walker.make(edit program, :reset)
-}
-
 // The starts that are worth another try at something, once the first try has failed.
 pub type Wanted =
   // Just the one that this reset led to.

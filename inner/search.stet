@@ -1,4 +1,5 @@
-// Decides what to do next, until there's nothing left to do.
+// Decides what to do next, until there's nothing left to do. `run` has the order of the phases, and
+// `do_next_job` has the order of the jobs that each of them may bring up.
 
 import ../explorer { Program }
 import ./checklist { Checklist }
@@ -8,9 +9,26 @@ import ./errands
 import ./homeward
 import ./rechecks
 import ./replays
-import ./restarts
 import ./walker { Walker }
 import ./welcome
+
+// How far the search has got.
+pub type Progress {
+  // How many of the findings have been replayed, and how many have had their recipes polished.
+  replayed: Size = 0,
+  polished: Size = 0,
+  // How many links the map had at the latest survey.
+  surveyed_links: Size = 0,
+  // Whether a walk or a listed recipe has found something since then. An action that turns out to
+  // be sometimes missing puts ways home in doubt, with no new link.
+  is_survey_in_doubt: Bool = false,
+  ways_home: homeward.Attempts = homeward.Attempts {},
+  // The walker's revision when it last set out on the routes to dead controls.
+  walked_revision: Int? = none,
+  checklist: Checklist = Checklist.new(),
+}
+
+pub fn Progress.new() -> Progress { Progress {} }
 
 pub fn run<P: Program>(edit walker: Walker, edit program: P) fails Halt {
   claim if old walker.is_in_step(program) { walker.is_in_step(program) }
@@ -22,39 +40,56 @@ pub fn run<P: Program>(edit walker: Walker, edit program: P) fails Halt {
   }
 
   // Even then, whatever that replay came across has had its turn.
-  claim if succeeds {
-    walker.agenda.has_none_to_chase() and not walker.agenda.has_rechecks()
-  }
+  claim if succeeds { walker.agenda.is_done() }
 
+  // First, the program is explored.
+  var progress = Progress.new()
   walker.reset(edit program)
-  var progress = Progress {}, to_check = Checklist.new(), directed_at: Int? = none
-  loop {
-    catch_up(edit walker, edit program, edit progress)
+  do_all_jobs(edit walker, edit program, edit progress)
 
-    // The list isn't looked at until a search without one would have ended, so that a program's own
-    // list changes nothing. From then on it comes first, or each replay could repeat the walks.
-    are_walks_due = directed_at != walker.revision()
-    if (to_check.has_begun() or not are_walks_due) and to_check.next(walker) is some(recipe) {
-      checklist.replay(edit walker, edit program, recipe)
-    } else if are_walks_due {
-      directed_at = walker.revision()
-      directions.walk_routes(edit walker, edit program)
-    } else {
-      return
-    }
+  // Then come the routes to dead controls, until they turn up nothing new.
+  while walk_to_dead_controls(edit walker, edit program, edit progress) {
+    do_all_jobs(edit walker, edit program, edit progress)
+  }
+
+  // A search with no list would end here, which is why a program's own list changes nothing. The
+  // listed recipes now go before any more walks, or each replay could repeat those.
+  while replay_listed(edit walker, edit program, edit progress)
+      or walk_to_dead_controls(edit walker, edit program, edit progress) {
+    do_all_jobs(edit walker, edit program, edit progress)
   }
 }
 
-// How far the search has got through the findings, the links and the doubtful ways home.
-pub data Progress {
-  replayed: Size = 0,
-  shortened: Size = 0,
-  surveyed_links: Size = 0,
-  ways_home: homeward.Attempts = homeward.Attempts {},
+// Returns false if nothing has been found since the routes were last walked.
+fn walk_to_dead_controls<P: Program>(
+  edit walker: Walker,
+  edit program: P,
+  edit progress: Progress,
+) -> Bool fails Halt {
+  claim if old walker.is_in_step(program) { walker.is_in_step(program) }
+  claim if fails halt { walker.driver.has_cause_for(halt) } else { Walker.make never failed }
+  claim if succeeds and not result { identical(walker.agenda, old walker.agenda) }
+
+  if progress.walked_revision == walker.revision() { return false }
+  progress.walked_revision = walker.revision()
+  directions.walk_routes(edit walker, edit program)
+  true
 }
 
-// Does all that there is to do, apart from the routes to dead controls and the listed recipes.
-pub fn catch_up<P: Program>(edit walker: Walker, edit program: P, edit progress: Progress)
+// Replays one listed recipe, and returns false if none is due.
+fn replay_listed<P: Program>(edit walker: Walker, edit program: P, edit progress: Progress) -> Bool
+    fails Halt {
+  claim if old walker.is_in_step(program) { walker.is_in_step(program) }
+  claim if fails halt { walker.driver.has_cause_for(halt) } else { Walker.make never failed }
+  claim if succeeds and not result { identical(walker.agenda, old walker.agenda) }
+
+  recipe = progress.checklist.next(walker) else return false
+  checklist.replay(edit walker, edit program, recipe)
+  true
+}
+
+// Follows up the steps so far, until no job is left.
+pub fn do_all_jobs<P: Program>(edit walker: Walker, edit program: P, edit progress: Progress)
     fails Halt {
   claim if old walker.is_in_step(program) { walker.is_in_step(program) }
   claim if fails halt { walker.driver.has_cause_for(halt) }
@@ -62,46 +97,88 @@ pub fn catch_up<P: Program>(edit walker: Walker, edit program: P, edit progress:
     Walker.make never failed or replays.shorten failed :out_of_steps
   }
 
+  claim if succeeds { walker.agenda.is_done() }
+
+  progress.is_survey_in_doubt = progress.replayed < walker.findings.all.size
+  while do_next_job(edit walker, edit program, edit progress) {}
+}
+
+// Does the most urgent job, and returns false if there's none. Problems come first, so that they
+// have been replayed even if the steps run out. Polishing gets only the steps that are left over.
+fn do_next_job<P: Program>(edit walker: Walker, edit program: P, edit progress: Progress) -> Bool
+    fails Halt {
+  claim if old walker.is_in_step(program) { walker.is_in_step(program) }
+  claim if fails halt { walker.driver.has_cause_for(halt) }
   claim if succeeds {
-    walker.agenda.has_none_to_chase() and not walker.agenda.has_rechecks()
+    Walker.make never failed or replays.shorten failed :out_of_steps
   }
 
-  // An action that turns out to be sometimes missing puts ways home in doubt, with no new link.
-  if progress.shortened < walker.findings.all.size { progress.surveyed_links = 0 }
-  loop {
-    // Problems come first, so that they have been replayed even if the steps run out.
-    if progress.replayed < walker.findings.all.size {
-      replays.reproduce(edit walker, edit program, walker.findings.all[progress.replayed])
-      progress.replayed += 1
-      continue
-    }
+  claim if succeeds and not result { walker.agenda.is_done() }
 
-    if errands.run_nearest(edit walker, edit program) { continue }
-    if restarts.test_welcome(edit walker, edit program) { continue }
-    if errands.chase_next(edit walker, edit program) { continue }
-    if rechecks.run_some(edit walker, edit program) { continue }
-    if progress.surveyed_links < walker.driver.atlas.links.size {
-      progress.surveyed_links = walker.driver.atlas.links.size
-      errands.revive(edit walker)
-      rechecks.add_fixed_backs(edit walker)
-      homeward.walk_doubtful_ways(edit walker, edit program, edit progress.ways_home)
-      walker.note_traps()
-      continue
-    }
+  reproduce_next(edit walker, edit program, edit progress)
+    or errands.run_nearest(edit walker, edit program)
+    or test_welcome(edit walker, edit program)
+    or errands.chase_next(edit walker, edit program)
+    or rechecks.run_some(edit walker, edit program)
+    or survey(edit walker, edit program, edit progress)
+    or polish_next(edit walker, edit program, edit progress)
+}
 
-    // Its first replays may have come before the way from the later starts was known.
-    waiting = walker.findings.all.get(progress.shortened) else return
-    if not waiting.is_reproduced
-        and welcome.is_before_second_start(walker.driver.atlas, waiting.seen_at) {
-      replays.reproduce(edit walker, edit program, waiting)
-    }
+// Replays the oldest finding that hasn't been, and returns false if there's none.
+fn reproduce_next<P: Program>(edit walker: Walker, edit program: P, edit progress: Progress) -> Bool
+    fails Halt {
+  claim if old walker.is_in_step(program) { walker.is_in_step(program) }
+  claim if fails halt { walker.driver.has_cause_for(halt) } else { Walker.make never failed }
 
-    // Shortening gets only the steps that are left over, so running out here is no halt in itself.
-    // But its replays may have come across something new, so there's always another pass.
-    finding = walker.findings.all[progress.shortened]
-    progress.shortened += 1
-    if finding.is_reproduced {
-      replays.shorten(edit walker, edit program, finding) catch :out_of_steps {}
-    }
+  finding = walker.findings.all.get(progress.replayed) else return false
+  progress.replayed += 1
+  replays.reproduce(edit walker, edit program, finding)
+  true
+}
+
+// Resets the program if a welcome screen is in doubt, and returns whether it did.
+fn test_welcome<P: Program>(edit walker: Walker, edit program: P) -> Bool fails Halt {
+  claim if old walker.is_in_step(program) { walker.is_in_step(program) }
+  claim if fails halt { walker.driver.has_cause_for(halt) } else { Walker.make never failed }
+
+  welcome.is_in_doubt(walker.driver.atlas) and walker.make(edit program, :reset)
+}
+
+// Does the work that needs the whole map, and returns false if that's up to date.
+fn survey<P: Program>(edit walker: Walker, edit program: P, edit progress: Progress) -> Bool
+    fails Halt {
+  claim if old walker.is_in_step(program) { walker.is_in_step(program) }
+  claim if fails halt { walker.driver.has_cause_for(halt) } else { Walker.make never failed }
+  claim if succeeds and not result { identical(walker.agenda, old walker.agenda) }
+
+  links = walker.driver.atlas.links.size
+  if links == progress.surveyed_links and not progress.is_survey_in_doubt { return false }
+  progress.surveyed_links = links
+  progress.is_survey_in_doubt = false
+  errands.revive(edit walker)
+  rechecks.add_fixed_backs(edit walker)
+  homeward.walk_doubtful_ways(edit walker, edit program, edit progress.ways_home)
+  walker.note_traps()
+  true
+}
+
+// Gives the next finding the best recipe that it can have, and returns false if all have had that.
+fn polish_next<P: Program>(edit walker: Walker, edit program: P, edit progress: Progress) -> Bool
+    fails Halt {
+  claim if old walker.is_in_step(program) { walker.is_in_step(program) }
+  claim if fails halt { walker.driver.has_cause_for(halt) }
+  claim if succeeds {
+    Walker.make never failed or replays.shorten failed :out_of_steps
   }
+
+  claim if succeeds and not result { identical(walker.agenda, old walker.agenda) }
+
+  finding = walker.findings.all.get(progress.polished) else return false
+  progress.polished += 1
+  replays.reproduce_from_later_starts(edit walker, edit program, finding)
+
+  // Running out of steps here is no halt in itself. But the replays may have come across something
+  // new, and the job for that will then halt.
+  replays.shorten(edit walker, edit program, finding.symptom) catch :out_of_steps {}
+  true
 }

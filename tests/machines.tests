@@ -94,10 +94,10 @@ pub Machine is Program {
 // How many steps a search takes before it turns to the routes to dead controls and the listed
 // recipes, or in all if it never gets that far.
 pub fn steps_to_search<P: Program>(take program: P, options: Options) -> Int {
-  var walker = Walker.new(options), progress = search.Progress {}
+  var walker = Walker.new(options), progress = search.Progress.new()
   {
-    _ = walker.make(edit program, :reset)
-    search.catch_up(edit walker, edit program, edit progress)
+    walker.reset(edit program)
+    search.do_all_jobs(edit walker, edit program, edit progress)
   } catch _ {}
 
   walker.driver.atlas.journal.size
