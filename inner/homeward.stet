@@ -5,13 +5,14 @@
 // leave. So a way home has to be made of steady links, or else to have been walked in a real run.
 
 import ../explorer { Program }
-import ./atlas { Move, ScreenId }
+import ./atlas { ScreenId }
 import ./driver { Halt }
 import ./restarts { Tries }
 import ./retreat { Retreat }
 import ./routes
 import ./traps
 import ./walker { Walker }
+import ./walks_home
 import ./welcome
 
 // Whether each screen has a known way home.
@@ -88,7 +89,10 @@ fn retreat_from<P: Program>(
   claim if fails halt { walker.driver.has_cause_for(halt) } else { Walker.make never failed }
 
   // The first run may have begun on a welcome screen, and be the only one to see some of these.
-  if welcome.is_untested(walker.driver.atlas) { plan.go_home(edit walker, edit program) }
+  if welcome.is_untested(walker.driver.atlas) {
+    walks_home.undo_run(edit walker, edit program, plan)
+  }
+
   for screen in screens {
     if walker.went_home.has(screen) { continue }
     route = plan.route_to(screen)
@@ -96,7 +100,7 @@ fn retreat_from<P: Program>(
     var tries = Tries.new(:same_as(route[0]), walker.driver.options.max_retries)
     while not walker.went_home.has(screen) and tries.next(edit walker, edit program) {
       if restarts.carry_on(edit walker, edit program, route) {
-        plan.go_home(edit walker, edit program)
+        walks_home.undo_run(edit walker, edit program, plan)
       }
     }
   }
@@ -124,11 +128,13 @@ fn wander_from<P: Program>(
     if plan.is_open_from(screen) and not plan.should_work_from(screen) {
       // Without a reset, each walk that failed would leave more for the next one to undo.
       walker.reset(edit program)
-      if go_to(edit walker, edit program, screen) { plan.go_home(edit walker, edit program) }
+      if go_to(edit walker, edit program, screen) {
+        walks_home.undo_run(edit walker, edit program, plan)
+      }
     }
 
     if not walker.went_home.has(screen) and go_to(edit walker, edit program, screen) {
-      walk_home(edit walker, edit program)
+      walks_home.follow_map(edit walker, edit program)
     }
   }
 }
@@ -143,42 +149,4 @@ fn go_to<P: Program>(edit walker: Walker, edit program: P, goal: ScreenId) -> Bo
   if route is some(steady) and walker.follow(edit program, steady) is none { return true }
 
   restarts.return_to(edit walker, edit program, walker.driver.atlas.screens[goal].first_seen_at)
-}
-
-// Heads home by any links. When a control lets it down, it goes on from there without planning on
-// that control again, since a shared screen's Back may have a link to every other screen.
-fn walk_home<P: Program>(edit walker: Walker, edit program: P) fails Halt {
-  claim if old walker.is_in_step(program) { walker.is_in_step(program) }
-  claim if fails halt { walker.driver.has_cause_for(halt) } else { Walker.make never failed }
-
-  var missed = Set<Move>()
-  loop {
-    route = routes.nearest(
-      walker.driver.atlas,
-      walker.driver.atlas.here(),
-      move => move is not :reset and not missed.has(move),
-      screen => walker.is_home(screen),
-    )
-    if route is some(found) {
-      step = walker.follow(edit program, found) else return
-      missed.add(step.move)
-    } else if not step_back(edit walker, edit program) {
-      return
-    }
-  }
-}
-
-// Presses Back if this run has anything left to undo, and returns whether that left the screen. A
-// Back that missed home at first may still get there, once a long history has been unwound.
-fn step_back<P: Program>(edit walker: Walker, edit program: P) -> Bool fails Halt {
-  claim if old walker.is_in_step(program) { walker.is_in_step(program) }
-  claim if fails halt { walker.driver.has_cause_for(halt) } else { Walker.make never failed }
-
-  if walker.history.depth == 0 { return false }
-  driver = walker.driver
-  back = driver.atlas.offered.first_where(id => driver.options.may_go_back(driver.atlas, id))
-    else return false
-  walker.press(edit program, back)
-  atlas = walker.driver.atlas
-  atlas.leaves_screen(atlas.journal[atlas.now()])
 }

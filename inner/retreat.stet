@@ -1,9 +1,7 @@
-// Goes home as a person would, by undoing the way here. All of it is planned at once, since every
-// screen of a large program may need such a walk.
+// Plans how to open a screen, and then go home as a person would, by undoing the way there. All of
+// it is planned at once, since every screen of a large program may need such a walk.
 
-import ../explorer { Program }
 import ./atlas { ControlId, ScreenId, Step }
-import ./driver { Halt }
 import ./routes { ResetRoutes, Tree }
 import ./walker { Walker }
 
@@ -98,13 +96,13 @@ fn way_out(walker: Walker, bases: [ScreenId], can_leave: Set<ScreenId>) -> Tree 
 }
 
 // Whether a control is a Back that may be pressed, and has ever done anything.
-fn is_live_back(walker: Walker, id: ControlId) -> Bool {
+pub fn is_live_back(walker: Walker, id: ControlId) -> Bool {
   atlas = walker.driver.atlas
   atlas.controls[id].has_had_effect and walker.driver.options.may_go_back(atlas, id)
 }
 
 // Whether a control has ever left its page.
-fn is_exit(walker: Walker, id: ControlId) -> Bool {
+pub fn is_exit(walker: Walker, id: ControlId) -> Bool {
   atlas = walker.driver.atlas
   atlas.controls[id].outcomes.any(to => {
     walker.history.leaves_page(atlas, Step { move: :press(id), to })
@@ -139,7 +137,7 @@ fn always_undone(walker: Walker) -> Set<Step> {
   undone.difference(passed)
 }
 
-// Whether `go_home` has anything to try on this screen.
+// Whether `walks_home.undo_run` has anything to try on this screen.
 pub fn Retreat.is_open_from(self, screen: ScreenId) -> Bool { @can_leave.has(screen) }
 
 // Whether it should also get there, after the route that `route_to` gives.
@@ -154,30 +152,10 @@ pub fn Retreat.route_to(self, screen: ScreenId) -> List<Step> {
   @from_reset.route_to(base) + presses
 }
 
-// Undoes the current run, as far as it has to. It gives up if a move goes wrong.
-pub fn Retreat.go_home<P: Program>(self, edit walker: Walker, edit program: P) fails Halt {
-  claim if old walker.is_in_step(program) { walker.is_in_step(program) }
-  claim if fails halt { walker.driver.has_cause_for(halt) } else { Walker.make never failed }
+// Whether a screen that isn't home gets there with no Back.
+pub fn Retreat.needs_no_back(self, screen: ScreenId) -> Bool { @toward_home.has(screen) }
 
-  var backs_left = walker.history.depth, since_back = Set<ScreenId>()
-  while walker.driver.atlas.here() is some(screen) and not walker.is_home(screen) {
-    if not @toward_home.has(screen) and offered_back(walker) is some(back) {
-      if backs_left == 0 { return }
-      backs_left -= 1
-      since_back.clear()
-      walker.press(edit program, back)
-    } else {
-      // The moves can go round in a circle, if a Back that they lead to isn't on offer.
-      if not since_back.add(screen) { return }
-      step = (@toward_home.get(screen) else @toward_back.get(screen)) else return
-      if walker.follow(edit program, [step]) is not none { return }
-    }
-  }
-}
-
-// A Back that can be pressed right now, and leaves the page if any does.
-fn offered_back(walker: Walker) -> ControlId? {
-  atlas = walker.driver.atlas
-  backs = atlas.offered.filter(id => is_live_back(walker, id))
-  backs.first_where(id => is_exit(walker, id)) else backs.first()
+// The next step that isn't a Back: toward home if it can be, or else toward a Back.
+pub fn Retreat.step_from(self, screen: ScreenId) -> Step? {
+  @toward_home.get(screen) else @toward_back.get(screen)
 }
