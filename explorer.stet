@@ -2,16 +2,15 @@
 
 pub module
 
-part evidence, problems, report, summary, verdict
+part dead_recipes, evidence, problems, report, summary, verdict
 
 import unicode
 import ./inner/atlas { At, Atlas, ControlId, ScreenId, Step }
-import ./inner/directions { Span }
+import ./inner/directions { Span, UnwalkedRoutes }
 import ./inner/driver { Driver }
 import ./inner/findings { Conflict, Finding, Symptom, was_shown }
 import ./inner/homeward
 import ./inner/quoting { quote, read_quoted }
-import ./inner/routes { ResetRoutes }
 import ./inner/search
 import ./inner/traps
 import ./inner/walker { Walker }

@@ -4,8 +4,8 @@
 // even work. So the report takes its recipes from real runs, and the search walks the routes that
 // would be shorter.
 
-import ../explorer { Program }
-import ./atlas { At, Atlas, ControlId, Step }
+import ../explorer { Control, Program, control_of }
+import ./atlas { At, Atlas, ControlId, ScreenId, Step }
 import ./driver { Halt }
 import ./restarts
 import ./routes { LinkKind, ResetRoutes }
@@ -67,6 +67,21 @@ pub fn shortest_runs(atlas: Atlas) -> Map<ControlId, Span> {
   runs
 }
 
+// What to do about a route to a dead control.
+type Choice =
+  | walk
+  // There's no route, or the control's run is as good.
+  | keep_run
+  // It would be better, but needs this many steps, and fewer are left.
+  | lacks_steps(Int)
+
+fn choose(walker: Walker, from_reset: ResetRoutes, id: ControlId, run: Span) -> Choice {
+  atlas = walker.driver.atlas
+  steps = (from_reset.steps_to(atlas.controls[id].screen) else return :keep_run) + 1
+  if run.rank(atlas) <= (false, steps) { return :keep_run }
+  if steps > steps_left(walker) { :lacks_steps(steps) } else { :walk }
+}
+
 // Walks the shortest route to each dead control, and presses it, unless a run as good has done so
 // already. It never runs out of steps, since it only begins a route that it could finish.
 pub fn walk_routes<P: Program>(edit walker: Walker, edit program: P) fails Halt {
@@ -77,12 +92,10 @@ pub fn walk_routes<P: Program>(edit walker: Walker, edit program: P) fails Halt 
     atlas = walker.driver.atlas
     runs = shortest_runs(atlas)
     if runs.is_empty() { return }
-    tree = ResetRoutes.new(atlas, walker.driver.options, kind)
+    from_reset = ResetRoutes.new(atlas, walker.driver.options, kind)
     for id, run in runs {
-      screen = walker.driver.atlas.controls[id].screen
-      steps = (tree.steps_to(screen) else continue) + 1
-      if steps > steps_left(walker) or run.rank(walker.driver.atlas) <= (false, steps) { continue }
-      route = tree.route_to(screen)
+      if choose(walker, from_reset, id, run) is not :walk { continue }
+      route = from_reset.route_to(walker.driver.atlas.controls[id].screen)
       if not walk(edit walker, edit program, route, id) {
         walker.wrong_routes.get_or_insert(id, Set()).add(route)
       }
@@ -107,9 +120,9 @@ fn leave_out_welcome<P: Program>(edit walker: Walker, edit program: P) fails Hal
   claim if fails halt { walker.driver.has_cause_for(halt) } else { Walker.make never failed }
 
   if not welcome.is_known(walker.driver.atlas) { return }
-  tree = ResetRoutes.new(walker.driver.atlas, walker.driver.options, :seen)
+  from_reset = ResetRoutes.new(walker.driver.atlas, walker.driver.options, :seen)
   for id, run in shortest_runs(walker.driver.atlas) {
-    is_in_reach = tree.has(walker.driver.atlas.controls[id].screen)
+    is_in_reach = from_reset.has(walker.driver.atlas.controls[id].screen)
     if not is_in_reach or not welcome.began_run(walker.driver.atlas, run.end) { continue }
     for route in welcome.repeats_of(walker.driver.atlas, walker.driver.options, run.end - 1) {
       if walk(edit walker, edit program, route, id) { break }
@@ -133,26 +146,55 @@ fn walk<P: Program>(edit walker: Walker, edit program: P, route: [Step], id: Con
   restarts.shows(edit walker, edit program, steps, :outcome(press), max_retries)
 }
 
-// Some dead controls, and the routes to their screens.
-pub data Shortcuts { controls: List<ControlId>, routes: ResetRoutes }
-
 // The routes that are shorter than their dead controls' runs, but that too few steps are left to
-// walk. If a control has two, the shorter comes first.
-pub fn unwalked(walker: Walker) -> List<Shortcuts> {
+// walk. They aren't recipes. They're kept as trees, since in a deep menu separate lists could fill
+// the memory.
+pub type UnwalkedRoutes {
+  // For each of `route_kinds`, its routes, and the screen of each control whose route is unwalked.
+  kinds: List<(ResetRoutes, Map<Control, ScreenId>)>,
+  // The label of each control in the atlas. It's empty if `kinds` is.
+  labels: List<Text>,
+}
+
+UnwalkedRoutes is Equal
+
+// This can't just list what `walk_routes` skipped, since an unfinished search may never get to
+// that.
+pub fn UnwalkedRoutes.new(walker: Walker) -> UnwalkedRoutes {
   atlas = walker.driver.atlas
   long_runs = shortest_runs(atlas).filter((_, run) => run.size() > steps_left(walker))
-  if long_runs.is_empty() { return [] }
-  route_kinds.map(kind => {
-    tree = ResetRoutes.new(atlas, walker.driver.options, kind)
-    controls = long_runs.filter_map((id, run) => {
-      screen = atlas.controls[id].screen
-      steps = (try tree.steps_to(screen)) + 1
-      was_walked = walker.wrong_routes.get(id) is some(wrong) and wrong.has(tree.route_to(screen))
-      if steps_left(walker) < steps < run.size() and not was_walked { id } else { none }
-    })
+  if long_runs.is_empty() { return UnwalkedRoutes { kinds: [], labels: [] } }
+  kinds = route_kinds.map(kind => {
+    from_reset = ResetRoutes.new(atlas, walker.driver.options, kind)
+    var screens = Map<Control, ScreenId>()
+    for id, run in long_runs {
+      if choose(walker, from_reset, id, run) is :lacks_steps(steps)
+          and steps < run.size()
+          and not went_wrong(walker, from_reset, id) {
+        screens[control_of(atlas, id)] = atlas.controls[id].screen
+      }
+    }
 
-    Shortcuts { controls, routes: tree }
+    (from_reset, screens)
   })
+
+  UnwalkedRoutes { kinds, labels: atlas.controls.map(control => copy control.action) }
+}
+
+// The actions of the shortest, which end with the control.
+pub fn UnwalkedRoutes.to(self, control: Control) -> List<Text>? {
+  for (from_reset, screens) in @kinds {
+    route = from_reset.route_to(screens.get(control) else continue)
+    actions = route[1..].map(step => copy @labels[Int(step.control())])
+    return actions + [control.action]
+  }
+
+  none
+}
+
+fn went_wrong(walker: Walker, from_reset: ResetRoutes, id: ControlId) -> Bool {
+  walker.wrong_routes.get(id) is some(wrong)
+    and wrong.has(from_reset.route_to(walker.driver.atlas.controls[id].screen))
 }
 
 fn steps_left(walker: Walker) -> Int {
