@@ -1,12 +1,11 @@
+import ../tests/helpers { page_of }
 import ./atlas { View }
-
-fn before_slash(screen: Str) -> Text { screen.cut('/').0 }
 
 // Follows a route such as "home a <home". Each word is a screen, which is reached by a reset if
 // it's the first or follows a |, by Back if it follows a <, and otherwise by another action.
 // Returns what each Back that went astray should have done.
 fn strays_on(route: Str) -> List<Text> {
-  options = Options { max_steps: 0, page_of: before_slash }
+  options = Options { max_steps: 0, page_of }
   var atlas = Atlas.new(), history = History.new()
   for word in "|{route}".words() {
     view = View { key: word.trim_prefix("|").trim_prefix("<"), actions: ["Back", "Open"] }

@@ -1,15 +1,8 @@
 // Exploring with a list of accepted problems.
 
 import ../explorer { Crash, Options, ProblemList, Program, Report, ResetFailed, explore }
+import ./helpers { verdicts }
 import ./machines { Machine, machine }
-
-// The report's problems, each after the name of the list that it's in.
-pub fn verdicts(report: Report) -> List<Text> {
-  report.new_problems.map(problem => "new {problem}")
-    + report.known_problems.map(problem => "known {problem}")
-    + report.gone_problems.map(problem => "gone {problem}")
-    + report.unchecked_problems.map(problem => "unchecked {problem}")
-}
 
 // README.md's kiosk.
 fn kiosk(

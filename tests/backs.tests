@@ -1,13 +1,9 @@
 import random
-import ../explorer { Control, Options, Program, Recipe, Report, StrayBack, explore }
+import ../explorer { Control, Options, Program, Recipe, StrayBack, explore }
+import ./helpers { explored, page_of }
 import ./machines { machine }
 
 const plenty = 10_000
-
-fn explored(lines: [Str], options: Options = Options { max_steps: plenty }) -> Report {
-  var program = machine(lines)
-  explore(edit program, options)
-}
 
 test "a Back that skips a screen has gone astray" {
   report = explored(["one: Next > two", "two: Next > three, Back > one", "three: BACK > one"])
@@ -117,8 +113,6 @@ test "the Back after one that went astray isn't blamed for it" {
   expect report.stray_backs.map(stray => copy stray.screen) == ["sound"]
 }
 
-fn before_slash(screen: Str) -> Text { screen.cut('/').0 }
-
 test "Back needn't undo a switch, if both keys are on one page" {
   lines = [
     "home/on: Sound > sound/on",
@@ -127,7 +121,7 @@ test "Back needn't undo a switch, if both keys are on one page" {
     "sound/off: Unmute > sound/on, Back > home/off",
   ]
   expect explored(lines).stray_backs != []
-  expect explored(lines, Options { max_steps: plenty, page_of: before_slash }).stray_backs == []
+  expect explored(lines, Options { max_steps: plenty, page_of }).stray_backs == []
 }
 
 test "a Back that undoes a change of tab, or else leaves the page, is consistent" {
@@ -139,7 +133,7 @@ test "a Back that undoes a change of tab, or else leaves the page, is consistent
     "mail/sent#draft: Back > draft",
   ]
   expect explored(lines).is_clean()
-  expect explored(lines, Options { max_steps: plenty, page_of: before_slash }).inconsistencies == []
+  expect explored(lines, Options { max_steps: plenty, page_of }).inconsistencies == []
 }
 
 fn is_cancel(_screen: Str, action: Str) -> Bool { action == "Cancel" }

@@ -2,6 +2,7 @@
 
 import random
 import ../explorer { Control, Crash, Inconsistency, Link, Options, Program, Recipe, Way, explore }
+import ./helpers { is_home, reproduced }
 import ./machines { machine }
 
 const plenty = 100_000
@@ -50,8 +51,6 @@ FirstRun is Program {
 
   fn perform(edit self, _action: Str) { @is_welcoming = false }
 }
-
-fn is_home(screen: Str) -> Bool { screen == "home" }
 
 test "an action that can't be reached again is given up, and reported as untried" {
   var program = FirstRun {}
@@ -150,8 +149,6 @@ test "an action that's missing from the screen at hand is looked for after a res
   report = explore(edit arcade, Options { max_steps: plenty })
   expect report.is_finished and report.untried == []
 }
-
-fn reproduced(take actions: List<Text>) -> Recipe { Recipe { actions, is_reproduced: true } }
 
 test "an action that leads two ways is reported, with steps for each" {
   var shop = machine([

@@ -1,7 +1,7 @@
 // Replaying the recipes of accepted problems that the search didn't find.
 
 import ../explorer { Crash, Options, ProblemList, Program, Report, ResetFailed, explore }
-import ./accepted { verdicts }
+import ./helpers { verdicts }
 import ./machines { machine }
 
 // Until it's fixed, Pay crashes once Add has been pressed five times since the reset.

@@ -1,18 +1,13 @@
 // Recipes, in programs whose resets lead to more than one screen.
 
 import ../explorer { Control, Options, ProblemList, Recipe, Report, explore }
-import ./accepted { verdicts }
+import ./helpers { is_home, page_of, reproduced, verdicts }
 import ./machines { Machine, alternating, machine, welcoming }
-
-fn is_home(screen: Str) -> Bool { screen == "home" }
-fn page_of(screen: Str) -> Text { screen.cut('/').0 }
 
 fn explored(take program: Machine, list: Str = "", max_retries: Size = 10) -> Report {
   accepted = ProblemList.parse(list)
   explore(edit program, Options { max_steps: 1_000, is_home, page_of, max_retries, accepted })
 }
-
-fn reproduced(take actions: List<Text>) -> Recipe { Recipe { actions, is_reproduced: true } }
 
 fn kiosk(pay: Str) -> Machine {
   welcoming([

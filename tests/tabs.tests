@@ -3,11 +3,8 @@
 import graph
 import random
 import ../explorer { Options, ProblemList, Report, explore }
-import ./accepted { verdicts }
+import ./helpers { is_home, page_of, verdicts }
 import ./machines { Button, Effect, Machine, State, machine, welcoming }
-
-fn is_home(screen: Str) -> Bool { screen == "home" }
-fn page_of(screen: Str) -> Text { screen.cut('/').0 }
 
 fn explored(take program: Machine, list: Str = "", max_steps: Size = 1_000) -> Report {
   explore(edit program, Options { max_steps, is_home, page_of, accepted: ProblemList.parse(list) })

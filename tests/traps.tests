@@ -1,12 +1,7 @@
-import ../explorer { Options, Program, Recipe, Report, TrapEntrance, explore }
-import ./machines { machine }
+import ../explorer { Options, Program, Recipe, TrapEntrance, explore }
+import ./helpers { explored, page_of }
 
 const plenty = 10_000
-
-fn explored(lines: [Str], options: Options = Options { max_steps: plenty }) -> Report {
-  var program = machine(lines)
-  explore(edit program, options)
-}
 
 const updater: List<Str> = [
   "home: Help > help, Update > checking",
@@ -64,18 +59,16 @@ test "a wizard's last screen is a trap, unless it counts as home" {
   expect explored(wizard, Options { max_steps: plenty, is_home: is_done }).traps == []
 }
 
-fn before_slash(screen: Str) -> Text { screen.cut('/').0 }
-
 test "every screen on the starting page is home" {
   inbox = ["home/unread: Read > mail", "mail: Close > home/read", "home/read: Read > mail"]
   expect explored(inbox).traps == ["mail", "home/read"]
-  expect explored(inbox, Options { max_steps: plenty, page_of: before_slash }).traps == []
+  expect explored(inbox, Options { max_steps: plenty, page_of }).traps == []
 }
 
 fn is_first_done(screen: Str) -> Bool { screen == "done/1" }
 
 test "marking a screen as home doesn't cover the rest of its page" {
-  options = Options { max_steps: 1_000, page_of: before_slash, is_home: is_first_done }
+  options = Options { max_steps: 1_000, page_of, is_home: is_first_done }
   report = explored(["home: Start > done/1", "done/1: Details > done/2", "done/2:"], options)
   expect "{report}" == """
     Mapped 3 screens and 2 links in 9 steps.

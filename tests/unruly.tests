@@ -7,6 +7,7 @@ import ../explorer {
   Behavior, Control, Crash, Options, Problem, ProblemList, Program, Recipe, Report, explore,
 }
 import ../inner/walker { Walker }
+import ./helpers { page_of }
 import ./machines { steps_to_search }
 
 const labels: List<Text> = ["Back", "Next", "Open", "Erase"]
@@ -67,7 +68,6 @@ Unruly is Program {
 }
 
 fn is_forbidden(screen: Str, action: Str) -> Bool { action == "Erase" and screen.ends_with("1") }
-fn page_of(screen: Str) -> Text { screen.cut('/').0 }
 fn is_home(screen: Str) -> Bool { screen == "3/1" }
 
 // Every other search is likely to be cut short.
