@@ -1,7 +1,7 @@
 import random
 import ../explorer { Control, Options, Program, Recipe, StrayBack, explore }
 import ./helpers { explored, page_of }
-import ./machines { machine }
+import ./machines { machine, welcoming }
 
 const plenty = 10_000
 
@@ -59,28 +59,8 @@ test "Back on the home screen may lead anywhere" {
   expect report.stray_backs == []
 }
 
-// Only its first reset leads to the welcome screen, and the others lead home.
-type Welcoming { resets: Int = 0, screen: Text = "" }
-
-Welcoming is Program {
-  fn reset(edit self) {
-    @resets += 1
-    @screen = if @resets == 1 { "welcome" } else { "home" }
-  }
-
-  fn key(self) -> Text { @screen }
-
-  fn actions(self) -> List<Text> {
-    if @screen == "home" { ["Back"] } else { ["Go on"] }
-  }
-
-  fn perform(edit self, action: Str) {
-    @screen = if action == "Back" { "quit?" } else { "home" }
-  }
-}
-
 test "Back isn't blamed on a page that turns out to be a starting page" {
-  var program = Welcoming {}
+  var program = welcoming(["welcome: Go on > home", "home: Back > quit?", "quit?: Go on > home"])
   report = explore(edit program, Options { max_steps: plenty })
   expect report.starts == ["welcome", "home"] and report.stray_backs == []
 }
@@ -179,33 +159,14 @@ test "a Back that's wired to home is caught, even if the search had come in from
     == [Recipe { actions: ["Files", "Help", "Back"], is_reproduced: true }]
 }
 
-// Help's Back is wired to home, and only the first reset leads to the welcome screen.
-type Newcomer { resets: Int = 0, screen: Text = "" }
-
-Newcomer is Program {
-  fn reset(edit self) {
-    @resets += 1
-    @screen = if @resets == 1 { "welcome" } else { "home" }
-  }
-
-  fn key(self) -> Text { @screen }
-
-  fn actions(self) -> List<Text> {
-    match @screen {
-      "welcome" => ["home"]
-      "home" => ["help", "files"]
-      "help" => ["Back", "home"]
-      else => ["help", "Back"]
-    }
-  }
-
-  fn perform(edit self, action: Str) {
-    @screen = if action == "Back" { "home" } else { action }
-  }
-}
-
 test "a Back is still tried again without the detour, if the reset leads somewhere new" {
-  var program = Newcomer {}
+  // Help's Back is wired to home.
+  var program = welcoming([
+    "welcome: home > home",
+    "home: help > help, files > files",
+    "help: Back > home, home > home",
+    "files: help > help, Back > home",
+  ])
   report = explore(edit program, Options { max_steps: plenty })
   expect report.stray_backs.map(stray => copy stray.recipe.actions) == [["files", "help", "Back"]]
 }

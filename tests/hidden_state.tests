@@ -3,7 +3,7 @@
 import random
 import ../explorer { Control, Crash, Inconsistency, Link, Options, Program, Recipe, Way, explore }
 import ./helpers { is_home, reproduced }
-import ./machines { machine }
+import ./machines { machine, welcoming }
 
 const plenty = 100_000
 
@@ -32,28 +32,8 @@ test "actions that are only sometimes on offer are all tried" {
   expect report.screens == ["page", "saved", "discarded"] and report.untried == []
 }
 
-// Its welcome screen is only shown after the first reset.
-type FirstRun { resets: Int = 0, is_welcoming: Bool = false }
-
-FirstRun is Program {
-  fn reset(edit self) {
-    @resets += 1
-    @is_welcoming = @resets == 1
-  }
-
-  fn key(self) -> Text {
-    if @is_welcoming { "welcome" } else { "home" }
-  }
-
-  fn actions(self) -> List<Text> {
-    if @is_welcoming { ["Skip", "Tour"] } else { [] }
-  }
-
-  fn perform(edit self, _action: Str) { @is_welcoming = false }
-}
-
 test "an action that can't be reached again is given up, and reported as untried" {
-  var program = FirstRun {}
+  var program = welcoming(["welcome: Skip > home, Tour > home", "home:"])
   report = explore(edit program, Options { max_steps: plenty, is_home })
   expect report.is_finished and report.starts == ["welcome", "home"]
   expect report.untried == [Control { screen: "welcome", action: "Tour" }]

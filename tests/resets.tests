@@ -1,6 +1,7 @@
 // Programs whose resets don't always lead to the same screen.
 
 import ../explorer { Crash, Options, ProblemList, Program, ResetFailed, explore }
+import ./machines { Machine, welcoming }
 
 const plenty = 1_000
 
@@ -52,28 +53,10 @@ test "a listed trap that survives a reset is unchecked, and the report doesn't p
   expect not report.passes()
 }
 
-// Only its first reset leads to the welcome screen.
-type Welcoming { screen: Text = "" }
-
-Welcoming is Program {
-  fn reset(edit self) {
-    @screen = if @screen == "" { "welcome" } else { "home" }
-  }
-
-  fn key(self) -> Text { @screen }
-
-  fn actions(self) -> List<Text> {
-    if @screen == "welcome" { ["Start"] } else { ["Sync"] }
-  }
-
-  fn perform(edit self, action: Str) fails Crash {
-    if action == "Sync" { fail Crash { message: "offline" } }
-    @screen = "home"
-  }
-}
+fn offline_app() -> Machine { welcoming(["welcome: Start > home", "home: Sync > !"]) }
 
 test "the screen after a welcome screen is unexpected, even if the welcome is marked as home" {
-  var app = Welcoming {}
+  var app = offline_app()
   report = explore(edit app, each(Options { max_steps: plenty }, with_home("welcome")))
   expect report.unexpected_starts == ["home"]
   expect "{report}".lines()[1..6]
@@ -83,40 +66,17 @@ test "the screen after a welcome screen is unexpected, even if the welcome is ma
 fn one_page(_screen: Str) -> Text { "start" }
 
 test "it's expected if it's marked as home, or is on the welcome screen's page" {
-  var app = Welcoming {}
+  var app = offline_app()
   report =
     explore(edit app, each(with_home("home"), Options { max_steps: plenty, page_of: one_page }))
   expect report.starts == ["welcome", "home"] and report.unexpected_starts == []
   expect not "{report}".contains("Resets")
 }
 
-// The same, except that it's sound. Each action on its home screen ends the visit.
-type Kiosk { screen: Text = "" }
-
-Kiosk is Program {
-  fn reset(edit self) {
-    @screen = if @screen == "" { "welcome" } else { "home" }
-  }
-
-  fn key(self) -> Text { @screen }
-
-  fn actions(self) -> List<Text> {
-    match @screen {
-      "welcome" => ["Start"]
-      "home" => ["Buy", "Leave"]
-      else => []
-    }
-  }
-
-  fn perform(edit self, action: Str) {
-    @screen = if action == "Start" { "home" } else { "bye" }
-  }
-}
-
 fn is_past_welcome(screen: Str) -> Bool { screen != "welcome" }
 
 test "a sound program with a welcome screen is clean, once that's declared" {
-  var kiosk = Kiosk {}
+  var kiosk = welcoming(["welcome: Start > home", "home: Buy > bye, Leave > bye", "bye:"])
   report = explore(edit kiosk, Options { max_steps: plenty, is_home: is_past_welcome })
   expect report.starts == ["welcome", "home"] and report.is_clean()
 }
