@@ -1,7 +1,7 @@
 import random
-import ../explorer { Control, Options, Program, Recipe, StrayBack, explore }
+import ../explorer { Control, Options, Recipe, StrayBack, explore }
 import ./helpers { explored, page_of }
-import ./machines { machine, welcoming }
+import ./machines { Stacked, machine, welcoming }
 
 const plenty = 10_000
 
@@ -192,37 +192,6 @@ test "a Back that bounces between the last two screens is caught" {
       recipe: Recipe { actions: ["Files", "Open", "Back", "Back"], is_reproduced: true },
     },
   ]
-}
-
-// A program that keeps a stack of screens, each of which can open some others. Opening one that's
-// already on the stack either pushes it again, as a browser does, or returns to it, as a menu does.
-type Stacked {
-  opens: List<List<Int>>,
-  is_browser: Bool,
-  // On this screen, Back always goes home.
-  faulty: Int? = none,
-  stack: List<Int> = [],
-}
-
-fn Stacked.top(self) -> Int { @stack[@stack.size - 1] }
-
-Stacked is Program {
-  fn reset(edit self) { @stack = [0] }
-  fn key(self) -> Text { "{@top()}" }
-
-  fn actions(self) -> List<Text> {
-    opens = @opens[@top()].map(screen => "{screen}")
-    if @top() == 0 { opens } else { opens + ["Back"] }
-  }
-
-  fn perform(edit self, action: Str) {
-    if action.to_int() is some(screen) {
-      if not @is_browser and @stack.find(screen) is some(at) { @stack.truncate(at) }
-      @stack.push(screen)
-    } else {
-      @stack.truncate(if @top() == @faulty { 1 } else { @stack.size - 1 })
-    }
-  }
 }
 
 fn generate_opens(seed: u32, has_cycles: Bool) -> List<List<Int>> {

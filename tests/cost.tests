@@ -1,34 +1,11 @@
 // Each step is a real action on someone's program, so these check that none are wasted.
 
 import random
-import ../explorer { Options, Program, Report, explore }
-
-const help = -1
-
-// A sound program with a stack of screens, each of which can open some others.
-type Site { opens: List<List<Int>>, has_help: Bool, stack: List<Int> = [] }
-
-fn Site.top(self) -> Int { @stack[@stack.size - 1] }
-
-Site is Program {
-  fn reset(edit self) { @stack = [0] }
-  fn key(self) -> Text { "{@top()}" }
-
-  fn actions(self) -> List<Text> {
-    if @top() == help { return ["Back"] }
-    var actions = @opens[@top()].map(screen => "{screen}")
-    if @has_help { actions.push("{help}") }
-    if @top() != 0 { actions.push("Back") }
-    actions
-  }
-
-  fn perform(edit self, action: Str) {
-    if action.to_int() is some(screen) { @stack.push(screen) } else { _ = @stack.pop() }
-  }
-}
+import ../explorer { Options, Report, explore }
+import ./machines { Stacked }
 
 fn explored(opens: [List<Int>], has_help: Bool) -> Report {
-  var site = Site { opens, has_help }
+  var site = Stacked { opens, is_browser: true, has_help }
   explore(edit site, Options { max_steps: 1_000_000 })
 }
 

@@ -130,7 +130,7 @@ test "if keys hide nothing, a dead control's recipe is a shortest route and then
     Control { screen, action } = control
     recipe = report.dead_recipe(control) else panic("it has a recipe")
     expect recipe.size == distances(machine)[screen] + 1 and was_run(machine, recipe)
-    expect replay(machine, recipe).runs[0].last() == Press { from: screen, action, to: screen }
+    expect replay(machine, recipe)?.last_press == Press { from: screen, action, to: screen }
   }
 }
 
@@ -161,7 +161,7 @@ test "however few the steps, each dead control is printed with a shortest route 
     expect (route is none) == (report.dead_recipe(control)?.size == fewest)
     actions = (route else continue).split_text(" > ").map(name => Text(name[1..name.size - 1]))
     expect actions.size == fewest
-    expect last_press(mapped, 0, actions) == Press { from: screen, action, to: screen }
+    expect replay(mapped, actions)?.last_press == Press { from: screen, action, to: screen }
   }
 }
 
@@ -204,16 +204,24 @@ fn was_run(machine: Machine, actions: [Text]) -> Bool {
   machine.runs.any(run => run.first_items(actions.size).map(press => copy press.action) == actions)
 }
 
-// Returns a fresh copy of the machine, after these actions.
-fn replay(machine: Machine, actions: [Text]) -> Machine {
-  var fresh = Machine.new(machine.states)
-  fresh.reset()
+// The last press of a replay, and the state that it left the machine in, unless it crashed.
+data Ending { last_press: Press?, state: State? }
+
+// How these actions end after a reset that leads to `start`, if they can all be performed.
+fn replay(machine: Machine, actions: [Text], start: Size = 0) -> Ending? {
+  var state: State? = machine.states[start], last_press: Press? = none
   for action in actions {
-    fresh.perform(action) catch _ {}
+    State { key, buttons } = try state
+    button = try buttons.first_where(each => each.label == action)
+    next = button.to.map(to => copy machine.states[to])
+    last_press = Press { from: key, action, to: next?.key }
+    state = next
   }
 
-  fresh
+  Ending { last_press, state }
 }
+
+fn State.offers(self, action: Str) -> Bool { @buttons.any(button => button.label == action) }
 
 test "every control that crashed is reported once, with a real run" (seed: u32, limit: u8) {
   var machine = generate(seed, each(false, true))
@@ -223,20 +231,19 @@ test "every control that crashed is reported once, with a real run" (seed: u32, 
     == crashes.keys()
   for error in report.errors {
     expect was_run(machine, error.recipe.actions)
-    expect replay(machine, error.recipe.actions).runs[0].last()
+    expect replay(machine, error.recipe.actions)?.last_press
       == Press { from: error.screen, action: error.action, to: none }
     expect error.recipe.is_reproduced or not report.is_finished
   }
 }
 
 fn shows(machine: Machine, screen: Str, action: Str, way: Way) -> Bool {
-  after = replay(machine, way.recipe.actions)
-  last = after.runs[0].last()
+  Ending { last_press, state } = replay(machine, way.recipe.actions) else return false
   match way.behavior {
-    :leads_to(to) => last == Press { from: screen, action, to }
-    :crashes(_) => last == Press { from: screen, action, to: none }
-    :is_offered => after.key() == screen and after.actions().has(action)
-    :is_missing => after.key() == screen and not after.actions().has(action)
+    :leads_to(to) => last_press == Press { from: screen, action, to }
+    :crashes(_) => last_press == Press { from: screen, action, to: none }
+    :is_offered => state is some(end) and end.key == screen and end.offers(action)
+    :is_missing => state is some(end) and end.key == screen and not end.offers(action)
   }
 }
 
@@ -307,10 +314,10 @@ test "however early it stops, a trap has only tried actions, which lead to traps
 
   for entrance in report.trap_entrances {
     expect report.traps.has(entrance.screen) and was_run(machine, entrance.recipe.actions)
-    after = replay(machine, entrance.recipe.actions)
-    expect after.key() == entrance.screen
-    for action in after.actions() {
-      expect presses.any(press => press.from == entrance.screen and press.action == action)
+    end = replay(machine, entrance.recipe.actions)?.state else panic("it ends on a screen")
+    expect end.key == entrance.screen
+    for button in end.buttons {
+      expect presses.any(press => press.from == entrance.screen and press.action == button.label)
     }
   }
 }
@@ -375,18 +382,6 @@ test "a program's own list changes nothing that's done to it, and nothing that's
   }
 }
 
-// What the last of these actions does after a reset that leads to `start`, if it gets that far.
-fn last_press(machine: Machine, start: Size, actions: [Text]) -> Press? {
-  var at: Size? = start, last: Press? = none
-  for action in actions {
-    state = machine.states[try at]
-    at = (try state.buttons.first_where(button => button.label == action)).to
-    last = Press { from: state.key, action, to: at.map(to => copy machine.states[to].key) }
-  }
-
-  last
-}
-
 fn starts_as_one_page(screen: Str) -> Text {
   if screen is "0" | "1" | "2" { "start" } else { screen }
 }
@@ -411,7 +406,7 @@ test "if a later reset leads to a problem, a short recipe shows it from there" (
     starts = machine.later_starts.filter(start => distances(machine, start).has(entrance.screen))
     expect entrance.recipe.is_reproduced == (starts != [])
     expect starts == [] or starts.any(start => {
-      last_press(machine, start, entrance.recipe.actions) is some(last)
+      replay(machine, entrance.recipe.actions, start)?.last_press is some(last)
         and last.to == entrance.screen
     })
   }
@@ -421,7 +416,7 @@ test "if a later reset leads to a problem, a short recipe shows it from there" (
 fn expect_short_recipe(machine: Machine, actions: [Text], press: Press) -> Bool {
   lengths = machine.later_starts.filter_map(start => distances(machine, start).get(press.from))
   longest = lengths.max() else return false
-  expect machine.later_starts.any(start => last_press(machine, start, actions) == press)
+  expect machine.later_starts.any(start => replay(machine, actions, start)?.last_press == press)
   expect actions.size <= longest + 1
   true
 }

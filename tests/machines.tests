@@ -1,5 +1,5 @@
-// Programs for tests, written as tables of states. Each keeps its own record of what was done to
-// it.
+// Programs for tests, written as tables of states. A Machine keeps its own record of what was done
+// to it.
 
 import tasks
 import ../explorer { Crash, Options, Program }
@@ -88,6 +88,45 @@ pub Machine is Program {
     to = @stack.last().map(state => copy @states[state].key)
     @runs[@runs.size - 1].push(Press { from, action, to })
     if to is none { fail Crash { message: "{action} broke" } }
+  }
+}
+
+const help = -1
+
+// A program that keeps a stack of numbered screens, each of which can open some others. Opening one
+// that's already on the stack either pushes it again, as a browser does, or returns to it, as a
+// menu does.
+pub data Stacked {
+  opens: List<List<Int>>,
+  is_browser: Bool,
+  // Whether every screen also opens one shared Help screen.
+  has_help: Bool = false,
+  // On this screen, Back always goes home.
+  faulty: Int? = none,
+  stack: List<Int> = [],
+}
+
+fn Stacked.top(self) -> Int { @stack[@stack.size - 1] }
+
+pub Stacked is Program {
+  fn reset(edit self) { @stack = [0] }
+  fn key(self) -> Text { "{@top()}" }
+
+  fn actions(self) -> List<Text> {
+    if @top() == help { return ["Back"] }
+    var actions = @opens[@top()].map(screen => "{screen}")
+    if @has_help { actions.push("{help}") }
+    if @top() != 0 { actions.push("Back") }
+    actions
+  }
+
+  fn perform(edit self, action: Str) {
+    if action.to_int() is some(screen) {
+      if not @is_browser and @stack.find(screen) is some(at) { @stack.truncate(at) }
+      @stack.push(screen)
+    } else {
+      @stack.truncate(if @top() == @faulty { 1 } else { @stack.size - 1 })
+    }
   }
 }
 
