@@ -2,42 +2,43 @@
 
 import ../explorer { Crash, Options, ProblemList, Program, Report, ResetFailed, explore }
 import ./helpers { verdicts }
+import ./kiosk { gated, kiosk, kiosk_list }
 import ./machines { Machine, machine }
 
-// README.md's kiosk.
-fn kiosk(
-  home: Str = "Tickets > tickets, Language > language, Shut down > !",
-  tickets: Str = "Pay > !, Back > home",
-  language: Str = "",
-) -> Machine {
-  machine(["home: {home}", "tickets: {tickets}", "language: {language}"])
-}
-
-const kiosk_list = """
-  error "tickets" "Pay"
-    reset > "Tickets" > "Pay"
-  trap "language"
-    reset > "Language"
-
-  """
-
-fn is_forbidden(_screen: Str, action: Str) -> Bool { action is "Shut down" | "Quit" }
-
-fn explored(take program: Machine, list: Str = kiosk_list, max_steps: Size = 1_000) -> Report {
-  explore(edit program, Options { max_steps, is_forbidden, accepted: ProblemList.parse(list) })
-}
-
-test "with no list, every problem is new" {
-  report = explored(kiosk(), "")
+test "with no list, every problem is new, and no step goes to dead controls" {
+  report = gated(kiosk(), "")
   expect verdicts(report) == [`new error "tickets" "Pay"`, `new trap "language"`]
   expect report.steps == 17 and not report.passes() and report.saved() == kiosk_list
+  expect "{report}" == """
+    Mapped 3 screens and 3 links in 17 steps.
+
+    Errors
+      "Pay" on "tickets": "Pay broke"
+        reset > "Tickets" > "Pay"
+
+    Traps
+      "language"
+        reset > "Language"
+
+    Forbidden
+      "Shut down" on "home"
+    """
 }
 
 test "with its own list, a program passes in the same steps, but isn't clean" {
-  report = explored(kiosk())
+  report = gated(kiosk())
   expect verdicts(report) == [`known error "tickets" "Pay"`, `known trap "language"`]
   expect report.steps == 17 and report.passes() and not report.is_clean()
   expect report.errors.size == 1 and report.traps == ["language"]
+
+  // The text counts the problems, and leaves out those that are known.
+  expect "{report}" == """
+    Mapped 3 screens and 3 links in 17 steps.
+    Problems: 0 new, 2 known.
+
+    Forbidden
+      "Shut down" on "home"
+    """
 }
 
 fn expect_nothing_checked(report: Report) {
@@ -46,7 +47,7 @@ fn expect_nothing_checked(report: Report) {
 }
 
 test "a search with no steps doesn't pass, and loses nothing from the list" {
-  expect_nothing_checked(explored(kiosk(), max_steps: 0))
+  expect_nothing_checked(gated(kiosk(), max_steps: 0))
 }
 
 type Unplugged {}
@@ -70,14 +71,14 @@ test "nor does one whose first reset crashes" {
 }
 
 test "a trap that gains a forbidden action is a new stranded screen, and isn't gone" {
-  report = explored(kiosk(language: "Quit > home"))
+  report = gated(kiosk(language: "Quit > home"))
   expect verdicts(report)
     == [`new stranded "language"`, `known error "tickets" "Pay"`, `unchecked trap "language"`]
   expect not report.passes()
 }
 
 test "a known problem is saved with its listed recipes only if the report has none" {
-  report = explored(kiosk(language: "Quit > home"), """
+  report = gated(kiosk(language: "Quit > home"), """
     error "tickets" "Pay"
       reset > "Tickets" > "Back" > "Tickets" > "Pay"
     stranded "language"
@@ -102,19 +103,21 @@ test "a trap behind another keeps all of its listed recipes" {
       reset > "Update"
 
     """
-  report = explored(machine(["home: Update > update", "update: Install > failed", "failed:"]), list)
+  report = gated(machine(["home: Update > update", "update: Install > failed", "failed:"]), list)
   expect report.known_problems.size == 2 and report.saved() == list
 }
 
 test "a trap that can't be reached any more is unchecked, and the report passes" {
-  report = explored(kiosk(home: "Tickets > tickets, Shut down > !"))
+  report = gated(kiosk(home: "Tickets > tickets, Shut down > !"))
   expect verdicts(report) == [`known error "tickets" "Pay"`, `unchecked trap "language"`]
   expect report.passes() and report.saved() == kiosk_list
 }
 
-test "a trap that gains a way home is gone, and a control that does nothing is new" {
-  report =
-    explored(kiosk(tickets: "Pay > !, Back > home, Print > tickets", language: "Back > home"))
+test "a trap that gains a way home is gone, and the report passes unless something is new" {
+  mended = gated(kiosk(language: "Back > home"))
+  expect mended.gone_problems == [:trap("language")] and mended.passes()
+
+  report = gated(kiosk(tickets: "Pay > !, Back > home, Print > tickets", language: "Back > home"))
   expect verdicts(report)
     == [`new dead "tickets" "Print"`, `known error "tickets" "Pay"`, `gone trap "language"`]
   expect not report.passes()
@@ -127,58 +130,10 @@ test "a trap that gains a way home is gone, and a control that does nothing is n
     """
 }
 
-fn kiosk_with_print(to: Str) -> Machine { kiosk(tickets: "Pay > !, Back > home, Print > {to}") }
-
-const print_list = "{kiosk_list}dead \"tickets\" \"Print\"\n  reset > \"Tickets\" > \"Print\"\n"
-
-test "a dead control is printed and saved with its recipe" {
-  report = explored(kiosk_with_print("tickets"), "")
-  expect report.saved() == print_list
-  expect "{report}".split_text("\n\n").has("""
-    Controls that did nothing visible
-      "Print" on "tickets"
-        reset > "Tickets" > "Print"
-    """)
-}
-
-test "a dead control that's listed with no recipe is known, and is saved with one" {
-  report = explored(kiosk_with_print("tickets"), "{kiosk_list}dead \"tickets\" \"Print\"\n")
-  expect report.passes() and report.known_problems.size == 3
-  expect not "{report}".contains("did nothing") and report.saved() == print_list
-}
-
-test "a dead control that's listed with its recipe is gone once it does something" {
-  report = explored(kiosk_with_print("home"), print_list)
-  expect report.gone_problems.map(problem => "{problem}") == [`dead "tickets" "Print"`]
-  expect report.passes()
-}
-
-test "a program with no dead control takes no steps for their recipes" {
-  expect "{explored(kiosk(), "")}" == """
-    Mapped 3 screens and 3 links in 17 steps.
-
-    Errors
-      "Pay" on "tickets": "Pay broke"
-        reset > "Tickets" > "Pay"
-
-    Traps
-      "language"
-        reset > "Language"
-
-    Forbidden
-      "Shut down" on "home"
-    """
-}
-
-test "a problem that's gone doesn't keep a report from passing" {
-  report = explored(kiosk(language: "Back > home"))
-  expect report.gone_problems == [:trap("language")] and report.passes()
-}
-
 // What a sound program makes of a list with one problem.
 fn verdict_on(list: Str) -> Text {
   program = machine(["home: Help > help, Shut down > !", "help: Back > home"])
-  [verdict] = verdicts(explored(program, list)) else panic("just one")
+  [verdict] = verdicts(gated(program, list)) else panic("just one")
   verdict.cut(' ').0
 }
 
@@ -204,22 +159,12 @@ test "a problem is only gone if every one of its recipes was performed to its en
 
 test "a crash cuts a recipe short, unless it's at the last action" {
   list = "dead \"tickets\" \"Pay\"\nreset > \"Tickets\" > \"Pay\""
-  expect verdicts(explored(kiosk(), list))[2] == `gone dead "tickets" "Pay"`
-  expect verdicts(explored(kiosk(), "{list} > \"Back\""))[2] == `unchecked dead "tickets" "Pay"`
-}
-
-test "with a list, the text counts the problems, and leaves out those that are known" {
-  expect "{explored(kiosk())}" == """
-    Mapped 3 screens and 3 links in 17 steps.
-    Problems: 0 new, 2 known.
-
-    Forbidden
-      "Shut down" on "home"
-    """
+  expect verdicts(gated(kiosk(), list))[2] == `gone dead "tickets" "Pay"`
+  expect verdicts(gated(kiosk(), "{list} > \"Back\""))[2] == `unchecked dead "tickets" "Pay"`
 }
 
 test "the text ends with the problems that are gone, and those that weren't checked" {
-  report = explored(kiosk(home: "Tickets > tickets, Shut down > !", tickets: "Pay > home"))
+  report = gated(kiosk(home: "Tickets > tickets, Shut down > !", tickets: "Pay > home"))
   expect report.is_clean()
   expect "{report}".cut('\n').1 == """
     Problems: 0 new, 0 known.
@@ -247,8 +192,8 @@ fn syncer() -> Machine {
 
 test "a program with hidden state passes with its own list, whenever its search is complete" {
   max_steps = each(1_000, each(0..60))
-  first = explored(syncer(), "", max_steps)
-  second = explored(syncer(), first.saved(), max_steps)
+  first = gated(syncer(), "", max_steps)
+  second = gated(syncer(), first.saved(), max_steps)
   expect second.new_problems == [] and second.gone_problems == []
   expect second.unchecked_problems == []
   expect second.steps == first.steps and second.saved() == first.saved()

@@ -1,4 +1,5 @@
 import ../explorer { Control, Options, ProblemList, Report, explore }
+import ./kiosk { gated, kiosk, kiosk_list }
 import ./machines { Button, Machine, State, machine }
 
 fn explored(lines: [Str], max_steps: Size = 1_000) -> Report {
@@ -187,4 +188,30 @@ test "in a large menu, each dead control has a short recipe or else a short rout
   expect report.saved().lines().size == 2 * report.dead_controls.size + report.no_way_home.size
   expect (unwalked(report) == []) == (max_steps == 100_000)
   expect report.dead_controls.size == 341 or max_steps == 1_000
+}
+
+fn kiosk_with_print(to: Str) -> Machine { kiosk(tickets: "Pay > !, Back > home, Print > {to}") }
+
+const print_list = "{kiosk_list}dead \"tickets\" \"Print\"\n  reset > \"Tickets\" > \"Print\"\n"
+
+test "a dead control is printed and saved with its recipe" {
+  report = gated(kiosk_with_print("tickets"), "")
+  expect report.saved() == print_list
+  expect "{report}".split_text("\n\n").has("""
+    Controls that did nothing visible
+      "Print" on "tickets"
+        reset > "Tickets" > "Print"
+    """)
+}
+
+test "a dead control that's listed with no recipe is known, and is saved with one" {
+  report = gated(kiosk_with_print("tickets"), "{kiosk_list}dead \"tickets\" \"Print\"\n")
+  expect report.passes() and report.known_problems.size == 3
+  expect not "{report}".contains("did nothing") and report.saved() == print_list
+}
+
+test "a dead control that's listed with its recipe is gone once it does something" {
+  report = gated(kiosk_with_print("home"), print_list)
+  expect report.gone_problems.map(problem => "{problem}") == [`dead "tickets" "Print"`]
+  expect report.passes()
 }
