@@ -29,7 +29,7 @@
 - Unexpected starts are in the order that resets first led to them, even if an action had led to one earlier. They count as home in the report's other lists. `is_home` is asked about the screen itself, so marking one doesn't cover the rest of its page.
 
 ### Errors and inconsistencies
-- An action that crashed counts as tried, and makes no link. A control has at most one error, whose message is from the run in its recipe.
+- A crash while a screen is read counts against the action that led there. So does a key that changes as it's read, and the message then names both keys. An action that crashed counts as tried, and makes no link. A control has at most one error, whose message is from the run in its recipe.
 - If a control has three or more results, only the first two are reported as an inconsistency. The map has them all.
 
 ### Back
